@@ -1,0 +1,24 @@
+import ./problems { BadInput }
+
+fn problems_in(text: Str) -> List<Text> {
+  _ = parse(text) catch BadInput(bad) { return bad.problems.map(problem => "{problem}") }
+  []
+}
+
+test "reads a list as a spreadsheet saves it" {
+  expect parse("\u{feff}Volume, Last_Leaf,shelf\r\nkha, 12,top\r\n,,\r\nka,3,\r\n")
+    == [Volume { name: "kha", last_leaf: 12 }, Volume { name: "ka", last_leaf: 3 }]
+}
+
+test "reports every bad row" {
+  expect problems_in("volume,last_leaf\nka,3\nka,4\nkha,0\nga,100000\n") == [
+    "volumes.csv:3: volume ka is listed twice",
+    "volumes.csv:4: '0' isn't a number from 1 to 99,999",
+    "volumes.csv:5: '100000' isn't a number from 1 to 99,999",
+  ]
+}
+
+test "reports a sheet that has the wrong shape" {
+  expect problems_in("volume\nka\n") == ["volumes.csv:1: there's no column 'last_leaf'"]
+  expect problems_in("volume,last_leaf\n\"ka,3\n") == ["volumes.csv:2: a quote isn't closed"]
+}
