@@ -1,0 +1,54 @@
+import ./problems { BadInput }
+
+const shelf: List<Volume> = [Volume { name: "ka", last_leaf: 20 }]
+
+fn problems_in(text: Str) -> List<Text> {
+  _ = parse("f", text, shelf) catch BadInput(bad) { return bad.problems.map(each => "{each}") }
+  []
+}
+
+test "reads leaves with their lines, blank sides and notes" {
+  text = "\u{feff}leaf ka:2\r\na blank\r\nb.1\tཀ་ཁ། \r\nnote b  ག\r\n\r\nleaf ka:2~2\r\na.3"
+  expect parse("f", text, shelf) == [
+    Leaf {
+      id: LeafId { volume: 0, number: 2 },
+      source: "f:1",
+      lines: [Line { side: :b, number: 1, text: "ཀ་ཁ། " }],
+      blank_sides: [:a],
+      notes: [Note { beside: :side(:b), text: " ག" }],
+    },
+    Leaf {
+      id: LeafId { volume: 0, number: 2, turn: 2 },
+      source: "f:6",
+      lines: [Line { side: :a, number: 3, text: "" }],
+    },
+  ]
+}
+
+test "any text on a line or in a note is read as it is" (drawn: Text) {
+  text = drawn.replace("\n", "")
+  leaf = parse("f", "leaf ka:1\na.1 {text}\r\nnote a.1 {text}\r\n", shelf)[0]
+  expect leaf.lines.map(line => line.text) == [text]
+  expect leaf.notes.map(note => note.text) == [text]
+}
+
+test "reports every line that it would otherwise lose" {
+  expect problems_in(
+    "leaf ka:1\na.1 x\na.1 y\nstray words\na more\na blank\nb blank\nb.1 z\nnote x"
+  )
+    == [
+      "f:3: this leaf already has a line a.1",
+      "f:4: 'stray' isn't a side or a line, such as a or b.3",
+      "f:5: expected a line, as in a.1, or 'a blank'",
+      "f:6: side a has lines, and is also marked blank",
+      "f:8: side b has lines, and is also marked blank",
+      "f:9: 'x' isn't a side or a line, such as a or b.3",
+    ]
+}
+
+test "stops at a heading that's bad or absent" {
+  expect problems_in("a.1 x\na.2 y") == ["f:1: expected a heading, as in: leaf ka:12"]
+  expect problems_in("leaf ka:1a") == ["f:1: a heading names a leaf, with no side"]
+  expect problems_in("leaf ka:1\na.1 x\nleaf ka:21\na.1 y")
+    == ["f:3: volume ka ends at leaf 20, before ka:21"]
+}
