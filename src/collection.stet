@@ -1,0 +1,129 @@
+// Puts all the leaves in reading order, as one list of rows, and marks what's missing.
+import ./places { LeafId, Place, Side }
+import ./transcription { Leaf }
+import ./volumes { Number, Volume }
+
+pub type Content = text(Text) | blank | gap
+
+// A transcribed line, a blank side, or a leaf, side or line that's missing.
+pub data Row { place: Place, content: Content }
+
+pub data Note { beside: Place, text: Text }
+
+// A leaf whose heading was the same as another's, so that its turn had to be guessed.
+pub data Twin { id: LeafId, source: Text, first_id: LeafId, first_source: Text, is_copy: Bool }
+
+pub data Collection { shelf: List<Volume>, rows: List<Row>, notes: List<Note>, twins: List<Twin> }
+
+pub fn Collection.new(take shelf: List<Volume>, take leaves: List<Leaf>) -> Collection {
+  twins = separate_twins(edit leaves)
+  leaves.sort_by(leaf => leaf.id)
+  rows = lay_out(shelf, leaves)
+  Collection { shelf, rows, notes: leaves.flat_map(leaf => notes_of(leaf)), twins }
+}
+
+pub fn Collection.cite(self, place: Place) -> Text { place.cite(@shelf) }
+
+// A repeated heading gets the next turn that's free, so no turn that a transcriber wrote changes.
+fn separate_twins(edit leaves: [Leaf]) -> List<Twin> {
+  var turns = last_turns(leaves), first_with = Map<LeafId, Size>(), twins = List<Twin>()
+  for index in 0..leaves.size {
+    first = first_with.get_or_insert(leaves[index].id, index)
+    if first == index { continue }
+
+    edit turn = turns.get((leaves[index].id.volume, leaves[index].id.number))
+      else panic("every leaf's number has a last turn")
+    turn += 1
+    leaves[index].id.turn = turn
+    twins.push(Twin {
+      id: leaves[index].id,
+      source: leaves[index].source,
+      first_id: leaves[first].id,
+      first_source: leaves[first].source,
+      is_copy: leaves[index].lines == leaves[first].lines,
+    })
+  }
+
+  twins
+}
+
+// Returns the highest turn of each volume and leaf number.
+fn last_turns(leaves: [Leaf]) -> Map<(Size, Number), Int> {
+  var turns = Map<(Size, Number), Int>()
+  for leaf in leaves {
+    edit turn = turns.get_or_insert((leaf.id.volume, leaf.id.number), 1)
+    turn = max(turn, leaf.id.turn)
+  }
+
+  turns
+}
+
+fn lay_out(shelf: [Volume], leaves: [Leaf]) -> List<Row> {
+  var rows = leaves.flat_map(leaf => rows_of(leaf))
+  for leaf in missing_leaves(shelf, leaves) {
+    rows.push(Row { place: Place { leaf }, content: :gap })
+  }
+
+  rows.sort_by(row => row.place.first_key())
+  rows
+}
+
+fn missing_leaves(shelf: [Volume], leaves: [Leaf]) -> List<LeafId> {
+  present = Set.of(leaves.map(leaf => leaf.id))
+  turns = last_turns(leaves)
+  var missing = List<LeafId>()
+  for volume, listed in shelf {
+    for number in 1..=listed.last_leaf {
+      for turn in 1..=(turns.get((volume, number)) else 1) {
+        id = LeafId { volume, number, turn }
+        if not present.has(id) { missing.push(id) }
+      }
+    }
+  }
+
+  missing
+}
+
+fn rows_of(leaf: Leaf) -> List<Row> {
+  lines = leaf.lines.map(line => Row {
+    place: Place { leaf: leaf.id, part: :line(line.side, line.number) },
+    content: :text(line.text),
+  })
+
+  lines + unwritten_rows(leaf, :a) + unwritten_rows(leaf, :b)
+}
+
+// Returns one row for a side that has no lines, or else a gap for each line number that it skips.
+fn unwritten_rows(leaf: Leaf, side: Side) -> List<Row> {
+  numbers = leaf.lines.filter_map(line => if line.side == side { line.number } else { none })
+  last = numbers.max() else {
+    content: Content = if leaf.blank_sides.has(side) { :blank } else { :gap }
+    return [Row { place: Place { leaf: leaf.id, part: :side(side) }, content }]
+  }
+
+  var rows = List<Row>()
+  for number in 1..last {
+    if numbers.has(number) { continue }
+    rows.push(Row { place: Place { leaf: leaf.id, part: :line(side, number) }, content: :gap })
+  }
+
+  rows
+}
+
+fn notes_of(leaf: Leaf) -> List<Note> {
+  leaf.notes.map(note => Note {
+    beside: Place { leaf: leaf.id, part: note.beside },
+    text: note.text,
+  })
+}
+
+// The rows from `first` up to, but not including, `end`.
+pub data RowRange { first: Size, end: Size }
+
+// Returns the rows that overlap the stretch from the start of one place to the end of another.
+pub fn Collection.rows_between(self, from: Place, to: Place) -> RowRange {
+  RowRange {
+    first: @rows.partition_point(row => row.place.last_key() < from.first_key()),
+    end: @rows.partition_point(row => row.place.first_key() <= to.last_key()),
+  }
+}

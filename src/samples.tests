@@ -1,0 +1,10 @@
+// Builds small collections for the tests of other modules.
+import ./collection { Collection }
+import ./transcription
+import ./volumes
+
+// `listed` has the rows of volumes.csv, and `leaves` is one file of transcriptions.
+pub fn collection_of(listed: Str, leaves: Str) -> Collection {
+  shelf = volumes.parse("volume,last_leaf\n{listed}")
+  Collection(shelf, transcription.parse("f", leaves, shelf))
+}
