@@ -1,0 +1,20 @@
+import ./samples { collection_of }
+
+fn sample() -> Collection {
+  collection_of("ka,2", "leaf ka:1\na.1 །ཀ་ཁ། ༄༅། །ག\na.2 ང\nb blank")
+}
+
+test "a position is cited by its syllable, and reads back" {
+  text = each("ka:1a.1", "ka:1a.1/2", "ka:1a.1/3", "ka:1a.2", "ka:1b", "ka:2")
+  expect cite(sample(), parse(sample(), text)) == text
+}
+
+test "a place stands for its start, unless it's missing" {
+  expect parse(sample(), each("ka:1", "ka:1a", "ka:1a.1/1")) == Position { row: 0 }
+  expect parse(sample(), each("ka:2", "ka:2b.4")) == Position { row: 3, offset: inside_gap }
+}
+
+test "refuses a point that isn't there" {
+  text = each("ka:1a.3", "ka:1~2", "ka:1a.1/4", "ka:1a.1/0", "ka:1a/1", "ka:2a.1/1", "ka:1a.1/")
+  expect parse(sample(), text) fails Mistake { .. }
+}

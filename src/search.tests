@@ -1,0 +1,61 @@
+import ./samples { collection_of }
+
+// Searches the first `row_count` rows, and returns the whole matches and then those cut off.
+fn found(leaves: Str, text: Str, row_count: Size? = none) -> Text {
+  all = collection_of("ka,2\nkha,1", leaves)
+  phrase = Phrase.of_text(text) else panic("the phrase has syllables")
+  matches = find(all.rows, RowRange { first: 0, end: row_count else all.rows.size }, phrase)
+  whole = matches.whole.map(at => positions.cite(all, at))
+  (whole + matches.cut_off.map(at => "{positions.cite(all, at)}?")).join(" ")
+}
+
+test "matches whole syllables, whatever the punctuation" {
+  expect found("leaf ka:1\na.1 བཀའ་ཁ་ཀ། །ཁ་ཀ་ཁྱི།", "༄༅། །ཀ་ཁ་") == "ka:1a.1/3"
+  expect found("leaf ka:1\na.1 ཀི་ཁ།", "ཀ་ཁ") == ""
+  expect Phrase.of_text("༄༅། །") is none
+}
+
+test "finds matches that overlap" {
+  expect found("leaf ka:1\na.1 la la la so", "la la") == "ka:1a.1 ka:1a.1/2"
+}
+
+test "a match runs past its range, over a blank side and into the next volume" {
+  leaves = "leaf ka:2\na.1 x rgya\na.2 gar\nb blank\nleaf kha:1\na.1 skad du"
+  expect found(leaves, "rgya gar skad", row_count: 2) == "ka:2a.1/2"
+}
+
+test "a syllable may be broken by a line's end, but not by punctuation" {
+  expect found("leaf ka:1\na.1 x bsgru\na.2 bs pa y", "bsgrubs pa") == "ka:1a.1/2"
+  expect found("leaf ka:1\na.1 x bsgru/\na.2 bs pa y", "bsgrubs pa") == ""
+  expect found("leaf ka:1\na.1 x bsgru\na.2 /bs pa y", "bsgrubs pa") == ""
+}
+
+test "a match never bridges a gap" {
+  expect found("leaf ka:1\na blank\nb.1 x rgya\nleaf kha:1\na.1 gar", "rgya gar") == "ka:1b.1/2?"
+}
+
+type Word = ka | kha
+
+test "finds what a plain search of the words finds" (
+  lines: List<List<Word>>,
+  one: Word,
+  more: List<Word>,
+) {
+  wanted = [one] + more.first_items(2)
+  var leaves = "leaf ka:1\n", words = List<Word>(), citations = List<Text>()
+  for index, line in lines + [[]] {
+    leaves += "a.{index + 1} {line.map(word => word.name).join(" ")} /\n"
+    for at, word in line {
+      words.push(word)
+      citations.push(if at == 0 { "ka:1a.{index + 1}" } else { "ka:1a.{index + 1}/{at + 1}" })
+    }
+  }
+
+  var expected = List<Text>()
+  for at, citation in citations {
+    if words[at..].first_items(wanted.size) == wanted { expected.push(citation) }
+  }
+
+  leaves += "b.1 end"
+  expect found(leaves, wanted.map(word => word.name).join(" ")) == expected.join(" ")
+}

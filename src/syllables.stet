@@ -1,0 +1,45 @@
+// Splits a line into syllables, so that a phrase can be found however it's punctuated. This is only
+// for comparing, and nothing here is ever written out.
+import unicode
+
+pub data Syllable {
+  key: Text,    // Its letters, in one of the ways in which Unicode can encode them.
+  start: Size,  // Where a work would begin if this were its first syllable.
+  touches_line_start: Bool,
+  touches_line_end: Bool,
+}
+
+pub fn split(line: Str) -> List<Syllable> {
+  var found = List<Syllable>(), rest = line
+  loop {
+    (marks, after_marks) = unicode.split_prefix_where(rest, c => is_separator(c))
+    (letters, after) = unicode.split_prefix_where(after_marks, c => not is_separator(c))
+    if letters.is_empty() { return found }
+
+    // The marks before an opening mark close the previous passage, and the others go with this one.
+    (closing, _) = unicode.split_prefix_where(marks, c => not is_opening_mark(c))
+    found.push(Syllable {
+      key: unicode.nfd(letters),
+      start: if found.is_empty() { 0 } else { line.size - rest.size + closing.size },
+      touches_line_start: after_marks.size == line.size,
+      touches_line_end: after.is_empty(),
+    })
+
+    rest = after
+  }
+}
+
+fn is_separator(c: Char) -> Bool {
+  match c {
+    // Tsheg and shad.
+    '\u{f0b}'..='\u{f14}' | '\u{f34}' | '\u{f3b}' | '\u{f3d}' | '\u{fd2}' => true
+    '/' | '|' | '_' | ';' | '*' | '#' => true  // The same in Wylie transliteration.
+    else => c.is_space() or is_opening_mark(c) or unicode.is_default_ignorable(c)
+  }
+}
+
+// Head marks such as ༄༅, the section mark ༈ and opening brackets, and Wylie's @ and ! for them.
+fn is_opening_mark(c: Char) -> Bool {
+  c is '\u{f01}'..='\u{f0a}' | '\u{f3a}' | '\u{f3c}' | '\u{fd0}' | '\u{fd1}' | '\u{fd3}' | '\u{fd4}'
+    | '@' | '!'
+}

@@ -1,0 +1,16 @@
+fn keys(line: Str) -> List<Text> { split(line).map(syllable => syllable.key) }
+
+test "splits Tibetan and Wylie at their punctuation" {
+  expect keys("༄༅། །ཀ་ཁྱི༌ག། ང") == ["ཀ", "ཁྱི", "ག", "ང"]
+  expect keys("@#/ /g.yag pa'i//") == ["g.yag", "pa'i"]
+  expect keys(each("", "། །")).is_empty()
+}
+
+test "two encodings of one stack are the same syllable" {
+  expect keys("\u{f43}\u{f73}") == keys("\u{f42}\u{fb7}\u{f71}\u{f72}")
+}
+
+test "a head mark goes with what follows it, and a closing shad with what came before" {
+  line = "།ཀ།། ༄༅། །ཁ། །ག"
+  expect split(line).map(syllable => "{line[syllable.start..]}") == [line, "༄༅། །ཁ། །ག", "ག"]
+}
