@@ -127,3 +127,9 @@ pub fn Collection.rows_between(self, from: Place, to: Place) -> RowRange {
     end: @rows.partition_point(row => row.place.first_key() <= to.last_key()),
   }
 }
+
+// Returns the turn of the last leaf that has the same volume and number as this one.
+pub fn Collection.last_turn(self, leaf: LeafId) -> Int {
+  end = @rows.partition_point(row => row.place.leaf <= LeafId { ..leaf, turn: Int.max_value() })
+  @rows[end - 1].place.leaf.turn
+}

@@ -8,3 +8,5 @@ pub fn collection_of(listed: Str, leaves: Str) -> Collection {
   shelf = volumes.parse("volume,last_leaf\n{listed}")
   Collection(shelf, transcription.parse("f", leaves, shelf))
 }
+
+pub const contents_header = "work,chapter,title,from,to,opening,decided\n"

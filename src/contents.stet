@@ -1,0 +1,101 @@
+// The librarians' contents list, which has a row for each work and each chapter, in reading order.
+import unicode
+import ./collection { Collection, RowRange }
+import ./places { Place }
+import ./positions { Position }
+import ./problems { Mistake }
+import ./search { Phrase }
+import ./sheets
+
+pub const file = "contents.csv"
+
+pub data Entry {
+  line: Int,
+  work: Text,
+  chapter: Text?,  // This is none in the work's own row.
+  title: Text,
+  stated_range: Text,
+  range: RowRange,  // The rows in which it's said to begin.
+  opening: Text,
+  decided: Position?,  // Where a librarian has ruled that it begins.
+}
+
+pub fn Entry.name(self) -> Text {
+  if @chapter is some(chapter) { "work {@work} chapter {chapter}" } else { "work {@work}" }
+}
+
+pub fn parse(text: Str, all: Collection) -> List<Entry> {
+  var entries = List<Entry>(), outline = Outline {}
+  sheets.each_row(file, text, ["work", "title", "from", "opening"], row => {
+    work = sheets.parse_name("work", row.cell("work"))
+    chapter: Text? = match row.cell("chapter") {
+      "" => none
+      else => sheets.parse_name("chapter", row.cell("chapter"))
+    }
+
+    outline.add(work, chapter)
+    entries.push(read_entry(row, work, chapter, all))
+  })
+
+  entries
+}
+
+// The names that have been used so far.
+type Outline { work_keys: Set<Text> = Set(), work: Text? = none, chapters: Set<Text> = Set() }
+
+fn Outline.add(edit self, work: Str, chapter: Str?) {
+  name = chapter else {
+    @work = work
+    @chapters = Set()
+
+    // Works become files, and some disks can't tell D1 from d1.
+    if not @work_keys.add(unicode.name_key(work)) {
+      fail Mistake { message: "work {work} is listed twice" }
+    }
+
+    return
+  }
+
+  if @work != work {
+    fail Mistake { message: "chapter {name} has to follow the row for work {work}" }
+  }
+
+  if not @chapters.add(name) { fail Mistake { message: "chapter {name} is listed twice" } }
+}
+
+fn read_entry(row: sheets.Row, work: Str, chapter: Str?, all: Collection) -> Entry {
+  from = row.cell("from")
+  to = if row.cell("to").is_empty() { from } else { row.cell("to") }
+  stated_range: Text = if from == to { from } else { "{from} to {to}" }
+  (first, last) = (places.parse(from, all.shelf), range_end(to, all))
+  range = all.rows_between(first, last)
+  if last.last_key() < first.first_key() { fail Mistake { message: "{to} comes before {from}" } }
+  if range.first >= range.end {
+    fail Mistake { message: "{stated_range} isn't in the transcriptions" }
+  }
+
+  opening = one_line(row.cell("opening"))
+  if not opening.is_empty() and Phrase.of_text(opening) is none {
+    fail Mistake { message: "the opening has nothing but punctuation" }
+  }
+
+  ruling = row.cell("decided")
+  decided: Position? = if ruling.is_empty() { none } else { positions.parse(all, ruling) }
+  if decided is some(position) and not (range.first <= position.row < range.end) {
+    fail Mistake { message: "{ruling} is outside the range {stated_range}" }
+  }
+
+  title = one_line(row.cell("title"))
+  Entry { line: row.line, work, chapter, title, stated_range, range, opening, decided }
+}
+
+// A list that was made from the volumes themselves may not tell apart the leaves that share a
+// number. So unless a turn is stated, a range runs on to the last of them.
+fn range_end(citation: Str, all: Collection) -> Place {
+  var place = places.parse(citation, all.shelf)
+  if not citation.has('~') { place.leaf.turn = all.last_turn(place.leaf) }
+  place
+}
+
+// A line break in a cell could otherwise pass for a line of transcribed text in the output.
+fn one_line(cell: Str) -> Text { unicode.words(cell).join(" ") }

@@ -1,0 +1,58 @@
+import ./problems { BadInput }
+import ./samples { collection_of, contents_header }
+
+// Its rows are 1a.1, 1a.2, 1b, 2a.1, 2b, 2~2a.1, 2~2b and 3.
+fn sample() -> Collection {
+  collection_of("ka,3", "leaf ka:1\na.1 p q\na.2 r\nleaf ka:2\na.1 s\nleaf ka:2~2\na.1 t")
+}
+
+fn problems_in(rows: [Text]) -> List<Text> {
+  _ = parse(contents_header + rows.join("\n"), sample()) catch BadInput(bad) {
+    return bad.problems.map(problem => "{problem}".trim_prefix("contents.csv:"))
+  }
+
+  []
+}
+
+test "reads a work and a chapter" {
+  rows = "W,,\"Two\nlines\",ka:1a,,p,\nW,1,,ka:1,ka:3,,ka:1a.1/2"
+  [work, chapter] = parse(contents_header + rows, sample()) else panic("there are two rows")
+  expect (work.name(), work.title, work.opening) == ("work W", "Two lines", "p")
+  expect work.range == RowRange { first: 0, end: 2 } and work.decided is none
+  expect (chapter.name(), chapter.stated_range) == ("work W chapter 1", "ka:1 to ka:3")
+  expect chapter.decided == Position { row: 0, offset: 2 }
+}
+
+test "a range takes in all the leaves with its last number, unless it states a turn" {
+  (from, first, end) = each(("ka:2", 3, 7), ("ka:2a.1", 3, 6), ("ka:2~1", 3, 5), ("ka:2~2", 5, 7))
+  range = parse("work,title,from,opening\nW,,{from},s", sample())[0].range
+  expect (range.first, range.end) == (first, end)
+}
+
+test "reports names that clash or are out of place" {
+  rows = ["A,1", "A,", "A,1", "A,1", "a,", "A,2", "../x,"].map(names => "{names},,ka:1,,p,")
+  expect problems_in(rows) == [
+    "2: chapter 1 has to follow the row for work A",
+    "5: chapter 1 is listed twice",
+    "6: work a is listed twice",
+    "7: chapter 2 has to follow the row for work A",
+    "8: '../x' can't name a work: use letters, digits, - and _, or . after the start",
+  ]
+}
+
+test "reports ranges, openings and decisions that can't be used" {
+  expect problems_in([
+    "A,,,ka:3b,ka:3a,p,",
+    "B,,,ka:1a.3,,p,",
+    "C,,,ka:1,,། །,",
+    "D,,,ka:1,,p,ka:2a.1",
+    "E,,,ka:1,,p,ka:1a.1/3",
+  ])
+    == [
+      "2: ka:3a comes before ka:3b",
+      "3: ka:1a.3 isn't in the transcriptions",
+      "4: the opening has nothing but punctuation",
+      "5: ka:2a.1 is outside the range ka:1",
+      "6: ka:1a.1 has only 2 syllables",
+    ]
+}
