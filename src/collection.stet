@@ -31,8 +31,8 @@ fn separate_twins(edit leaves: [Leaf]) -> List<Twin> {
     first = first_with.get_or_insert(leaves[index].id, index)
     if first == index { continue }
 
-    edit turn = turns.get((leaves[index].id.volume, leaves[index].id.number))
-      else panic("every leaf's number has a last turn")
+    edit turn =
+      turns.get(leaves[index].id.numbered()) else panic("every leaf's number has a last turn")
     turn += 1
     leaves[index].id.turn = turn
     twins.push(Twin {
@@ -51,7 +51,7 @@ fn separate_twins(edit leaves: [Leaf]) -> List<Twin> {
 fn last_turns(leaves: [Leaf]) -> Map<(Size, Number), Int> {
   var turns = Map<(Size, Number), Int>()
   for leaf in leaves {
-    edit turn = turns.get_or_insert((leaf.id.volume, leaf.id.number), 1)
+    edit turn = turns.get_or_insert(leaf.id.numbered(), 1)
     turn = max(turn, leaf.id.turn)
   }
 

@@ -8,6 +8,9 @@ pub data LeafId { volume: Size, number: Number, turn: Int = 1 }
 
 pub LeafId is Ordered
 
+// What the leaves that share a number have in common.
+pub fn LeafId.numbered(self) -> (Size, Number) { (@volume, @number) }
+
 pub type Side = a | b
 
 pub type Part = whole | side(Side) | line(Side, Number)

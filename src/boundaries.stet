@@ -1,0 +1,128 @@
+// Decides where each work and chapter begins, or else why a librarian has to.
+import ./collection { Collection, RowRange }
+import ./contents { Entry }
+import ./positions { Position }
+import ./problems { Problem, fail_if_any }
+import ./search { Matches, Phrase }
+
+pub type Doubt =
+  | no_opening
+  | not_found
+  | several_matches
+  | text_missing  // The one match may not be the only one.
+  | leaf_order_guessed
+  | out_of_order(rival: Size)  // The one match contradicts the entry at that index.
+
+pub type Start = decided(Position) | found(Position) | undecided(Doubt)
+
+pub data Boundary { entry: Entry, matches: Matches, start: Start }
+
+// Where an entry may begin. That's one point if it's settled, and otherwise anywhere from
+// `earliest` until just before `latest`.
+pub data Window { earliest: Position, latest: Position }
+
+pub fn Boundary.window(self) -> Window {
+  match @start {
+    :decided(at) | :found(at) => Window { earliest: at, latest: at }
+    :undecided(_) => Window {
+      earliest: Position { row: @entry.range.first },
+      latest: Position { row: @entry.range.end },
+    }
+  }
+}
+
+// Fails if the list contradicts itself, wherever its phrases may be.
+pub fn locate(all: Collection, entries: [Entry]) -> List<Boundary> {
+  check_listed_order(all, entries)
+  var boundaries = entries.map(entry => examine(all, entry))
+  for index, rival in find_rivals(all, boundaries) {
+    if rival is some(other) and boundaries[index].start is :found(_) {
+      boundaries[index].start = :undecided(:out_of_order(other))
+    }
+  }
+
+  boundaries
+}
+
+fn check_listed_order(all: Collection, entries: [Entry]) {
+  var found = List<Problem>()
+  for index, rival in find_rivals(all, entries.map(entry => as_listed(entry))) {
+    if rival is some(earlier) and earlier < index {
+      found.push(Problem {
+        file: contents.file,
+        line: entries[index].line,
+        message: "{entries[index].name()} is listed after {entries[earlier].name()}, "
+          + "but can't begin after it",
+      })
+    }
+  }
+
+  fail_if_any(found)
+}
+
+// All that's known before searching.
+fn as_listed(entry: Entry) -> Boundary {
+  start: Start = if entry.decided is some(at) { :decided(at) } else { :undecided(:no_opening) }
+  Boundary { entry, matches: Matches {}, start }
+}
+
+fn examine(all: Collection, entry: Entry) -> Boundary {
+  if entry.decided is not none { return as_listed(entry) }
+  phrase = Phrase.of_text(entry.opening) else return as_listed(entry)
+  matches = search.find(all.rows, entry.range, phrase)
+  has_gap = all.rows[entry.range.first..entry.range.end].any(row => row.content is :gap)
+  Boundary { entry, matches, start: judge(matches, has_gap, has_twins(all, entry.range)) }
+}
+
+fn judge(matches: Matches, has_gap: Bool, is_order_guessed: Bool) -> Start {
+  if matches.whole.size > 1 { return :undecided(:several_matches) }
+  only = matches.whole.first() else return :undecided(:not_found)
+  if has_gap or not matches.cut_off.is_empty() { return :undecided(:text_missing) }
+  if is_order_guessed { return :undecided(:leaf_order_guessed) }
+  :found(only)
+}
+
+fn has_twins(all: Collection, range: RowRange) -> Bool {
+  (first, last) = (all.rows[range.first].place.leaf, all.rows[range.end - 1].place.leaf)
+  all.twins.any(twin => first.numbered() <= twin.id.numbered() <= last.numbered())
+}
+
+// Returns, for each boundary, another with which it can't be in the listed order, if there is one.
+fn find_rivals(all: Collection, boundaries: [Boundary]) -> List<Size?> {
+  windows = boundaries.map(boundary => boundary.window())
+  floors = earliest_starts(windows)
+  var rivals: List<Size?> = List.filled(windows.size, none)
+  for later, window in windows {
+    for earlier in reverse 0..later {
+      if floors[earlier] < window.latest { break }  // Nothing from here back can be too late.
+      if windows[earlier].earliest < window.latest { continue }
+      if windows[earlier].earliest == window.earliest
+          and may_coincide(all, boundaries, earlier, later) {
+        continue
+      }
+
+      rivals[earlier] = rivals[earlier] else later
+      rivals[later] = rivals[later] else earlier
+    }
+  }
+
+  rivals
+}
+
+// A work may open with its first chapter, and several short works may have been on one lost leaf.
+fn may_coincide(all: Collection, boundaries: [Boundary], earlier: Size, later: Size) -> Bool {
+  is_first_chapter = later == earlier + 1
+    and boundaries[earlier].entry.chapter is none
+    and boundaries[later].entry.chapter is not none
+  is_first_chapter or all.rows[boundaries[later].window().earliest.row].content is :gap
+}
+
+// Returns how early each entry can begin, given that it can't begin before those listed above it.
+pub fn earliest_starts(windows: [Window]) -> List<Position> {
+  var floors = windows.map(window => window.earliest)
+  for index in 1..floors.size {
+    if floors[index] < floors[index - 1] { floors[index] = floors[index - 1] }
+  }
+
+  floors
+}

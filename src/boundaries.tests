@@ -1,0 +1,77 @@
+import ./problems { BadInput }
+import ./samples { collection_of, contents_header }
+
+// Leaf 2 is missing, and two leaves are headed 4.
+const leaves = """
+  leaf ka:1
+  a.1 om one two
+  a.2 om three four
+  b.1 five om
+  leaf ka:3
+  a.1 six seven
+  b blank
+  leaf ka:4
+  a.1 eight
+  b blank
+  leaf ka:4
+  a.1 nine
+  b blank
+  """
+
+// Each row has a work, a chapter, a title, a range's two ends, an opening and a decision.
+fn starts(rows: [Text]) -> List<Text> {
+  all = collection_of("ka,4", leaves)
+  entries = contents.parse(contents_header + rows.join("\n"), all)
+  locate(all, entries).map(boundary => match boundary.start {
+    :decided(at) => "decided {positions.cite(all, at)}"
+    :found(at) => positions.cite(all, at)
+    :undecided(:out_of_order(rival)) => "against {entries[rival].work}"
+    :undecided(doubt) => "{doubt}"
+  })
+}
+
+test "one match in the range settles a boundary, whatever is outside it" {
+  expect starts(["A,,,ka:1a.1,,om,", "B,,,ka:1,,four five,"]) == ["ka:1a.1", "ka:1a.2/3"]
+}
+
+test "several matches are left to a librarian, even if the next work leaves room for only one" {
+  expect starts(["A,,,ka:1a,,om,", "B,,,ka:1a,,two,"]) == ["several_matches", "ka:1a.1/3"]
+}
+
+test "a decision settles a boundary, wherever the phrase is" {
+  expect starts(["A,,,ka:1a,,om,ka:1a.2/2"]) == ["decided ka:1a.2/2"]
+}
+
+test "each other doubt leaves a boundary undecided" {
+  expect starts(["A,,,ka:1a,,,"]) == ["no_opening"]
+  expect starts(["A,,,ka:1a,,five,"]) == ["not_found"]
+  expect starts(["A,,,ka:2,ka:3,six,"]) == ["text_missing"]
+  expect starts(["A,,,ka:1,,om three,"]) == ["text_missing"]  // The last om runs into leaf 2.
+  expect starts(["A,,,ka:4,,nine,"]) == ["leaf_order_guessed"]
+}
+
+test "matches that are out of order or at one point are all in doubt, but a decision stands" {
+  expect starts(["A,,,ka:1,,four,", "B,,,ka:1,,one,", "C,,,ka:1,,two,", "D,,,ka:1,,five,"])
+    == ["against B", "against A", "against A", "ka:1b.1"]
+  expect starts(["A,,,ka:1,,one,", "B,,,ka:1,,one,"]) == ["against B", "against A"]
+  expect starts(["A,,,ka:1,,,ka:1a.2", "B,,,ka:1,,one,"]) == ["decided ka:1a.2", "against A"]
+  expect starts(["A,,,ka:1,,five,", "B,,,ka:1a,,,"]) == ["against B", "no_opening"]
+}
+
+test "only a work and its first chapter, or works on a lost leaf, may begin together" {
+  expect starts(["A,,,ka:1,,one,", "A,1,,ka:1,,one,"]) == ["ka:1a.1/2", "ka:1a.1/2"]
+  expect starts(["A,,,ka:2,,,ka:2a.1", "B,,,ka:2,,,ka:2b.1"]) == ["decided ka:2", "decided ka:2"]
+  expect starts(["A,,,ka:1a.1,,om,", "A,1,,ka:1,,two,", "A,2,,ka:1,,two,"])
+    == ["ka:1a.1", "against A", "against A"]
+}
+
+test "a list that contradicts itself is refused" {
+  rows = each(
+    ("A,,,ka:3,,six,", "B,,,ka:1,ka:2,one,"),
+    ("A,,,ka:1,,,ka:1a.2", "B,,,ka:1,,,ka:1a.2"),
+    ("A,,,ka:1,,,ka:1a.2", "B,,,ka:1a.1,,one,"),
+  )
+
+  reported = starts([rows.0, rows.1]) catch BadInput(bad) { bad.problems.map(each => "{each}") }
+  expect reported == ["contents.csv:3: work B is listed after work A, but can't begin after it"]
+}
