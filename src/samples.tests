@@ -1,5 +1,7 @@
 // Builds small collections for the tests of other modules.
 import ./collection { Collection }
+import ./contents
+import ./edition { Edition }
 import ./transcription
 import ./volumes
 
@@ -10,3 +12,10 @@ pub fn collection_of(listed: Str, leaves: Str) -> Collection {
 }
 
 pub const contents_header = "work,chapter,title,from,to,opening,decided\n"
+
+// `rows` are those of contents.csv.
+pub fn edition_of(listed: Str, leaves: Str, rows: [Text]) -> Edition {
+  all = collection_of(listed, leaves)
+  entries = contents.parse(contents_header + rows.join("\n"), all)
+  Edition(all, entries)
+}

@@ -1,0 +1,34 @@
+// The collection as it's remodeled, before it's written out.
+import ./boundaries { Boundary }
+import ./collection { Collection }
+import ./contents { Entry }
+import ./passages { Passage }
+import ./positions
+import ./sections { Section }
+
+pub data Edition {
+  all: Collection,
+  boundaries: List<Boundary>,
+  sections: List<Section>,
+  passages: List<List<Passage>>,  // Those of each section.
+}
+
+pub fn Edition.new(take all: Collection, entries: [Entry]) -> Edition {
+  located = boundaries.locate(all, entries)
+  divided = sections.divide(located.map(boundary => boundary.window()))
+  parts = passages.cut(all.rows, divided[1..].map(section => section.start))
+  Edition { all, boundaries: located, sections: divided, passages: parts }
+}
+
+// Returns the work that a section belongs to however its boundaries are decided, if there is one.
+pub fn Edition.sure_work(self, section: Section) -> Str? {
+  if section.begun == 0 { return none }
+  work = @boundaries[section.begun - 1].entry.work
+  if work == @boundaries[section.maybe_begun - 1].entry.work { work } else { none }
+}
+
+// Cites the first and last of some passages.
+pub fn Edition.extent(self, part: [Passage]) -> Text {
+  first = positions.cite(@all, part[0].start)
+  if part.size == 1 { first } else { "{first} to {@all.cite(part[part.size - 1].place)}" }
+}

@@ -1,0 +1,56 @@
+// These tests run the real main on a simulated machine.
+import server/scenarios {
+  CommandResult, check_all_or_nothing, read_file, remove_file, run_command, write_file,
+}
+
+fn with_collection(scene: fn()) {
+  scenarios.run(
+    main,
+    autostart: false,
+    files: [
+      ("in/volumes.csv", "volume,last_leaf\nka,2\n"),
+      ("in/contents.csv", "work,title,from,opening\nA,,ka:1a,ཀ\nB,,ka:1,ག\n"),
+      ("in/leaves/a.txt", "leaf ka:2\na.1 ང་ག\nb blank\n"),
+      ("in/leaves/box/b.TXT", "leaf ka:1\na.1 ཀ་ཁ། ༄༅། །ག\nb blank\n"),
+      ("in/leaves/box/.DS_Store", "junk"),
+    ],
+    scene,
+  )
+}
+
+test "remodels a folder of leaves" with scenarios {
+  with_collection(() => {
+    expect run_command("in out") == CommandResult { stdout: "Wrote 2 works.\n" }
+    expect read_file("out/works/A.txt") == "# A\n\n[ka:1a.1] ཀ་ཁ། \n"
+    expect read_file("out/works/B.txt")
+      == "# B\n\n[ka:1a.1/3] ༄༅། །ག\n[ka:1b blank]\n[ka:2a.1] ང་ག\n[ka:2b blank]\n"
+  })
+}
+
+test "reports the mistakes in every file, and writes nothing" with scenarios {
+  with_collection(() => {
+    write_file("in/leaves/a.txt", "leaf ka:2\nང\n")
+    write_file("in/leaves/c.doc", [0xff, 0xfe])
+    expect run_command("in out") == CommandResult {
+      exit_code: 2,
+      stderr: "folios: leaves/a.txt:2: 'ང' isn't a side or a line, such as a or b.3\n"
+        + "folios: leaves/c.doc: this isn't UTF-8 text\n",
+    }
+
+    expect read_file("out/unassigned.txt") is none
+  })
+}
+
+test "reports a list that isn't there" with scenarios {
+  with_collection(() => {
+    remove_file("in/contents.csv")
+    expect run_command("in out") == CommandResult {
+      exit_code: 2,
+      stderr: "folios: \"in/contents.csv\": no such file or folder\n",
+    }
+  })
+}
+
+test "whatever fails, the library is whole or absent" with scenarios {
+  with_collection(() => check_all_or_nothing("in out"))
+}

@@ -1,0 +1,78 @@
+import ./samples { edition_of }
+
+const leaves = """
+  leaf ka:1
+  a.1 title
+  b.1 one om two om three
+  b.2 four [five]
+  leaf kha:1
+  a.1 six seven
+  b blank
+  """
+
+fn texts_for(rows: [Text]) -> Texts { write(edition_of("ka,2\nkha,1", leaves, rows)) }
+
+test "a work begins midline, has chapters and a gap, and ends in another volume" {
+  texts = texts_for([
+    "A,,First,ka:1b,,one,",
+    "B,,Second,ka:1b,,three,",
+    "B,i,,ka:1b,,four,",
+    "B,ii,End,kha:1,,seven,",
+  ])
+
+  expect texts.works.get("A") == "# A First\n\n[ka:1b.1] one om two om \n"
+  expect texts.works.get("B") == """
+    # B Second
+
+    [ka:1b.1/5] three
+
+    ## i
+    [ka:1b.2] four [five]
+    [ka:2 gap]
+    [kha:1a.1] six\u{20}
+
+    ## ii End
+    [kha:1a.1/2] seven
+    [kha:1b blank]
+
+    """
+  expect texts.unassigned
+    == "# Text that isn't in any work\n\n? What follows comes before the first work\n[ka:1a.1] title\n"
+}
+
+test "text that two works may own is in neither, and both point to it" {
+  texts = texts_for(["A,,,ka:1a,,title,", "B,,,ka:1b.1,,om,"])
+  pointer = "\n? Undecided: part of this work may be in unassigned.txt, at ka:1b.1\n"
+  expect texts.works.get("A") == "# A\n\n[ka:1a.1] title\n{pointer}"
+  expect texts.works.get("B")?.starts_with("# B\n{pointer}\n[ka:1b.2] four") == true
+  expect texts.unassigned == """
+    # Text that isn't in any work
+
+    ? Undecided: what follows belongs to work A, or to work B
+    [ka:1b.1] one om two om three
+
+    """
+}
+
+test "text that two chapters may own stays in their work" {
+  texts =
+    texts_for(["A,,,ka:1a,,title,", "A,1,,ka:1a,,title,", "A,2,,ka:1b.1,,om,", "B,,,ka:1b,,four,"])
+  expect texts.works.get("A") == """
+    # A
+
+    ## 1
+    [ka:1a.1] title
+
+    ? Undecided: what follows belongs to work A chapter 1, or to work A chapter 2
+    [ka:1b.1] one om two om three
+
+    ## 2
+
+    """
+}
+
+test "a lost leaf on which a work begins is a gap in the work before it too" {
+  texts = texts_for(["A,,,ka:1b,,four,", "B,,,ka:2,,,ka:2a.4"])
+  expect texts.works.get("A") == "# A\n\n[ka:1b.2] four [five]\n[ka:2 gap]\n"
+  expect texts.works.get("B") == "# B\n\n[ka:2 gap]\n[kha:1a.1] six seven\n[kha:1b blank]\n"
+}
