@@ -2,6 +2,7 @@
 import ./boundaries { Boundary }
 import ./collection { Collection }
 import ./contents { Entry }
+import ./margins { Margins }
 import ./passages { Passage }
 import ./positions
 import ./sections { Section }
@@ -11,13 +12,15 @@ pub data Edition {
   boundaries: List<Boundary>,
   sections: List<Section>,
   passages: List<List<Passage>>,  // Those of each section.
+  margins: Margins,
 }
 
 pub fn Edition.new(take all: Collection, entries: [Entry]) -> Edition {
   located = boundaries.locate(all, entries)
   divided = sections.divide(located.map(boundary => boundary.window()))
   parts = passages.cut(all.rows, divided[1..].map(section => section.start))
-  Edition { all, boundaries: located, sections: divided, passages: parts }
+  notes = margins.attach(all, divided)
+  Edition { all, boundaries: located, sections: divided, passages: parts, margins: notes }
 }
 
 // Returns the work that a section belongs to however its boundaries are decided, if there is one.

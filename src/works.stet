@@ -1,6 +1,8 @@
 // Writes out the works. Each line of transcribed text follows a reference in brackets and a space,
 // and no other line starts with a bracket, so the text never needs escaping.
+import ./collection { Collection, Note }
 import ./edition { Edition }
+import ./margins { Anchor }
 import ./positions
 import ./sections { Section }
 
@@ -83,7 +85,15 @@ fn lines(edition: Edition, section: Size) -> Text {
       :blank => "[{reference} blank]\n"
       :gap => "[{reference} gap]\n"
     }
+
+    if edition.margins.attached.get(Anchor { section, row: passage.start.row }) is some(notes) {
+      for note in notes { written += note_line(edition.all, note) }
+    }
   }
 
   written
+}
+
+pub fn note_line(all: Collection, note: Note) -> Text {
+  "[{all.cite(note.beside)} note] {note.text}\n"
 }

@@ -76,3 +76,10 @@ test "a lost leaf on which a work begins is a gap in the work before it too" {
   expect texts.works.get("A") == "# A\n\n[ka:1b.2] four [five]\n[ka:2 gap]\n"
   expect texts.works.get("B") == "# B\n\n[ka:2 gap]\n[kha:1a.1] six seven\n[kha:1b blank]\n"
 }
+
+test "a note follows its own part of a divided line" {
+  noted = "leaf ka:1\na.1 one two\nb blank\nnote a \{two} x\nnote a.1 \{one} y\nnote a.1 z"
+  texts = write(edition_of("ka,1", noted, ["A,,,ka:1,,one,", "B,,,ka:1,,two,"]))
+  expect texts.works.get("A") == "# A\n\n[ka:1a.1] one \n[ka:1a.1 note] \{one} y\n"
+  expect texts.works.get("B") == "# B\n\n[ka:1a.1/2] two\n[ka:1a note] \{two} x\n[ka:1b blank]\n"
+}

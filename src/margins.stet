@@ -1,0 +1,60 @@
+// Attaches marginal notes to the passages that they're about. A note may begin by quoting, in
+// braces, the words that its mark stands on.
+import ./collection { Collection, Note }
+import ./positions { Position }
+import ./search { Phrase }
+import ./sections { Section, holding }
+
+pub table Obstacle | message: Str {
+  no_line          | "It names only a side, and quotes no words."
+  line_absent      | "Its line isn't in the transcription."
+  line_divided     | "A boundary divides its line, and it quotes no words."
+  words_absent     | "The words that it quotes aren't there."
+  words_repeated   | "The words that it quotes are there more than once."
+}
+
+// Identifies a passage, since a section has at most one from each row.
+pub data Anchor { section: Size, row: Size }
+
+pub data LooseNote { note: Note, obstacle: Obstacle }
+
+pub data Margins { attached: Map<Anchor, List<Note>> = Map(), loose: List<LooseNote> = [] }
+
+pub fn attach(all: Collection, divided: [Section]) -> Margins {
+  var margins = Margins {}
+  for note in all.notes {
+    anchor = find_anchor(all, divided, note) catch obstacle {
+      margins.loose.push(LooseNote { note, obstacle })
+      continue
+    }
+
+    margins.attached.get_or_insert(anchor, []).push(note)
+  }
+
+  margins
+}
+
+fn find_anchor(all: Collection, divided: [Section], note: Note) -> Anchor {
+  range = all.rows_between(note.beside, note.beside)
+  if quoted_words(note.text) is some(phrase) {
+    matches = search.find(all.rows, range, phrase).whole
+    if matches.size > 1 { fail Obstacle.words_repeated }
+    only = matches.first() else fail Obstacle.words_absent
+    return Anchor { section: holding(divided, only), row: only.row }
+  }
+
+  if note.beside.part is not :line(_, _) { fail Obstacle.no_line }
+  [line] = all.rows[range.first..range.end] else fail Obstacle.line_absent
+  :text(text) = line.content else fail Obstacle.line_absent
+  section = holding(divided, Position { row: range.first })
+  if section != holding(divided, Position { row: range.first, offset: text.size }) {
+    fail Obstacle.line_divided
+  }
+
+  Anchor { section, row: range.first }
+}
+
+fn quoted_words(note: Str) -> Phrase? {
+  (words, some(_)) = (try note.trim_start().strip_prefix("\{")).cut('}') else return none
+  Phrase.of_text(words)
+}

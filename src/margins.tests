@@ -1,0 +1,24 @@
+import ./samples { edition_of }
+
+// Work A is section 1, and work B, which begins at "three", is section 2.
+fn placed(note: Str) -> Text {
+  leaves = "leaf ka:1\na.1 one om\na.2 two om three\na.4 four\nb blank\nnote {note}"
+  edition = edition_of("ka,1", leaves, ["A,,,ka:1a.1,,one,", "B,,,ka:1a.2,,three,"])
+  attached = edition.margins.attached.keys().map(at => "section {at.section} row {at.row}")
+  (attached + edition.margins.loose.map(loose => "{loose.obstacle.name}")).join(" and ")
+}
+
+test "a note goes with its line, or with the words that it quotes" {
+  expect placed("a.1 gloss") == "section 1 row 0"
+  expect placed(`a.4 {unclosed`) == "section 2 row 3"
+  expect placed(`a.2 {om} gloss`) == "section 1 row 1"
+  expect placed(`a {three} gloss`) == "section 2 row 1"
+}
+
+test "a note is never attached by a guess" {
+  expect placed("a gloss") == "no_line"
+  expect placed(each("a.3 gloss", "a.5 gloss", "b.1 gloss")) == "line_absent"
+  expect placed("a.2 gloss") == "line_divided"
+  expect placed(`a.1 {two} gloss`) == "words_absent"
+  expect placed(`a {om} gloss`) == "words_repeated"
+}
