@@ -3,6 +3,7 @@ import io
 import ./input
 import ./output
 import ./problems { BadInput }
+import ./review
 import ./works
 
 // Remodels leaf-by-leaf transcriptions of Tibetan volumes into works and chapters.
@@ -15,6 +16,7 @@ Options is cli.Cli { collection as "COLLECTION", library as "LIBRARY" }
 
 table Outcome | code: u8 {
   finished    | 0
+  to_review   | 1
   bad_input   | 2
   not_saved   | 3
 }
@@ -35,13 +37,16 @@ fn remodel(options: Options) -> Outcome {
   }
 
   texts = works.write(edition)
-  output.save(options.library.path(), texts) catch e {
+  output.save(options.library.path(), texts, review.write(edition)) catch e {
     complain("couldn't save the library: {e}")
     return :not_saved
   }
 
   Console.print("Wrote {texts.works.size.with_noun("work", "works")}.")
-  :finished
+  Console.print(review.summary(edition).trim_end())
+  if not review.is_needed(edition) { return :finished }
+  Console.print("A librarian should read {review.file} in the library.")
+  :to_review
 }
 
 fn complain(message: Str) { io.print_error("folios: {message}") }

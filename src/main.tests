@@ -20,10 +20,27 @@ fn with_collection(scene: fn()) {
 
 test "remodels a folder of leaves" with scenarios {
   with_collection(() => {
-    expect run_command("in out") == CommandResult { stdout: "Wrote 2 works.\n" }
+    expect run_command("in out") == CommandResult {
+      stdout: "Wrote 2 works.\nBoundaries to decide: 0\nLeaves in a guessed order: 0\n"
+        + "Notes not attached: 0\nGaps: 0\n",
+    }
+
     expect read_file("out/works/A.txt") == "# A\n\n[ka:1a.1] ཀ་ཁ། \n"
     expect read_file("out/works/B.txt")
       == "# B\n\n[ka:1a.1/3] ༄༅། །ག\n[ka:1b blank]\n[ka:2a.1] ང་ག\n[ka:2b blank]\n"
+  })
+}
+
+test "a place from the review settles a boundary" with scenarios {
+  with_collection(() => {
+    listed = "work,title,from,to,opening,decided\nA,,ka:1a,,ཀ,\nB,,ka:1,ka:2,ག,"
+    write_file("in/contents.csv", listed)
+    expect run_command("in first").exit_code == 1
+    expect read_file("first/review.txt")?.contains("    ka:2a.1/2  ང་>>ག\n") == true
+
+    write_file("in/contents.csv", "{listed}ka:2a.1/2")
+    expect run_command("in second").exit_code == 0
+    expect read_file("second/works/B.txt") == "# B\n\n[ka:2a.1/2] ག\n[ka:2b blank]\n"
   })
 }
 

@@ -1,0 +1,116 @@
+// Lists what a librarian should look at.
+import ./boundaries { Boundary, Doubt }
+import ./collection { Collection, Twin }
+import ./contents
+import ./edition { Edition }
+import ./places { Place }
+import ./positions { Position }
+import ./syllables
+import ./works
+
+pub const file = "review.txt"
+
+// Whether there's a question that a librarian can answer. A gap isn't one.
+pub fn is_needed(edition: Edition) -> Bool {
+  edition.boundaries.any(boundary => boundary.start is :undecided(_))
+    or not edition.margins.loose.is_empty()
+    or not edition.all.twins.is_empty()
+}
+
+type Topic { title: Text, advice: Text, items: List<Text> }
+
+fn topics(edition: Edition) -> List<Topic> {
+  all = edition.all
+  [
+    Topic {
+      title: "Boundaries to decide",
+      advice: "To decide one, put a place in the column 'decided' of its row, and run again.",
+      items: edition.boundaries.filter_map(boundary => boundary_item(edition, boundary)),
+    },
+    Topic {
+      title: "Leaves in a guessed order",
+      advice: "To settle the order, head the second leaf with ~2 after its number, and so on.",
+      items: all.twins.map(twin => twin_item(all, twin)),
+    },
+    Topic {
+      title: "Notes not attached",
+      advice: "To attach one, begin it with the words that it's about, in \{braces}.",
+      items: edition.margins.loose.map(
+        loose => "{works.note_line(all, loose.note)}  {loose.obstacle.message}\n"
+      ),
+    },
+    Topic { title: "Gaps", advice: "These aren't in the transcriptions.", items: gap_items(all) },
+  ]
+}
+
+// Returns a line for each topic, with its count.
+pub fn summary(edition: Edition) -> Text {
+  topics(edition).map(topic => "{topic.title}: {topic.items.size}\n").join("")
+}
+
+pub fn write(edition: Edition) -> Text {
+  var text = "# Review\n"
+  for topic in topics(edition) {
+    text += "\n## {topic.title}: {topic.items.size}\n"
+    if not topic.items.is_empty() { text += "{topic.advice}\n\n{topic.items.join("\n")}" }
+  }
+
+  text
+}
+
+fn boundary_item(edition: Edition, boundary: Boundary) -> Text? {
+  :undecided(doubt) = boundary.start else return none
+  entry = boundary.entry
+  var item = "{contents.file}:{entry.line}: {entry.name()}, which begins in {entry.stated_range}\n"
+  if not entry.title.is_empty() { item += "  Title: {entry.title}\n" }
+  if not entry.opening.is_empty() { item += "  Opening: {entry.opening}\n" }
+  item += "  {explain(edition, doubt)}\n"
+  for at in boundary.matches.whole { item += "    {in_context(edition.all, at)}\n" }
+  for at in boundary.matches.cut_off {
+    item += "    {in_context(edition.all, at)} (cut off by a gap)\n"
+  }
+
+  item
+}
+
+fn explain(edition: Edition, doubt: Doubt) -> Text {
+  match doubt {
+    :no_opening => "No opening is given."
+    :not_found => "The opening isn't found in the range."
+    :several_matches => "The opening matches several places."
+    :text_missing => "The opening matches once, but may also have been in text that's missing."
+    :leaf_order_guessed => "The opening matches once, but the order of the leaves here is a guess."
+    :out_of_order(rival) => "The opening matches once, but that's out of order with {edition.boundaries[rival].entry.name()}."
+  }
+}
+
+const syllables_before = 4
+const syllables_after = 8
+
+// Cites a match, and quotes its line around it, with a mark where the boundary would fall.
+fn in_context(all: Collection, at: Position) -> Text {
+  :text(line) = all.rows[at.row].content else panic("a match is in a transcribed line")
+  starts = syllables.split(line).map(syllable => syllable.start)
+  index = starts.count(start => start < at.offset)
+  from = starts[max(index - syllables_before, 0)]
+  to = starts.get(index + syllables_after) else line.size
+  "{positions.cite(all, at)}  {line[from..at.offset]}>>{line[at.offset..to]}"
+}
+
+fn twin_item(all: Collection, twin: Twin) -> Text {
+  (cited, first) = (all.cite(Place { leaf: twin.id }), all.cite(Place { leaf: twin.first_id }))
+  item = "{first} heads both {twin.first_source} and {twin.source}, which is cited as {cited}\n"
+  if twin.is_copy {
+    "{item}  Their lines are the same, so one may be a stray copy.\n"
+  } else {
+    item
+  }
+}
+
+fn gap_items(all: Collection) -> List<Text> {
+  all.rows.chunks_by(row => row.content is :gap).filter_map(run => {
+    if run[0].content is not :gap { return none }
+    first = all.cite(run[0].place)
+    if run.size == 1 { "{first}\n" } else { "{first} to {all.cite(run[run.size - 1].place)}\n" }
+  })
+}

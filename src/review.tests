@@ -1,0 +1,65 @@
+import ./samples { edition_of }
+
+test "lists each kind of question, and the gaps" {
+  leaves = """
+    leaf ka:1
+    a.1 a b c d e om f g h i j k l m om
+    b blank
+    note a gloss
+    leaf ka:4
+    a.1 end
+    b blank
+    leaf ka:4
+    a.1 end
+    b blank
+    """
+  edition = edition_of("ka,4", leaves, ["A,,First,ka:1,,om f,", "B,,,ka:4,,nowhere,"])
+  expect is_needed(edition)
+  expect write(edition) == """
+    # Review
+
+    ## Boundaries to decide: 2
+    To decide one, put a place in the column 'decided' of its row, and run again.
+
+    contents.csv:2: work A, which begins in ka:1
+      Title: First
+      Opening: om f
+      The opening matches once, but may also have been in text that's missing.
+        ka:1a.1/6  b c d e >>om f g h i j k l\u{20}
+        ka:1a.1/15  j k l m >>om (cut off by a gap)
+
+    contents.csv:3: work B, which begins in ka:4
+      Opening: nowhere
+      The opening isn't found in the range.
+
+    ## Leaves in a guessed order: 1
+    To settle the order, head the second leaf with ~2 after its number, and so on.
+
+    ka:4 heads both f:5 and f:8, which is cited as ka:4~2
+      Their lines are the same, so one may be a stray copy.
+
+    ## Notes not attached: 1
+    To attach one, begin it with the words that it's about, in \{braces}.
+
+    [ka:1a note] gloss
+      It names only a side, and quotes no words.
+
+    ## Gaps: 1
+    These aren't in the transcriptions.
+
+    ka:2 to ka:3
+
+    """
+}
+
+test "any one question calls for a review, but a gap doesn't" {
+  (more, opening, needed) = each(
+    ("", "x", false),
+    ("", "y", true),
+    ("note a n", "x", true),
+    ("leaf ka:2\nleaf ka:2", "x", true),
+  )
+
+  edition = edition_of("ka,2", "leaf ka:1\na.1 x\n{more}", ["A,,,ka:1a,,{opening},"])
+  expect is_needed(edition) == needed
+}
