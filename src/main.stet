@@ -10,6 +10,7 @@ import ./works
 data Options {
   collection: cli.File,  // the folder that has volumes.csv, contents.csv and leaves/
   library: cli.File,     // the folder to create
+  replace: Bool,         // replace an earlier library there, and lose any edits to it
 }
 
 Options is cli.Cli { collection as "COLLECTION", library as "LIBRARY" }
@@ -27,7 +28,17 @@ fn main() -> u8 {
 }
 
 fn remodel(options: Options) -> Outcome {
-  edition = input.load(options.collection.path()) catch e {
+  (collection, library) = (options.collection.path(), options.library.path())
+  output.check_destination(library, collection, options.replace) catch e {
+    match e {
+      output.Refusal(refusal) => complain(refusal.message)
+      io.Error(unread) => complain("{unread}")
+    }
+
+    return :not_saved
+  }
+
+  edition = input.load(collection) catch e {
     match e {
       BadInput(bad) => for problem in bad.problems { complain("{problem}") }
       io.Error(unread) => complain("{unread}")
@@ -37,7 +48,7 @@ fn remodel(options: Options) -> Outcome {
   }
 
   texts = works.write(edition)
-  output.save(options.library.path(), texts, review.write(edition)) catch e {
+  output.save(library, texts, review.write(edition), options.replace) catch e {
     complain("couldn't save the library: {e}")
     return :not_saved
   }

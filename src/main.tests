@@ -1,6 +1,7 @@
 // These tests run the real main on a simulated machine.
 import server/scenarios {
-  CommandResult, check_all_or_nothing, read_file, remove_file, run_command, write_file,
+  CommandResult, check_all_or_nothing, check_concurrent, read_file, remove_file, run_command,
+  write_file,
 }
 
 fn with_collection(scene: fn()) {
@@ -70,4 +71,53 @@ test "reports a list that isn't there" with scenarios {
 
 test "whatever fails, the library is whole or absent" with scenarios {
   with_collection(() => check_all_or_nothing("in out"))
+}
+
+// Leaves a library in out/, and then drops work B from the contents list.
+fn make_earlier_library() {
+  expect run_command("in out").exit_code == 0
+  write_file("in/contents.csv", "work,title,from,opening\nA,,ka:1a,ཀ\n")
+}
+
+test "an earlier library is replaced only on request, and nothing of it is left" with scenarios {
+  with_collection(() => {
+    make_earlier_library()
+    expect run_command("in out")
+      == CommandResult { exit_code: 3, stderr: "folios: {output.Refusal.not_empty.message}\n" }
+
+    expect read_file("out/works/B.txt") is not none
+    expect run_command("in out --replace").exit_code == 0
+    expect read_file("out/works/B.txt") is none
+  })
+}
+
+test "never replaces the collection, or a folder that has anything else in it" with scenarios {
+  (library, refusal) = each(
+    ("in", output.Refusal.overlaps),
+    ("in/leaves/new", output.Refusal.overlaps),
+    (".", output.Refusal.overlaps),
+    ("out", output.Refusal.not_a_library),
+  )
+
+  with_collection(() => {
+    make_earlier_library()
+    write_file("out/.git/HEAD", "mine")
+    expect run_command("in {library} --replace")
+      == CommandResult { exit_code: 3, stderr: "folios: {refusal.message}\n" }
+    expect read_file("out/.git/HEAD") == "mine" and read_file("in/leaves/a.txt") is not none
+  })
+}
+
+test "whatever fails, a replaced library is the old one or the new one" with scenarios {
+  with_collection(() => {
+    make_earlier_library()
+    check_all_or_nothing("in out --replace")
+  })
+}
+
+test "two runs at once leave one whole library" with scenarios {
+  with_collection(() => {
+    make_earlier_library()
+    check_concurrent("in out --replace", "in out --replace", busy: ["busy"])
+  })
 }
