@@ -1,0 +1,3 @@
+volume,last_leaf
+ka,3
+kha,2
