@@ -1,0 +1,94 @@
+// Generates untidy collections, and reads what's written as a stranger would, by its references.
+import ./review
+import ./samples { edition_of }
+import ./works
+
+// These are few, so that openings repeat. Some look like the output's own marks.
+table Scrap | text: Str {
+  om        | "ཨོཾ་"
+  ka        | "ཀ་"
+  stacked   | "\u{f43}\u{f73}"
+  head      | "༄༅། །"
+  space     | " "
+  bracket   | "[ka:1 gap] "
+  quote     | "\{ཀ}"
+  control   | "\r\t\u{0}"
+}
+
+type Small = Int where 1 <= it <= 4
+type Sheet { number: Small, lines: List<List<Scrap>>, notes: List<(Small, List<Scrap>)> }
+type Listed { is_chapter: Bool, skip: Bool, is_wide: Bool, opens_with_om: Bool }
+
+fn spell(scraps: [Scrap]) -> Text { scraps.map(scrap => scrap.text).join("") }
+
+// What the output should hold, by reference.
+type Expected { texts: Map<Text, Text> = Map(), notes: List<Text> = [] }
+
+fn transcribe(sheets: [Sheet], edit expected: Expected) -> Text {
+  var file = ""
+  for index, sheet in sheets {
+    turn = sheets[..=index].count(other => other.number == sheet.number)
+    leaf = if turn == 1 { "ka:{sheet.number}" } else { "ka:{sheet.number}~{turn}" }
+    file += "leaf ka:{sheet.number}\nb blank\n"
+    for at, line in sheet.lines {
+      file += "a.{at + 1} {spell(line)}\n"
+      expected.texts["{leaf}a.{at + 1}"] = spell(line)
+    }
+
+    for (line, note) in sheet.notes {
+      file += "note a.{line} {spell(note)}\n"
+      expected.notes.push("[{leaf}a.{line} note] {spell(note)}")
+    }
+  }
+
+  file
+}
+
+// The ranges overlap, but never go backward.
+fn contents_rows(listed: [Listed]) -> List<Text> {
+  var rows = List<Text>(), work = 0, from = 1
+  for index, entry in listed {
+    is_chapter = entry.is_chapter and work > 0
+    if not is_chapter { work += 1 }
+    if entry.skip and from < 4 { from += 1 }
+    chapter = if is_chapter { "{index}" } else { "" }
+    to = if entry.is_wide { 4 } else { from }
+    opening = if entry.opens_with_om { "ཨོཾ" } else { "ཀ" }
+    rows.push("W{work},{chapter},,ka:{from},ka:{to},{opening},")
+  }
+
+  rows
+}
+
+test "every character and note is written once under its own reference, and every lost leaf is marked" (
+  sheets: List<Sheet>,
+  listed: List<Listed>,
+) {
+  var expected = Expected {}
+  edition = edition_of("ka,4", transcribe(sheets, edit expected), contents_rows(listed))
+  texts = works.write(edition)
+  written = (texts.works.values() + [texts.unassigned, review.write(edition)]).join("")
+
+  var pieces = List<(Int, Text, Text)>(), notes = List<Text>(), marks = List<Text>()
+  for line in written.split('\n') {
+    inside = line.strip_prefix("[") else continue
+    (reference, some(after)) = inside.cut(']') else panic("a reference is closed")
+    if reference.ends_with(" note") {
+      notes.push(line)
+    } else if reference.has(' ') {
+      marks.push(reference)
+    } else {
+      (place, syllable) = reference.cut('/')
+      pieces.push(((syllable else "1").to_int() else panic("that's a number"), place, after[1..]))
+    }
+  }
+
+  var rejoined = Map<Text, Text>()
+  for (_, place, text) in pieces.sorted() { rejoined.get_or_insert(place, "") += text }
+  expect rejoined == expected.texts
+  expect notes.sorted() == expected.notes.sorted()
+  for number in 1..=4 {
+    expect marks.count(mark => mark == "ka:{number} gap")
+      == if sheets.any(sheet => sheet.number == number) { 0 } else { 1 }
+  }
+}
