@@ -31,8 +31,21 @@ pub fn Boundary.window(self) -> Window {
   }
 }
 
+// A librarian's decision always stands, and the program never chooses among matches.
+spec fn is_fair(entry: Entry, boundary: Boundary) -> Bool {
+  boundary.entry == entry and match boundary.start {
+    :decided(at) => entry.decided == at
+    :found(at) => entry.decided is none and boundary.matches.whole == [at]
+    :undecided(_) => entry.decided is none
+  }
+}
+
 // Fails if the list contradicts itself, wherever its phrases may be.
 pub fn locate(all: Collection, entries: [Entry]) -> List<Boundary> {
+  claim if succeeds {
+    result.size == entries.size and every i in 0..entries.size { is_fair(entries[i], result[i]) }
+  }
+
   check_listed_order(all, entries)
   var boundaries = entries.map(entry => examine(all, entry))
   for index, rival in find_rivals(all, boundaries) {
@@ -67,6 +80,11 @@ fn as_listed(entry: Entry) -> Boundary {
 }
 
 fn examine(all: Collection, entry: Entry) -> Boundary {
+  claim is_fair(entry, result)
+  claim if result.start is :found(at) and Phrase.of_text(entry.opening) is some(phrase) {
+    search.find(all.rows, entry.range, phrase).whole == [at]
+  }
+
   if entry.decided is not none { return as_listed(entry) }
   phrase = Phrase.of_text(entry.opening) else return as_listed(entry)
   matches = search.find(all.rows, entry.range, phrase)
@@ -75,6 +93,12 @@ fn examine(all: Collection, entry: Entry) -> Boundary {
 }
 
 fn judge(matches: Matches, has_gap: Bool, is_order_guessed: Bool) -> Start {
+  claim (result is :found(_))
+    == (matches.whole.size == 1
+      and matches.cut_off.is_empty()
+      and not has_gap
+      and not is_order_guessed)
+
   if matches.whole.size > 1 { return :undecided(:several_matches) }
   only = matches.whole.first() else return :undecided(:not_found)
   if has_gap or not matches.cut_off.is_empty() { return :undecided(:text_missing) }

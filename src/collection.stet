@@ -59,6 +59,24 @@ fn last_turns(leaves: [Leaf]) -> Map<(Size, Number), Int> {
 }
 
 fn lay_out(shelf: [Volume], leaves: [Leaf]) -> List<Row> {
+  // The rows are in order, no line is left out, and every lost leaf is marked.
+  claim every i in 1..result.size {
+    result[i - 1].place.first_key() <= result[i].place.first_key()
+  }
+
+  claim every leaf in leaves {
+    every line in leaf.lines {
+      result.has(Row {
+        place: Place { leaf: leaf.id, part: :line(line.side, line.number) },
+        content: :text(line.text),
+      })
+    }
+  }
+
+  claim every id: LeafId {
+    if is_lost(shelf, leaves, id) { result.has(Row { place: Place { leaf: id }, content: :gap }) }
+  }
+
   var rows = leaves.flat_map(leaf => rows_of(leaf))
   for leaf in missing_leaves(shelf, leaves) {
     rows.push(Row { place: Place { leaf }, content: :gap })
@@ -68,20 +86,61 @@ fn lay_out(shelf: [Volume], leaves: [Leaf]) -> List<Row> {
   rows
 }
 
+// The list of volumes calls for this leaf, and it hasn't been transcribed.
+spec fn is_lost(shelf: [Volume], leaves: [Leaf], id: LeafId) -> Bool {
+  id.volume < shelf.size
+    and id.number <= shelf[id.volume].last_leaf
+    and id.turn == 1
+    and every leaf in leaves { leaf.id != id }
+}
+
 fn missing_leaves(shelf: [Volume], leaves: [Leaf]) -> List<LeafId> {
+  claim every id: LeafId {
+    if is_lost(shelf, leaves, id) { result.has(id) }
+  }
+
+  claim every id in result {
+    every leaf in leaves { leaf.id != id }
+  }
+
   present = Set.of(leaves.map(leaf => leaf.id))
   turns = last_turns(leaves)
   var missing = List<LeafId>()
   for volume, listed in shelf {
-    for number in 1..=listed.last_leaf {
-      for turn in 1..=(turns.get((volume, number)) else 1) {
-        id = LeafId { volume, number, turn }
-        if not present.has(id) { missing.push(id) }
+    invariant every id in missing { not present.has(id) }
+    invariant every id: LeafId {
+      if is_lost(shelf, leaves, id) and id.volume < volume { missing.has(id) }
+    }
+
+    for number in 1..listed.last_leaf + 1 {
+      invariant every id in missing { not present.has(id) }
+      invariant every id: LeafId {
+        if is_lost(shelf, leaves, id)
+            and (id.volume < volume or (id.volume == volume and id.number < number)) {
+          missing.has(id)
+        }
       }
+
+      first = LeafId { volume, number }
+      if not present.has(first) { missing.push(first) }
+      missing.append(skipped_turns(first, turns.get(first.numbered()) else 1, present))
     }
   }
 
   missing
+}
+
+// A leaf that's headed 12~3 shows that there was a 12~2.
+fn skipped_turns(first: LeafId, last_turn: Int, present: Set<LeafId>) -> List<LeafId> {
+  claim every id in result { not present.has(id) }
+
+  var skipped = List<LeafId>()
+  for turn in 2..last_turn {
+    id = LeafId { ..first, turn }
+    if not present.has(id) { skipped.push(id) }
+  }
+
+  skipped
 }
 
 fn rows_of(leaf: Leaf) -> List<Row> {

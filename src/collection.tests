@@ -27,6 +27,11 @@ test "marks a missing side, skipped lines and a skipped turn" {
     == "ka:1 gap, ka:1~2a gap, ka:1~2b.1 gap, ka:1~2b.2=x, ka:1~2b.3 gap, ka:1~2b.4=y"
 }
 
+test "marks a turn that's skipped between two others" {
+  expect collection_of("ka,1", "leaf ka:1\nleaf ka:1~3").outline()
+    == "ka:1a gap, ka:1b gap, ka:1~2 gap, ka:1~3a gap, ka:1~3b gap"
+}
+
 test "keeps all the leaves that share a number, and guesses only where headings are the same" {
   headed = ["1~2\na.1 x", "1\na.1 y", "1\na.1 z\nnote a n", "1\na.1 y"]
   all = collection_of("ka,1", headed.map(leaf => "leaf ka:{leaf}\nb blank\n").join(""))

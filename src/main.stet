@@ -28,6 +28,12 @@ fn main() -> u8 {
 }
 
 fn remodel(options: Options) -> Outcome {
+  // Nothing on the disk changes but the library, and only once its folder has been checked.
+  claim never uses files except [files.read, output.save]
+  claim before output.save(saved, _, _, may_replace) {
+    output.check_destination(saved, _, may_replace) returned _
+  }
+
   (collection, library) = (options.collection.path(), options.library.path())
   output.check_destination(library, collection, options.replace) catch e {
     match e {

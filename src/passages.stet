@@ -6,13 +6,51 @@ import ./positions { Position }
 // A row, or the part of one that lies on one side of a boundary.
 pub data Passage { start: Position, place: Place, content: Content }
 
+// The bytes of some text, each with the place that it's cited by.
+spec fn cited(place: Place, content: Content) -> [(Place, u8)] {
+  if content is :text(text) { text.bytes.map(byte => (place, byte)) } else { [] }
+}
+
+spec fn cited_rows(rows: [Row]) -> [(Place, u8)] {
+  rows.flat_map(row => cited(row.place, row.content))
+}
+
+spec fn cited_part(part: [Passage]) -> [(Place, u8)] {
+  part.flat_map(passage => cited(passage.place, passage.content))
+}
+
+spec fn cited_parts(parts: [List<Passage>]) -> [(Place, u8)] {
+  parts.flat_map(part => cited_part(part))
+}
+
+// The rest of a row, from an offset on.
+spec fn cited_from(row: Row, offset: Int) -> [(Place, u8)] {
+  if row.content is :text(text) and 0 <= offset <= text.size {
+    text.bytes[offset..].map(byte => (row.place, byte))
+  } else {
+    []
+  }
+}
+
 // Returns the passages before the first cut, and then those after each cut, which have to be in
 // order. A gap that's cut appears on both sides, since each has lost some text.
 pub fn cut(rows: [Row], cuts: [Position]) -> List<List<Passage>> {
+  require cuts.is_sorted()
+
+  // Wherever the cuts fall, no byte is lost, repeated, changed, moved or given another place.
+  claim cited_parts(result) == cited_rows(rows)
+
   var parts = List<List<Passage>>(), part = List<Passage>()
   for index, row in rows {
+    invariant cited_parts(parts) + cited_part(part) == cited_rows(rows[..index])
+
     var offset: Size = 0
     while cuts.get(parts.size) is some(next) and next.row == index {
+      invariant cited_parts(parts) + cited_part(part) + cited_from(row, offset)
+        == cited_rows(rows[..index]) + cited(row.place, row.content)
+      invariant offset == 0
+        or (parts.size > 0 and cuts[parts.size - 1] == Position { row: index, offset })
+
       if next.offset > offset or (next.offset > 0 and row.content is :gap) {
         part.push(excerpt(row, Position { row: index, offset }, next.offset))
       }
