@@ -113,7 +113,6 @@ fn missing_leaves(shelf: [Volume], leaves: [Leaf]) -> List<LeafId> {
     }
 
     for number in 1..listed.last_leaf + 1 {
-      invariant every id in missing { not present.has(id) }
       invariant every id: LeafId {
         if is_lost(shelf, leaves, id)
             and (id.volume < volume or (id.volume == volume and id.number < number)) {
