@@ -9,6 +9,9 @@ import ./sheets
 
 pub const file = "contents.csv"
 
+// All are required, since a misspelled "to" would otherwise narrow every range unnoticed.
+const columns: List<Text> = ["work", "chapter", "title", "from", "to", "opening", "decided"]
+
 pub data Entry {
   line: Int,
   work: Text,
@@ -26,7 +29,7 @@ pub fn Entry.name(self) -> Text {
 
 pub fn parse(text: Str, all: Collection) -> List<Entry> {
   var entries = List<Entry>(), outline = Outline {}
-  sheets.each_row(file, text, ["work", "title", "from", "opening"], row => {
+  sheets.each_row(file, text, columns, row => {
     work = sheets.parse_name("work", row.cell("work"))
     chapter: Text? = match row.cell("chapter") {
       "" => none

@@ -25,8 +25,12 @@ test "reads a work and a chapter" {
 
 test "a range takes in all the leaves with its last number, unless it states a turn" {
   (from, first, end) = each(("ka:2", 3, 7), ("ka:2a.1", 3, 6), ("ka:2~1", 3, 5), ("ka:2~2", 5, 7))
-  range = parse("work,title,from,opening\nW,,{from},s", sample())[0].range
+  range = parse("{contents_header}W,,,{from},,s,", sample())[0].range
   expect (range.first, range.end) == (first, end)
+}
+
+test "a misspelled column is refused" {
+  expect parse("work,chapter,title,from,until,opening,decided", sample()) fails BadInput { .. }
 }
 
 test "reports names that clash or are out of place" {

@@ -3,6 +3,7 @@ import server/scenarios {
   CommandResult, check_all_or_nothing, check_concurrent, read_file, remove_file, run_command,
   write_file,
 }
+import ./samples { contents_header }
 
 fn with_collection(scene: fn()) {
   scenarios.run(
@@ -10,7 +11,7 @@ fn with_collection(scene: fn()) {
     autostart: false,
     files: [
       ("in/volumes.csv", "volume,last_leaf\nka,2\n"),
-      ("in/contents.csv", "work,title,from,opening\nA,,ka:1a,ཀ\nB,,ka:1,ག\n"),
+      ("in/contents.csv", "{contents_header}A,,,ka:1a,,ཀ,\nB,,,ka:1,,ག,\n"),
       ("in/leaves/a.txt", "leaf ka:2\na.1 ང་ག\nb blank\n"),
       ("in/leaves/box/b.TXT", "leaf ka:1\na.1 ཀ་ཁ། ༄༅། །ག\nb blank\n"),
       ("in/leaves/box/.DS_Store", "junk"),
@@ -34,7 +35,7 @@ test "remodels a folder of leaves" with scenarios {
 
 test "a place from the review settles a boundary" with scenarios {
   with_collection(() => {
-    listed = "work,title,from,to,opening,decided\nA,,ka:1a,,ཀ,\nB,,ka:1,ka:2,ག,"
+    listed = "{contents_header}A,,,ka:1a,,ཀ,\nB,,,ka:1,ka:2,ག,"
     write_file("in/contents.csv", listed)
     expect run_command("in first").exit_code == 1
     expect read_file("first/review.txt")?.contains("    ka:2a.1/2  ང་>>ག\n") == true
@@ -76,7 +77,7 @@ test "whatever fails, the library is whole or absent" with scenarios {
 // Leaves a library in out/, and then drops work B from the contents list.
 fn make_earlier_library() {
   expect run_command("in out").exit_code == 0
-  write_file("in/contents.csv", "work,title,from,opening\nA,,ka:1a,ཀ\n")
+  write_file("in/contents.csv", "{contents_header}A,,,ka:1a,,ཀ,\n")
 }
 
 test "an earlier library is replaced only on request, and nothing of it is left" with scenarios {

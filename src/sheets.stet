@@ -5,13 +5,13 @@ import ./problems { BadInput, Mistake, Problem, fail_if_any }
 
 pub type Row { pub readonly line: Int, cells: Map<Text, Text> }
 
-// Returns the trimmed cell, which is empty if the sheet leaves that column out.
+// Returns the trimmed cell of a required column.
 pub fn Row.cell(self, column: Str) -> Str {
-  if @cells.get(column) is some(cell) { cell } else { "" }
+  @cells.get(column) else panic("the sheet has each required column")
 }
 
 // Passes each row that isn't empty to `handle`, and then fails with all the mistakes that it found.
-pub fn each_row(file: Str, text: Str, required: [Str], handle: fn(Row) fails Mistake) {
+pub fn each_row(file: Str, text: Str, required: [Text], handle: fn(Row) fails Mistake) {
   rows = read_rows(file, text, required) catch csv.ParseError(e) {
     fail BadInput { problems: [Problem { file, line: e.line, message: "{e.kind.message()}" }] }
   }
@@ -26,7 +26,7 @@ pub fn each_row(file: Str, text: Str, required: [Str], handle: fn(Row) fails Mis
   fail_if_any(found)
 }
 
-fn read_rows(file: Str, text: Str, required: [Str]) -> List<Row> {
+fn read_rows(file: Str, text: Str, required: [Text]) -> List<Row> {
   var reader = csv.named_reader(text, ',')
   reader.rename_columns(name => name.trim().lower_ascii())
   absent = required.filter(column => not reader.names.any(name => name == column))

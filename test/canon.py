@@ -14,7 +14,7 @@ rng = random.Random(1)
 LETTERS = "ཀཁགངཅཆཇཉཏཐདནཔཕབམཙཚཛཞཟཡརལཤསཧ"
 WORDS = [first + vowel + last + "་" for first in LETTERS for vowel in "ིེོུ" for last in "གངདནབམརལས"]
 
-contents = ["work,chapter,title,from,to,opening"]
+contents = ["work,chapter,title,from,to,opening,decided"]
 expected = {}  # The lines of each work's file, apart from empty ones.
 work, chapter = 0, 0
 
@@ -32,7 +32,7 @@ def begin_entry(volume, number):
 
     # Lost leaves are multiples of 50, and the range is as wide as it can be without one.
     low = number - number % 50 + 1
-    contents.append(f"W{work},{chapter or ''},,v{volume}:{low},v{volume}:{low + 48},{opening}")
+    contents.append(f"W{work},{chapter or ''},,v{volume}:{low},v{volume}:{low + 48},{opening},")
     return opening
 
 
