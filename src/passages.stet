@@ -32,6 +32,12 @@ spec fn cited_from(row: Row, offset: Int) -> [(Place, u8)] {
   }
 }
 
+spec fn starts_in_place(rows: [Row], part: [Passage]) -> Bool {
+  every passage in part {
+    passage.start.row < rows.size and rows[passage.start.row].place == passage.place
+  }
+}
+
 // Returns the passages before the first cut, and then those after each cut, which have to be in
 // order. A gap that's cut appears on both sides, since each has lost some text.
 pub fn cut(rows: [Row], cuts: [Position]) -> List<List<Passage>> {
@@ -39,6 +45,9 @@ pub fn cut(rows: [Row], cuts: [Position]) -> List<List<Passage>> {
 
   // Wherever the cuts fall, no byte is lost, repeated, changed, moved or given another place.
   claim cited_parts(result) == cited_rows(rows)
+
+  // A reference is written from a passage's start, so that has to be in the same place.
+  claim every each_part in result { starts_in_place(rows, each_part) }
 
   var parts = List<List<Passage>>(), part = List<Passage>()
   for index, row in rows {
