@@ -108,6 +108,8 @@ fn missing_leaves(shelf: [Volume], leaves: [Leaf]) -> List<LeafId> {
   var missing = List<LeafId>()
   for volume, listed in shelf {
     invariant every id in missing { not present.has(id) }
+
+    // The lost leaves of the earlier volumes have all been listed.
     invariant every id: LeafId {
       if is_lost(shelf, leaves, id) and id.volume < volume { missing.has(id) }
     }

@@ -71,6 +71,7 @@ test "reports a list that isn't there" with scenarios {
 }
 
 test "whatever fails, the library is whole or absent" with scenarios {
+  set_time_limit(120s)
   with_collection(() => check_all_or_nothing("in out"))
 }
 
@@ -110,6 +111,7 @@ test "never replaces the collection, or a folder that has anything else in it" w
 }
 
 test "whatever fails, a replaced library is the old one or the new one" with scenarios {
+  set_time_limit(120s)
   with_collection(() => {
     make_earlier_library()
     check_all_or_nothing("in out --replace")

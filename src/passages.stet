@@ -51,6 +51,7 @@ pub fn cut(rows: [Row], cuts: [Position]) -> List<List<Passage>> {
 
   var parts = List<List<Passage>>(), part = List<Passage>()
   for index, row in rows {
+    // What has been handed out so far is exactly the rows that are done.
     invariant cited_parts(parts) + cited_part(part) == cited_rows(rows[..index])
 
     var offset: Size = 0
