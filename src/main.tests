@@ -124,3 +124,58 @@ test "two runs at once leave one whole library" with scenarios {
     check_concurrent("in out --replace", "in out --replace", busy: ["busy"])
   })
 }
+
+// Runs the command on a single leaf, whose back is blank, and then lets `check` read the library.
+fn remodel_leaf(lines: [Text], rows: [Text], check: fn(CommandResult)) {
+  with_collection(() => {
+    write_file("in/volumes.csv", "volume,last_leaf\nka,1\n")
+    write_file("in/contents.csv", contents_header + rows.join("\n"))
+    write_file("in/leaves/a.txt", "leaf ka:1\nb blank\n{lines.join("\n")}\n")
+    remove_file("in/leaves/box/b.TXT")
+    check(run_command("in out"))
+  })
+}
+
+fn all_settled(work_count: Int) -> CommandResult {
+  CommandResult {
+    stdout: "Wrote {work_count} works.\nBoundaries to decide: 0\nLeaves in a guessed order: 0\n"
+      + "Notes not attached: 0\nGaps: 0\n",
+  }
+}
+
+// Expects an opening to be left to a librarian, since each of two lines begins with it.
+fn expect_both_listed(first: Str, second: Str, opening: Str) {
+  remodel_leaf(["a.1 {first}", "a.2 {second}"], ["A,,,ka:1a,,{opening},"], outcome => {
+    expect outcome == CommandResult {
+      exit_code: 1,
+      stdout: "Wrote 1 work.\nBoundaries to decide: 1\nLeaves in a guessed order: 0\n"
+        + "Notes not attached: 0\nGaps: 0\nA librarian should read review.txt in the library.\n",
+    }
+
+    listed = "several places.\n    ka:1a.1  >>{first}\n    ka:1a.2  >>{second}\n\n"
+    expect read_file("out/review.txt")?.contains(listed) == true
+  })
+}
+
+test "an opening is found with or without a tsheg after its visarga" with scenarios {
+  expect_both_listed("ན་མཿསརྦ་ཛྙཱ་ཡ།", "ན་མཿ་སརྦ་ཛྙཱ་ཡ།", opening: each("ན་མཿ་སརྦ", "ན་མཿསརྦ"))
+}
+
+test "the syllable after a visarga is counted, and a note can quote it" with scenarios {
+  lines: List<Text> = ["a.1 ཨོཾ་ཨཱཿཧཱུྃ། །སངས་རྒྱས།", `note a.1 {ཧཱུྃ} ལན་གསུམ།`]
+  remodel_leaf(lines, ["A,,,ka:1a,,ཨོཾ,", "B,,,ka:1a,,,ka:1a.1/4"], outcome => {
+    expect outcome == all_settled(2)
+    expect read_file("out/works/A.txt")
+      == "# A\n\n[ka:1a.1] ཨོཾ་ཨཱཿཧཱུྃ། །\n[ka:1a.1 note] \{ཧཱུྃ} ལན་གསུམ།\n"
+    expect read_file("out/works/B.txt") == "# B\n\n[ka:1a.1/4] སངས་རྒྱས།\n[ka:1b blank]\n"
+  })
+}
+
+test "a syllable with a visarga doesn't match one without" with scenarios {
+  lines: List<Text> = ["a.1 ཨོཾ་ཨཱཿཧཱུྃ།", "a.2 ཨོཾ་ཨཱ་ལི།"]
+  remodel_leaf(lines, ["A,,,ka:1a,,ཨོཾ་ཨཱཿ,", "B,,,ka:1a,,ཨོཾ་ཨཱ,"], outcome => {
+    expect outcome == all_settled(2)
+    expect read_file("out/works/A.txt") == "# A\n\n[ka:1a.1] ཨོཾ་ཨཱཿཧཱུྃ།\n"
+    expect read_file("out/works/B.txt") == "# B\n\n[ka:1a.2] ཨོཾ་ཨཱ་ལི།\n[ka:1b blank]\n"
+  })
+}
