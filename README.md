@@ -27,6 +27,14 @@ tmp/library/review.txt, put `kha:2a.1/7` at the end of the last row of example/c
 | `ka:12~2a.3` | The same line of the second leaf that bears the number 12 |
 | `ka:12a.3/5` | That line from its fifth syllable on |
 
+## Syllables
+These rules apply to openings, the words that a note quotes, and the `/5` of a reference, whether
+the program writes it or a librarian does. They never change the text that's written.
+
+A syllable ends at punctuation. It also ends after a visarga (ཿ) and any combining marks that follow
+it, with or without a tsheg, so ཨོཾ་ཨཱཿཧཱུྃ has three. The visarga is part of its syllable, so ཨཱཿ doesn't
+match ཨཱ. Wylie's `H` doesn't end a syllable: `na maHsarba` has two, and doesn't match `na maH sarba`.
+
 ## The collection
 This is a folder of UTF-8 files.
 

@@ -30,6 +30,11 @@ test "a syllable may be broken by a line's end, but not by punctuation" {
   expect found("leaf ka:1\na.1 x bsgru\na.2 /bs pa y", "bsgrubs pa") == ""
 }
 
+test "a line may end just before a visarga, or just after it" {
+  (first, second) = each(("ན་མ", "\u{0f7f}སརྦ"), ("ན་མཿ", "སརྦ"), ("ན་མཿས", "རྦ"))
+  expect found("leaf ka:1\na.1 {first}\na.2 {second}", "ན་མཿ་སརྦ") == "ka:1a.1"
+}
+
 test "a match never bridges a gap" {
   expect found("leaf ka:1\na blank\nb.1 x rgya\nleaf kha:1\na.1 gar", "rgya gar") == "ka:1b.1/2?"
 }

@@ -13,7 +13,7 @@ pub fn split(line: Str) -> List<Syllable> {
   var found = List<Syllable>(), rest = line
   loop {
     (marks, after_marks) = unicode.split_prefix_where(rest, c => is_separator(c))
-    (letters, after) = unicode.split_prefix_where(after_marks, c => not is_separator(c))
+    (letters, after) = split_first_syllable(after_marks)
     if letters.is_empty() { return found }
 
     // The marks before an opening mark close the previous passage, and the others go with this one.
@@ -27,6 +27,20 @@ pub fn split(line: Str) -> List<Syllable> {
 
     rest = after
   }
+}
+
+const visarga = '\u{f7f}'
+
+// A visarga ends its syllable, with any marks that follow it, since it seldom has a tsheg after it.
+fn split_first_syllable(text: Str) -> (Str, Str) {
+  (_, ending) = unicode.split_prefix_where(text, c => c != visarga and not is_separator(c))
+  (_, after) = unicode.split_prefix_where(ending, c => not is_separator(c) and is_combining(c))
+  (text[..text.size - after.size], after)
+}
+
+// The visarga is one of these.
+fn is_combining(c: Char) -> Bool {
+  unicode.category(c) is :nonspacing_mark | :spacing_mark | :enclosing_mark
 }
 
 fn is_separator(c: Char) -> Bool {

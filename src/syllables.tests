@@ -6,6 +6,13 @@ test "splits Tibetan and Wylie at their punctuation" {
   expect keys(each("", "། །")).is_empty()
 }
 
+test "a visarga ends its syllable, after any combining marks, but Wylie's H doesn't" {
+  expect keys("མཿསརྦ་མཿ་ས") == ["མཿ", "སརྦ", "མཿ", "ས"]
+  expect keys("ཀཿ\u{f35}\u{f7f}\u{20dd}ཁ") == ["ཀཿ\u{f35}\u{f7f}\u{20dd}", "ཁ"]
+  expect keys("ཀཿ\u{fe00}ཁ") == ["ཀཿ", "ཁ"]  // An invisible mark is punctuation, here too.
+  expect keys("na maHsarba") == ["na", "maHsarba"]
+}
+
 test "two encodings of one stack are the same syllable" {
   expect keys("\u{f43}\u{f73}") == keys("\u{f42}\u{fb7}\u{f71}\u{f72}")
 }
