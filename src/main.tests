@@ -179,3 +179,28 @@ test "a syllable with a visarga doesn't match one without" with scenarios {
     expect read_file("out/works/B.txt") == "# B\n\n[ka:1a.2] ཨོཾ་ཨཱ་ལི།\n[ka:1b blank]\n"
   })
 }
+
+test "an opening is found before a Wylie terma shad" with scenarios {
+  expect_both_listed("e ma ho: chos sku kun bzang:", "e ma ho/ longs sku/", opening: "e ma ho")
+}
+
+test "Wylie's head marks and opening brackets go with the new work" with scenarios {
+  lines: List<Text> = ["a.1 $na mo= rdzogs so: (bla ma) <yi dam> %g.yag ru"]
+  rows: List<Text> = ["A,,,ka:1a,,na mo rdzogs,", "B,,,ka:1a,,bla ma yi dam,", "C,,,ka:1a,,g.yag,"]
+  remodel_leaf(lines, rows, outcome => {
+    expect outcome == all_settled(3)
+    expect read_file("out/works/A.txt") == "# A\n\n[ka:1a.1] $na mo= rdzogs so: \n"
+    expect read_file("out/works/B.txt") == "# B\n\n[ka:1a.1/5] (bla ma) <yi dam> \n"
+    expect read_file("out/works/C.txt") == "# C\n\n[ka:1a.1/9] %g.yag ru\n[ka:1b blank]\n"
+  })
+}
+
+test "an opening of nothing but Wylie punctuation is refused" with scenarios {
+  opening = each("(:)", "$%<=>")
+  remodel_leaf(["a.1 e ma ho:"], ["A,,,ka:1a,,{opening},"], outcome => {
+    expect outcome == CommandResult {
+      exit_code: 2,
+      stderr: "folios: contents.csv:2: the opening has nothing but punctuation\n",
+    }
+  })
+}
