@@ -4,48 +4,63 @@ import ./review
 import ./samples { edition_of }
 import ./works
 
+type Script = tibetan | wylie
+
 // These are few, so that phrases repeat. No two make a third if a line's end comes between them.
-table Word  | tibetan: Str       | needs_tsheg: Bool {
-  a         | "ཨཱ"                | true
-  ah        | "ཨཱཿ"               | false
-  marked_ah | "ཨཱཿ\u{f83}\u{f3e}" | false
-  hum       | "ཧཱུྃ"                | true
+table Word  | tibetan: Str       | wylie: Str | needs_tsheg: Bool {
+  a         | "ཨཱ"                | "A"        | true
+  ah        | "ཨཱཿ"               | "AH"       | false
+  marked_ah | "ཨཱཿ\u{f83}\u{f3e}" | "AH~M"     | false
+  hum       | "ཧཱུྃ"                | "hU~M"     | true
+  yak       | "གཡག"              | "g.yag"    | true
 }
 
 // These stay with the text before them.
-table Closing | tibetan: Str {
-  tsheg       | "་"
-  shad        | "།"
-  space       | " "
-  terma_shad  | "༔"
-  repetition  | "༴"
-  flourish    | "༻"
-  bracket     | "༽"
+table Closing | tibetan: Str | wylie: Str {
+  tsheg       | "་"          | " "
+  fixed_tsheg | "༌"          | "*"
+  shad        | "།"          | "/"
+  double_shad | "༎"          | "//"
+  tsheg_shad  | "༏"          | ";"
+  jewel_shad  | "༑"          | "|"
+  space       | " "          | "_"
+  terma_shad  | "༔"          | ":"
+  repetition  | "༴"          | "="
+  flourish    | "༻"          | ">"
+  bracket     | "༽"          | ")"
 }
 
 // These go with the text after them.
-table Opening | tibetan: Str {
-  head        | "༄༅། །"
-  caret_head  | "༆"
-  tsheg_head  | "༇"
-  section     | "༈ "
-  flourish    | "༺"
-  bracket     | "༼"
+table Opening | tibetan: Str | wylie: Str {
+  head        | "༄༅། །"      | "@#/_/"
+  caret_head  | "༆"          | "$"
+  tsheg_head  | "༇"          | "%"
+  section     | "༈ "         | "!_"
+  flourish    | "༺"          | "<"
+  bracket     | "༼"          | "("
 }
 
 type Written { before: Opening?, word: Word, after: Closing? }
 type Line = List<Written> where it.size <= 6
-type Side = List<Line> where it.size <= 4
+type Side { script: Script, lines: List<Line> } where lines.size <= 4
 type Quotation = List<Written> where 1 <= it.size <= 2
 
 // Returns each syllable with its punctuation.
-fn spell(line: [Written]) -> List<Text> {
+fn Script.spell(self, line: [Written]) -> List<Text> {
   var pieces = List<Text>()
   for index, written in line {
-    joint = if written.word.needs_tsheg and index + 1 < line.size { "་" } else { "" }
-    pieces.push(
-      "{written.before?.tibetan else ""}{written.word.tibetan}{written.after?.tibetan else joint}"
-    )
+    Written { before, word, after } = written
+    is_last = index + 1 == line.size
+    pieces.push(match self {
+      :tibetan => {
+        joint = if word.needs_tsheg and not is_last { "་" } else { "" }
+        "{before?.tibetan else ""}{word.tibetan}{after?.tibetan else joint}"
+      }
+      :wylie => {
+        joint = if is_last { "" } else { " " }
+        "{before?.wylie else ""}{word.wylie}{after?.wylie else joint}"
+      }
+    })
   }
 
   pieces
@@ -56,8 +71,8 @@ type Point { word: Word, reference: Text, before: Text, after: Text }
 
 fn points_on(side: Side) -> List<Point> {
   var points = List<Point>()
-  for row, line in side {
-    pieces = spell(line)
+  for row, line in side.lines {
+    pieces = side.script.spell(line)
     for at, written in line {
       points.push(Point {
         word: written.word,
@@ -83,8 +98,13 @@ fn places_of(phrase: Quotation, side: Side) -> List<Point> {
 }
 
 fn transcribe(side: Side) -> Text {
-  var leaf = if side.is_empty() { "leaf ka:1\na blank\nb blank\n" } else { "leaf ka:1\nb blank\n" }
-  for row, line in side { leaf += "a.{row + 1} {spell(line).join("")}\n" }
+  var leaf = if side.lines.is_empty() {
+    "leaf ka:1\na blank\nb blank\n"
+  } else {
+    "leaf ka:1\nb blank\n"
+  }
+
+  for row, line in side.lines { leaf += "a.{row + 1} {side.script.spell(line).join("")}\n" }
   leaf
 }
 
@@ -99,7 +119,8 @@ test "a work begins at its opening's only place, or else the review lists every 
   side: Side,
   opening: Quotation,
 ) {
-  edition = edition_of("ka,1", transcribe(side), ["A,,,ka:1,,{spell(opening).join("")},"])
+  row = "A,,,ka:1,,{side.script.spell(opening).join("")},"
+  edition = edition_of("ka,1", transcribe(side), [row])
   places = places_of(opening, side)
   expect review.is_needed(edition) == (places.size != 1)
   if places is [only] {
@@ -120,7 +141,7 @@ test "a decision begins a work at the syllable that was counted, and is written 
 }
 
 test "a note is attached just if its words are in one place" (side: Side, quoted: Quotation) {
-  leaf = "{transcribe(side)}note a \{{spell(quoted).join("")}} gloss"
+  leaf = "{transcribe(side)}note a \{{side.script.spell(quoted).join("")}} gloss"
   edition = edition_of("ka,1", leaf, ["A,,,ka:1,,,ka:1"])
   attached_to = edition.margins.attached.keys().map(anchor => "ka:1a.{anchor.row + 1}")
   if places_of(quoted, side) is [only] {
