@@ -34,9 +34,8 @@ SPEC.md is a short brief, so these were decided without the owner.
   agrees until it meets a gap keeps any other match from settling the boundary.
 - Two Unicode encodings of the same stack match each other. Wylie is compared with its case, and
   doesn't match Tibetan script.
-- A head mark (༄༅), section mark or opening bracket just before an opening, on the same line, goes
-  with the new work, and a closing shad stays with the old. Before a line's first syllable, the
-  boundary is the start of the line.
+- Before a line's first syllable, the boundary is the start of the line, whatever punctuation is
+  there.
 - While a boundary is undecided, its whole range is in doubt, as far as its neighbors allow.
 - Only a work and its first chapter, or entries decided to begin in a gap, may begin at one point.
   Such a gap is marked on both sides of the boundary.

@@ -35,6 +35,21 @@ A syllable ends at punctuation. It also ends after a visarga (ཿ) and any combi
 it, with or without a tsheg, so ཨོཾ་ཨཱཿཧཱུྃ has three. The visarga is part of its syllable, so ཨཱཿ doesn't
 match ཨཱ. Wylie's `H` doesn't end a syllable: `na maHsarba` has two, and doesn't match `na maH sarba`.
 
+Just these characters are punctuation:
+- **Opening marks,** which go with the new work if they're just before it on its line, along with
+  any punctuation that follows them.
+  - Tibetan: ༁ ༂ ༃ ༄ ༅ ༆ ༇ ༈ ༉ ༊ (U+0F01 to U+0F0A), and ༺ ༼ ࿐ ࿑ ࿓ ࿔
+  - Wylie: `@` `$` `%` `!` `<` `(`
+- **The rest,** which otherwise stay with the text before them.
+  - Tibetan: ་ ༌ ། ༎ ༏ ༐ ༑ ༒ ༓ ༔ (U+0F0B to U+0F14), and ༴ ༻ ༽ ࿒
+  - Wylie: `/` `|` `;` `:` `=` `*` `_` `#` `>` `)`
+  - Spaces and tabs of every kind (Unicode's White_Space), and invisible characters such as the
+    zero-width space and the soft hyphen (its Default_Ignorable_Code_Point)
+
+Every other character counts as a letter. That includes digits, `+`, `-`, `?`, square brackets and
+the full stop, so `g.yag` is one syllable. Each line is counted from 1, even if it begins with the
+end of a syllable from the line above.
+
 ## The collection
 This is a folder of UTF-8 files.
 
@@ -62,7 +77,7 @@ kept, in the order of their files' names, and that's listed for review.
 | `chapter` | A number or a short name. It's empty in the work's own row, which comes first |
 | `title` | The title, if there is one |
 | `from`, `to` | The leaves, sides or lines in which it *begins*. An empty `to` is the same as `from` |
-| `opening` | Its first words. Whole syllables are compared, and punctuation is ignored |
+| `opening` | Its first words. Whole [syllables](#syllables) are compared, and punctuation is ignored |
 | `decided` | Empty, or the place in that range where a librarian rules that it begins |
 
 A boundary is left to a librarian if its opening matches several places or none. So is a single

@@ -6,6 +6,27 @@ test "splits Tibetan and Wylie at their punctuation" {
   expect keys(each("", "། །")).is_empty()
 }
 
+// Librarians count by the lists in README.md, so keep these the same as those.
+const closing_marks = "་༌།༎༏༐༑༒༓༔༴༻༽࿒/|;:=*_#>)"
+const opening_marks = "༁༂༃༄༅༆༇༈༉༊༺༼࿐࿑࿓࿔@$%!<("
+
+test "just the listed characters are punctuation" {
+  for code in 0..=0xffff {
+    c = Char.of(u32(code)) else continue
+    if c == visarga { continue }  // It isn't punctuation, and has its own test.
+    line = "a{c}b"
+    expected: List<Text> = if opening_marks.contains("{c}") {
+      [line, "{c}b"]
+    } else if closing_marks.contains("{c}") or c.is_space() or unicode.is_default_ignorable(c) {
+      [line, "b"]
+    } else {
+      [line]
+    }
+
+    expect split(line).map(syllable => "{line[syllable.start..]}") == expected
+  }
+}
+
 test "a visarga ends its syllable, after any combining marks, but Wylie's H doesn't" {
   expect keys("མཿསརྦ་མཿ་ས") == ["མཿ", "སརྦ", "མཿ", "ས"]
   expect keys("ཀཿ\u{f35}\u{f7f}\u{20dd}ཁ") == ["ཀཿ\u{f35}\u{f7f}\u{20dd}", "ཁ"]
