@@ -204,3 +204,18 @@ test "an opening of nothing but Wylie punctuation is refused" with scenarios {
     }
   })
 }
+
+test "an opening is found with curly apostrophes or straight ones" with scenarios {
+  opening = each("'di skad rdo rje'i", "’di skad rdo rje‘i")
+  expect_both_listed("‘di skad rdo rje’i tshig/", "'di skad rdo rje'i glu/", opening)
+}
+
+test "apostrophes are written as they were typed" with scenarios {
+  lines: List<Text> = ["a.1 'o/ ‘di rje’i tshig/", `note a.1 {rje‘i} mchan`]
+  remodel_leaf(lines, ["A,,,ka:1a,,’o,", "B,,,ka:1a,,'di,"], outcome => {
+    expect outcome == all_settled(2)
+    expect read_file("out/works/A.txt") == "# A\n\n[ka:1a.1] 'o/ \n"
+    expect read_file("out/works/B.txt")
+      == "# B\n\n[ka:1a.1/2] ‘di rje’i tshig/\n[ka:1a.1 note] \{rje‘i} mchan\n[ka:1b blank]\n"
+  })
+}
