@@ -13,6 +13,9 @@ table Word  | tibetan: Str       | wylie: Str | needs_tsheg: Bool {
   marked_ah | "ཨཱཿ\u{f83}\u{f3e}" | "AH~M"     | false
   hum       | "ཧཱུྃ"                | "hU~M"     | true
   yak       | "གཡག"              | "g.yag"    | true
+  this      | "འདི"               | "'di"      | true
+  of_lord   | "རྗེའི"               | "rje'i"    | true
+  dha       | "ད\u{fb7}"         | "d+ha"     | true
 }
 
 // These stay with the text before them.
@@ -40,7 +43,18 @@ table Opening | tibetan: Str | wylie: Str {
   bracket     | "༼"          | "("
 }
 
-type Written { before: Opening?, word: Word, after: Closing? }
+// Keyboards type some letters in different ways.
+table Keyboard  | apostrophe: Str | dha: Str {
+  plain         | "'"             | "ད\u{fb7}"
+  left_curling  | "‘"             | "\u{f52}"
+  right_curling | "’"             | "\u{f52}"
+}
+
+fn Keyboard.type_out(self, letters: Str) -> Text {
+  letters.replace("'", @apostrophe).replace(Keyboard.plain.dha, @dha)
+}
+
+type Written { before: Opening?, word: Word, keyboard: Keyboard, after: Closing? }
 type Line = List<Written> where it.size <= 6
 type Side { script: Script, lines: List<Line> } where lines.size <= 4
 type Quotation = List<Written> where 1 <= it.size <= 2
@@ -49,16 +63,16 @@ type Quotation = List<Written> where 1 <= it.size <= 2
 fn Script.spell(self, line: [Written]) -> List<Text> {
   var pieces = List<Text>()
   for index, written in line {
-    Written { before, word, after } = written
+    Written { before, word, keyboard, after } = written
     is_last = index + 1 == line.size
     pieces.push(match self {
       :tibetan => {
         joint = if word.needs_tsheg and not is_last { "་" } else { "" }
-        "{before?.tibetan else ""}{word.tibetan}{after?.tibetan else joint}"
+        "{before?.tibetan else ""}{keyboard.type_out(word.tibetan)}{after?.tibetan else joint}"
       }
       :wylie => {
         joint = if is_last { "" } else { " " }
-        "{before?.wylie else ""}{word.wylie}{after?.wylie else joint}"
+        "{before?.wylie else ""}{keyboard.type_out(word.wylie)}{after?.wylie else joint}"
       }
     })
   }
