@@ -30,6 +30,11 @@ test "a syllable may be broken by a line's end, but not by punctuation" {
   expect found("leaf ka:1\na.1 x bsgru\na.2 /bs pa y", "bsgrubs pa") == ""
 }
 
+test "a syllable with a curly apostrophe may be broken by a line's end" {
+  (first, second) = each(("rje", "’i"), ("rje’", "i"))
+  expect found("leaf ka:1\na.1 rdo {first}\na.2 {second}", each("rje'i", "rje‘i")) == "ka:1a.1/2"
+}
+
 test "a line may end just before a visarga, or just after it" {
   (first, second) = each(("ན་མ", "\u{0f7f}སརྦ"), ("ན་མཿ", "སརྦ"), ("ན་མཿས", "རྦ"))
   expect found("leaf ka:1\na.1 {first}\na.2 {second}", "ན་མཿ་སརྦ") == "ka:1a.1"

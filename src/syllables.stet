@@ -3,7 +3,7 @@
 import unicode
 
 pub data Syllable {
-  key: Text,    // Its letters, in one of the ways in which Unicode can encode them.
+  key: Text,    // Its letters, in one of the ways in which they can be typed.
   start: Size,  // Where a work would begin if this were its first syllable.
   touches_line_start: Bool,
   touches_line_end: Bool,
@@ -11,6 +11,7 @@ pub data Syllable {
 
 pub fn split(line: Str) -> List<Syllable> {
   var found = List<Syllable>(), rest = line
+  has_curly = line.contains("‘") or line.contains("’")  // Asking each syllable is much slower.
   loop {
     (marks, after_marks) = unicode.split_prefix_where(rest, c => is_separator(c))
     (letters, after) = split_first_syllable(after_marks)
@@ -19,7 +20,11 @@ pub fn split(line: Str) -> List<Syllable> {
     // The marks before an opening mark close the previous passage, and the others go with this one.
     (closing, _) = unicode.split_prefix_where(marks, c => not is_opening_mark(c))
     found.push(Syllable {
-      key: unicode.nfd(letters),
+      key: if has_curly {
+        unicode.nfd(straighten_apostrophes(letters))
+      } else {
+        unicode.nfd(letters)
+      },
       start: if found.is_empty() { 0 } else { line.size - rest.size + closing.size },
       touches_line_start: after_marks.size == line.size,
       touches_line_end: after.is_empty(),
@@ -29,11 +34,14 @@ pub fn split(line: Str) -> List<Syllable> {
   }
 }
 
+fn straighten_apostrophes(letters: Str) -> Text { letters.replace("‘", "'").replace("’", "'") }
+
 const visarga = '\u{f7f}'
 
 // A visarga ends its syllable, with any marks that follow it, since it seldom has a tsheg after it.
 fn split_first_syllable(text: Str) -> (Str, Str) {
-  (_, ending) = unicode.split_prefix_where(text, c => c != visarga and not is_separator(c))
+  (letters, ending) = unicode.split_prefix_where(text, c => c != visarga and not is_separator(c))
+  if not ending.starts_with("\u{f7f}") { return (letters, ending) }
   (_, after) = unicode.split_prefix_where(ending, c => not is_separator(c) and is_combining(c))
   (text[..text.size - after.size], after)
 }
@@ -45,6 +53,7 @@ fn is_combining(c: Char) -> Bool {
 
 fn is_separator(c: Char) -> Bool {
   match c {
+    '\u{f40}'..='\u{fbc}' => false  // Tibetan letters are most of the text, so this saves time.
     // Tsheg, shad, the repetition mark and closing brackets.
     '\u{f0b}'..='\u{f14}' | '\u{f34}' | '\u{f3b}' | '\u{f3d}' | '\u{fd2}' => true
     // The same in Wylie transliteration.
