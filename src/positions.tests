@@ -18,3 +18,10 @@ test "refuses a point that isn't there" {
   text = each("ka:1a.3", "ka:1~2", "ka:1a.1/4", "ka:1a.1/0", "ka:1a/1", "ka:2a.1/1", "ka:1a.1/")
   expect parse(sample(), text) fails Mistake { .. }
 }
+
+test "a syllable's number isn't limited as a leaf's is" {
+  all = collection_of("ka,1", "leaf ka:1\na.1 {"ka ".repeat(99_999)}kha")
+  last = Position { row: 0, offset: 3 * 99_999 }
+  expect cite(all, last) == "ka:1a.1/100000"
+  expect parse(all, "ka:1a.1/100000") == last
+}
