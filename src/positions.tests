@@ -25,3 +25,26 @@ test "a syllable's number isn't limited as a leaf's is" {
   expect cite(all, last) == "ka:1a.1/100000"
   expect parse(all, "ka:1a.1/100000") == last
 }
+
+// Text of any kind is mixed with these, which end a syllable or move its start.
+table Sign   | text: Str {
+  tsheg      | "་"
+  visarga    | "\u{f7f}"
+  mark       | "\u{f83}"
+  head       | "༄"
+  opening    | "("
+  closing    | ":"
+  apostrophe | "’"
+}
+
+type Scrap = Text where it.size <= 20
+type Pieces = List<(Scrap, Sign)> where it.size <= 12
+
+test "in any line, each syllable's reference names that same point" (pieces: Pieces) {
+  line = pieces.map(((text, sign)) => text.replace("\n", "") + sign.text).join("")
+  all = collection_of("ka,1", "leaf ka:1\na.1 {line}")
+  for syllable in syllables.split(line) {
+    point = Position { row: 0, offset: syllable.start }
+    expect parse(all, cite(all, point)) == point
+  }
+}
