@@ -1,28 +1,28 @@
 # Notes
 
 ## Open questions
-SPEC.md is a short brief, so these were decided without the owner.
-
-- **What do the monastery's files look like?** No sample was given. README.md defines a plain text
-  format for leaves, and CSV for the lists. Existing transcriptions may need converting.
-- **What is "the stated range"?** It's taken as the range in which a work or chapter *begins*, and
-  not its whole extent. Each one runs on until the next one begins.
-- **Is a single match enough if part of the range is missing?** It's taken as not enough. Works
-  share their opening formulas, so the true opening may have been on the lost leaf.
-- **Can one leaf carry two numbers?** It's taken as no. Such a leaf is transcribed under one number,
-  and the other shows as a gap.
+- **Should Wylie's `#` be a head mark when it stands alone?** It stands for ༅, which goes with the
+  new work. `@#` does too, but a lone `#` stays with the old one.
+- **Should a line of nothing but punctuation end a broken syllable?** It doesn't, so the three lines
+  `bsgru`, `/` and `bs pa` match `bsgrubs pa`, though the two lines `bsgru/` and `bs pa` don't.
 
 ## Rules that always hold
-1. Every transcribed character is kept exactly once, with its spelling untouched.
+1. Every transcribed character is kept exactly once, as it was typed, apostrophes included.
 2. Every passage can be cited by its original volume, leaf, side and line.
 3. A missing leaf appears as a marked gap, and leaves that share a number are all kept.
 4. When an opening phrase matches several places in its range, a librarian decides, and not the
-   program.
+   program, however each place is punctuated.
 5. Text is never put in a work or chapter while it could still belong to another.
 6. A marginal note is either attached to its passage or listed, and never both.
 7. A run never changes the transcriptions, and never leaves half a library.
+8. A reference that the library or the review gives, put in `decided`, names that same point.
 
 ## Other rules
+- The input formats are those in README.md: plain text for leaves, and CSV for the lists.
+- The stated range is where a work or chapter *begins*, and not its whole extent.
+- A single match isn't enough where text in the range is missing. Works share their opening
+  formulas, so the true opening may have been on the lost leaf.
+- A leaf has one number. One that bears two is transcribed under one, and the other shows as a gap.
 - Leaf and line numbers run from 1 to 99,999, since each one that's skipped is written as a gap.
 - A side that has no lines and isn't marked blank is a gap, and so is a skipped line or turn (`~2`).
   Lines lost from the end of a side can't be noticed.

@@ -113,6 +113,9 @@ Proved:
 Only tested:
 - Reading the transcriptions and writing the files. Generated collections are read back from the
   output, to see that every character and note is there exactly once, under its own reference.
+- Dividing and comparing syllables. Drawn syllables are spelled out in both scripts, with varied
+  punctuation and apostrophes, to see that every place of an opening or a note's words is found,
+  and that a reference in `decided` names the point that it was written for.
 - Which work or chapter gets each passage, and where notes are attached.
 - That a crash, a power cut or a second run never leaves half a library.
 - Size: a made-up canon of 30,000 leaves and 150 MB takes about 20 seconds and 650 MB of memory.
