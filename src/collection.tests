@@ -1,4 +1,6 @@
+import random
 import ./samples { collection_of }
+import ./shelves { draw_shelf }
 
 fn Collection.outline(self) -> Text {
   @rows
@@ -39,6 +41,23 @@ test "keeps all the leaves that share a number, and guesses only where headings 
     == "ka:1a.1=y, ka:1b, ka:1~2a.1=x, ka:1~2b, ka:1~3a.1=z, ka:1~3b, ka:1~4a.1=y, ka:1~4b"
   expect all.twins.map(twin => (twin.id.turn, twin.is_copy)) == [(3, false), (4, true)]
   expect all.notes.map(note => all.cite(note.beside)) == ["ka:1~3a"]
+}
+
+test "a drawn collection comes back in order, with each line once and every gap marked" (
+  seed: u64,
+) {
+  var rng = random.new(seed)
+  shelf = draw_shelf(edit rng)
+  all = collection_of(shelf.listed, shelf.transcribe())
+  expected = shelf.rows.map(row => match row.kind {
+    :written(line) => "{row.reference()}={line.pieces().join("")}"
+    :blank => "{row.reference()} blank"
+    :lost => "{row.reference()} gap"
+  })
+
+  expect all.outline() == expected.join(", ")
+  expect Set.of(all.twins.map(twin => all.cite(Place { leaf: twin.id })))
+    == Set.of(shelf.rows.filter(row => row.is_guessed and row.turn == 2).map(row => row.leaf()))
 }
 
 fn Collection.range_of(self, from: Str, to: Str) -> (Int, Int) {

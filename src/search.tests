@@ -1,4 +1,6 @@
+import random
 import ./samples { collection_of }
+import ./shelves { draw_shelf, draw_words, spell }
 
 // Searches the first `row_count` rows, and returns the whole matches and then those cut off.
 fn found(leaves: Str, text: Str, row_count: Size? = none) -> Text {
@@ -68,4 +70,21 @@ test "finds what a plain search of the words finds" (
 
   leaves += "b.1 end"
   expect found(leaves, wanted.map(word => word.name).join(" ")) == expected.join(" ")
+}
+
+test "finds every match that begins in a range of a drawn collection, and no other" (seed: u64) {
+  var rng = random.new(seed)
+  shelf = draw_shelf(edit rng)
+  all = collection_of(shelf.listed, shelf.transcribe())
+  for first in 0..shelf.rows.size {
+    end = first + 1 + rng.below(shelf.rows.size - first)
+    words = draw_words(edit rng, 1 + first % 4)
+    phrase = Phrase.of_text(spell(words)) else panic("the phrase has syllables")
+    matches = find(all.rows, RowRange { first, end }, phrase)
+    starts = shelf.syllables(first, end)
+    expect matches.whole.map(at => positions.cite(all, at))
+      == starts.filter(at => shelf.is_match(words, at)).map(at => shelf.cite(at))
+    expect matches.cut_off.map(at => positions.cite(all, at))
+      == starts.filter(at => shelf.is_cut_off(words, at)).map(at => shelf.cite(at))
+  }
 }
