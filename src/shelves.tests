@@ -101,12 +101,16 @@ pub fn Line.pieces(self) -> List<Text> {
 }
 
 // Writes the numbers and the lines backward, but the leaves that share a number in their order.
-pub fn Shelf.transcribe(self) -> Text {
+pub fn Shelf.transcribe(self) -> Text { @transcribe_with(_ => "") }
+
+// `notes_on` returns the lines of a leaf's notes, given its reference.
+pub fn Shelf.transcribe_with(self, notes_on: fn(Str) -> Text) -> Text {
   var file = ""
   for numbered in @rows.chunks_by(row => row.number[..]).reversed() {
     for leaf in numbered.chunks_by(row => row.turn) {
       if leaf[0].side.is_empty() { continue }
       file += "leaf {if leaf[0].is_guessed { leaf[0].number } else { leaf[0].leaf() }}\n"
+      file += notes_on(leaf[0].leaf())
       for row in leaf.reversed() {
         file += match row.kind {
           :written(line) => "{row.side}{row.line} {line.pieces().join("")}\n"

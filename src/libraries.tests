@@ -1,0 +1,171 @@
+// Remodels drawn collections, and reads each library as a stranger would, by its headings.
+import random { Rng }
+import ./listings { Listed, Span, draw_listing, owners, points_in, spans }
+import ./review
+import ./samples { edition_of }
+import ./shelves { Point, Shelf, Word, draw_shelf, draw_words, spell }
+import ./works
+
+// A line that begins with a reference, with the owners that the heading above it names.
+data Filed { file: Text, owners: List<Text>, line: Text }
+
+fn read_library(texts: works.Texts) -> List<Filed> {
+  var filed = read_file("", texts.unassigned)
+  for work, text in texts.works { filed.append(read_file(work, text)) }
+  filed
+}
+
+// `work` is empty for unassigned.txt.
+fn read_file(work: Str, text: Str) -> List<Filed> {
+  var filed = List<Filed>(), named: List<Text> = ["work {work}"]
+  for line in text.lines() {
+    if line.starts_with("[") {
+      filed.push(Filed { file: work, owners: named, line })
+    } else if line.strip_prefix("## ") is some(chapter) {
+      named = ["work {work} chapter {chapter}"]
+    } else if line.strip_prefix("? Undecided: what follows belongs to ") is some(names) {
+      named = names.split_text(", or to ").map(name => "{name}")
+    } else if line == "? What follows comes before the first work" {
+      named = ["no work"]
+    }
+  }
+
+  filed
+}
+
+// A note beside the rows from `first` up to `end`, which are a line or a side.
+data Note { first: Int, end: Int, is_on_line: Bool, quoted: List<Word>, text: Text }
+
+fn draw_notes(edit rng: Rng, shelf: Shelf) -> List<Note> {
+  var notes = List<Note>(), first = 0
+  for side in shelf.rows.chunks_by(row => row.leaf() + row.side) {
+    for _ in 0..(if side[0].side.is_empty() { 0 } else { rng.below(3) }) {
+      is_on_line = not side[0].line.is_empty() and rng.chance(0.7)
+      from = if is_on_line { first + rng.below(side.size) } else { first }
+      end = if is_on_line { from + 1 } else { first + side.size }
+      length = rng.below(3)
+      quoted = draw_words(edit rng, length)
+      text = if quoted.is_empty() { "{notes.size}" } else { "\{{spell(quoted)}} {notes.size}" }
+      notes.push(Note { first: from, end, is_on_line, quoted, text })
+    }
+
+    first += side.size
+  }
+
+  notes
+}
+
+fn Note.label(self, shelf: Shelf) -> Text {
+  row = shelf.rows[@first]
+  if @is_on_line { row.side + row.line } else { row.side }
+}
+
+fn Note.line(self, shelf: Shelf) -> Text {
+  "[{shelf.rows[@first].leaf()}{@label(shelf)} note] {@text}"
+}
+
+fn transcribe(shelf: Shelf, notes: [Note]) -> Text {
+  shelf.transcribe_with(
+    leaf => notes
+      .filter(note => shelf.rows[note.first].leaf() == leaf)
+      .map(note => "note {note.label(shelf)} {note.text}\n")
+      .join("")
+  )
+}
+
+// Returns the point whose passage the note follows, or none if it can't be attached.
+fn Note.anchor(self, shelf: Shelf, all: [Span]) -> Point? {
+  if not @quoted.is_empty() {
+    [only] =
+      shelf.syllables(@first, @end).filter(at => shelf.is_match(@quoted, at)) else return none
+    return only
+  }
+
+  points = points_in(shelf, @first)
+  is_undivided = points.all(point => owners(all, point) == owners(all, points[0]))
+  is_written = shelf.rows[@first].kind is :written(_)
+  if @is_on_line and is_written and is_undivided { points[0] } else { none }
+}
+
+// Returns the lines that a row should give, each with the entries that may own it.
+fn expected_lines(shelf: Shelf, all: [Span], notes: [Note], row: Int) -> List<(List<Int>, Text)> {
+  points = points_in(shelf, row)
+  reference = shelf.rows[row].reference()
+  line = match shelf.rows[row].kind {
+    :written(written) => written
+    :blank => return [(owners(all, points[0]), "[{reference} blank]")]
+    :lost =>
+      return gap_owners(all, points[0], points[1]).map(some_of => (some_of, "[{reference} gap]"))
+  }
+
+  var lines = List<(List<Int>, Text)>()
+  for passage in points.chunks_by(point => owners(all, point)) {
+    text = passage.map(point => line.pieces()[point.syllable]).join("")
+    lines.push((owners(all, passage[0]), "[{shelf.cite(passage[0])}] {text}"))
+    for note in notes {
+      if note.anchor(shelf, all) is some(point) and passage.has(point) {
+        lines.push((owners(all, point), note.line(shelf)))
+      }
+    }
+  }
+
+  lines
+}
+
+// A gap is marked for the owners at each end, and for each entry that has to end inside it.
+fn gap_owners(all: [Span], start: Point, inside: Point) -> List<List<Int>> {
+  (before, after) = (owners(all, start), owners(all, inside))
+  var marked: List<List<Int>> = [before]
+  for owner in before[before.size - 1]..=after[0] { marked.push([owner]) }
+  marked.push(after)
+  marked.dedup()
+  marked
+}
+
+fn name_of(listing: [Listed], owner: Int) -> Text {
+  if owner < 0 { "no work" } else { listing[owner].name() }
+}
+
+fn file_for(listing: [Listed], some_of: [Int]) -> Text {
+  files = some_of.map(owner => if owner < 0 { "" } else { "{listing[owner].work}" })
+  if files.all(file => file == files[0]) { files[0] } else { "" }
+}
+
+fn expect_modeled_library(edit rng: Rng) {
+  shelf = draw_shelf(edit rng)
+  (listing, notes) = (draw_listing(edit rng, shelf), draw_notes(edit rng, shelf))
+  rows = listing.map(listed => listed.exact_csv(shelf))
+  edition = edition_of(shelf.listed, transcribe(shelf, notes), rows)
+
+  all = spans(shelf, listing)
+  var expected = List<Filed>()
+  for row in 0..shelf.rows.size {
+    for (some_of, line) in expected_lines(shelf, all, notes, row) {
+      names = some_of.map(owner => name_of(listing, owner))
+      expected.push(Filed { file: file_for(listing, some_of), owners: names, line })
+    }
+  }
+
+  // The sorts are stable, so each file's lines have to be in reading order.
+  expect read_library(works.write(edition)).sorted_by(filed => filed.file[..])
+    == expected.sorted_by(filed => filed.file[..])
+
+  reviewed = review.write(edition).lines()
+  for index, span in all {
+    expect reviewed.any(line => line.starts_with("contents.csv:{index + 2}:")) != span.is_settled()
+  }
+
+  loose = notes.filter(note => note.anchor(shelf, all) is none).map(note => note.line(shelf))
+  expect reviewed.filter(line => line.starts_with("[")).map(line => "{line}").sorted()
+    == loose.sorted()
+  expect review.is_needed(edition)
+    == (all.any(span => not span.is_settled())
+      or not loose.is_empty()
+      or shelf.rows.any(row => row.is_guessed))
+}
+
+test "each passage and note is under the work or chapter that the rules give it" (seed: u64) {
+  set_time_limit(120s)
+  var rng = random.new(seed)
+  for _ in 0..5 { expect_modeled_library(edit rng) }
+}
