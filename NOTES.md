@@ -36,7 +36,8 @@
   doesn't match Tibetan script.
 - Before a line's first syllable, the boundary is the start of the line, whatever punctuation is
   there.
-- While a boundary is undecided, its whole range is in doubt, as far as its neighbors allow.
+- While a boundary is undecided, its whole range is in doubt, as far as its neighbors allow. If the
+  range takes in any part of some leaves whose order is a guess, all of those are in doubt too.
 - Only a work and its first chapter, or entries decided to begin in a gap, may begin at one point.
   Such a gap is marked on both sides of the boundary.
 - A contents list whose ranges or decisions can't be in the listed order is refused.

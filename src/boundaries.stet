@@ -21,12 +21,20 @@ pub data Boundary { entry: Entry, matches: Matches, start: Start }
 // `earliest` until just before `latest`.
 pub data Window { earliest: Position, latest: Position }
 
-pub fn Boundary.window(self) -> Window {
+// Text on leaves in a guessed order may really lie on the other side of a range that ends there.
+pub fn Boundary.window(self, all: Collection) -> Window {
+  @window_in(all.in_any_order(@entry.range))
+}
+
+// Entries are compared with each other by the ranges that the list states.
+fn Boundary.stated_window(self) -> Window { @window_in(@entry.range) }
+
+fn Boundary.window_in(self, range: RowRange) -> Window {
   match @start {
     :decided(at) | :found(at) => Window { earliest: at, latest: at }
     :undecided(_) => Window {
-      earliest: Position { row: @entry.range.first },
-      latest: Position { row: @entry.range.end },
+      earliest: Position { row: range.first },
+      latest: Position { row: range.end },
     }
   }
 }
@@ -113,7 +121,7 @@ fn has_twins(all: Collection, range: RowRange) -> Bool {
 
 // Returns, for each boundary, another with which it can't be in the listed order, if there is one.
 fn find_rivals(all: Collection, boundaries: [Boundary]) -> List<Size?> {
-  windows = boundaries.map(boundary => boundary.window())
+  windows = boundaries.map(boundary => boundary.stated_window())
   floors = earliest_starts(windows)
   var rivals: List<Size?> = List.filled(windows.size, none)
   for later, window in windows {
@@ -138,7 +146,7 @@ fn may_coincide(all: Collection, boundaries: [Boundary], earlier: Size, later: S
   is_first_chapter = later == earlier + 1
     and boundaries[earlier].entry.chapter is none
     and boundaries[later].entry.chapter is not none
-  is_first_chapter or all.rows[boundaries[later].window().earliest.row].content is :gap
+  is_first_chapter or all.rows[boundaries[later].stated_window().earliest.row].content is :gap
 }
 
 // Returns how early each entry can begin, given that it can't begin before those listed above it.

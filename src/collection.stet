@@ -188,6 +188,25 @@ pub fn Collection.rows_between(self, from: Place, to: Place) -> RowRange {
   }
 }
 
+// Returns the rows that could be in a range, whichever way its leaves in a guessed order belong.
+pub fn Collection.in_any_order(self, range: RowRange) -> RowRange {
+  (first, last) = (@rows_with_twins(range.first), @rows_with_twins(range.end - 1))
+  RowRange { first: first.first, end: last.end }
+}
+
+// Returns just one row, or all that have its leaf's number if the order of those is a guess.
+fn Collection.rows_with_twins(self, row: Size) -> RowRange {
+  leaf = @rows[row].place.leaf
+  if not @twins.any(twin => twin.id.numbered() == leaf.numbered()) {
+    return RowRange { first: row, end: row + 1 }
+  }
+
+  @rows_between(
+    Place { leaf: LeafId { ..leaf, turn: 1 } },
+    Place { leaf: LeafId { ..leaf, turn: @last_turn(leaf) } },
+  )
+}
+
 // Returns the turn of the last leaf that has the same volume and number as this one.
 pub fn Collection.last_turn(self, leaf: LeafId) -> Int {
   end = @rows.partition_point(row => row.place.leaf <= LeafId { ..leaf, turn: Int.max_value() })

@@ -17,7 +17,7 @@ pub data Edition {
 
 pub fn Edition.new(take all: Collection, entries: [Entry]) -> Edition {
   located = boundaries.locate(all, entries)
-  divided = sections.divide(located.map(boundary => boundary.window()))
+  divided = sections.divide(located.map(boundary => boundary.window(all)))
   parts = passages.cut(all.rows, divided[1..].map(section => section.start))
   notes = margins.attach(all, divided)
   Edition { all, boundaries: located, sections: divided, passages: parts, margins: notes }

@@ -113,7 +113,21 @@ pub fn spans(shelf: Shelf, listing: [Listed]) -> List<Span> {
     }
   }
 
-  found
+  found.map(span => if span.is_settled() { span } else { with_guessed_leaves(shelf, span) })
+}
+
+// The doubt spreads to all the leaves that could change places with one in the range.
+fn with_guessed_leaves(shelf: Shelf, span: Span) -> Span {
+  var first = span.earliest.row, end = span.latest.row
+  while may_swap_across(shelf, first) { first -= 1 }
+  while may_swap_across(shelf, end) { end += 1 }
+  Span { earliest: Point { row: first }, latest: Point { row: end } }
+}
+
+fn may_swap_across(shelf: Shelf, row: Int) -> Bool {
+  0 < row < shelf.rows.size
+    and shelf.rows[row].is_guessed
+    and shelf.rows[row].number == shelf.rows[row - 1].number
 }
 
 fn span_alone(shelf: Shelf, listed: Listed) -> Span {

@@ -83,3 +83,12 @@ test "a note follows its own part of a divided line" {
   expect texts.works.get("A") == "# A\n\n[ka:1a.1] one \n[ka:1a.1 note] \{one} y\n"
   expect texts.works.get("B") == "# B\n\n[ka:1a.1/2] two\n[ka:1a note] \{two} x\n[ka:1b blank]\n"
 }
+
+test "leaves in a guessed order are wholly in doubt if an undecided range takes in any part" {
+  twins = "leaf ka:1\na.1 one\nb blank\nleaf ka:2\na.1 x\nb.1 y\nleaf ka:2\na.1 z\nb.1 two"
+  range = each("ka:2a", "ka:2b", "ka:2~1", "ka:2~2b.1")
+  texts = write(edition_of("ka,2", twins, ["A,,,ka:1a,,one,", "B,,,{range},,two,"]))
+  expect texts.unassigned.ends_with(
+    "or to work B\n[ka:2a.1] x\n[ka:2b.1] y\n[ka:2~2a.1] z\n[ka:2~2b.1] two\n"
+  )
+}
