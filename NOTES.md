@@ -5,6 +5,9 @@
   new work. `@#` does too, but a lone `#` stays with the old one.
 - **Should a line of nothing but punctuation end a broken syllable?** It doesn't, so the three lines
   `bsgru`, `/` and `bs pa` match `bsgrubs pa`, though the two lines `bsgru/` and `bs pa` don't.
+- **Does a decision on one of the leaves whose order is a guess also confirm that order?** It's taken
+  to, so the other leaves with that number go to one side of it. If the guess is wrong, they're in the
+  wrong work until their headings are mended, and review.txt goes on listing them.
 
 ## Rules that always hold
 1. Every transcribed character is kept exactly once, as it was typed, apostrophes included.
@@ -31,7 +34,8 @@
 - A leaf whose heading repeats another's takes the next turn that no transcriber has used.
 - A range whose end has no `~` runs on to the last leaf with that number. `~1` means only the first.
 - An opening has to begin in its range, and may run on past it, but never across a gap. One that
-  agrees until it meets a gap keeps any other match from settling the boundary.
+  agrees until it meets a gap, or leaves whose order is a guess, keeps any match from settling the
+  boundary.
 - Two Unicode encodings of the same stack match each other. Wylie is compared with its case, and
   doesn't match Tibetan script.
 - Before a line's first syllable, the boundary is the start of the line, whatever punctuation is

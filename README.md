@@ -83,8 +83,8 @@ kept, in the order of their files' names, and that's listed for review.
 | `decided` | Empty, or the place in that range where a librarian rules that it begins |
 
 A boundary is left to a librarian if its opening matches several places or none. So is a single
-match if text in the range is missing, the order of its leaves is a guess, or it's out of order with
-another row.
+match if text in the range is missing, the order of its leaves is a guess, the opening could run on
+into such text or leaves, or it's out of order with another row.
 
 ## The library
 - **works/NAME.txt** has each work, with `##` before each chapter.

@@ -97,7 +97,8 @@ fn examine(all: Collection, entry: Entry) -> Boundary {
   phrase = Phrase.of_text(entry.opening) else return as_listed(entry)
   matches = search.find(all.rows, entry.range, phrase)
   has_gap = all.rows[entry.range.first..entry.range.end].any(row => row.content is :gap)
-  Boundary { entry, matches, start: judge(matches, has_gap, has_twins(all, entry.range)) }
+  searched = RowRange { ..entry.range, end: entry.range.end + matches.rows_past_range }
+  Boundary { entry, matches, start: judge(matches, has_gap, has_twins(all, searched)) }
 }
 
 fn judge(matches: Matches, has_gap: Bool, is_order_guessed: Bool) -> Start {

@@ -75,3 +75,14 @@ test "a list that contradicts itself is refused" {
   reported = starts([rows.0, rows.1]) catch BadInput(bad) { bad.problems.map(each => "{each}") }
   expect reported == ["contents.csv:3: work B is listed after work A, but can't begin after it"]
 }
+
+test "a lone match isn't enough if the opening runs on into leaves in a guessed order" {
+  expect starts(["A,,,ka:3,,seven eight,"]) == ["leaf_order_guessed"]
+  expect starts(["A,,,ka:3,,six seven,"]) == ["ka:3a.1"]
+
+  // If the two leaves change places, the second "om" is a match too.
+  twins = "leaf ka:1\na.1 om ah om\nb blank\nleaf ka:2\na.1 hum\nleaf ka:2\na.1 ah"
+  all = collection_of("ka,2", twins)
+  entries = contents.parse("{contents_header}A,,,ka:1,,om ah,", all)
+  expect locate(all, entries)[0].start == :undecided(:leaf_order_guessed)
+}

@@ -169,3 +169,32 @@ test "each passage and note is under the work or chapter that the rules give it"
   var rng = random.new(seed)
   for _ in 0..5 { expect_modeled_library(edit rng) }
 }
+
+fn expect_true_owners(edit rng: Rng, is_misfiled: Bool) {
+  drawn = draw_shelf(edit rng)
+  shelf = if is_misfiled { drawn.misfiled() } else { drawn }
+  var listing = draw_listing(edit rng, shelf)
+
+  // Whoever decides on a leaf takes its turn as given. NOTES.md asks whether that's right.
+  for edit listed in listing {
+    if is_misfiled and shelf.rows[listed.start.row].is_guessed { listed.is_decided = false }
+  }
+
+  rows = listing.map(listed => listed.turnless_csv(shelf))
+  filed = read_library(works.write(edition_of(shelf.listed, shelf.transcribe(), rows)))
+  var named = List<Text>()
+  for point in shelf.syllables(0, shelf.rows.size) {
+    passage = filed.first_where(each => each.line.starts_with("[{shelf.cite(point)}]"))
+    if passage is some(begun) { named = begun.owners }
+    expect named.has(name_of(listing, listing.count(listed => listed.start <= point) - 1))
+  }
+}
+
+// This knows no rule for settling a boundary, but only where each entry truly begins.
+test "no syllable is given to the wrong owner, even if the order of leaves is guessed wrongly" (
+  seed: u64,
+) {
+  set_time_limit(120s)
+  var rng = random.new(seed)
+  for round in 0..6 { expect_true_owners(edit rng, is_misfiled: round > 0) }
+}

@@ -75,7 +75,7 @@ fn words_at(shelf: Shelf, start: Point, count: Int) -> List<Word> {
 }
 
 // Writes a row of contents.csv, given the two ends of its range.
-pub fn Listed.csv(self, shelf: Shelf, from: Str, to: Str) -> Text {
+fn Listed.csv(self, shelf: Shelf, from: Str, to: Str) -> Text {
   decided: Text = if @is_decided { shelf.cite(@start) } else { "" }
   "{@work},{@chapter},,{from},{to},{spell(@opening)},{decided}"
 }
@@ -83,6 +83,17 @@ pub fn Listed.csv(self, shelf: Shelf, from: Str, to: Str) -> Text {
 // A range's ends state their turns here, so that it has just the rows that were drawn.
 pub fn Listed.exact_csv(self, shelf: Shelf) -> Text {
   @csv(shelf, with_turn(shelf.rows[@first]), with_turn(shelf.rows[@end - 1]))
+}
+
+// This is from a list that doesn't tell apart the leaves that have the same heading.
+pub fn Listed.turnless_csv(self, shelf: Shelf) -> Text {
+  start = shelf.rows[@start.row]
+  ends = [shelf.rows[@first], shelf.rows[@end - 1]].map(end => {
+    row = if end.number == start.number { start } else { end }
+    if end.is_guessed { "{row.number}{row.side}{row.line}" } else { with_turn(end) }
+  })
+
+  @csv(shelf, ends[0], ends[1])
 }
 
 fn with_turn(row: Row) -> Text { "{row.number}~{row.turn}{row.side}{row.line}" }
@@ -137,6 +148,7 @@ fn span_alone(shelf: Shelf, listed: Listed) -> Span {
   [only] = starts.filter(at => shelf.is_match(listed.opening, at)) else return whole_range(listed)
   is_doubtful = shelf.rows[listed.first..listed.end].any(row => row.kind is :lost or row.is_guessed)
     or starts.any(at => shelf.is_cut_off(listed.opening, at))
+    or starts.any(at => shelf.runs_into_guess(listed.opening, at))
   if is_doubtful { whole_range(listed) } else { Span { earliest: only, latest: only } }
 }
 

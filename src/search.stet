@@ -12,7 +12,11 @@ pub fn Phrase.of_text(text: Str) -> Phrase? {
 }
 
 // `cut_off` has the places where the phrase begins, and agrees until it runs into a gap.
-pub data Matches { whole: List<Position> = [], cut_off: List<Position> = [] }
+pub data Matches {
+  whole: List<Position> = [],
+  cut_off: List<Position> = [],
+  rows_past_range: Size = 0,  // How many rows after the range had to be read.
+}
 
 // Returns the matches that begin in the range, in order. They may overlap, or end beyond it.
 pub fn find(rows: [Row], range: RowRange, phrase: Phrase) -> Matches {
@@ -21,7 +25,9 @@ pub fn find(rows: [Row], range: RowRange, phrase: Phrase) -> Matches {
     :text(text) = rows[row].content else continue
     line = syllables.split(text)
     for index, syllable in line {
-      match compare(phrase, line[index..], rows[row + 1..]) {
+      (verdict, rows_read) = compare(phrase, line[index..], rows[row + 1..])
+      matches.rows_past_range = max(matches.rows_past_range, row + 1 + rows_read - range.end)
+      match verdict {
         :agrees => matches.whole.push(Position { row, offset: syllable.start })
         :cut_off => matches.cut_off.push(Position { row, offset: syllable.start })
         :differs => {}
@@ -34,20 +40,21 @@ pub fn find(rows: [Row], range: RowRange, phrase: Phrase) -> Matches {
 
 type Comparison = agrees | differs | cut_off
 
-fn compare(phrase: Phrase, rest_of_line: [Syllable], later_rows: [Row]) -> Comparison {
+// Also returns how many of the later rows it had to read.
+fn compare(phrase: Phrase, rest_of_line: [Syllable], later_rows: [Row]) -> (Comparison, Size) {
   var progress = Progress {}
-  if progress.follow(phrase, rest_of_line) is some(verdict) { return verdict }
-  for row in later_rows {
+  if progress.follow(phrase, rest_of_line) is some(verdict) { return (verdict, 0) }
+  for index, row in later_rows {
     match row.content {
       :text(line) => if progress.follow(phrase, syllables.split(line)) is some(verdict) {
-        return verdict
+        return (verdict, index + 1)
       }
       :blank => {}
-      :gap => return :cut_off
+      :gap => return (:cut_off, index + 1)
     }
   }
 
-  :differs
+  (:differs, later_rows.size)
 }
 
 // How much of a phrase has agreed: some whole syllables, and then some bytes of the next.

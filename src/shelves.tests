@@ -107,7 +107,7 @@ pub fn Shelf.transcribe(self) -> Text { @transcribe_with(_ => "") }
 pub fn Shelf.transcribe_with(self, notes_on: fn(Str) -> Text) -> Text {
   var file = ""
   for numbered in @rows.chunks_by(row => row.number[..]).reversed() {
-    for leaf in numbered.chunks_by(row => row.turn) {
+    for leaf in numbered.chunks_by(row => row.turn).sorted_by(rows => rows[0].turn) {
       if leaf[0].side.is_empty() { continue }
       file += "leaf {if leaf[0].is_guessed { leaf[0].number } else { leaf[0].leaf() }}\n"
       file += notes_on(leaf[0].leaf())
@@ -122,6 +122,12 @@ pub fn Shelf.transcribe_with(self, notes_on: fn(Str) -> Text) -> Text {
   }
 
   file
+}
+
+// Gives the leaves that have the same heading each other's turns, so that the guess will be wrong.
+pub fn Shelf.misfiled(self) -> Shelf {
+  rows = @rows.map(row => Row { ..row, turn: if row.is_guessed { 3 - row.turn } else { row.turn } })
+  Shelf { ..self, rows }
 }
 
 // A syllable, by its index in its row.
@@ -159,7 +165,7 @@ fn Shelf.readings(self, from: Point, end: Int, length: Int) -> List<Text> {
 }
 
 // Whether the words agree with all the text from a point up to a row, and need more.
-pub fn Shelf.runs_into(self, words: [Word], from: Point, row: Int) -> Bool {
+fn Shelf.runs_into(self, words: [Word], from: Point, row: Int) -> Bool {
   wanted = spell(words) + " "
   readings = @readings(from, row, wanted.size)
   not @rows[from.row..row].any(between => between.kind is :lost)
@@ -191,4 +197,9 @@ pub fn Shelf.is_match(self, words: [Word], at: Point) -> Bool {
 pub fn Shelf.is_cut_off(self, words: [Word], at: Point) -> Bool {
   to_gap = @rows[at.row..].find_where(row => row.kind is :lost) else return false
   @runs_into(words, at, at.row + to_gap)
+}
+
+pub fn Shelf.runs_into_guess(self, words: [Word], at: Point) -> Bool {
+  to_guess = @rows[at.row..].find_where(row => row.is_guessed) else return false
+  @runs_into(words, at, at.row + to_guess)
 }
