@@ -1,0 +1,177 @@
+// What it means for a phrase to match, for the claims on the search and on the boundaries. None of
+// this runs. A phrase is given by the keys of its syllables.
+import ./collection { Row }
+import ./positions { Position }
+import ./syllables { Syllable }
+
+// If some text is `partial`, it agrees with a phrase but runs out after so many whole syllables,
+// and so many bytes of the next.
+pub spec type Fit = whole | wrong | partial(Int, Int)
+
+// Each syllable of the phrase is one of the text's, or several that only the ends of lines divide.
+pub spec fn fit(keys: [Text], count: Int, bytes: Int, text: [Syllable]) -> Fit {
+  decreases text.size
+
+  key = keys.get(count) else return :whole
+  next = text.first() else return :partial(count, bytes)
+  if not (0 <= bytes <= key.size) or (bytes > 0 and not next.touches_line_start) { return :wrong }
+  wanted = key.bytes[bytes..]
+  if next.key.bytes == wanted { return fit(keys, count + 1, 0, text[1..]) }
+  if not (next.touches_line_end and next.key.bytes.is_prefix_of(wanted)) { return :wrong }
+  fit(keys, count, bytes + next.key.size, text[1..])
+}
+
+pub spec fn syllables_of(row: Row) -> [Syllable] {
+  if row.content is :text(line) { syllables.split(line) } else { [] }
+}
+
+// A syllable at which a match might begin, with all that follows it.
+pub spec data Point { at: Position, rest_of_line: List<Syllable>, later_rows: List<Row> }
+
+pub spec fn points_on(rows: [Row], row: Int) -> [Point] {
+  if not (0 <= row < rows.size) { return [] }
+  index_of_row = Size.of(row) else return []
+  line = syllables_of(rows[row])
+  range_list(0, line.size).map(index => Point {
+    at: Position { row: index_of_row, offset: line[index].start },
+    rest_of_line: line[index..],
+    later_rows: rows[row + 1..],
+  })
+}
+
+// Every syllable of the rows from `first` up to, but not including, `end`.
+pub spec fn points_in(rows: [Row], first: Int, end: Int) -> [Point] {
+  decreases end - first
+
+  if end <= first { [] } else { points_in(rows, first, end - 1) + points_on(rows, end - 1) }
+}
+
+pub spec fn fit_on(keys: [Text], rest_of_line: [Syllable], rows: [Row]) -> Fit {
+  fit(keys, 0, 0, rest_of_line + rows.flat_map(row => syllables_of(row)))
+}
+
+pub spec fn before_gap(rows: [Row]) -> [Row] {
+  rows[..rows.find_where(row => row.content is :gap) else rows.size]
+}
+
+pub spec fn is_match(keys: [Text], rest_of_line: [Syllable], later_rows: [Row]) -> Bool {
+  fit_on(keys, rest_of_line, before_gap(later_rows)) is :whole
+}
+
+// The phrase agrees with all the text up to one of the later rows, and needs more.
+pub spec fn runs_into(
+  keys: [Text],
+  rest_of_line: [Syllable],
+  later_rows: [Row],
+  index: Int,
+) -> Bool {
+  0 <= index < later_rows.size
+    and index <= before_gap(later_rows).size
+    and fit_on(keys, rest_of_line, later_rows[..index]) is :partial(_, _)
+}
+
+pub spec fn is_cut_off(keys: [Text], rest_of_line: [Syllable], later_rows: [Row]) -> Bool {
+  runs_into(keys, rest_of_line, later_rows, before_gap(later_rows).size)
+}
+
+pub spec fn whole_matches(keys: [Text], points: [Point]) -> [Position] {
+  opaque
+  points
+    .filter(point => is_match(keys, point.rest_of_line, point.later_rows))
+    .map(point => point.at)
+}
+
+pub spec fn cut_off_matches(keys: [Text], points: [Point]) -> [Position] {
+  opaque
+  points
+    .filter(point => is_cut_off(keys, point.rest_of_line, point.later_rows))
+    .map(point => point.at)
+}
+
+// From one of the points, the phrase runs on into this row.
+pub spec fn reaches(keys: [Text], points: [Point], row: Int) -> Bool {
+  any point in points {
+    runs_into(keys, point.rest_of_line, point.later_rows, row - point.at.row - 1)
+  }
+}
+
+// Wherever the phrase's syllables stand one after another, it matches, however they're punctuated.
+pub proof fn same_syllables_fit(keys: [Text], count: Int, text: [Syllable]) {
+  require 0 <= count <= keys.size <= count + text.size
+  require every index in count..keys.size { text[index - count].key == keys[index] }
+  claim fit(keys, count, 0, text) is :whole
+  decreases text.size
+
+  if count < keys.size { same_syllables_fit(keys, count + 1, text[1..]) }
+}
+
+// A match never has other letters than the phrase's.
+pub proof fn fit_has_same_letters(keys: [Text], count: Int, bytes: Int, text: [Syllable]) {
+  require 0 <= count < keys.size, 0 <= bytes <= keys[count].size
+  require fit(keys, count, bytes, text) is :whole
+  claim (keys[count].bytes[bytes..] + keys[count + 1..].flat_map(key => key.bytes)).is_prefix_of(
+    text.flat_map(syllable => syllable.key.bytes)
+  )
+  decreases text.size
+
+  spec first = text[0].key.bytes
+  prove text.flat_map(syllable => syllable.key.bytes)
+    == first + text[1..].flat_map(syllable => syllable.key.bytes)
+  if first != keys[count].bytes[bytes..] {
+    fit_has_same_letters(keys, count, bytes + first.size, text[1..])
+    prove keys[count].bytes[bytes..] == first + keys[count].bytes[bytes + first.size..]
+  } else if count + 1 < keys.size {
+    fit_has_same_letters(keys, count + 1, 0, text[1..])
+    prove keys[count + 1..].flat_map(key => key.bytes)
+      == keys[count + 1].bytes + keys[count + 2..].flat_map(key => key.bytes)
+  }
+}
+
+proof fn fit_joined(keys: [Text], count: Int, bytes: Int, a: [Syllable], b: [Syllable]) {
+  claim fit(keys, count, bytes, a + b) == match fit(keys, count, bytes, a) {
+    :partial(later_count, later_bytes) => fit(keys, later_count, later_bytes, b)
+    else => fit(keys, count, bytes, a)
+  }
+}
+
+pub proof fn one_more_row(keys: [Text], rest: [Syllable], rows: [Row], index: Int) {
+  require 0 <= index < rows.size
+  claim if fit_on(keys, rest, rows[..index]) is :partial(count, bytes) {
+    fit_on(keys, rest, rows[..index + 1]) == fit(keys, count, bytes, syllables_of(rows[index]))
+  }
+
+  spec done = rest + rows[..index].flat_map(row => syllables_of(row))
+  prove rest + rows[..index + 1].flat_map(row => syllables_of(row))
+    == done + syllables_of(rows[index])
+  fit_joined(keys, 0, 0, done, syllables_of(rows[index]))
+}
+
+// Once a phrase has agreed or differed, no later row changes that.
+pub proof fn verdict_stands(keys: [Text], rest: [Syllable], rows: [Row], count: Int) {
+  require 0 <= count <= rows.size
+  claim if fit_on(keys, rest, rows[..count]) is not :partial(_, _) {
+    every more in count..=rows.size {
+      fit_on(keys, rest, rows[..more]) == fit_on(keys, rest, rows[..count])
+    }
+  } by {
+    prove every more in count..=rows.size {
+      fit_on(keys, rest, rows[..more]) == fit_on(keys, rest, rows[..count])
+    } by {
+      prove rows[..more] == rows[..count] + rows[count..more]
+      flat_map_join(rows[..count], rows[count..more], row => syllables_of(row))
+      spec done = rest + rows[..count].flat_map(row => syllables_of(row))
+      spec added = rows[count..more].flat_map(row => syllables_of(row))
+      prove rest + rows[..more].flat_map(row => syllables_of(row)) == done + added
+      fit_joined(keys, 0, 0, done, added)
+    }
+  }
+}
+
+pub proof fn one_more_point(keys: [Text], done: [Point], point: Point) {
+  claim whole_matches(keys, done + [point])
+    == whole_matches(keys, done)
+      + if is_match(keys, point.rest_of_line, point.later_rows) { [point.at] } else { [] }
+  claim cut_off_matches(keys, done + [point])
+    == cut_off_matches(keys, done)
+      + if is_cut_off(keys, point.rest_of_line, point.later_rows) { [point.at] } else { [] }
+}
