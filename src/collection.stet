@@ -24,10 +24,55 @@ pub fn Collection.new(take shelf: List<Volume>, take leaves: List<Leaf>) -> Coll
 
 pub fn Collection.cite(self, place: Place) -> Text { place.cite(@shelf) }
 
+// A leaf keeps all but its turn. That changes just if its heading is a repeat, and then it's
+// listed.
+spec fn is_kept(given: [Leaf], index: Int, leaf: Leaf, twins: [Twin]) -> Bool {
+  0 <= index < given.size
+    and leaf.lines == given[index].lines
+    and leaf.blank_sides == given[index].blank_sides
+    and leaf.notes == given[index].notes
+    and leaf.id.numbered() == given[index].id.numbered()
+    and if any earlier in 0..index { given[earlier].id == given[index].id } {
+      leaf.id.turn > given[index].id.turn and any twin in twins { twin.id == leaf.id }
+    } else {
+      leaf.id == given[index].id
+    }
+}
+
 // A repeated heading gets the next turn that's free, so no turn that a transcriber wrote changes.
 fn separate_twins(edit leaves: [Leaf]) -> List<Twin> {
+  claim leaves.all_distinct(leaf => leaf.id)
+  claim every index in 0..leaves.size { is_kept(old leaves, index, leaves[index], result) }
+  claim every twin in result {
+    any leaf in leaves { leaf.id == twin.id }
+  }
+
   var turns = last_turns(leaves), first_with = Map<LeafId, Size>(), twins = List<Twin>()
   for index in 0..leaves.size {
+    invariant every at in index..leaves.size { leaves[at] == (old leaves)[at] }
+    invariant every at in 0..index { is_kept(old leaves, at, leaves[at], twins) }
+    invariant every twin in twins {
+      any at in 0..index { leaves[at].id == twin.id }
+    }
+
+    invariant every leaf in leaves {
+      turns.get(leaf.id.numbered()) is some(last) and leaf.id.turn <= last
+    }
+
+    invariant every at in 0..index { first_with.has((old leaves)[at].id) }
+    invariant every id, at in first_with { at < index and (old leaves)[at].id == id }
+    invariant every at in 0..index {
+      leaves[at].id == (old leaves)[at].id or every leaf in old leaves { leaf.id != leaves[at].id }
+    }
+
+    invariant every at in 0..index {
+      every earlier in 0..at { leaves[earlier].id != leaves[at].id }
+    }
+
+    invariant every leaf in old leaves {
+      turns.get(leaf.id.numbered()) is some(last) and leaf.id.turn <= last
+    }
+
     first = first_with.get_or_insert(leaves[index].id, index)
     if first == index { continue }
 
@@ -49,8 +94,24 @@ fn separate_twins(edit leaves: [Leaf]) -> List<Twin> {
 
 // Returns the highest turn of each volume and leaf number.
 fn last_turns(leaves: [Leaf]) -> Map<(Size, Number), Int> {
+  claim every leaf in leaves {
+    result.get(leaf.id.numbered()) is some(last) and leaf.id.turn <= last
+  }
+
+  claim every numbered, last in result {
+    last == 1 or any leaf in leaves { leaf.id.numbered() == numbered and leaf.id.turn == last }
+  }
+
   var turns = Map<(Size, Number), Int>()
-  for leaf in leaves {
+  for index, leaf in leaves {
+    invariant every done in leaves[..index] {
+      turns.get(done.id.numbered()) is some(last) and done.id.turn <= last
+    }
+
+    invariant every numbered, last in turns {
+      last == 1 or any done in leaves { done.id.numbered() == numbered and done.id.turn == last }
+    }
+
     edit turn = turns.get_or_insert(leaf.id.numbered(), 1)
     turn = max(turn, leaf.id.turn)
   }

@@ -14,13 +14,15 @@ pub data Line { side: Side, number: Number, text: Text }
 // `beside` is the side or line in whose margin the note stands.
 pub data Note { beside: Part, text: Text }
 
-pub data Leaf {
-  id: LeafId,
-  source: Text,  // The file and line of its heading.
-  lines: List<Line> = [],
-  blank_sides: List<Side> = [],
-  notes: List<Note> = [],
+pub type Leaf {
+  pub id: LeafId,
+  pub source: Text,  // The file and line of its heading.
+  pub readonly lines: List<Line> = [],
+  pub readonly blank_sides: List<Side> = [],
+  pub notes: List<Note> = [],
 }
+  // No two lines have the same label.
+  claim @lines.all_distinct(line => (line.side, line.number))
 
 pub fn parse(file: Str, text: Str, shelf: [Volume]) -> List<Leaf> {
   var leaves = List<Leaf>(), found = List<Problem>()
