@@ -13,13 +13,68 @@ pub data Note { beside: Place, text: Text }
 // A leaf whose heading was the same as another's, so that its turn had to be guessed.
 pub data Twin { id: LeafId, source: Text, first_id: LeafId, first_source: Text, is_copy: Bool }
 
-pub data Collection { shelf: List<Volume>, rows: List<Row>, notes: List<Note>, twins: List<Twin> }
+pub type Collection {
+  pub readonly shelf: List<Volume>,
+  pub readonly rows: List<Row>,
+  pub readonly notes: List<Note>,
+  pub readonly twins: List<Twin>,
+}
+  claim are_in_order(@rows)
+  claim every twin in @twins {
+    any row in @rows { row.place.leaf == twin.id }
+  }
 
 pub fn Collection.new(take shelf: List<Volume>, take leaves: List<Leaf>) -> Collection {
+  claim result.shelf == old shelf
+  claim result.notes.size == (old leaves).sum(leaf => leaf.notes.size)
+  claim any filed: List<Leaf> { is_made_from(result, old leaves, filed) }
+
   twins = separate_twins(edit leaves)
+  spec filed = leaves
+  prove filed.sum(leaf => leaf.notes.size) == (old leaves).sum(leaf => leaf.notes.size)
   leaves.sort_by(leaf => leaf.id)
+  proof permutation_distinct(leaves, filed, leaf => leaf.id)
   rows = lay_out(shelf, leaves)
-  Collection { shelf, rows, notes: leaves.flat_map(leaf => notes_of(leaf)), twins }
+  prove every leaf in leaves { filed.has(leaf) }
+  prove every leaf in filed { leaves.has(leaf) }
+  prove every row: Row {
+    is_called_for(shelf, leaves, row) == is_called_for(shelf, filed, row)
+  }
+
+  prove every leaf in filed {
+    any row in rows { row.place.leaf == leaf.id }
+  } by {
+    spec row = some_row_of(leaf)
+    prove is_row_of(leaf, row) and rows.has(row)
+  }
+
+  all = Collection { shelf, rows, notes: notes_of(leaves), twins }
+  prove is_made_from(all, old leaves, filed)
+  all
+}
+
+spec fn some_row_of(leaf: Leaf) -> Row {
+  claim is_row_of(leaf, result)
+
+  line = leaf.lines.first() else return Row {
+    place: Place { leaf: leaf.id, part: :side(:a) },
+    content: if leaf.blank_sides.has(:a) { :blank } else { :gap },
+  }
+
+  Row {
+    place: Place { leaf: leaf.id, part: :line(line.side, line.number) },
+    content: :text(line.text),
+  }
+}
+
+// The rows and notes are those of `filed`, which has the given leaves under turns of their own.
+spec fn is_made_from(all: Collection, given: [Leaf], filed: [Leaf]) -> Bool {
+  filed.size == given.size
+    and filed.all_distinct(leaf => leaf.id)
+    and (every index, leaf in filed { is_kept(given, index, leaf, all.twins) })
+    and (every twin in all.twins { is_renumbered(given, filed, twin.id) })
+    and (every row: Row { all.rows.has(row) == is_called_for(all.shelf, filed, row) })
+    and every leaf in filed { has_notes_of(all.notes, leaf) }
 }
 
 pub fn Collection.cite(self, place: Place) -> Text { place.cite(@shelf) }
@@ -39,20 +94,22 @@ spec fn is_kept(given: [Leaf], index: Int, leaf: Leaf, twins: [Twin]) -> Bool {
     }
 }
 
+spec fn is_renumbered(given: [Leaf], filed: [Leaf], id: LeafId) -> Bool {
+  given.size == filed.size and any at in 0..filed.size { filed[at].id == id and given[at].id != id }
+}
+
 // A repeated heading gets the next turn that's free, so no turn that a transcriber wrote changes.
 fn separate_twins(edit leaves: [Leaf]) -> List<Twin> {
   claim leaves.all_distinct(leaf => leaf.id)
   claim every index in 0..leaves.size { is_kept(old leaves, index, leaves[index], result) }
-  claim every twin in result {
-    any leaf in leaves { leaf.id == twin.id }
-  }
+  claim every twin in result { is_renumbered(old leaves, leaves, twin.id) }
 
   var turns = last_turns(leaves), first_with = Map<LeafId, Size>(), twins = List<Twin>()
   for index in 0..leaves.size {
     invariant every at in index..leaves.size { leaves[at] == (old leaves)[at] }
     invariant every at in 0..index { is_kept(old leaves, at, leaves[at], twins) }
     invariant every twin in twins {
-      any at in 0..index { leaves[at].id == twin.id }
+      any at in 0..index { leaves[at].id == twin.id and (old leaves)[at].id != twin.id }
     }
 
     invariant every leaf in leaves {
@@ -365,11 +422,31 @@ fn unwritten_rows(leaf: Leaf, side: Side) -> List<Row> {
   rows
 }
 
-fn notes_of(leaf: Leaf) -> List<Note> {
-  leaf.notes.map(note => Note {
-    beside: Place { leaf: leaf.id, part: note.beside },
-    text: note.text,
-  })
+fn notes_of(leaves: [Leaf]) -> List<Note> {
+  claim result.size == leaves.sum(leaf => leaf.notes.size)
+  claim every leaf in leaves { has_notes_of(result, leaf) }
+
+  var notes = List<Note>()
+  for index, leaf in leaves {
+    invariant notes.size == leaves[..index].sum(done => done.notes.size)
+    invariant every done in leaves[..index] { has_notes_of(notes, done) }
+
+    added = leaf.notes.map(note => Note {
+      beside: Place { leaf: leaf.id, part: note.beside },
+      text: note.text,
+    })
+
+    prove has_notes_of(added, leaf)
+    notes.append(added)
+  }
+
+  notes
+}
+
+spec fn has_notes_of(notes: [Note], leaf: Leaf) -> Bool {
+  every note in leaf.notes {
+    notes.has(Note { beside: Place { leaf: leaf.id, part: note.beside }, text: note.text })
+  }
 }
 
 // The rows from `first` up to, but not including, `end`.
@@ -377,6 +454,12 @@ pub data RowRange { first: Size, end: Size }
 
 // Returns the rows that overlap the stretch from the start of one place to the end of another.
 pub fn Collection.rows_between(self, from: Place, to: Place) -> RowRange {
+  claim result.first <= @rows.size and result.end <= @rows.size
+  claim every index, row in @rows {
+    (result.first <= index < result.end)
+      == (from.first_key() <= row.place.last_key() and row.place.first_key() <= to.last_key())
+  }
+
   RowRange {
     first: @rows.partition_point(row => row.place.last_key() < from.first_key()),
     end: @rows.partition_point(row => row.place.first_key() <= to.last_key()),
