@@ -1,6 +1,7 @@
 // Decides where each work and chapter begins, or else why a librarian has to.
-import ./collection { Collection, RowRange }
+import ./collection { Collection, Row, RowRange }
 import ./contents { Entry }
+import ./matching { points_in }
 import ./positions { Position }
 import ./problems { Problem, fail_if_any }
 import ./search { Matches, Phrase }
@@ -87,8 +88,49 @@ fn as_listed(entry: Entry) -> Boundary {
   Boundary { entry, matches: Matches {}, start }
 }
 
+spec fn is_guessed(all: Collection, row: Row) -> Bool {
+  any twin in all.twins { twin.id.numbered() == row.place.leaf.numbered() }
+}
+
+// The opening's only match, if no gap and no guessed order could be hiding another.
+spec fn sure_match(all: Collection, entry: Entry) -> Position? {
+  phrase = Phrase.of_text(entry.opening) else return none
+  points = points_in(all.rows, entry.range.first, entry.range.end)
+  [only] = matching.whole_matches(phrase.keys, points) else return none
+  is_sure = matching.cut_off_matches(phrase.keys, points).is_empty()
+    and every index, row in all.rows {
+      if entry.range.first <= index < entry.range.end {
+        row.content is not :gap and not is_guessed(all, row)
+      } else {
+        index < entry.range.first
+          or not (is_guessed(all, row) and matching.reaches(phrase.keys, points, index))
+      }
+    }
+
+  if is_sure { only } else { none }
+}
+
+// An entry that nobody has decided has all the matches of its opening, for the review to list.
+spec fn has_its_matches(all: Collection, boundary: Boundary) -> Bool {
+  range = boundary.entry.range
+  phrase = Phrase.of_text(boundary.entry.opening) else return true
+  boundary.entry.decided is not none
+    or search.are_found(
+      phrase,
+      points_in(all.rows, range.first, range.end),
+      range.end,
+      boundary.matches,
+    )
+}
+
 fn examine(all: Collection, entry: Entry) -> Boundary {
-  claim is_fair(entry, result)
+  claim is_fair(entry, result) and has_its_matches(all, result)
+  claim match result.start {
+    :decided(_) => true
+    :found(at) => sure_match(all, entry) == at
+    :undecided(doubt) => sure_match(all, entry) is none and doubt is not :out_of_order(_)
+  }
+
   claim if result.start is :found(at) and Phrase.of_text(entry.opening) is some(phrase) {
     search.find(all.rows, entry.range, phrase).whole == [at]
   }
@@ -116,6 +158,11 @@ fn judge(matches: Matches, has_gap: Bool, is_order_guessed: Bool) -> Start {
 }
 
 fn has_twins(all: Collection, range: RowRange) -> Bool {
+  claim if range.first < range.end {
+    range.end <= all.rows.size
+      and result == any index in range.first..range.end { is_guessed(all, all.rows[index]) }
+  }
+
   (first, last) = (all.rows[range.first].place.leaf, all.rows[range.end - 1].place.leaf)
   all.twins.any(twin => first.numbered() <= twin.id.numbered() <= last.numbered())
 }

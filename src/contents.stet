@@ -21,7 +21,7 @@ pub data Entry {
   range: RowRange,  // The rows in which it's said to begin.
   opening: Text,
   decided: Position?,  // Where a librarian has ruled that it begins.
-}
+} where range.first < range.end
 
 pub fn Entry.name(self) -> Text {
   if @chapter is some(chapter) { "work {@work} chapter {chapter}" } else { "work {@work}" }

@@ -8,6 +8,8 @@ pub type Phrase { pub readonly keys: List<Text> } where keys.size > 0
 
 // Returns none if the text has no syllables.
 pub fn Phrase.of_text(text: Str) -> Phrase? {
+  claim (result?.keys else []) == syllables.split(text).map(syllable => syllable.key)
+
   keys = syllables.split(text).map(syllable => syllable.key)
   if keys.is_empty() { none } else { Phrase { keys } }
 }
