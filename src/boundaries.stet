@@ -49,17 +49,124 @@ spec fn is_fair(entry: Entry, boundary: Boundary) -> Bool {
   }
 }
 
+// Where an entry may begin if it's known to be at `point`, or else by its range alone.
+spec fn window_for(entry: Entry, point: Position?) -> Window {
+  Window {
+    earliest: point else Position { row: entry.range.first },
+    latest: point else Position { row: entry.range.end },
+  }
+}
+
+spec fn listed_windows(entries: [Entry]) -> [Window] {
+  entries.map(entry => window_for(entry, entry.decided))
+}
+
+spec fn searched_windows(all: Collection, entries: [Entry]) -> [Window] {
+  entries.map(entry => window_for(entry, entry.decided else sure_match(all, entry)))
+}
+
+// Two entries can't begin in the order of the list, and may not begin together.
+spec fn clash(
+  all: Collection,
+  entries: [Entry],
+  windows: [Window],
+  earlier: Int,
+  later: Int,
+) -> Bool {
+  if not (0 <= earlier < later < entries.size == windows.size) { return false }
+  start = windows[later].earliest
+  is_first_chapter =
+    later == earlier + 1 and entries[earlier].chapter is none and entries[later].chapter is not none
+  is_in_gap = start.row < all.rows.size and all.rows[start.row].content is :gap
+  windows[earlier].earliest >= windows[later].latest
+    and not (windows[earlier].earliest == start and (is_first_chapter or is_in_gap))
+}
+
+spec fn has_rival(all: Collection, entries: [Entry], windows: [Window], index: Int) -> Bool {
+  any other in 0..entries.size {
+    clash(all, entries, windows, other, index) or clash(all, entries, windows, index, other)
+  }
+}
+
+spec fn contradicts_itself(all: Collection, entries: [Entry]) -> Bool {
+  any index in 0..entries.size { has_rival(all, entries, listed_windows(entries), index) }
+}
+
+// The program settles a boundary if its match is sure and in order with all the rest, and only
+// then.
+spec fn is_judged(all: Collection, entries: [Entry], index: Int, start: Start) -> Bool {
+  if not (0 <= index < entries.size) { return false }
+  is_in_order = not has_rival(all, entries, searched_windows(all, entries), index)
+  match start {
+    :decided(_) => true
+    :found(at) => sure_match(all, entries[index]) == at and is_in_order
+    :undecided(_) => sure_match(all, entries[index]) is none or not is_in_order
+  }
+}
+
+spec fn Start.point(self) -> Position? {
+  match self {
+    :decided(at) | :found(at) => at
+    :undecided(_) => none
+  }
+}
+
 // Fails if the list contradicts itself, wherever its phrases may be.
 pub fn locate(all: Collection, entries: [Entry]) -> List<Boundary> {
+  claim fails == contradicts_itself(all, entries)
   claim if succeeds {
     result.size == entries.size and every i in 0..entries.size { is_fair(entries[i], result[i]) }
   }
 
+  claim if succeeds {
+    every i, boundary in result {
+      is_judged(all, entries, i, boundary.start) and has_its_matches(all, boundary)
+    }
+  }
+
+  // No work or chapter is ever settled to begin before one that's listed above it.
+  claim if succeeds {
+    every later in 0..result.size {
+      every earlier in 0..later {
+        if result[earlier].start.point() is some(a) and result[later].start.point() is some(b) {
+          a <= b
+        }
+      }
+    }
+  }
+
   check_listed_order(all, entries)
   var boundaries = entries.map(entry => examine(all, entry))
-  for index, rival in find_rivals(all, boundaries) {
+  spec examined = boundaries
+  windows = boundaries.map(boundary => boundary.stated_window())
+  prove every i in 0..entries.size { windows[i] == searched_windows(all, entries)[i] }
+  prove windows == searched_windows(all, entries)
+  for index, rival in find_rivals(all, entries, windows) {
+    invariant boundaries.size == entries.size
+    invariant every i in index..entries.size { boundaries[i] == examined[i] }
+    invariant every i in 0..index {
+      is_fair(entries[i], boundaries[i]) and boundaries[i].matches == examined[i].matches
+    }
+
+    invariant every i in 0..index { is_judged(all, entries, i, boundaries[i].start) }
+
     if rival is some(other) and boundaries[index].start is :found(_) {
       boundaries[index].start = :undecided(:out_of_order(other))
+    }
+  }
+
+  prove every later in 0..boundaries.size {
+    every earlier in 0..later {
+      if boundaries[earlier].start.point() is some(a)
+          and boundaries[later].start.point() is some(b) {
+        a <= b
+      }
+    }
+  } by {
+    prove not has_rival(all, entries, listed_windows(entries), later)
+    prove not clash(all, entries, listed_windows(entries), earlier, later)
+    prove if boundaries[earlier].start is :found(_) or boundaries[later].start is :found(_) {
+      not clash(all, entries, windows, earlier, later)
     }
   }
 
@@ -67,8 +174,16 @@ pub fn locate(all: Collection, entries: [Entry]) -> List<Boundary> {
 }
 
 fn check_listed_order(all: Collection, entries: [Entry]) {
+  claim fails == contradicts_itself(all, entries)
+
   var found = List<Problem>()
-  for index, rival in find_rivals(all, entries.map(entry => as_listed(entry))) {
+  windows = entries.map(entry => as_listed(entry).stated_window())
+  prove windows == listed_windows(entries)
+  for index, rival in find_rivals(all, entries, windows) {
+    invariant found.is_empty() == every later in 0..index {
+      every earlier in 0..later { not clash(all, entries, windows, earlier, later) }
+    }
+
     if rival is some(earlier) and earlier < index {
       found.push(Problem {
         file: contents.file,
@@ -167,17 +282,63 @@ fn has_twins(all: Collection, range: RowRange) -> Bool {
   all.twins.any(twin => first.numbered() <= twin.id.numbered() <= last.numbered())
 }
 
-// Returns, for each boundary, another with which it can't be in the listed order, if there is one.
-fn find_rivals(all: Collection, boundaries: [Boundary]) -> List<Size?> {
-  windows = boundaries.map(boundary => boundary.stated_window())
+// A rival that's listed above an entry is preferred to one below it.
+spec fn is_rival(
+  all: Collection,
+  entries: [Entry],
+  windows: [Window],
+  index: Int,
+  rival: Size?,
+  end: Int,
+) -> Bool {
+  has_earlier = any other in 0..index { clash(all, entries, windows, other, index) }
+  match rival {
+    some(other) => if has_earlier {
+      clash(all, entries, windows, other, index)
+    } else {
+      clash(all, entries, windows, index, other)
+    }
+    none => not has_earlier
+      and every other in 0..end { not clash(all, entries, windows, index, other) }
+  }
+}
+
+// Returns, for each entry, another with which it can't be in the listed order, if there is one.
+fn find_rivals(all: Collection, entries: [Entry], windows: [Window]) -> List<Size?> {
+  require entries.size == windows.size
+  claim result.size == entries.size
+  claim every index, rival in result { is_rival(all, entries, windows, index, rival, entries.size) }
+
   floors = earliest_starts(windows)
   var rivals: List<Size?> = List.filled(windows.size, none)
   for later, window in windows {
+    invariant rivals.size == entries.size
+    invariant every index in 0..later {
+      is_rival(all, entries, windows, index, rivals[index], later)
+    }
+
+    invariant every index in later..rivals.size { rivals[index] is none }
+
     for earlier in reverse 0..later {
+      invariant rivals.size == entries.size
+      invariant every index in 0..earlier {
+        is_rival(all, entries, windows, index, rivals[index], later)
+      }
+
+      invariant every index in earlier..later {
+        is_rival(all, entries, windows, index, rivals[index], later + 1)
+      }
+
+      invariant every index in later + 1..rivals.size { rivals[index] is none }
+      invariant match rivals[later] {
+        some(other) => clash(all, entries, windows, other, later)
+        none => every other in earlier..later { not clash(all, entries, windows, other, later) }
+      }
+
       if floors[earlier] < window.latest { break }  // Nothing from here back can be too late.
       if windows[earlier].earliest < window.latest { continue }
       if windows[earlier].earliest == window.earliest
-          and may_coincide(all, boundaries, earlier, later) {
+          and may_coincide(entries, earlier, later, all.rows[window.earliest.row]) {
         continue
       }
 
@@ -190,19 +351,31 @@ fn find_rivals(all: Collection, boundaries: [Boundary]) -> List<Size?> {
 }
 
 // A work may open with its first chapter, and several short works may have been on one lost leaf.
-fn may_coincide(all: Collection, boundaries: [Boundary], earlier: Size, later: Size) -> Bool {
-  is_first_chapter = later == earlier + 1
-    and boundaries[earlier].entry.chapter is none
-    and boundaries[later].entry.chapter is not none
-  is_first_chapter or all.rows[boundaries[later].stated_window().earliest.row].content is :gap
+fn may_coincide(entries: [Entry], earlier: Size, later: Size, row: Row) -> Bool {
+  is_first_chapter =
+    later == earlier + 1 and entries[earlier].chapter is none and entries[later].chapter is not none
+  is_first_chapter or row.content is :gap
 }
 
 // Returns how early each entry can begin, given that it can't begin before those listed above it.
 pub fn earliest_starts(windows: [Window]) -> List<Position> {
+  claim result.size == windows.size
+  claim every index, floor in result { is_floor(windows, index, floor) }
+
   var floors = windows.map(window => window.earliest)
   for index in 1..floors.size {
+    invariant floors.size == windows.size
+    invariant every done in 0..min(index, floors.size) { is_floor(windows, done, floors[done]) }
+    invariant every rest in index..floors.size { floors[rest] == windows[rest].earliest }
+
     if floors[index] < floors[index - 1] { floors[index] = floors[index - 1] }
   }
 
   floors
+}
+
+pub spec fn is_floor(windows: [Window], index: Int, floor: Position) -> Bool {
+  0 <= index < windows.size
+    and (every above in 0..=index { windows[above].earliest <= floor })
+    and any above in 0..=index { windows[above].earliest == floor }
 }
