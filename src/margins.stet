@@ -20,9 +20,18 @@ pub data LooseNote { note: Note, obstacle: Obstacle }
 
 pub data Margins { attached: Map<Anchor, List<Note>> = Map(), loose: List<LooseNote> = [] }
 
+spec fn Margins.count_of(self, note: Note) -> Int {
+  @attached.values().sum(notes => notes.count_of(note)) + @loose.count(loose => loose.note == note)
+}
+
 pub fn attach(all: Collection, divided: [Section]) -> Margins {
+  // Each note is attached or listed, and never both.
+  claim every note: Note { result.count_of(note) == all.notes.count_of(note) }
+
   var margins = Margins {}
-  for note in all.notes {
+  for index, note in all.notes {
+    invariant every each: Note { margins.count_of(each) == all.notes[..index].count_of(each) }
+
     anchor = find_anchor(all, divided, note) catch obstacle {
       margins.loose.push(LooseNote { note, obstacle })
       continue
