@@ -24,6 +24,13 @@ pub data Window { earliest: Position, latest: Position }
 
 // Text on leaves in a guessed order may really lie on the other side of a range that ends there.
 pub fn Boundary.window(self, all: Collection) -> Window {
+  claim if @start.point() is some(at) {
+    result == Window { earliest: at, latest: at }
+  } else {
+    result.earliest <= Position { row: @entry.range.first }
+      and Position { row: @entry.range.end } <= result.latest
+  }
+
   @window_in(all.in_any_order(@entry.range))
 }
 

@@ -468,6 +468,8 @@ pub fn Collection.rows_between(self, from: Place, to: Place) -> RowRange {
 
 // Returns the rows that could be in a range, whichever way its leaves in a guessed order belong.
 pub fn Collection.in_any_order(self, range: RowRange) -> RowRange {
+  claim result.first <= range.first and range.end <= result.end
+
   (first, last) = (@rows_with_twins(range.first), @rows_with_twins(range.end - 1))
   RowRange { first: first.first, end: last.end }
 }
@@ -480,8 +482,8 @@ fn Collection.rows_with_twins(self, row: Size) -> RowRange {
   }
 
   @rows_between(
-    Place { leaf: LeafId { ..leaf, turn: 1 } },
-    Place { leaf: LeafId { ..leaf, turn: @last_turn(leaf) } },
+    Place { leaf: LeafId { ..leaf, turn: Int.min_value() } },
+    Place { leaf: LeafId { ..leaf, turn: Int.max_value() } },
   )
 }
 
