@@ -67,9 +67,16 @@ pub fn parse(text: Str, shelf: [Volume]) -> Place {
     fail Mistake { message: "volume {name} ends at leaf {shelf[volume].last_leaf}, before {text}" }
   }
 
-  turn = if turn_digits is some(stated) { parse_number(stated) } else { 1 }
+  turn = if turn_digits is some(stated) { parse_ordinal(stated) } else { 1 }
   part: Part = if leaf_end == rest.size { :whole } else { parse_part(rest[leaf_end..]) }
   Place { leaf: LeafId { volume, number, turn }, part }
+}
+
+// Reads a turn or a syllable's number. Unlike a leaf's, these have no upper limit, since a line may
+// be of any length, and a repeated heading gets a turn after the last.
+pub fn parse_ordinal(digits: Str) -> Int {
+  if digits.parse_digits(10) is some(number) and number >= 1 { return number }
+  fail Mistake { message: "'{digits}' isn't a number from 1 up" }
 }
 
 const leaf_chars = ascii_set("0123456789~")

@@ -37,15 +37,9 @@ pub fn parse(all: Collection, text: Str) -> Position {
   (:line(_, _), :text(line)) = (place.part, content)
     else fail Mistake { message: "{citation} isn't a transcribed line, so it has no syllables" }
   counted = syllables.split(line)
-  chosen = counted.get(parse_syllable_number(digits) - 1) else fail Mistake {
+  chosen = counted.get(places.parse_ordinal(digits) - 1) else fail Mistake {
     message: "{citation} has only {counted.size.with_noun("syllable", "syllables")}",
   }
 
   Position { row: range.first, offset: chosen.start }
-}
-
-// Unlike a leaf's number, this has no upper limit, since a line may be of any length.
-fn parse_syllable_number(digits: Str) -> Int {
-  if digits.parse_digits(10) is some(number) and number >= 1 { return number }
-  fail Mistake { message: "'{digits}' isn't a number from 1 up" }
 }

@@ -48,3 +48,10 @@ test "in any line, each syllable's reference names that same point" (pieces: Pie
     expect parse(all, cite(all, point)) == point
   }
 }
+
+test "a turn that was guessed can be cited, even past the limit on a heading's" {
+  all = collection_of("ka,1", "leaf ka:1~99999\nleaf ka:1~99999\na.1 ka\nb blank")
+  point = Position { row: all.rows.size - 2 }
+  expect cite(all, point) == "ka:1~100000a.1"
+  expect parse(all, "ka:1~100000a.1") == point
+}

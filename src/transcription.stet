@@ -69,6 +69,8 @@ fn parse_heading(text: Str, shelf: [Volume]) -> LeafId {
     fail Mistake { message: "a heading names a leaf, with no side" }
   }
 
+  // Each turn that's skipped is written as a gap, so a heading's has the same limit as a number.
+  if Number.of(place.leaf.turn) is none { fail volumes.not_a_number("{place.leaf.turn}") }
   place.leaf
 }
 

@@ -48,6 +48,7 @@ test "reports every line that it would otherwise lose" {
 
 test "stops at a heading that's bad or absent" {
   expect problems_in("a.1 x\na.2 y") == ["f:1: expected a heading, as in: leaf ka:12"]
+  expect problems_in("leaf ka:1~100000") == ["f:1: '100000' isn't a number from 1 to 99,999"]
   expect problems_in("leaf ka:1a") == ["f:1: a heading names a leaf, with no side"]
   expect problems_in("leaf ka:1\na.1 x\nleaf ka:21\na.1 y")
     == ["f:3: volume ka ends at leaf 20, before ka:21"]

@@ -17,7 +17,7 @@ pub fn parse_number(text: Str) -> Number {
   Number.of(digits) else fail not_a_number(text)
 }
 
-fn not_a_number(text: Str) -> Mistake {
+pub fn not_a_number(text: Str) -> Mistake {
   Mistake { message: "'{text}' isn't a number from 1 to {max_number.with_commas()}" }
 }
 
