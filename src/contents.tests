@@ -51,6 +51,7 @@ test "reports ranges, openings and decisions that can't be used" {
     "C,,,ka:1,,། །,",
     "D,,,ka:1,,p,ka:2a.1",
     "E,,,ka:1,,p,ka:1a.1/3",
+    "F,,,ka:1a.2,,r,ka:1a.1/2",
   ])
     == [
       "2: ka:3a comes before ka:3b",
@@ -58,5 +59,6 @@ test "reports ranges, openings and decisions that can't be used" {
       "4: the opening has nothing but punctuation",
       "5: ka:2a.1 is outside the range ka:1",
       "6: ka:1a.1 has only 2 syllables",
+      "7: ka:1a.1/2 is outside the range ka:1a.2",
     ]
 }

@@ -147,21 +147,82 @@ fn expect_modeled_library(edit rng: Rng) {
   }
 
   // The sorts are stable, so each file's lines have to be in reading order.
-  expect read_library(works.write(edition)).sorted_by(filed => filed.file[..])
+  texts = works.write(edition)
+  expect read_library(texts).sorted_by(filed => filed.file[..])
     == expected.sorted_by(filed => filed.file[..])
+  for work, text in texts.works { expect_pointers(work, text, expected) }
 
-  reviewed = review.write(edition).lines()
-  for index, span in all {
-    expect reviewed.any(line => line.starts_with("contents.csv:{index + 2}:")) != span.is_settled()
-  }
-
+  reviewed = review.write(edition)
+  expect_boundaries_listed(shelf, listing, all, reviewed)
+  expect_leaves_listed(shelf, reviewed)
   loose = notes.filter(note => note.anchor(shelf, all) is none).map(note => note.line(shelf))
-  expect reviewed.filter(line => line.starts_with("[")).map(line => "{line}").sorted()
+  expect lines_under("Notes not attached", reviewed).filter(line => line.starts_with("[")).sorted()
     == loose.sorted()
   expect review.is_needed(edition)
     == (all.any(span => not span.is_settled())
       or not loose.is_empty()
       or shelf.rows.any(row => row.is_guessed))
+}
+
+fn Filed.reference(self) -> Str { @line[1..].cut(']').0.cut(' ').0 }
+
+// A work points once to each stretch of unassigned.txt that it may own.
+fn expect_pointers(work: Str, text: Str, expected: [Filed]) {
+  var extents = List<Text>()
+  passages = expected.filter(filed => not filed.line.contains(" note]"))
+  for run in passages.chunks_by(filed => filed.owners[..]) {
+    if run[0].file.is_empty() and run[0].owners.any(name => name.words().get(1) == work) {
+      last = run[run.size - 1].reference().cut('/').0
+      extents.push(
+        if run.size == 1 { run[0].reference() } else { "{run[0].reference()} to {last}" }
+      )
+    }
+  }
+
+  pointer = "? Undecided: part of this work may be in unassigned.txt, at "
+  expect text.lines().filter_map(line => "{try line.strip_prefix(pointer)}") == extents
+}
+
+// Returns the lines of one topic of the review, apart from its heading, its advice and empty ones.
+fn lines_under(title: Str, reviewed: Str) -> List<Text> {
+  (_, some(rest)) = reviewed.cut_text("## {title}") else panic("the review has every topic")
+  lines = rest.cut_text("\n##").0.lines().filter(line => not line.is_empty())
+  lines[min(2, lines.size)..].map(line => "{line}")
+}
+
+// Each undecided row is listed, followed by its matches and then those that are cut off.
+fn expect_boundaries_listed(shelf: Shelf, listing: [Listed], all: [Span], reviewed: Str) {
+  var expected = List<Text>()
+  for index, listed in listing {
+    if all[index].is_settled() { continue }
+    expected.push("contents.csv:{index + 2}:")
+    if listed.opening.is_empty() { continue }
+    starts = shelf.syllables(listed.first, listed.end)
+    matches = starts.filter(at => shelf.is_match(listed.opening, at))
+      + starts.filter(at => shelf.is_cut_off(listed.opening, at))
+    expected.append(matches.map(at => shelf.cite(at)))
+  }
+
+  lines = lines_under("Boundaries to decide", reviewed)
+    .filter(line => line.starts_with("contents.csv") or line.starts_with("    "))
+  expect lines.map(line => "{line.trim().cut(' ').0}") == expected
+}
+
+fn expect_leaves_listed(shelf: Shelf, reviewed: Str) {
+  var guessed = shelf.rows.filter(row => row.is_guessed).map(row => row.number)
+  guessed.dedup()
+  lines =
+    lines_under("Leaves in a guessed order", reviewed).filter(line => not line.starts_with(" "))
+  expect lines.map(line => "{line.cut(' ').0}").sorted() == guessed.sorted()
+
+  runs = shelf.rows.split_where(row => row.kind is not :lost).filter(run => not run.is_empty())
+  expect lines_under("Gaps", reviewed) == runs.map(run => {
+    if run.size == 1 {
+      run[0].reference()
+    } else {
+      "{run[0].reference()} to {run[run.size - 1].reference()}"
+    }
+  })
 }
 
 test "each passage and note is under the work or chapter that the rules give it" (seed: u64) {
