@@ -144,17 +144,9 @@ pub fn locate(all: Collection, entries: [Entry]) -> List<Boundary> {
 
   check_listed_order(all, entries)
   var boundaries = entries.map(entry => examine(all, entry))
-  spec examined = boundaries
   windows = boundaries.map(boundary => boundary.stated_window())
-  prove every i in 0..entries.size { windows[i] == searched_windows(all, entries)[i] }
   prove windows == searched_windows(all, entries)
   for index, rival in find_rivals(all, entries, windows) {
-    invariant boundaries.size == entries.size
-    invariant every i in index..entries.size { boundaries[i] == examined[i] }
-    invariant every i in 0..index {
-      is_fair(entries[i], boundaries[i]) and boundaries[i].matches == examined[i].matches
-    }
-
     invariant every i in 0..index { is_judged(all, entries, i, boundaries[i].start) }
 
     if rival is some(other) and boundaries[index].start is :found(_) {
@@ -170,11 +162,7 @@ pub fn locate(all: Collection, entries: [Entry]) -> List<Boundary> {
       }
     }
   } by {
-    prove not has_rival(all, entries, listed_windows(entries), later)
     prove not clash(all, entries, listed_windows(entries), earlier, later)
-    prove if boundaries[earlier].start is :found(_) or boundaries[later].start is :found(_) {
-      not clash(all, entries, windows, earlier, later)
-    }
   }
 
   boundaries
@@ -185,7 +173,6 @@ fn check_listed_order(all: Collection, entries: [Entry]) {
 
   var found = List<Problem>()
   windows = entries.map(entry => as_listed(entry).stated_window())
-  prove windows == listed_windows(entries)
   for index, rival in find_rivals(all, entries, windows) {
     invariant found.is_empty() == every later in 0..index {
       every earlier in 0..later { not clash(all, entries, windows, earlier, later) }
@@ -319,15 +306,9 @@ fn find_rivals(all: Collection, entries: [Entry], windows: [Window]) -> List<Siz
   floors = earliest_starts(windows)
   var rivals: List<Size?> = List.filled(windows.size, none)
   for later, window in windows {
-    invariant rivals.size == entries.size
-    invariant every index in 0..later {
-      is_rival(all, entries, windows, index, rivals[index], later)
-    }
-
     invariant every index in later..rivals.size { rivals[index] is none }
 
     for earlier in reverse 0..later {
-      invariant rivals.size == entries.size
       invariant every index in 0..earlier {
         is_rival(all, entries, windows, index, rivals[index], later)
       }
@@ -336,7 +317,6 @@ fn find_rivals(all: Collection, entries: [Entry], windows: [Window]) -> List<Siz
         is_rival(all, entries, windows, index, rivals[index], later + 1)
       }
 
-      invariant every index in later + 1..rivals.size { rivals[index] is none }
       invariant match rivals[later] {
         some(other) => clash(all, entries, windows, other, later)
         none => every other in earlier..later { not clash(all, entries, windows, other, later) }
@@ -371,7 +351,6 @@ pub fn earliest_starts(windows: [Window]) -> List<Position> {
 
   var floors = windows.map(window => window.earliest)
   for index in 1..floors.size {
-    invariant floors.size == windows.size
     invariant every done in 0..min(index, floors.size) { is_floor(windows, done, floors[done]) }
     invariant every rest in index..floors.size { floors[rest] == windows[rest].earliest }
 

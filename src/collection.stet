@@ -118,6 +118,8 @@ fn separate_twins(edit leaves: [Leaf]) -> List<Twin> {
 
     invariant every at in 0..index { first_with.has((old leaves)[at].id) }
     invariant every id, at in first_with { at < index and (old leaves)[at].id == id }
+
+    // A guessed turn is one that no heading has, so it can't meet a leaf that comes later.
     invariant every at in 0..index {
       leaves[at].id == (old leaves)[at].id or every leaf in old leaves { leaf.id != leaves[at].id }
     }
@@ -216,11 +218,7 @@ fn lay_out(shelf: [Volume], leaves: [Leaf]) -> List<Row> {
     rows.push(Row { place: Place { leaf }, content: :gap })
   }
 
-  prove rows.all_distinct(row => row.place)
-  prove every row: Row { rows.has(row) == is_called_for(shelf, leaves, row) }
-  spec unsorted = rows
   rows.sort_by(row => row.place.first_key())
-  proof permutation_distinct(rows, unsorted, row => row.place)
   prove every row: Row { rows.has(row) == is_called_for(shelf, leaves, row) }
   prove every later in 0..rows.size {
     every earlier in 0..later {
@@ -314,8 +312,6 @@ fn missing_leaves(shelf: [Volume], leaves: [Leaf]) -> List<LeafId> {
       missing.has(id) == (is_missing(shelf, leaves, id) and id.volume < volume)
     }
 
-    invariant missing.all_distinct(id => id)
-
     for number in 1..listed.last_leaf + 1 {
       invariant every id: LeafId {
         missing.has(id)
@@ -345,13 +341,6 @@ fn skipped_turns(first: LeafId, last_turn: Int, present: Set<LeafId>) -> List<Le
 
   var skipped = List<LeafId>()
   for turn in 2..last_turn {
-    invariant every id: LeafId {
-      skipped.has(id)
-        == (id.numbered() == first.numbered() and 1 < id.turn < turn and not present.has(id))
-    }
-
-    invariant skipped.all_distinct(id => id)
-
     id = LeafId { ..first, turn }
     if not present.has(id) { skipped.push(id) }
   }
@@ -367,10 +356,6 @@ fn rows_of(leaf: Leaf) -> List<Row> {
     place: Place { leaf: leaf.id, part: :line(line.side, line.number) },
     content: :text(line.text),
   })
-
-  prove every row: Row {
-    lines.has(row) == (is_row_of(leaf, row) and row.content is :text(_))
-  }
 
   lines + unwritten_rows(leaf, :a) + unwritten_rows(leaf, :b)
 }
@@ -391,11 +376,6 @@ fn unwritten_rows(leaf: Leaf, side: Side) -> List<Row> {
   claim result.all_distinct(row => row.place)
 
   numbers = leaf.lines.filter_map(line => if line.side == side { line.number } else { none })
-  prove every line in leaf.lines { line.side != side or numbers.has(line.number) }
-  prove every number in numbers {
-    any line in leaf.lines { line.side == side and line.number == number }
-  }
-
   last = numbers.max() else {
     content: Content = if leaf.blank_sides.has(side) { :blank } else { :gap }
     return [Row { place: Place { leaf: leaf.id, part: :side(side) }, content }]
@@ -413,8 +393,6 @@ fn unwritten_rows(leaf: Leaf, side: Side) -> List<Row> {
           and not numbers.has(skipped))
     }
 
-    invariant rows.all_distinct(row => row.place)
-
     if numbers.has(number) { continue }
     rows.push(Row { place: Place { leaf: leaf.id, part: :line(side, number) }, content: :gap })
   }
@@ -427,17 +405,11 @@ fn notes_of(leaves: [Leaf]) -> List<Note> {
   claim every leaf in leaves { has_notes_of(result, leaf) }
 
   var notes = List<Note>()
-  for index, leaf in leaves {
-    invariant notes.size == leaves[..index].sum(done => done.notes.size)
-    invariant every done in leaves[..index] { has_notes_of(notes, done) }
-
-    added = leaf.notes.map(note => Note {
+  for leaf in leaves {
+    notes.append(leaf.notes.map(note => Note {
       beside: Place { leaf: leaf.id, part: note.beside },
       text: note.text,
-    })
-
-    prove has_notes_of(added, leaf)
-    notes.append(added)
+    }))
   }
 
   notes

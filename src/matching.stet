@@ -119,11 +119,8 @@ pub proof fn fit_has_same_letters(keys: [Text], count: Int, bytes: Int, text: [S
     == first + text[1..].flat_map(syllable => syllable.key.bytes)
   if first != keys[count].bytes[bytes..] {
     fit_has_same_letters(keys, count, bytes + first.size, text[1..])
-    prove keys[count].bytes[bytes..] == first + keys[count].bytes[bytes + first.size..]
   } else if count + 1 < keys.size {
     fit_has_same_letters(keys, count + 1, 0, text[1..])
-    prove keys[count + 1..].flat_map(key => key.bytes)
-      == keys[count + 1].bytes + keys[count + 2..].flat_map(key => key.bytes)
   }
 }
 
@@ -141,8 +138,6 @@ pub proof fn one_more_row(keys: [Text], rest: [Syllable], rows: [Row], index: In
   }
 
   spec done = rest + rows[..index].flat_map(row => syllables_of(row))
-  prove rest + rows[..index + 1].flat_map(row => syllables_of(row))
-    == done + syllables_of(rows[index])
   fit_joined(keys, 0, 0, done, syllables_of(rows[index]))
 }
 
@@ -157,11 +152,8 @@ pub proof fn verdict_stands(keys: [Text], rest: [Syllable], rows: [Row], count: 
     prove every more in count..=rows.size {
       fit_on(keys, rest, rows[..more]) == fit_on(keys, rest, rows[..count])
     } by {
-      prove rows[..more] == rows[..count] + rows[count..more]
-      flat_map_join(rows[..count], rows[count..more], row => syllables_of(row))
       spec done = rest + rows[..count].flat_map(row => syllables_of(row))
       spec added = rows[count..more].flat_map(row => syllables_of(row))
-      prove rest + rows[..more].flat_map(row => syllables_of(row)) == done + added
       fit_joined(keys, 0, 0, done, added)
     }
   }

@@ -43,7 +43,8 @@ pub fn divide(windows: [Window]) -> List<Section> {
   }
 
   (floors, ceilings) = (earliest_starts(windows), latest_starts(windows))
-  prove every i in 1..floors.size { floors[i - 1] <= floors[i] }
+
+  // Every ruling begins each entry between its floor and its ceiling.
   prove every starts: List<Position> {
     if is_ruling(windows, starts) {
       every i, start in starts { floors[i] <= start <= ceilings[i] }
@@ -53,12 +54,11 @@ pub fn divide(windows: [Window]) -> List<Section> {
   var sections = List<Section>()
   var current = Section { start: Position { row: 0 }, begun: 0, maybe_begun: 0 }
   while current.begun < windows.size {
-    invariant current.maybe_begun <= windows.size
+    // The entries that have surely begun had to do so before the next one could.
     invariant if current.begun > 0 and current.maybe_begun < windows.size {
       ceilings[current.begun - 1] <= floors[current.maybe_begun]
     }
 
-    invariant (sections.first() else current).start == Position { row: 0 }
     invariant every starts: List<Position> {
       if is_ruling(windows, starts) {
         (every i, section in sections {
@@ -90,7 +90,6 @@ fn latest_starts(windows: [Window]) -> List<Position> {
 
   var ceilings = windows.map(window => window.latest)
   for index in reverse 1..ceilings.size {
-    invariant ceilings.size == windows.size
     invariant every done in max(index - 1, 0)..ceilings.size {
       is_ceiling(windows, done, ceilings[done])
     }
