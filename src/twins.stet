@@ -1,0 +1,101 @@
+// Gives each of the leaves that have the same heading a turn of its own.
+part of collection
+
+// A leaf keeps all but its turn. That changes just if its heading is a repeat, and then it's
+// listed.
+spec fn is_kept(given: [Leaf], index: Int, leaf: Leaf, twins: [Twin]) -> Bool {
+  0 <= index < given.size
+    and leaf.lines == given[index].lines
+    and leaf.blank_sides == given[index].blank_sides
+    and leaf.notes == given[index].notes
+    and leaf.id.numbered() == given[index].id.numbered()
+    and if any earlier in 0..index { given[earlier].id == given[index].id } {
+      leaf.id.turn > given[index].id.turn and any twin in twins { twin.id == leaf.id }
+    } else {
+      leaf.id == given[index].id
+    }
+}
+
+spec fn is_renumbered(given: [Leaf], filed: [Leaf], id: LeafId) -> Bool {
+  given.size == filed.size and any at in 0..filed.size { filed[at].id == id and given[at].id != id }
+}
+
+// A repeated heading gets the next turn that's free, so no turn that a transcriber wrote changes.
+fn separate_twins(edit leaves: [Leaf]) -> List<Twin> {
+  claim leaves.all_distinct(leaf => leaf.id)
+  claim every index in 0..leaves.size { is_kept(old leaves, index, leaves[index], result) }
+  claim every twin in result { is_renumbered(old leaves, leaves, twin.id) }
+
+  var turns = last_turns(leaves), first_with = Map<LeafId, Size>(), twins = List<Twin>()
+  for index in 0..leaves.size {
+    invariant every at in index..leaves.size { leaves[at] == (old leaves)[at] }
+    invariant every at in 0..index { is_kept(old leaves, at, leaves[at], twins) }
+    invariant every twin in twins {
+      any at in 0..index { leaves[at].id == twin.id and (old leaves)[at].id != twin.id }
+    }
+
+    invariant every leaf in leaves {
+      turns.get(leaf.id.numbered()) is some(last) and leaf.id.turn <= last
+    }
+
+    invariant every at in 0..index { first_with.has((old leaves)[at].id) }
+    invariant every id, at in first_with { at < index and (old leaves)[at].id == id }
+
+    // A guessed turn is one that no heading has, so it can't meet a leaf that comes later.
+    invariant every at in 0..index {
+      leaves[at].id == (old leaves)[at].id or every leaf in old leaves { leaf.id != leaves[at].id }
+    }
+
+    invariant every at in 0..index {
+      every earlier in 0..at { leaves[earlier].id != leaves[at].id }
+    }
+
+    invariant every leaf in old leaves {
+      turns.get(leaf.id.numbered()) is some(last) and leaf.id.turn <= last
+    }
+
+    first = first_with.get_or_insert(leaves[index].id, index)
+    if first == index { continue }
+
+    edit turn =
+      turns.get(leaves[index].id.numbered()) else panic("every leaf's number has a last turn")
+    turn += 1
+    leaves[index].id.turn = turn
+    twins.push(Twin {
+      id: leaves[index].id,
+      source: leaves[index].source,
+      first_id: leaves[first].id,
+      first_source: leaves[first].source,
+      is_copy: leaves[index].lines == leaves[first].lines,
+    })
+  }
+
+  twins
+}
+
+// Returns the highest turn of each volume and leaf number.
+fn last_turns(leaves: [Leaf]) -> Map<(Size, Number), Int> {
+  claim every leaf in leaves {
+    result.get(leaf.id.numbered()) is some(last) and leaf.id.turn <= last
+  }
+
+  claim every numbered, last in result {
+    last == 1 or any leaf in leaves { leaf.id.numbered() == numbered and leaf.id.turn == last }
+  }
+
+  var turns = Map<(Size, Number), Int>()
+  for index, leaf in leaves {
+    invariant every done in leaves[..index] {
+      turns.get(done.id.numbered()) is some(last) and done.id.turn <= last
+    }
+
+    invariant every numbered, last in turns {
+      last == 1 or any done in leaves { done.id.numbered() == numbered and done.id.turn == last }
+    }
+
+    edit turn = turns.get_or_insert(leaf.id.numbered(), 1)
+    turn = max(turn, leaf.id.turn)
+  }
+
+  turns
+}
