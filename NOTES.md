@@ -27,6 +27,7 @@
   formulas, so the true opening may have been on the lost leaf.
 - A leaf has one number. One that bears two is transcribed under one, and the other shows as a gap.
 - Leaf and line numbers run from 1 to 99,999, since each one that's skipped is written as a gap.
+  So do the turns in headings, but a guessed turn may be higher.
 - A side that has no lines and isn't marked blank is a gap, and so is a skipped line or turn (`~2`).
   Lines lost from the end of a side can't be noticed.
 - Line endings, empty lines between labels and a byte-order mark aren't transcribed characters.

@@ -100,23 +100,52 @@ Transcribed text is on the lines that begin with a bracket, after the reference 
     [ka:3a.1] བམ་པོ་གཅིག་གོ། །
 
 ## What's proved, and what's tested
+Each proof covers one stage, for every run that doesn't crash.
+
 Proved:
-- Cutting the lines at the boundaries doesn't lose, repeat, change or reorder any character, and each
-  keeps its leaf, side and line.
-- Laying out the leaves puts the lines in order, leaves none out, and gives a gap to each leaf that
-  volumes.csv calls for and nobody transcribed.
-- A librarian's decision always stands. Otherwise a boundary is settled only if the search gave
-  exactly one match. That the search finds every match is only tested.
-- The only change to the disk is saving the library, after its folder has been checked. What that
+- **Leaves.** Every line that was read is in the collection exactly once, unchanged, under its volume,
+  leaf, side and line, and the lines are in order. Each missing leaf, side, line and turn has one
+  gap, and nothing else has. Leaves with the same heading are all kept, and only a repeat is given
+  another turn. That it gets the next free one is only tested.
+- **The search** finds every match that begins in a range, once each, and no other. That includes
+  matches that run past the range, over a blank side or into another volume, and syllables that are
+  broken across lines. It also finds every place that agrees until it meets a gap. The proof starts
+  from each line's syllables, and dividing a line into those is only tested.
+- **Boundaries.** A librarian's decision always stands. Any other boundary is settled if, and only
+  if, all of these hold:
+  - Its opening has exactly one match in its range.
+  - The range has no gap, and no leaf whose order is a guess.
+  - The opening can't run on from the range into either.
+  - The match is in order with the other rows' matches, decisions and ranges.
+
+  Settled boundaries are never out of order, and a contents list is refused for its order only if its
+  ranges and decisions contradict each other, and always then. The proof starts from the list as it
+  was read.
+- **Owners.** Wherever in their ranges the undecided boundaries turn out to be, each stretch of text
+  belongs to one of the works or chapters that were worked out for it. That there are no needless
+  ones, and that a wrong guess at the order of leaves is allowed for, is only tested.
+- **Cutting** the lines at the boundaries doesn't lose, repeat, change or reorder any character, and
+  each keeps its leaf, side and line. That the cuts fall in the right places is only tested.
+- **Notes.** Each is either attached once or set aside for the review once. Which of those, and to
+  which passage, is only tested.
+- **The disk.** The only change is saving the library, after its folder has been checked. What that
   check refuses is only tested.
 
+Checked on every run: that the boundaries are in order when the lines are cut. If they weren't, the
+program would stop before it wrote anything.
+
 Only tested:
-- Reading the transcriptions and writing the files. Generated collections are read back from the
-  output, to see that every character and note is there exactly once, under its own reference.
+- Reading the transcriptions and the lists, and writing the files. Generated collections are read
+  back from the output, to see that every character and note is there exactly once, under its own
+  reference.
+- The stages working together. Drawn collections have two volumes, text on both sides, gaps, shared
+  numbers, broken syllables, notes, chapters and decisions. A plain model says which file and heading
+  each passage is under, which passage each note follows, and what review.txt lists. Another test
+  knows where each work truly begins, and expects no syllable to be given to the wrong one, even if
+  leaves are in the wrong order. It makes no decision on such a leaf (see NOTES.md).
 - Dividing and comparing syllables. Drawn syllables are spelled out in both scripts, with varied
   punctuation and apostrophes, to see that every place of an opening or a note's words is found,
   and that a reference in `decided` names the point that it was written for.
-- Which work or chapter gets each passage, and where notes are attached.
 - That a crash, a power cut or a second run never leaves half a library.
 - Size: a made-up canon of 30,000 leaves and 150 MB takes about 20 seconds and 650 MB of memory.
   Wider ranges take longer to search.
