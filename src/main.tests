@@ -219,3 +219,13 @@ test "apostrophes are written as they were typed" with scenarios {
       == "# B\n\n[ka:1a.1/2] ‘di rje’i tshig/\n[ka:1a.1 note] \{rje‘i} mchan\n[ka:1b blank]\n"
   })
 }
+
+test "an opening is found where its stack is typed as one character" with scenarios {
+  (single, parts) = each(
+    ("\u{f00}", "ཨ\u{f7c}\u{f7e}"),
+    ("ཀ\u{f77}", "ཀ\u{fb2}\u{f71}\u{f80}"),
+    ("ཀ\u{f79}", "ཀ\u{fb3}\u{f71}\u{f80}"),
+  )
+
+  expect_both_listed("{single}་སྭ་སྟི།", "{parts}་སྭ་སྟི།", opening: "{each(single, parts)}་སྭ་སྟི")
+}
