@@ -16,6 +16,7 @@ table Word  | tibetan: Str       | wylie: Str | needs_tsheg: Bool {
   this      | "འདི"               | "'di"      | true
   of_lord   | "རྗེའི"               | "rje'i"    | true
   dha       | "ད\u{fb7}"         | "d+ha"     | true
+  om        | "ཨོཾ"                | "oM"       | true
 }
 
 // These stay with the text before them.
@@ -44,14 +45,17 @@ table Opening | tibetan: Str | wylie: Str {
 }
 
 // Keyboards type some letters in different ways.
-table Keyboard  | apostrophe: Str | dha: Str {
-  plain         | "'"             | "ད\u{fb7}"
-  left_curling  | "‘"             | "\u{f52}"
-  right_curling | "’"             | "\u{f52}"
+table Keyboard  | apostrophe: Str | dha: Str   | om: Str {
+  plain         | "'"             | "ད\u{fb7}" | "ཨོཾ"
+  left_curling  | "‘"             | "\u{f52}"  | "\u{f00}"
+  right_curling | "’"             | "\u{f52}"  | "\u{f00}"
 }
 
 fn Keyboard.type_out(self, letters: Str) -> Text {
-  letters.replace("'", @apostrophe).replace(Keyboard.plain.dha, @dha)
+  letters
+    .replace("'", @apostrophe)
+    .replace(Keyboard.plain.dha, @dha)
+    .replace(Keyboard.plain.om, @om)
 }
 
 type Written { before: Opening?, word: Word, keyboard: Keyboard, after: Closing? }

@@ -38,6 +38,15 @@ test "two encodings of one stack are the same syllable" {
   expect keys("\u{f43}\u{f73}") == keys("\u{f42}\u{fb7}\u{f71}\u{f72}")
 }
 
+test "a Tibetan character is the same as the parts that Unicode gives for it, in any stack" {
+  vowel = each("", "\u{f71}", "\u{f72}", "\u{f74}", "\u{f83}")
+  for code in 0xf00..=0xfff {
+    c = Char.of(u32(code)) else panic("the block has no surrogates")
+    line = "ཀ{c}{vowel}ག"
+    expect keys(line) == keys(unicode.nfkd(line))
+  }
+}
+
 test "a head mark goes with what follows it, and a closing shad with what came before" {
   line = "།ཀ།། ༄༅། །ཁ། །ག"
   expect split(line).map(syllable => "{line[syllable.start..]}") == [line, "༄༅། །ཁ། །ག", "ག"]
