@@ -50,7 +50,8 @@ Every other character counts as a letter. That includes digits, `+`, `-`, `?`, s
 the full stop, so `g.yag` is one syllable. Each line is counted from 1, even if it begins with the
 end of a syllable from the line above.
 
-In comparing, the curly apostrophes `‘` and `’` are the same letter as `'`.
+In comparing, the curly apostrophes `‘` and `’` are the same letter as `'`. A stack that's typed as
+one character is the same as its parts, so ༀ (U+0F00) matches ཨོཾ.
 
 ## The collection
 This is a folder of UTF-8 files.

@@ -11,7 +11,9 @@ pub data Syllable {
 
 pub fn split(line: Str) -> List<Syllable> {
   var found = List<Syllable>(), rest = line
-  has_curly = line.contains("‘") or line.contains("’")  // Asking each syllable is much slower.
+
+  // Asking each syllable is much slower.
+  has_variant = Variant.all.any(variant => line.contains(variant.typed))
   loop {
     (marks, after_marks) = unicode.split_prefix_where(rest, c => is_separator(c))
     (letters, after) = split_first_syllable(after_marks)
@@ -20,11 +22,7 @@ pub fn split(line: Str) -> List<Syllable> {
     // The marks before an opening mark close the previous passage, and the others go with this one.
     (closing, _) = unicode.split_prefix_where(marks, c => not is_opening_mark(c))
     found.push(Syllable {
-      key: if has_curly {
-        unicode.nfd(straighten_apostrophes(letters))
-      } else {
-        unicode.nfd(letters)
-      },
+      key: if has_variant { unicode.nfd(spell_plainly(letters)) } else { unicode.nfd(letters) },
       start: if found.is_empty() { 0 } else { line.size - rest.size + closing.size },
       touches_line_start: after_marks.size == line.size,
       touches_line_end: after.is_empty(),
@@ -34,7 +32,20 @@ pub fn split(line: Str) -> List<Syllable> {
   }
 }
 
-fn straighten_apostrophes(letters: Str) -> Text { letters.replace("‘", "'").replace("’", "'") }
+// Other ways to type some letters, which NFD leaves as they are.
+table Variant      | typed: Str | plain: Str {
+  left_apostrophe  | "‘"        | "'"
+  right_apostrophe | "’"        | "'"
+  om               | "\u{f00}"  | "\u{f68}\u{f7c}\u{f7e}"
+  long_vocalic_r   | "\u{f77}"  | "\u{fb2}\u{f71}\u{f80}"
+  long_vocalic_l   | "\u{f79}"  | "\u{fb3}\u{f71}\u{f80}"
+}
+
+fn spell_plainly(letters: Str) -> Text {
+  var spelled: Text = letters
+  for variant in Variant.all { spelled = spelled.replace(variant.typed, variant.plain) }
+  spelled
+}
 
 const visarga = '\u{f7f}'
 
