@@ -22,3 +22,23 @@ test "a note is never attached by a guess" {
   expect placed(`a.1 {two} gloss`) == "words_absent"
   expect placed(`a {om} gloss`) == "words_repeated"
 }
+
+// Work B begins at "two". `more` has a note, and the rest of the collection.
+fn is_listed(more: Str) -> Bool {
+  leaves = "leaf ka:1\nb blank\na.1 om ah two om\n{more}"
+  edition = edition_of("ka,2", leaves, ["A,,,ka:1a.1,,,ka:1a.1", "B,,,ka:1a.1,,two,"])
+  edition.margins.attached.is_empty() and edition.margins.loose.size == 1
+}
+
+test "a lone match isn't enough if a note's words may also have been in a missing line" {
+  expect is_listed("note a \{ah} gloss\na.3 hum")
+  expect is_listed("note a.1 \{om ah} gloss\na.3 hum")
+  expect not is_listed("note a.1 \{ah} gloss\na.3 hum")
+}
+
+test "a lone match isn't enough if a note's words run on into leaves in a guessed order" {
+  twins = "leaf ka:2\na.1 hum\nb blank\nleaf ka:2\na.1 ah\nb blank\n"
+  expect is_listed("note a.1 \{om ah} gloss\n{twins}")
+  expect not is_listed("note a.1 \{ah two} gloss\n{twins}")
+  expect not is_listed("{twins}note a \{ah} gloss")
+}
