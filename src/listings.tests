@@ -61,7 +61,7 @@ fn draw_entry(edit rng: Rng, shelf: Shelf, work: Str, chapter: Str, start: Point
 }
 
 // Returns up to `count` words from a point on, which may run on into a gap or the next volume.
-fn words_at(shelf: Shelf, start: Point, count: Int) -> List<Word> {
+pub fn words_at(shelf: Shelf, start: Point, count: Int) -> List<Word> {
   var words = List<Word>()
   for row in shelf.rows[start.row..] {
     match row.kind {

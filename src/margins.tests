@@ -1,4 +1,8 @@
-import ./samples { edition_of }
+import random { Rng }
+import ./listings { words_at }
+import ./places
+import ./samples { collection_of, edition_of }
+import ./shelves { Point, Shelf, Word, draw_shelf, draw_words, spell }
 
 // Work A is section 1, and work B, which begins at "three", is section 2.
 fn placed(note: Str) -> Text {
@@ -41,4 +45,45 @@ test "a lone match isn't enough if a note's words run on into leaves in a guesse
   expect is_listed("note a.1 \{om ah} gloss\n{twins}")
   expect not is_listed("note a.1 \{ah two} gloss\n{twins}")
   expect not is_listed("{twins}note a \{ah} gloss")
+}
+
+// Each syllable has a section of its own, so an anchor shows which one a note was attached to.
+fn section_for_each_syllable(all: Collection, shelf: Shelf) -> List<Section> {
+  starts = shelf.syllables(0, shelf.rows.size).map(at => positions.parse(all, shelf.cite(at)))
+  starts.sorted().map(start => Section { start, begun: 0, maybe_begun: 0 })
+}
+
+// Writes a note on the words at a point, beside their line and beside their side.
+fn expect_there_or_listed(all: Collection, shelf: Shelf, at: Point, words: [Word]) {
+  row = shelf.rows[at.row]
+  divided = section_for_each_syllable(all, shelf)
+  for beside in [row.reference(), row.leaf() + row.side] {
+    note = Note { beside: places.parse(beside, all.shelf), text: "\{{spell(words)}} gloss" }
+    anchor = find_anchor(all, divided, note) catch _ { continue }
+    expect positions.cite(all, divided[anchor.section].start) == shelf.cite(at)
+  }
+}
+
+fn expect_true_words(edit rng: Rng, shelf: Shelf) {
+  all = collection_of(shelf.listed, shelf.transcribe())
+  for at in shelf.syllables(0, shelf.rows.size) {
+    expect_there_or_listed(all, shelf, at, words_at(shelf, at, 1 + rng.below(3)))
+  }
+
+  for row, drawn in shelf.rows {
+    if drawn.kind is :lost {
+      expect_there_or_listed(all, shelf, Point { row }, draw_words(edit rng, 1))
+    }
+  }
+}
+
+// This knows no rule for attaching a note, but only which words it's truly about.
+test "no note is attached to other words than its own, even if they're lost or misfiled" (
+  seed: u64,
+) {
+  set_time_limit(120s)
+  var rng = random.new(seed)
+  shelf = draw_shelf(edit rng)
+  expect_true_words(edit rng, shelf)
+  expect_true_words(edit rng, shelf.misfiled())
 }
