@@ -47,6 +47,8 @@
   Such a gap is marked on both sides of the boundary.
 - A contents list whose ranges or decisions can't be in the listed order is refused.
 - A note that quotes no words isn't attached if it names only a side, or a boundary divides its line.
+- A single match isn't enough for a note either, if it names a side that has a missing line, or its
+  words could run on into a gap, or to another leaf where the order is a guess.
 - Names of works can't differ only in case, since some disks couldn't hold both files.
 - The library's parent folder has to exist. The library and the collection can't be inside one
   another, and `--replace` refuses a folder whose top holds anything but a library's three names.

@@ -1,5 +1,5 @@
 // Decides where each work and chapter begins, or else why a librarian has to.
-import ./collection { Collection, Row, RowRange }
+import ./collection { Collection, Row, RowRange, has_twins, is_guessed }
 import ./contents { Entry }
 import ./matching { points_in }
 import ./positions { Position }
@@ -197,10 +197,6 @@ fn as_listed(entry: Entry) -> Boundary {
   Boundary { entry, matches: Matches {}, start }
 }
 
-spec fn is_guessed(all: Collection, row: Row) -> Bool {
-  any twin in all.twins { twin.id.numbered() == row.place.leaf.numbered() }
-}
-
 // The opening's only match, if no gap and no guessed order could be hiding another.
 spec fn sure_match(all: Collection, entry: Entry) -> Position? {
   phrase = Phrase.of_text(entry.opening) else return none
@@ -264,16 +260,6 @@ fn judge(matches: Matches, has_gap: Bool, is_order_guessed: Bool) -> Start {
   if has_gap or not matches.cut_off.is_empty() { return :undecided(:text_missing) }
   if is_order_guessed { return :undecided(:leaf_order_guessed) }
   :found(only)
-}
-
-fn has_twins(all: Collection, range: RowRange) -> Bool {
-  claim if range.first < range.end {
-    range.end <= all.rows.size
-      and result == any index in range.first..range.end { is_guessed(all, all.rows[index]) }
-  }
-
-  (first, last) = (all.rows[range.first].place.leaf, all.rows[range.end - 1].place.leaf)
-  all.twins.any(twin => first.numbered() <= twin.id.numbered() <= last.numbered())
 }
 
 // A rival that's listed above an entry is preferred to one below it.

@@ -131,3 +131,18 @@ pub fn Collection.last_turn(self, leaf: LeafId) -> Int {
   end = @rows.partition_point(row => row.place.leaf <= LeafId { ..leaf, turn: Int.max_value() })
   @rows[end - 1].place.leaf.turn
 }
+
+pub spec fn is_guessed(all: Collection, row: Row) -> Bool {
+  any twin in all.twins { twin.id.numbered() == row.place.leaf.numbered() }
+}
+
+// Whether any of the rows is on a leaf whose order is a guess.
+pub fn has_twins(all: Collection, range: RowRange) -> Bool {
+  claim if range.first < range.end {
+    range.end <= all.rows.size
+      and result == any index in range.first..range.end { is_guessed(all, all.rows[index]) }
+  }
+
+  (first, last) = (all.rows[range.first].place.leaf, all.rows[range.end - 1].place.leaf)
+  all.twins.any(twin => first.numbered() <= twin.id.numbered() <= last.numbered())
+}

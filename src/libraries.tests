@@ -76,15 +76,32 @@ fn transcribe(shelf: Shelf, notes: [Note]) -> Text {
 // Returns the point whose passage the note follows, or none if it can't be attached.
 fn Note.anchor(self, shelf: Shelf, all: [Span]) -> Point? {
   if not @quoted.is_empty() {
-    [only] =
-      shelf.syllables(@first, @end).filter(at => shelf.is_match(@quoted, at)) else return none
-    return only
+    starts = shelf.syllables(@first, @end)
+    [only] = starts.filter(at => shelf.is_match(@quoted, at)) else return none
+    is_doubtful = shelf.rows[@first..@end].any(row => row.kind is :lost)
+      or starts.any(at => shelf.is_cut_off(@quoted, at))
+      or @may_run_on_by_a_guess(shelf)
+    return if is_doubtful { none } else { only }
   }
 
   points = points_in(shelf, @first)
   is_undivided = points.all(point => owners(all, point) == owners(all, points[0]))
   is_written = shelf.rows[@first].kind is :written(_)
   if @is_on_line and is_written and is_undivided { points[0] } else { none }
+}
+
+// Its words are looked for as far as another leaf or the last row, and either leaf's turn is a
+// guess.
+fn Note.may_run_on_by_a_guess(self, shelf: Shelf) -> Bool {
+  (own, starts) = (shelf.rows[@first], shelf.syllables(@first, @end))
+  for index in @first..shelf.rows.size {
+    row = shelf.rows[index]
+    if index >= @end and not starts.any(at => shelf.runs_into(@quoted, at, index)) { break }
+    is_beyond = row.leaf() != own.leaf() or index + 1 == shelf.rows.size
+    if is_beyond and (own.is_guessed or row.is_guessed) { return true }
+  }
+
+  false
 }
 
 // Returns the lines that a row should give, each with the entries that may own it.

@@ -1,6 +1,6 @@
 // Attaches marginal notes to the passages that they're about. A note may begin by quoting, in
 // braces, the words that its mark stands on.
-import ./collection { Collection, Note }
+import ./collection { Collection, Note, RowRange, has_twins }
 import ./positions { Position }
 import ./search { Phrase }
 import ./sections { Section, holding }
@@ -11,6 +11,8 @@ pub table Obstacle | message: Str {
   line_divided     | "A boundary divides its line, and it quotes no words."
   words_absent     | "The words that it quotes aren't there."
   words_repeated   | "The words that it quotes are there more than once."
+  text_missing     | "The words that it quotes are there once, but may also have been in text that's missing."
+  order_guessed    | "The words that it quotes may run on to the next leaf, and the order of the leaves here is a guess."
 }
 
 // Identifies a passage, since a section has at most one from each row.
@@ -46,9 +48,7 @@ pub fn attach(all: Collection, divided: [Section]) -> Margins {
 fn find_anchor(all: Collection, divided: [Section], note: Note) -> Anchor {
   range = all.rows_between(note.beside, note.beside)
   if quoted_words(note.text) is some(phrase) {
-    matches = search.find(all.rows, range, phrase).whole
-    if matches.size > 1 { fail Obstacle.words_repeated }
-    only = matches.first() else fail Obstacle.words_absent
+    only = find_words(all, range, phrase)
     return Anchor { section: holding(divided, only), row: only.row }
   }
 
@@ -61,6 +61,22 @@ fn find_anchor(all: Collection, divided: [Section], note: Note) -> Anchor {
   }
 
   Anchor { section, row: range.first }
+}
+
+// Returns the only match, if no gap and no guessed order could be hiding another.
+fn find_words(all: Collection, range: RowRange, phrase: Phrase) -> Position {
+  matches = search.find(all.rows, range, phrase)
+  if matches.whole.size > 1 { fail Obstacle.words_repeated }
+  only = matches.whole.first() else fail Obstacle.words_absent
+  has_gap = all.rows[range.first..range.end].any(row => row.content is :gap)
+  if has_gap or not matches.cut_off.is_empty() { fail Obstacle.text_missing }
+
+  // Order doesn't matter within one leaf. But if the last leaf is misfiled, another follows it.
+  searched = RowRange { ..range, end: range.end + matches.rows_past_range }
+  may_run_on = searched.end == all.rows.size
+    or all.rows[searched.end - 1].place.leaf != all.rows[range.first].place.leaf
+  if may_run_on and has_twins(all, searched) { fail Obstacle.order_guessed }
+  only
 }
 
 fn quoted_words(note: Str) -> Phrase? {

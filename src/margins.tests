@@ -16,7 +16,7 @@ test "a note goes with its line, or with the words that it quotes" {
   expect placed("a.1 gloss") == "section 1 row 0"
   expect placed(`a.4 {unclosed`) == "section 2 row 3"
   expect placed(`a.2 {om} gloss`) == "section 1 row 1"
-  expect placed(`a {three} gloss`) == "section 2 row 1"
+  expect placed("a \{three} gloss\na.3 the missing line") == "section 2 row 1"
 }
 
 test "a note is never attached by a guess" {
@@ -25,6 +25,7 @@ test "a note is never attached by a guess" {
   expect placed("a.2 gloss") == "line_divided"
   expect placed(`a.1 {two} gloss`) == "words_absent"
   expect placed(`a {om} gloss`) == "words_repeated"
+  expect placed(`a {three} gloss`) == "text_missing"
 }
 
 // Work B begins at "two". `more` has a note, and the rest of the collection.

@@ -165,7 +165,7 @@ fn Shelf.readings(self, from: Point, end: Int, length: Int) -> List<Text> {
 }
 
 // Whether the words agree with all the text from a point up to a row, and need more.
-fn Shelf.runs_into(self, words: [Word], from: Point, row: Int) -> Bool {
+pub fn Shelf.runs_into(self, words: [Word], from: Point, row: Int) -> Bool {
   wanted = spell(words) + " "
   readings = @readings(from, row, wanted.size)
   not @rows[from.row..row].any(between => between.kind is :lost)
