@@ -229,3 +229,12 @@ test "an opening is found where its stack is typed as one character" with scenar
 
   expect_both_listed("{single}་སྭ་སྟི།", "{parts}་སྭ་སྟི།", opening: "{each(single, parts)}་སྭ་སྟི")
 }
+
+test "a lone match isn't enough if the range names a leaf or line that isn't there" with scenarios {
+  range = each("ka:1~2,ka:2", "ka:1a.2,ka:2", "ka:2,ka:2~2", "ka:2,ka:2a.2")
+  with_collection(() => {
+    write_file("in/contents.csv", "{contents_header}A,,,ka:1a,,ཀ,\nB,,,{range},ང,\n")
+    expect run_command("in out").exit_code == 1
+    expect read_file("out/unassigned.txt")?.contains("[ka:2a.1] ང་ག\n") == true
+  })
+}
