@@ -1,5 +1,8 @@
+import random { Rng }
+import ./listings { Listed, words_at }
 import ./problems { BadInput }
 import ./samples { collection_of, contents_header }
+import ./shelves { Point, Shelf, draw_shelf }
 
 // Leaf 2 is missing, and two leaves are headed 4.
 const leaves = """
@@ -85,4 +88,37 @@ test "a lone match isn't enough if the opening runs on into leaves in a guessed 
   all = collection_of("ka,2", twins)
   entries = contents.parse("{contents_header}A,,,ka:1,,om ah,", all)
   expect locate(all, entries)[0].start == :undecided(:leaf_order_guessed)
+}
+
+// The list was made from the whole shelf, and the transcription has only the rows that are `kept`.
+fn expect_not_settled(edit rng: Rng, shelf: Shelf, start: Point, kept: Shelf) {
+  other = rng.below(shelf.rows.size)
+  listed = Listed {
+    work: "A",
+    chapter: "",
+    start,
+    first: min(start.row, other),
+    end: max(start.row, other) + 1,
+    opening: words_at(shelf, start, 1 + rng.below(2)),
+    is_decided: false,
+  }
+
+  all = collection_of(kept.listed, kept.transcribe())
+  entries = contents.parse(contents_header + listed.exact_csv(shelf), all) catch _ { return }
+  expect locate(all, entries)[0].start is :undecided(_)
+}
+
+// This knows no rule for gaps, but only that the true beginning wasn't transcribed.
+test "a work whose range ends on its lost first line or leaf is never begun elsewhere" (seed: u64) {
+  set_time_limit(120s)
+  var rng = random.new(seed)
+  shelf = draw_shelf(edit rng)
+  for start in shelf.syllables(0, shelf.rows.size) {
+    lost = shelf.rows[start.row]
+    if lost.is_guessed { continue }  // The other leaf would take its turn.
+    loses_leaf = rng.chance(0.5)
+    rows =
+      shelf.rows.filter(row => if loses_leaf { row.leaf() != lost.leaf() } else { row != lost })
+    expect_not_settled(edit rng, shelf, start, Shelf { ..shelf, rows })
+  }
 }
