@@ -25,11 +25,13 @@
 - The stated range is where a work or chapter *begins*, and not its whole extent.
 - A single match isn't enough where text in the range is missing. Works share their opening
   formulas, so the true opening may have been on the lost leaf.
+- Text counts as missing if an end of the range names a line or turn that isn't there, even though
+  no gap is marked for it. A range that has nothing else in it is refused.
 - A leaf has one number. One that bears two is transcribed under one, and the other shows as a gap.
 - Leaf and line numbers run from 1 to 99,999, since each one that's skipped is written as a gap.
   So do the turns in headings, but a guessed turn may be higher.
 - A side that has no lines and isn't marked blank is a gap, and so is a skipped line or turn (`~2`).
-  Lines lost from the end of a side can't be noticed.
+  Lines lost from the end of a side get no gap, and nor does the last leaf with a shared number.
 - Line endings, empty lines between labels and a byte-order mark aren't transcribed characters.
 - Hidden files in leaves/ are ignored. Any other file there has to be a transcription.
 - A leaf whose heading repeats another's takes the next turn that no transcriber has used.

@@ -69,8 +69,9 @@ several. All that follows a label and one space is text, in Tibetan script or in
     note b.2 a marginal note on that line
     note b {first line} a note on the words in braces, wherever they are on side b
 
-Head the second leaf with the same number `leaf ka:1~2`. If two have the same heading, both are
-kept, in the order of their files' names, and that's listed for review.
+Head the second leaf with the same number `leaf ka:1~2`. If it's lost, that heading with no lines
+marks the gap. If two leaves have the same heading, both are kept, in the order of their files'
+names, and that's listed for review.
 
 **contents.csv** has a row for each work and each chapter, in order. Each runs until the next begins.
 
@@ -117,6 +118,7 @@ Proved:
   - Its opening has exactly one match in its range.
   - The range has no gap, and no leaf whose order is a guess.
   - The opening can't run on from the range into either.
+  - Neither end of the range names a line or leaf that isn't there. Noticing those is only tested.
   - The match is in order with the other rows' matches, decisions and ranges.
 
   Settled boundaries are never out of order, and a contents list is refused for its order only if its

@@ -10,7 +10,8 @@ pub type Doubt =
   | no_opening
   | not_found
   | several_matches
-  | text_missing  // The one match may not be the only one.
+  | text_missing                // The one match may not be the only one.
+  | end_absent(citation: Text)  // The range names text that may have been lost without a gap.
   | leaf_order_guessed
   | out_of_order(rival: Size)  // The one match contradicts the entry at that index.
 
@@ -197,12 +198,13 @@ fn as_listed(entry: Entry) -> Boundary {
   Boundary { entry, matches: Matches {}, start }
 }
 
-// The opening's only match, if no gap and no guessed order could be hiding another.
+// The opening's only match, if no missing text and no guessed order could be hiding another.
 spec fn sure_match(all: Collection, entry: Entry) -> Position? {
   phrase = Phrase.of_text(entry.opening) else return none
   points = points_in(all.rows, entry.range.first, entry.range.end)
   [only] = matching.whole_matches(phrase.keys, points) else return none
-  is_sure = matching.cut_off_matches(phrase.keys, points).is_empty()
+  is_sure = entry.absent_end is none
+    and matching.cut_off_matches(phrase.keys, points).is_empty()
     and every index, row in all.rows {
       if entry.range.first <= index < entry.range.end {
         row.content is not :gap and not is_guessed(all, row)
@@ -245,19 +247,22 @@ fn examine(all: Collection, entry: Entry) -> Boundary {
   matches = search.find(all.rows, entry.range, phrase)
   has_gap = all.rows[entry.range.first..entry.range.end].any(row => row.content is :gap)
   searched = RowRange { ..entry.range, end: entry.range.end + matches.rows_past_range }
-  Boundary { entry, matches, start: judge(matches, has_gap, has_twins(all, searched)) }
+  start = judge(matches, has_gap, entry.absent_end, has_twins(all, searched))
+  Boundary { entry, matches, start }
 }
 
-fn judge(matches: Matches, has_gap: Bool, is_order_guessed: Bool) -> Start {
+fn judge(matches: Matches, has_gap: Bool, absent_end: Str?, is_order_guessed: Bool) -> Start {
   claim (result is :found(_))
     == (matches.whole.size == 1
       and matches.cut_off.is_empty()
       and not has_gap
+      and absent_end is none
       and not is_order_guessed)
 
   if matches.whole.size > 1 { return :undecided(:several_matches) }
   only = matches.whole.first() else return :undecided(:not_found)
   if has_gap or not matches.cut_off.is_empty() { return :undecided(:text_missing) }
+  if absent_end is some(citation) { return :undecided(:end_absent(citation)) }
   if is_order_guessed { return :undecided(:leaf_order_guessed) }
   :found(only)
 }

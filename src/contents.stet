@@ -18,7 +18,8 @@ pub data Entry {
   chapter: Text?,  // This is none in the work's own row.
   title: Text,
   stated_range: Text,
-  range: RowRange,  // The rows in which it's said to begin.
+  range: RowRange,    // The rows in which it's said to begin.
+  absent_end: Text?,  // An end of that range which has no row, not even a gap.
   opening: Text,
   decided: Position?,  // Where a librarian has ruled that it begins.
 } where range.first < range.end
@@ -89,7 +90,8 @@ fn read_entry(row: sheets.Row, work: Str, chapter: Str?, all: Collection) -> Ent
   }
 
   title = one_line(row.cell("title"))
-  Entry { line: row.line, work, chapter, title, stated_range, range, opening, decided }
+  absent_end: Text? = [from, to].first_where(end => not has_row(end, all))
+  Entry { line: row.line, work, chapter, title, stated_range, range, absent_end, opening, decided }
 }
 
 // A list that was made from the volumes themselves may not tell apart the leaves that share a
@@ -98,6 +100,18 @@ fn range_end(citation: Str, all: Collection) -> Place {
   var place = places.parse(citation, all.shelf)
   if not citation.has('~') { place.leaf.turn = all.last_turn(place.leaf) }
   place
+}
+
+// Unless a turn is stated, the place may be on any of the leaves that have its number.
+fn has_row(citation: Str, all: Collection) -> Bool {
+  var place = places.parse(citation, all.shelf)
+  for turn in place.leaf.turn..=range_end(citation, all).leaf.turn {
+    place.leaf.turn = turn
+    rows = all.rows_between(place, place)
+    if rows.first < rows.end { return true }
+  }
+
+  false
 }
 
 // A line break in a cell could otherwise pass for a line of transcribed text in the output.

@@ -29,6 +29,19 @@ test "a range takes in all the leaves with its last number, unless it states a t
   expect (range.first, range.end) == (first, end)
 }
 
+test "an end of a range is absent just if no leaf that it may mean has a row for it" {
+  all = collection_of("ka,2", "leaf ka:1\na.1 p\nb blank\nleaf ka:1~2\na.2 q\nb.1 r")
+  (range, absent) = each(
+    ("ka:1a.2,ka:2b.9", ""),
+    ("ka:1~2a.1,ka:1b.2", ""),
+    ("ka:1~1a.2,ka:2", "ka:1~1a.2"),
+    ("ka:1a.3,ka:2", "ka:1a.3"),
+    ("ka:1,ka:1~3", "ka:1~3"),
+  )
+
+  expect (parse("{contents_header}W,,,{range},p,", all)[0].absent_end else "") == absent
+}
+
 test "a misspelled column is refused" {
   expect parse("work,chapter,title,from,until,opening,decided", sample()) fails BadInput { .. }
 }

@@ -79,6 +79,7 @@ fn explain(edition: Edition, doubt: Doubt) -> Text {
     :not_found => "The opening isn't found in the range."
     :several_matches => "The opening matches several places."
     :text_missing => "The opening matches once, but may also have been in text that's missing."
+    :end_absent(citation) => "The opening matches once, but may also have been in {citation}, which isn't in the transcriptions."
     :leaf_order_guessed => "The opening matches once, but the order of the leaves here is a guess."
     :out_of_order(rival) => "The opening matches once, but that's out of order with {edition.boundaries[rival].entry.name()}."
   }

@@ -52,6 +52,11 @@ test "lists each kind of question, and the gaps" {
     """
 }
 
+test "names the end of a range that isn't there" {
+  edition = edition_of("ka,1", "leaf ka:1\na.1 om\nb blank", ["A,,,ka:1,ka:1~2,om,"])
+  expect write(edition).contains("may also have been in ka:1~2, which isn't in the transcriptions.")
+}
+
 test "any one question calls for a review, but a gap doesn't" {
   (more, opening, needed) = each(
     ("", "x", false),
