@@ -43,6 +43,13 @@ test "keeps all the leaves that share a number, and guesses only where headings 
   expect all.notes.map(note => all.cite(note.beside)) == ["ka:1~3a"]
 }
 
+test "a repeated heading takes the next free turn, even below one that's stated" {
+  headed = ["1\na.1 x", "1\na.1 y", "1~3\na.1 z"]
+  all = collection_of("ka,1", headed.map(leaf => "leaf ka:{leaf}\nb blank\n").join(""))
+  expect all.outline().replace(" blank", "")
+    == "ka:1a.1=x, ka:1b, ka:1~2a.1=y, ka:1~2b, ka:1~3a.1=z, ka:1~3b"
+}
+
 test "a drawn collection comes back in order, with each line once and every gap marked" (
   seed: u64,
 ) {
