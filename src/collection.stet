@@ -60,6 +60,7 @@ spec fn is_made_from(all: Collection, given: [Leaf], filed: [Leaf]) -> Bool {
   filed.size == given.size
     and filed.all_distinct(leaf => leaf.id)
     and (every index, leaf in filed { is_kept(given, index, leaf, all.twins) })
+    and skips_no_turn(given, filed)
     and (every twin in all.twins { is_renumbered(given, filed, twin.id) })
     and (every row: Row { all.rows.has(row) == is_called_for(all.shelf, filed, row) })
     and every leaf in filed { has_notes_of(all.notes, leaf) }

@@ -20,11 +20,21 @@ spec fn is_renumbered(given: [Leaf], filed: [Leaf], id: LeafId) -> Bool {
   given.size == filed.size and any at in 0..filed.size { filed[at].id == id and given[at].id != id }
 }
 
+// A leaf is only moved past turns that other leaves have, so no guess leaves a gap behind it.
+spec fn skips_no_turn(given: [Leaf], filed: [Leaf]) -> Bool {
+  given.size == filed.size and every index, leaf in filed {
+    every turn in given[index].id.turn..leaf.id.turn {
+      any other in filed { other.id == LeafId { ..leaf.id, turn } }
+    }
+  }
+}
+
 // A repeated heading gets the next turn that's free, so no turn that a transcriber wrote changes.
 fn separate_twins(edit leaves: [Leaf]) -> List<Twin> {
   claim leaves.all_distinct(leaf => leaf.id)
   claim every index in 0..leaves.size { is_kept(old leaves, index, leaves[index], result) }
   claim every twin in result { is_renumbered(old leaves, leaves, twin.id) }
+  claim skips_no_turn(old leaves, leaves)
 
   var turns = last_turns(leaves), first_with = Map<LeafId, Size>(), twins = List<Twin>()
   for index in 0..leaves.size {
