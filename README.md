@@ -108,7 +108,7 @@ Proved:
 - **Leaves.** Every line that was read is in the collection exactly once, unchanged, under its volume,
   leaf, side and line, and the lines are in order. Each missing leaf, side, line and turn has one
   gap, and nothing else has. Leaves with the same heading are all kept, and only a repeat is given
-  another turn. That it gets the next free one is only tested.
+  another turn, which is the next free one.
 - **The search** finds every match that begins in a range, once each, and no other. That includes
   matches that run past the range, over a blank side or into another volume, and syllables that are
   broken across lines. It also finds every place that agrees until it meets a gap. The proof starts

@@ -153,6 +153,33 @@ fn missing_leaves(shelf: [Volume], leaves: [Leaf]) -> List<LeafId> {
   missing
 }
 
+// Returns the highest turn of each volume and leaf number.
+fn last_turns(leaves: [Leaf]) -> Map<(Size, Number), Int> {
+  claim every leaf in leaves {
+    result.get(leaf.id.numbered()) is some(last) and leaf.id.turn <= last
+  }
+
+  claim every numbered, last in result {
+    last == 1 or any leaf in leaves { leaf.id.numbered() == numbered and leaf.id.turn == last }
+  }
+
+  var turns = Map<(Size, Number), Int>()
+  for index, leaf in leaves {
+    invariant every done in leaves[..index] {
+      turns.get(done.id.numbered()) is some(last) and done.id.turn <= last
+    }
+
+    invariant every numbered, last in turns {
+      last == 1 or any done in leaves { done.id.numbered() == numbered and done.id.turn == last }
+    }
+
+    edit turn = turns.get_or_insert(leaf.id.numbered(), 1)
+    turn = max(turn, leaf.id.turn)
+  }
+
+  turns
+}
+
 // A leaf that's headed 12~3 shows that there was a 12~2.
 fn skipped_turns(first: LeafId, last_turn: Int, present: Set<LeafId>) -> List<LeafId> {
   claim every id: LeafId {

@@ -73,7 +73,7 @@ pub fn parse(text: Str, shelf: [Volume]) -> Place {
 }
 
 // Reads a turn or a syllable's number. Unlike a leaf's, these have no upper limit, since a line may
-// be of any length, and a repeated heading gets a turn after the last.
+// be of any length, and a repeated heading may get a turn after the last.
 pub fn parse_ordinal(digits: Str) -> Int {
   if digits.parse_digits(10) is some(number) and number >= 1 { return number }
   fail Mistake { message: "'{digits}' isn't a number from 1 up" }

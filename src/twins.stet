@@ -36,7 +36,8 @@ fn separate_twins(edit leaves: [Leaf]) -> List<Twin> {
   claim every twin in result { is_renumbered(old leaves, leaves, twin.id) }
   claim skips_no_turn(old leaves, leaves)
 
-  var turns = last_turns(leaves), first_with = Map<LeafId, Size>(), twins = List<Twin>()
+  var taken = Set.of(leaves.map(leaf => leaf.id))
+  var first_with = Map<LeafId, Size>(), twins = List<Twin>()
   for index in 0..leaves.size {
     invariant every at in index..leaves.size { leaves[at] == (old leaves)[at] }
     invariant every at in 0..index { is_kept(old leaves, at, leaves[at], twins) }
@@ -44,12 +45,15 @@ fn separate_twins(edit leaves: [Leaf]) -> List<Twin> {
       any at in 0..index { leaves[at].id == twin.id and (old leaves)[at].id != twin.id }
     }
 
-    invariant every leaf in leaves {
-      turns.get(leaf.id.numbered()) is some(last) and leaf.id.turn <= last
+    invariant every id: LeafId {
+      taken.has(id) == any leaf in leaves { leaf.id == id }
     }
 
+    invariant every leaf in old leaves { taken.has(leaf.id) }
     invariant every at in 0..index { first_with.has((old leaves)[at].id) }
-    invariant every id, at in first_with { at < index and (old leaves)[at].id == id }
+    invariant every id, at in first_with {
+      at < index and (old leaves)[at].id == id and leaves[at].id == id
+    }
 
     // A guessed turn is one that no heading has, so it can't meet a leaf that comes later.
     invariant every at in 0..index {
@@ -60,17 +64,15 @@ fn separate_twins(edit leaves: [Leaf]) -> List<Twin> {
       every earlier in 0..at { leaves[earlier].id != leaves[at].id }
     }
 
-    invariant every leaf in old leaves {
-      turns.get(leaf.id.numbered()) is some(last) and leaf.id.turn <= last
+    invariant every at, leaf in leaves {
+      every turn in (old leaves)[at].id.turn..leaf.id.turn { taken.has(LeafId { ..leaf.id, turn }) }
     }
 
     first = first_with.get_or_insert(leaves[index].id, index)
     if first == index { continue }
 
-    edit turn =
-      turns.get(leaves[index].id.numbered()) else panic("every leaf's number has a last turn")
-    turn += 1
-    leaves[index].id.turn = turn
+    leaves[index].id = next_free(leaves[index].id, taken)
+    taken.add(leaves[index].id)
     twins.push(Twin {
       id: leaves[index].id,
       source: leaves[index].source,
@@ -83,29 +85,12 @@ fn separate_twins(edit leaves: [Leaf]) -> List<Twin> {
   twins
 }
 
-// Returns the highest turn of each volume and leaf number.
-fn last_turns(leaves: [Leaf]) -> Map<(Size, Number), Int> {
-  claim every leaf in leaves {
-    result.get(leaf.id.numbered()) is some(last) and leaf.id.turn <= last
-  }
+fn next_free(heading: LeafId, taken: Set<LeafId>) -> LeafId {
+  claim result.numbered() == heading.numbered() and result.turn >= heading.turn
+  claim not taken.has(result)
+  claim every turn in heading.turn..result.turn { taken.has(LeafId { ..heading, turn }) }
 
-  claim every numbered, last in result {
-    last == 1 or any leaf in leaves { leaf.id.numbered() == numbered and leaf.id.turn == last }
-  }
-
-  var turns = Map<(Size, Number), Int>()
-  for index, leaf in leaves {
-    invariant every done in leaves[..index] {
-      turns.get(done.id.numbered()) is some(last) and done.id.turn <= last
-    }
-
-    invariant every numbered, last in turns {
-      last == 1 or any done in leaves { done.id.numbered() == numbered and done.id.turn == last }
-    }
-
-    edit turn = turns.get_or_insert(leaf.id.numbered(), 1)
-    turn = max(turn, leaf.id.turn)
-  }
-
-  turns
+  var id = heading
+  while taken.has(id) { id.turn += 1 }
+  id
 }
