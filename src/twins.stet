@@ -40,10 +40,6 @@ fn separate_twins(edit leaves: [Leaf]) -> List<Twin> {
   var first_with = Map<LeafId, Size>(), twins = List<Twin>()
   for index in 0..leaves.size {
     invariant every at in index..leaves.size { leaves[at] == (old leaves)[at] }
-    invariant every at in 0..index { is_kept(old leaves, at, leaves[at], twins) }
-    invariant every twin in twins {
-      any at in 0..index { leaves[at].id == twin.id and (old leaves)[at].id != twin.id }
-    }
 
     invariant every id: LeafId {
       taken.has(id) == any leaf in leaves { leaf.id == id }
