@@ -8,6 +8,14 @@
 - **Does a decision on one of the leaves whose order is a guess also confirm that order?** It's taken
   to, so the other leaves with that number go to one side of it. If the guess is wrong, they're in the
   wrong work until their headings are mended, and review.txt goes on listing them.
+- **Should marks of emphasis, and the order in which signs were typed, be ignored in comparing?** They
+  aren't, so ཀ༷ doesn't match ཀ, and ཨོཾ typed with its anusvara before its vowel doesn't match ཨོཾ. If
+  the true opening is typed so, another match in the range settles the boundary without a warning.
+- **Should volumes.csv say how many lines a side has?** Without that, a file that's cut short partway
+  through a side gets no gap. Unless an end of a range names a lost line, a lone match in what's left
+  settles the boundary.
+- **Should a CR without an LF be refused in a transcription?** It's taken for text. So in a file with
+  mixed line endings, the lines after it are cited as part of the line before it.
 
 ## Rules that always hold
 1. Every transcribed character is kept exactly once, as it was typed, apostrophes included.

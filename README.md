@@ -108,11 +108,12 @@ Proved:
 - **Leaves.** Every line that was read is in the collection exactly once, unchanged, under its volume,
   leaf, side and line, and the lines are in order. Each missing leaf, side, line and turn has one
   gap, and nothing else has. Leaves with the same heading are all kept, and only a repeat is given
-  another turn, which is the next free one.
+  another turn, which is the next free one. That this order is the reading order is only tested.
 - **The search** finds every match that begins in a range, once each, and no other. That includes
   matches that run past the range, over a blank side or into another volume, and syllables that are
   broken across lines. It also finds every place that agrees until it meets a gap. The proof starts
-  from each line's syllables, and dividing a line into those is only tested.
+  from each line's syllables. Dividing a line into those, and which spellings count as the same,
+  are only tested.
 - **Boundaries.** A librarian's decision always stands. Any other boundary is settled if, and only
   if, all of these hold:
   - Its opening has exactly one match in its range.
@@ -128,7 +129,8 @@ Proved:
   belongs to one of the works or chapters that were worked out for it. That there are no needless
   ones, and that a wrong guess at the order of leaves is allowed for, is only tested.
 - **Cutting** the lines at the boundaries doesn't lose, repeat, change or reorder any character, and
-  each keeps its leaf, side and line. That the cuts fall in the right places is only tested.
+  each keeps its leaf, side and line. That the cuts fall in the right places, and that gaps and blank
+  sides get through to the library, is only tested.
 - **Notes.** Each is either attached once or set aside for the review once. Which of those, and to
   which passage, is only tested.
 - **The disk.** The only change is saving the library, after its folder has been checked. What that
@@ -145,10 +147,12 @@ Only tested:
   numbers, broken syllables, notes, chapters and decisions. A plain model says which file and heading
   each passage is under, which passage each note follows, and what review.txt lists. Another test
   knows where each work truly begins, and expects no syllable to be given to the wrong one, even if
-  leaves are in the wrong order. It makes no decision on such a leaf (see NOTES.md).
+  leaves are in the wrong order. It makes no decision on such a leaf (see NOTES.md). Two more expect
+  no note to be attached to other words than its own, and no work to be settled if its range ends on
+  its lost beginning.
 - Dividing and comparing syllables. Drawn syllables are spelled out in both scripts, with varied
   punctuation and apostrophes, to see that every place of an opening or a note's words is found,
   and that a reference in `decided` names the point that it was written for.
 - That a crash, a power cut or a second run never leaves half a library.
 - Size: a made-up canon of 30,000 leaves and 150 MB takes about 20 seconds and 650 MB of memory.
-  Wider ranges take longer to search.
+  Its ranges are 49 leaves wide. If each is a whole volume of 300, it takes about 90 seconds.
