@@ -238,3 +238,37 @@ test "a lone match isn't enough if the range names a leaf or line that isn't the
     expect read_file("out/unassigned.txt")?.contains("[ka:2a.1] ང་ག\n") == true
   })
 }
+
+test "a decision on a leaf in a guessed order waits until the headings are mended" with scenarios {
+  rows = "A,,,ka:1a,,sngon ma,\nB,,,ka:1,ka:3,rgya gar,ka:2a.1/3\nC,,,ka:2,ka:3,bod skad,ka:3a.1/3"
+  with_collection(() => {
+    write_file("in/volumes.csv", "volume,last_leaf\nka,3\n")
+    write_file("in/contents.csv", contents_header + rows)
+    write_file("in/leaves/1.txt", "leaf ka:1\na.1 sngon ma/\nb blank\n")
+    write_file("in/leaves/3.txt", "leaf ka:3\na.1 tha ma/ bod skad du/\nb blank\n")
+    write_file("in/leaves/a.txt", "leaf ka:2\na.1 rdzogs so/ rgya gar skad du/\nb blank\n")
+    write_file("in/leaves/box/b.TXT", "leaf ka:2\na.1 bar ma/\nb blank\n")
+    expect run_command("in first") == CommandResult {
+      exit_code: 1,
+      stdout: "Wrote 3 works.\nBoundaries to decide: 1\nLeaves in a guessed order: 1\n"
+        + "Notes not attached: 0\nGaps: 0\nA librarian should read review.txt in the library.\n",
+    }
+
+    expect read_file("first/unassigned.txt") == """
+      # Text that isn't in any work
+
+      ? Undecided: what follows belongs to work A, or to work B
+      [ka:2a.1] rdzogs so/ rgya gar skad du/
+      [ka:2b blank]
+      [ka:2~2a.1] bar ma/
+      [ka:2~2b blank]
+
+      """
+
+    write_file("in/leaves/box/b.TXT", "leaf ka:2~2\na.1 bar ma/\nb blank\n")
+    expect run_command("in second") == all_settled(3)
+    expect read_file("second/works/B.txt")
+      == "# B\n\n[ka:2a.1/3] rgya gar skad du/\n[ka:2b blank]\n[ka:2~2a.1] bar ma/\n"
+        + "[ka:2~2b blank]\n[ka:3a.1] tha ma/ \n"
+  })
+}
