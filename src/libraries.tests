@@ -1,6 +1,7 @@
 // Remodels drawn collections, and reads each library as a stranger would, by its headings.
 import random { Rng }
 import ./listings { Listed, Span, draw_listing, owners, points_in, spans }
+import ./problems { BadInput }
 import ./review
 import ./samples { edition_of }
 import ./shelves { Point, Shelf, Word, draw_shelf, draw_words, spell }
@@ -207,13 +208,14 @@ fn lines_under(title: Str, reviewed: Str) -> List<Text> {
   lines[min(2, lines.size)..].map(line => "{line}")
 }
 
-// Each undecided row is listed, followed by its matches and then those that are cut off.
+// Each undecided row is listed. Unless it has a decision that waits, it's followed by its matches
+// and then those that are cut off.
 fn expect_boundaries_listed(shelf: Shelf, listing: [Listed], all: [Span], reviewed: Str) {
   var expected = List<Text>()
   for index, listed in listing {
     if all[index].is_settled() { continue }
     expected.push("contents.csv:{index + 2}:")
-    if listed.opening.is_empty() { continue }
+    if listed.is_decided or listed.opening.is_empty() { continue }
     starts = shelf.syllables(listed.first, listed.end)
     matches = starts.filter(at => shelf.is_match(listed.opening, at))
       + starts.filter(at => shelf.is_cut_off(listed.opening, at))
@@ -248,17 +250,8 @@ test "each passage and note is under the work or chapter that the rules give it"
   for _ in 0..5 { expect_modeled_library(edit rng) }
 }
 
-fn expect_true_owners(edit rng: Rng, is_misfiled: Bool) {
-  drawn = draw_shelf(edit rng)
-  shelf = if is_misfiled { drawn.misfiled() } else { drawn }
-  var listing = draw_listing(edit rng, shelf)
-
-  // Whoever decides on a leaf takes its turn as given. NOTES.md asks whether that's right.
-  for edit listed in listing {
-    if is_misfiled and shelf.rows[listed.start.row].is_guessed { listed.is_decided = false }
-  }
-
-  rows = listing.map(listed => listed.turnless_csv(shelf))
+// `rows` are those of contents.csv.
+fn expect_true_owners(shelf: Shelf, listing: [Listed], rows: [Text]) {
   filed = read_library(works.write(edition_of(shelf.listed, shelf.transcribe(), rows)))
   var named = List<Text>()
   for point in shelf.syllables(0, shelf.rows.size) {
@@ -268,11 +261,36 @@ fn expect_true_owners(edit rng: Rng, is_misfiled: Bool) {
   }
 }
 
+fn expect_true_owners_if_misfiled(drawn: Shelf, listing: [Listed]) {
+  shelf = drawn.misfiled()
+  waits = listing.map(listed => listed.is_decided and shelf.rows[listed.start.row].is_guessed)
+  rows = listing.map(listed => listed.turnless_csv(shelf))
+  expect_true_owners(shelf, listing, rows) catch BadInput(bad) {
+    // The wrong guess may put a true decision out of order, and then the list is refused.
+    expect waits.has(true) and bad.problems.all(each => each.message.contains("can't begin after"))
+  }
+
+  var undecided = copy listing
+  for index, edit listed in undecided {
+    if waits[index] { listed.is_decided = false }
+  }
+
+  expect_true_owners(shelf, listing, undecided.map(listed => listed.turnless_csv(shelf)))
+}
+
 // This knows no rule for settling a boundary, but only where each entry truly begins.
 test "no syllable is given to the wrong owner, even if the order of leaves is guessed wrongly" (
   seed: u64,
 ) {
   set_time_limit(120s)
   var rng = random.new(seed)
-  for round in 0..6 { expect_true_owners(edit rng, is_misfiled: round > 0) }
+  for round in 0..6 {
+    shelf = draw_shelf(edit rng)
+    listing = draw_listing(edit rng, shelf)
+    if round == 0 {
+      expect_true_owners(shelf, listing, listing.map(listed => listed.turnless_csv(shelf)))
+    } else {
+      expect_true_owners_if_misfiled(shelf, listing)
+    }
+  }
 }

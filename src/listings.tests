@@ -124,6 +124,14 @@ pub fn spans(shelf: Shelf, listing: [Listed]) -> List<Span> {
     }
   }
 
+  // A decision on a leaf in a guessed order waits, and the rest of its range isn't in doubt.
+  for index, listed in listing {
+    row = listed.start.row
+    if listed.is_decided and shelf.rows[row].is_guessed {
+      found[index] = Span { earliest: Point { row }, latest: Point { row: row + 1 } }
+    }
+  }
+
   found.map(span => if span.is_settled() { span } else { with_guessed_leaves(shelf, span) })
 }
 
