@@ -5,9 +5,6 @@
   new work. `@#` does too, but a lone `#` stays with the old one.
 - **Should a line of nothing but punctuation end a broken syllable?** It doesn't, so the three lines
   `bsgru`, `/` and `bs pa` match `bsgrubs pa`, though the two lines `bsgru/` and `bs pa` don't.
-- **Does a decision on one of the leaves whose order is a guess also confirm that order?** It's taken
-  to, so the other leaves with that number go to one side of it. If the guess is wrong, they're in the
-  wrong work until their headings are mended, and review.txt goes on listing them.
 - **Should marks of emphasis, and the order in which signs were typed, be ignored in comparing?** They
   aren't, so ཀ༷ doesn't match ཀ, and ཨོཾ typed with its anusvara before its vowel doesn't match ཨོཾ. If
   the true opening is typed so, another match in the range settles the boundary without a warning.
@@ -27,6 +24,8 @@
 6. A marginal note is either attached to its passage or listed, and never both.
 7. A run never changes the transcriptions, and never leaves half a library.
 8. A reference that the library or the review gives, put in `decided`, names that same point.
+9. Whatever is decided, no text is put in a work or chapter on the strength of a guessed order of
+   leaves. Only the headings settle that order.
 
 ## Other rules
 - The input formats are those in README.md: plain text for leaves, and CSV for the lists.
@@ -53,6 +52,8 @@
   there.
 - While a boundary is undecided, its whole range is in doubt, as far as its neighbors allow. If the
   range takes in any part of some leaves whose order is a guess, all of those are in doubt too.
+- A decision that waits is checked against its range and the other rows by the guessed order, and is
+  refused like any other if it doesn't fit.
 - Only a work and its first chapter, or entries decided to begin in a gap, may begin at one point.
   Such a gap is marked on both sides of the boundary.
 - A contents list whose ranges or decisions can't be in the listed order is refused.

@@ -88,6 +88,11 @@ A boundary is left to a librarian if its opening matches several places or none.
 match if text in the range is missing, the order of its leaves is a guess, the opening could run on
 into such text or leaves, or it's out of order with another row.
 
+While the order of some leaves is a guess, a decision on any leaf with their number waits. The
+boundary is listed as one to decide, and all those leaves are in doubt, but not the rest of its
+range. The decision stands once the headings are mended. If that gives its leaf another turn, mend
+the decision too.
+
 ## The library
 - **works/NAME.txt** has each work, with `##` before each chapter.
 - **unassigned.txt** has the text before the first work, and any that two works may own until a
@@ -114,8 +119,9 @@ Proved:
   broken across lines. It also finds every place that agrees until it meets a gap. The proof starts
   from each line's syllables. Dividing a line into those, and which spellings count as the same,
   are only tested.
-- **Boundaries.** A librarian's decision always stands. Any other boundary is settled if, and only
-  if, all of these hold:
+- **Boundaries.** A librarian's decision waits if it's on a leaf whose order is a guess, and otherwise
+  always stands. One that waits may be anywhere on the leaves with that number, and nowhere else. Any
+  other boundary is settled if, and only if, all of these hold:
   - Its opening has exactly one match in its range.
   - The range has no gap, and no leaf whose order is a guess.
   - The opening can't run on from the range into either.
@@ -147,7 +153,7 @@ Only tested:
   numbers, broken syllables, notes, chapters and decisions. A plain model says which file and heading
   each passage is under, which passage each note follows, and what review.txt lists. Another test
   knows where each work truly begins, and expects no syllable to be given to the wrong one, even if
-  leaves are in the wrong order. It makes no decision on such a leaf (see NOTES.md). Two more expect
+  leaves are in the wrong order, and whether or not there's a decision on them. Two more expect
   no note to be attached to other words than its own, and no work to be settled if its range ends on
   its lost beginning.
 - Dividing and comparing syllables. Drawn syllables are spelled out in both scripts, with varied

@@ -13,7 +13,8 @@ pub type Doubt =
   | text_missing                // The one match may not be the only one.
   | end_absent(citation: Text)  // The range names text that may have been lost without a gap.
   | leaf_order_guessed
-  | out_of_order(rival: Size)  // The one match contradicts the entry at that index.
+  | out_of_order(rival: Size)     // The one match contradicts the entry at that index.
+  | decision_waits(at: Position)  // It's on a leaf whose order only the headings can settle.
 
 pub type Start = decided(Position) | found(Position) | undecided(Doubt)
 
@@ -23,35 +24,50 @@ pub data Boundary { entry: Entry, matches: Matches, start: Start }
 // `earliest` until just before `latest`.
 pub data Window { earliest: Position, latest: Position }
 
-// Text on leaves in a guessed order may really lie on the other side of a range that ends there.
+fn Window.at(point: Position) -> Window { Window { earliest: point, latest: point } }
+
+fn Window.over(range: RowRange) -> Window {
+  Window { earliest: Position { row: range.first }, latest: Position { row: range.end } }
+}
+
+// Text on leaves in a guessed order may really lie on the other side of a decision that's on one of
+// them, or of a range that ends there.
 pub fn Boundary.window(self, all: Collection) -> Window {
-  claim if @start.point() is some(at) {
-    result == Window { earliest: at, latest: at }
-  } else {
-    result.earliest <= Position { row: @entry.range.first }
+  claim match @start {
+    :decided(at) | :found(at) => result == Window { earliest: at, latest: at }
+    // All the leaves with that number are in doubt, and nothing else is.
+    :undecided(:decision_waits(at)) => at.row < all.rows.size and every index, row in all.rows {
+      (result.earliest <= Position { row: index } < result.latest)
+        == (row.place.leaf.numbered() == all.rows[at.row].place.leaf.numbered())
+    }
+    :undecided(_) => result.earliest <= Position { row: @entry.range.first }
       and Position { row: @entry.range.end } <= result.latest
   }
 
-  @window_in(all.in_any_order(@entry.range))
-}
-
-// Entries are compared with each other by the ranges that the list states.
-fn Boundary.stated_window(self) -> Window { @window_in(@entry.range) }
-
-fn Boundary.window_in(self, range: RowRange) -> Window {
   match @start {
-    :decided(at) | :found(at) => Window { earliest: at, latest: at }
-    :undecided(_) => Window {
-      earliest: Position { row: range.first },
-      latest: Position { row: range.end },
-    }
+    :decided(at) | :found(at) => Window.at(at)
+    :undecided(:decision_waits(at)) =>
+      Window.over(all.rows_numbered_as(all.rows[at.row].place.leaf))
+    :undecided(_) => Window.over(all.in_any_order(@entry.range))
   }
 }
 
-// A librarian's decision always stands, and the program never chooses among matches.
-spec fn is_fair(entry: Entry, boundary: Boundary) -> Bool {
+// Entries are compared with each other by the ranges and decisions that the list states.
+fn Boundary.stated_window(self) -> Window {
+  match @start {
+    :decided(at) | :found(at) | :undecided(:decision_waits(at)) => Window.at(at)
+    :undecided(_) => Window.over(@entry.range)
+  }
+}
+
+// A librarian's decision waits if its leaf's order is a guess, and otherwise always stands. The
+// program never chooses among matches.
+spec fn is_fair(all: Collection, entry: Entry, boundary: Boundary) -> Bool {
   boundary.entry == entry and match boundary.start {
-    :decided(at) => entry.decided == at
+    :decided(at) =>
+      entry.decided == at and at.row < all.rows.size and not is_guessed(all, all.rows[at.row])
+    :undecided(:decision_waits(at)) =>
+      entry.decided == at and at.row < all.rows.size and is_guessed(all, all.rows[at.row])
     :found(at) => entry.decided is none and boundary.matches.whole == [at]
     :undecided(_) => entry.decided is none
   }
@@ -106,7 +122,7 @@ spec fn is_judged(all: Collection, entries: [Entry], index: Int, start: Start) -
   if not (0 <= index < entries.size) { return false }
   is_in_order = not has_rival(all, entries, searched_windows(all, entries), index)
   match start {
-    :decided(_) => true
+    :decided(_) | :undecided(:decision_waits(_)) => true
     :found(at) => sure_match(all, entries[index]) == at and is_in_order
     :undecided(_) => sure_match(all, entries[index]) is none or not is_in_order
   }
@@ -123,7 +139,8 @@ spec fn Start.point(self) -> Position? {
 pub fn locate(all: Collection, entries: [Entry]) -> List<Boundary> {
   claim fails == contradicts_itself(all, entries)
   claim if succeeds {
-    result.size == entries.size and every i in 0..entries.size { is_fair(entries[i], result[i]) }
+    result.size == entries.size
+      and every i in 0..entries.size { is_fair(all, entries[i], result[i]) }
   }
 
   claim if succeeds {
@@ -173,7 +190,7 @@ fn check_listed_order(all: Collection, entries: [Entry]) {
   claim fails == contradicts_itself(all, entries)
 
   var found = List<Problem>()
-  windows = entries.map(entry => as_listed(entry).stated_window())
+  windows = entries.map(entry => as_listed(all, entry).stated_window())
   for index, rival in find_rivals(all, entries, windows) {
     invariant found.is_empty() == every later in 0..index {
       every earlier in 0..later { not clash(all, entries, windows, earlier, later) }
@@ -193,8 +210,14 @@ fn check_listed_order(all: Collection, entries: [Entry]) {
 }
 
 // All that's known before searching.
-fn as_listed(entry: Entry) -> Boundary {
-  start: Start = if entry.decided is some(at) { :decided(at) } else { :undecided(:no_opening) }
+fn as_listed(all: Collection, entry: Entry) -> Boundary {
+  start: Start = match entry.decided {
+    none => :undecided(:no_opening)
+    some(at) if has_twins(all, RowRange { first: at.row, end: at.row + 1 }) =>
+      :undecided(:decision_waits(at))
+    some(at) => :decided(at)
+  }
+
   Boundary { entry, matches: Matches {}, start }
 }
 
@@ -231,9 +254,9 @@ spec fn has_its_matches(all: Collection, boundary: Boundary) -> Bool {
 }
 
 fn examine(all: Collection, entry: Entry) -> Boundary {
-  claim is_fair(entry, result) and has_its_matches(all, result)
+  claim is_fair(all, entry, result) and has_its_matches(all, result)
   claim match result.start {
-    :decided(_) => true
+    :decided(_) | :undecided(:decision_waits(_)) => true
     :found(at) => sure_match(all, entry) == at
     :undecided(doubt) => sure_match(all, entry) is none and doubt is not :out_of_order(_)
   }
@@ -242,8 +265,8 @@ fn examine(all: Collection, entry: Entry) -> Boundary {
     search.find(all.rows, entry.range, phrase).whole == [at]
   }
 
-  if entry.decided is not none { return as_listed(entry) }
-  phrase = Phrase.of_text(entry.opening) else return as_listed(entry)
+  if entry.decided is not none { return as_listed(all, entry) }
+  phrase = Phrase.of_text(entry.opening) else return as_listed(all, entry)
   matches = search.find(all.rows, entry.range, phrase)
   has_gap = all.rows[entry.range.first..entry.range.end].any(row => row.content is :gap)
   searched = RowRange { ..entry.range, end: entry.range.end + matches.rows_past_range }

@@ -29,6 +29,7 @@ fn starts(rows: [Text]) -> List<Text> {
     :decided(at) => "decided {positions.cite(all, at)}"
     :found(at) => positions.cite(all, at)
     :undecided(:out_of_order(rival)) => "against {entries[rival].work}"
+    :undecided(:decision_waits(at)) => "waiting {positions.cite(all, at)}"
     :undecided(doubt) => "{doubt}"
   })
 }
@@ -43,6 +44,12 @@ test "several matches are left to a librarian, even if the next work leaves room
 
 test "a decision settles a boundary, wherever the phrase is" {
   expect starts(["A,,,ka:1a,,om,ka:1a.2/2"]) == ["decided ka:1a.2/2"]
+}
+
+test "a decision waits on any leaf whose order is a guess, but not just for one in its range" {
+  decision = each("ka:4a.1", "ka:4b", "ka:4~2a.1", "ka:4~2b")
+  expect starts(["A,,,ka:3,ka:4,,ka:3b", "B,,,ka:3,ka:4,,{decision}"])
+    == ["decided ka:3b", "waiting {decision}"]
 }
 
 test "each other doubt leaves a boundary undecided" {
@@ -73,6 +80,9 @@ test "a list that contradicts itself is refused" {
     ("A,,,ka:3,,six,", "B,,,ka:1,ka:2,one,"),
     ("A,,,ka:1,,,ka:1a.2", "B,,,ka:1,,,ka:1a.2"),
     ("A,,,ka:1,,,ka:1a.2", "B,,,ka:1a.1,,one,"),
+    ("A,,,ka:4,,,ka:4~2a.1", "B,,,ka:4,,,ka:4a.1"),
+    ("A,,,ka:4,,,ka:4a.1", "B,,,ka:4,,,ka:4a.1"),
+    ("A,,,ka:4,,,ka:4~2a.1", "B,,,ka:4~1,,eight,"),
   )
 
   reported = starts([rows.0, rows.1]) catch BadInput(bad) { bad.problems.map(each => "{each}") }

@@ -121,6 +121,11 @@ fn Collection.rows_with_twins(self, row: Size) -> RowRange {
     return RowRange { first: row, end: row + 1 }
   }
 
+  @rows_numbered_as(leaf)
+}
+
+// Returns the rows of all the leaves that have the same volume and number as this one.
+pub fn Collection.rows_numbered_as(self, leaf: LeafId) -> RowRange {
   @rows_between(
     Place { leaf: LeafId { ..leaf, turn: Int.min_value() } },
     Place { leaf: LeafId { ..leaf, turn: Int.max_value() } },

@@ -82,6 +82,8 @@ fn explain(edition: Edition, doubt: Doubt) -> Text {
     :end_absent(citation) => "The opening matches once, but may also have been in {citation}, which isn't in the transcriptions."
     :leaf_order_guessed => "The opening matches once, but the order of the leaves here is a guess."
     :out_of_order(rival) => "The opening matches once, but that's out of order with {edition.boundaries[rival].entry.name()}."
+    :decision_waits(at) => "The decision {positions.cite(edition.all, at)} waits, since the order of the leaves with that number is a guess.\n"
+      + "  Mend their headings, and the decision too if its leaf gets another turn."
   }
 }
 

@@ -57,6 +57,15 @@ test "names the end of a range that isn't there" {
   expect write(edition).contains("may also have been in ka:1~2, which isn't in the transcriptions.")
 }
 
+test "gives a decision that waits, and says why" {
+  edition = edition_of("ka,1", "leaf ka:1\nleaf ka:1\na.1 x om", ["A,,,ka:1,,om,ka:1~2a.1/2"])
+  expect write(edition).contains(
+    "  Opening: om\n"
+      + "  The decision ka:1~2a.1/2 waits, since the order of the leaves with that number is a guess.\n"
+      + "  Mend their headings, and the decision too if its leaf gets another turn.\n\n"
+  )
+}
+
 test "any one question calls for a review, but a gap doesn't" {
   (more, opening, needed) = each(
     ("", "x", false),
