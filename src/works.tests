@@ -92,3 +92,9 @@ test "leaves in a guessed order are wholly in doubt if an undecided range takes 
     "or to work B\n[ka:2a.1] x\n[ka:2b.1] y\n[ka:2~2a.1] z\n[ka:2~2b.1] two\n"
   )
 }
+
+test "they're in doubt too if the range begins at a line that only the other leaf has" {
+  twins = "leaf ka:1\na.1 one\nb.1 x\nb.2 two\nleaf ka:1\na.1 zero\nb.1 y\nleaf ka:2\na.1 z"
+  texts = write(edition_of("ka,2", twins, ["B,,,ka:1~2b.2,ka:2,two,"]))
+  expect texts.unassigned.contains("belongs to no work, or to work B\n[ka:1a.1] one\n")
+}
