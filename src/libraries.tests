@@ -1,6 +1,6 @@
 // Remodels drawn collections, and reads each library as a stranger would, by its headings.
 import random { Rng }
-import ./listings { Listed, Span, draw_listing, owners, points_in, spans }
+import ./listings { Listed, Span, draw_listing, owners, points_in, spans, words_at }
 import ./problems { BadInput }
 import ./review
 import ./samples { edition_of }
@@ -292,5 +292,30 @@ test "no syllable is given to the wrong owner, even if the order of leaves is gu
     } else {
       expect_true_owners_if_misfiled(shelf, listing)
     }
+  }
+}
+
+// This list was made from the volumes themselves, so its turns name the other leaf of a wrong
+// guess.
+test "no syllable is given to the wrong owner if a list has the true turns of misfiled leaves" (
+  seed: u64,
+) {
+  set_time_limit(120s)
+  var rng = random.new(seed)
+  shelf = draw_shelf(edit rng)
+  for start in shelf.syllables(0, shelf.rows.size) {
+    if not shelf.rows[start.row].is_guessed { continue }
+    listed = Listed {
+      work: "A",
+      chapter: "",
+      start,
+      first: start.row,
+      end: start.row + 1 + rng.below(shelf.rows.size - start.row),
+      opening: words_at(shelf, start, 1 + rng.below(2)),
+      is_decided: rng.chance(0.25),
+    }
+
+    // It's refused if it names no text on the other leaf.
+    expect_true_owners(shelf.misfiled(), [listed], [listed.exact_csv(shelf)]) catch BadInput(_) {}
   }
 }
