@@ -51,7 +51,8 @@
 - Before a line's first syllable, the boundary is the start of the line, whatever punctuation is
   there.
 - While a boundary is undecided, its whole range is in doubt, as far as its neighbors allow. If the
-  range takes in any part of some leaves whose order is a guess, all of those are in doubt too.
+  range names or takes in any part of some leaves whose order is a guess, all of those are in doubt
+  too.
 - A decision that waits is checked against its range and the other rows by the guessed order, and is
   refused like any other if it doesn't fit.
 - Only a work and its first chapter, or entries decided to begin in a gap, may begin at one point.

@@ -48,7 +48,7 @@ pub fn Boundary.window(self, all: Collection) -> Window {
     :decided(at) | :found(at) => Window.at(at)
     :undecided(:decision_waits(at)) =>
       Window.over(all.rows_numbered_as(all.rows[at.row].place.leaf))
-    :undecided(_) => Window.over(all.in_any_order(@entry.range))
+    :undecided(_) => Window.over(all.in_any_order(@entry.range, @entry.first_leaf))
   }
 }
 

@@ -107,21 +107,18 @@ pub fn Collection.rows_between(self, from: Place, to: Place) -> RowRange {
 }
 
 // Returns the rows that could be in a range, whichever way its leaves in a guessed order belong.
-pub fn Collection.in_any_order(self, range: RowRange) -> RowRange {
+// It's said to begin on `first_leaf`, though by the guess it may have none of that leaf's rows.
+pub fn Collection.in_any_order(self, range: RowRange, first_leaf: LeafId) -> RowRange {
   claim result.first <= range.first and range.end <= result.end
 
-  (first, last) = (@rows_with_twins(range.first), @rows_with_twins(range.end - 1))
-  RowRange { first: first.first, end: last.end }
-}
-
-// Returns just one row, or all that have its leaf's number if the order of those is a guess.
-fn Collection.rows_with_twins(self, row: Size) -> RowRange {
-  leaf = @rows[row].place.leaf
-  if not @twins.any(twin => twin.id.numbered() == leaf.numbered()) {
-    return RowRange { first: row, end: row + 1 }
+  var wider = range
+  for leaf in [first_leaf, @rows[range.end - 1].place.leaf] {
+    if not @twins.any(twin => twin.id.numbered() == leaf.numbered()) { continue }
+    shared = @rows_numbered_as(leaf)
+    wider = RowRange { first: min(wider.first, shared.first), end: max(wider.end, shared.end) }
   }
 
-  @rows_numbered_as(leaf)
+  wider
 }
 
 // Returns the rows of all the leaves that have the same volume and number as this one.

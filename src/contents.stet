@@ -1,7 +1,7 @@
 // The librarians' contents list, which has a row for each work and each chapter, in reading order.
 import unicode
 import ./collection { Collection, RowRange }
-import ./places { Place }
+import ./places { LeafId, Place }
 import ./positions { Position }
 import ./problems { Mistake }
 import ./search { Phrase }
@@ -18,8 +18,9 @@ pub data Entry {
   chapter: Text?,  // This is none in the work's own row.
   title: Text,
   stated_range: Text,
-  range: RowRange,    // The rows in which it's said to begin.
-  absent_end: Text?,  // An end of that range which has no row, not even a gap.
+  range: RowRange,     // The rows in which it's said to begin.
+  first_leaf: LeafId,  // The leaf that `from` names.
+  absent_end: Text?,   // An end of that range which has no row, not even a gap.
   opening: Text,
   decided: Position?,  // Where a librarian has ruled that it begins.
 } where range.first < range.end
@@ -91,7 +92,18 @@ fn read_entry(row: sheets.Row, work: Str, chapter: Str?, all: Collection) -> Ent
 
   title = one_line(row.cell("title"))
   absent_end: Text? = [from, to].first_where(end => not has_row(end, all))
-  Entry { line: row.line, work, chapter, title, stated_range, range, absent_end, opening, decided }
+  Entry {
+    line: row.line,
+    work,
+    chapter,
+    title,
+    stated_range,
+    range,
+    first_leaf: first.leaf,
+    absent_end,
+    opening,
+    decided,
+  }
 }
 
 // A list that was made from the volumes themselves may not tell apart the leaves that share a
