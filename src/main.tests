@@ -272,3 +272,26 @@ test "a decision on a leaf in a guessed order waits until the headings are mende
         + "[ka:2~2b blank]\n[ka:3a.1] tha ma/ \n"
   })
 }
+
+test "an opening is found with emphasis marks, an early anusvara or ʼ" with scenarios {
+  (typed, plain, rest) = each(
+    ("སངས\u{f35}་རྒྱས\u{f37}་ལ", "སངས་རྒྱས་ལ", "་ཕྱག་འཚལ་ལོ།"),
+    ("ཨ\u{f7e}\u{f7c}་སྭ་སྟི", "ཨ\u{f7c}\u{f7e}་སྭ་སྟི", "།"),
+    ("\u{2bc}di skad", "'di skad", " bdag gis/"),
+  )
+
+  expect_both_listed(typed + rest, plain + rest, opening: each(typed, plain))
+}
+
+test "those ways of typing are overlooked in notes too, and are written as typed" with scenarios {
+  first = "སངས\u{f35}་རྒྱས་\u{f35} །ཆོས། ཨོ་སྭ་སྟི།"
+  second = "ཨ\u{f7e}\u{f7c}་སྭ་སྟི། ཧ\u{f71}\u{f7e}\u{f74}།"
+  (on_first, on_second) = ("\{སངས་རྒྱས\u{f37}} སྟོན་པ།", "\{ཧ\u{f71}\u{f74}\u{f7e}} ས་བོན།")
+  lines = ["a.1 {first}", "a.2 {second}", "note a.1 {on_first}", "note a.2 {on_second}"]
+  remodel_leaf(lines, ["A,,,ka:1a,,སངས་རྒྱས་ཆོས,", "B,,,ka:1a,,ཨོཾ་སྭ་སྟི,"], outcome => {
+    expect outcome == all_settled(2)
+    expect read_file("out/works/A.txt") == "# A\n\n[ka:1a.1] {first}\n[ka:1a.1 note] {on_first}\n"
+    expect read_file("out/works/B.txt")
+      == "# B\n\n[ka:1a.2] {second}\n[ka:1a.2 note] {on_second}\n[ka:1b blank]\n"
+  })
+}
