@@ -9,6 +9,8 @@ table Scrap | text: Str {
   ka        | "ཀ་"
   stacked   | "\u{f43}\u{f73}"
   head      | "༄༅། །"
+  emphasis  | "\u{f35}"
+  early_om  | "ཨ\u{f7e}\u{f7c}\u{f37}་"
   space     | " "
   bracket   | "[ka:1 gap] "
   quote     | "\{ཀ}"

@@ -31,6 +31,7 @@ table Sign   | text: Str {
   tsheg      | "་"
   visarga    | "\u{f7f}"
   mark       | "\u{f83}"
+  emphasis   | "\u{f37}"
   head       | "༄"
   opening    | "("
   closing    | ":"

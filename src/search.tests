@@ -37,6 +37,11 @@ test "a syllable with a curly apostrophe may be broken by a line's end" {
   expect found("leaf ka:1\na.1 rdo {first}\na.2 {second}", each("rje'i", "rje‘i")) == "ka:1a.1/2"
 }
 
+test "an emphasis mark on either side of a line's end doesn't end a broken syllable" {
+  (first, second) = each(("སང\u{f35}", "ས"), ("སང", "\u{f37}ས"))
+  expect found("leaf ka:1\na.1 {first}\na.2 {second}་རྒྱས", "སངས་རྒྱས") == "ka:1a.1"
+}
+
 test "a line may end just before a visarga, or just after it" {
   (first, second) = each(("ན་མ", "\u{0f7f}སརྦ"), ("ན་མཿ", "སརྦ"), ("ན་མཿས", "རྦ"))
   expect found("leaf ka:1\na.1 {first}\na.2 {second}", "ན་མཿ་སརྦ") == "ka:1a.1"

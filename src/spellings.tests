@@ -7,16 +7,18 @@ import ./works
 type Script = tibetan | wylie
 
 // These are few, so that phrases repeat. No two make a third if a line's end comes between them.
-table Word  | tibetan: Str       | wylie: Str | needs_tsheg: Bool {
-  a         | "ཨཱ"                | "A"        | true
-  ah        | "ཨཱཿ"               | "AH"       | false
-  marked_ah | "ཨཱཿ\u{f83}\u{f3e}" | "AH~M"     | false
-  hum       | "ཧཱུྃ"                | "hU~M"     | true
-  yak       | "གཡག"              | "g.yag"    | true
-  this      | "འདི"               | "'di"      | true
-  of_lord   | "རྗེའི"               | "rje'i"    | true
-  dha       | "ད\u{fb7}"         | "d+ha"     | true
-  om        | "ཨོཾ"                | "oM"       | true
+table Word  | tibetan: Str             | wylie: Str | needs_tsheg: Bool {
+  a         | "ཨཱ"                      | "A"        | true
+  ah        | "ཨཱཿ"                     | "AH"       | false
+  marked_ah | "ཨཱཿ\u{f83}\u{f3e}"       | "AH~M"     | false
+  hum       | "ཧཱུྃ"                      | "hU~M"     | true
+  yak       | "གཡག"                    | "g.yag"    | true
+  this      | "འདི"                     | "'di"      | true
+  of_lord   | "རྗེའི"                     | "rje'i"    | true
+  dha       | "ད\u{fb7}"               | "d+ha"     | true
+  om        | "ཨོཾ"                      | "oM"       | true
+  o         | "ཨོ"                      | "o"        | true
+  plain_hum | "ཧ\u{f71}\u{f74}\u{f7e}" | "hUM"      | true
 }
 
 // These stay with the text before them.
@@ -32,6 +34,7 @@ table Closing | tibetan: Str | wylie: Str {
   repetition  | "༴"          | "="
   flourish    | "༻"          | ">"
   bracket     | "༽"          | ")"
+  emphasis    | "་\u{f35} "  | " \u{f37}\u{f35}/"
 }
 
 // These go with the text after them.
@@ -45,10 +48,11 @@ table Opening | tibetan: Str | wylie: Str {
 }
 
 // Keyboards type some letters in different ways.
-table Keyboard  | apostrophe: Str | dha: Str   | om: Str {
-  plain         | "'"             | "ད\u{fb7}" | "ཨོཾ"
-  left_curling  | "‘"             | "\u{f52}"  | "\u{f00}"
-  right_curling | "’"             | "\u{f52}"  | "\u{f00}"
+table Keyboard  | apostrophe: Str | dha: Str   | om: Str           | hum: Str {
+  plain         | "'"             | "ད\u{fb7}" | "ཨོཾ"               | "ཧ\u{f71}\u{f74}\u{f7e}"
+  left_curling  | "‘"             | "\u{f52}"  | "\u{f00}"         | "ཧ\u{f7e}\u{f75}"
+  right_curling | "’"             | "\u{f52}"  | "\u{f00}"         | "ཧ\u{f74}\u{f7e}\u{f71}"
+  modifying     | "\u{2bc}"       | "ད\u{fb7}" | "ཨ\u{f7e}\u{f7c}" | "ཧ\u{f71}\u{f7e}\u{f74}"
 }
 
 fn Keyboard.type_out(self, letters: Str) -> Text {
@@ -56,9 +60,29 @@ fn Keyboard.type_out(self, letters: Str) -> Text {
     .replace("'", @apostrophe)
     .replace(Keyboard.plain.dha, @dha)
     .replace(Keyboard.plain.om, @om)
+    .replace(Keyboard.plain.hum, @hum)
 }
 
-type Written { before: Opening?, word: Word, keyboard: Keyboard, after: Closing? }
+// A mark of emphasis may follow any of a syllable's characters.
+type Emphasis { is_ring: Bool, follows: u8 }
+
+type Written {
+  before: Opening?,
+  word: Word,
+  keyboard: Keyboard,
+  emphasis: Emphasis?,
+  after: Closing?,
+}
+
+fn Written.type_out(self, letters: Str) -> Text {
+  var typed = @keyboard.type_out(letters).chars.map(c => "{c}")
+  if @emphasis is some(mark) {
+    typed[Int(mark.follows) % typed.size] += if mark.is_ring { "\u{f37}" } else { "\u{f35}" }
+  }
+
+  typed.join("")
+}
+
 type Line = List<Written> where it.size <= 6
 type Side { script: Script, lines: List<Line> } where lines.size <= 4
 type Quotation = List<Written> where 1 <= it.size <= 2
@@ -67,16 +91,16 @@ type Quotation = List<Written> where 1 <= it.size <= 2
 fn Script.spell(self, line: [Written]) -> List<Text> {
   var pieces = List<Text>()
   for index, written in line {
-    Written { before, word, keyboard, after } = written
+    Written { before, word, after, .. } = written
     is_last = index + 1 == line.size
     pieces.push(match self {
       :tibetan => {
         joint = if word.needs_tsheg and not is_last { "་" } else { "" }
-        "{before?.tibetan else ""}{keyboard.type_out(word.tibetan)}{after?.tibetan else joint}"
+        "{before?.tibetan else ""}{written.type_out(word.tibetan)}{after?.tibetan else joint}"
       }
       :wylie => {
         joint = if is_last { "" } else { " " }
-        "{before?.wylie else ""}{keyboard.type_out(word.wylie)}{after?.wylie else joint}"
+        "{before?.wylie else ""}{written.type_out(word.wylie)}{after?.wylie else joint}"
       }
     })
   }

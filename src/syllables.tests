@@ -47,6 +47,48 @@ test "a Tibetan character is the same as the parts that Unicode gives for it, in
   }
 }
 
+const anusvara_sign = "\u{f7e}"
+const emphasis_marks = "\u{f35}\u{f37}"
+const vowel_signs = "\u{f71}\u{f72}\u{f73}\u{f74}\u{f75}\u{f76}\u{f77}\u{f78}\u{f79}\u{f7a}\u{f7b}\u{f7c}\u{f7d}\u{f80}\u{f81}"
+
+test "no other letter is ignored, taken for an apostrophe, or swapped with an anusvara" {
+  for code in 0..=0xffff {
+    c = Char.of(u32(code)) else continue
+    if is_separator(c) { continue }
+    expect (keys("ཀ{c}") == ["ཀ"]) == emphasis_marks.contains("{c}")
+    expect (keys("{c}") == ["'"]) == "'‘’\u{2bc}".contains("{c}")
+    expect (keys("ཀ{anusvara_sign}{c}") == keys("ཀ{c}{anusvara_sign}"))
+      == "{vowel_signs}{emphasis_marks}{anusvara_sign}".contains("{c}")
+  }
+}
+
+// Each of these is one stack. Some have a subjoined letter or a tsa-phru before their vowel signs.
+test "an anusvara is the same anywhere in its own stack, but not in the next" {
+  middle = each("", "\u{fb1}", "\u{f39}", "\u{f35}", "\u{f71}", "\u{f74}")
+  ending = each("", "\u{f83}", "\u{f7f}")
+  for vowel in vowel_signs.chars {
+    signs = "{middle}{vowel}"
+    plain = keys("ཀ{signs}{anusvara_sign}{ending}")
+    for typed in [signs, unicode.nfkd(signs)] {
+      parts = typed.chars.map(c => "{c}")
+      for at in 0..=parts.size {
+        expect keys("ཀ{parts[..at].join("")}{anusvara_sign}{parts[at..].join("")}{ending}") == plain
+      }
+    }
+
+    expect keys("ཀ{signs}{ending}") != plain
+    expect keys("ཀ{anusvara_sign}ཁ{signs}") != keys("ཀཁ{signs}{anusvara_sign}")
+  }
+}
+
+test "emphasis marks by themselves are closing punctuation, but beside a letter they're its own" {
+  mark = each("\u{f35}", "\u{f37}", "\u{f35}\u{f37}")
+  expect keys(each("{mark}", "{mark}། {mark}")).is_empty()
+  line = "{mark} ཀ་{mark}་ཁ་{mark}༄{mark} ག་{mark}ང་{mark}"
+  expect split(line).map(syllable => "{line[syllable.start..]}")
+    == [line, "ཁ་{mark}༄{mark} ག་{mark}ང་{mark}", "༄{mark} ག་{mark}ང་{mark}", "{mark}ང་{mark}"]
+}
+
 test "a head mark goes with what follows it, and a closing shad with what came before" {
   line = "།ཀ།། ༄༅། །ཁ། །ག"
   expect split(line).map(syllable => "{line[syllable.start..]}") == [line, "༄༅། །ཁ། །ག", "ག"]
