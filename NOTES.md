@@ -5,9 +5,6 @@
   new work. `@#` does too, but a lone `#` stays with the old one.
 - **Should a line of nothing but punctuation end a broken syllable?** It doesn't, so the three lines
   `bsgru`, `/` and `bs pa` match `bsgrubs pa`, though the two lines `bsgru/` and `bs pa` don't.
-- **Should marks of emphasis, and the order in which signs were typed, be ignored in comparing?** They
-  aren't, so ཀ༷ doesn't match ཀ, and ཨོཾ typed with its anusvara before its vowel doesn't match ཨོཾ. If
-  the true opening is typed so, another match in the range settles the boundary without a warning.
 - **Should volumes.csv say how many lines a side has?** Without that, a file that's cut short partway
   through a side gets no gap. Unless an end of a range names a lost line, a lone match in what's left
   settles the boundary.
@@ -15,11 +12,12 @@
   mixed line endings, the lines after it are cited as part of the line before it.
 
 ## Rules that always hold
-1. Every transcribed character is kept exactly once, as it was typed, apostrophes included.
+1. Every transcribed character is kept exactly once, as it was typed, apostrophes and emphasis marks
+   included.
 2. Every passage can be cited by its original volume, leaf, side and line.
 3. A missing leaf appears as a marked gap, and leaves that share a number are all kept.
 4. When an opening phrase matches several places in its range, a librarian decides, and not the
-   program, however each place is punctuated.
+   program, however each place is punctuated, and in whichever of README.md's ways it's typed.
 5. Text is never put in a work or chapter while it could still belong to another.
 6. A marginal note is either attached to its passage or listed, and never both.
 7. A run never changes the transcriptions, and never leaves half a library.
@@ -48,6 +46,10 @@
   boundary.
 - Two Unicode encodings of the same stack match each other. Wylie is compared with its case, and
   doesn't match Tibetan script.
+- An emphasis mark that touches a letter, before or after it, is part of that syllable. So one at the
+  start or end of a line doesn't end a broken syllable.
+- In a stack that has a vowel sign, the anusvara may be typed anywhere after the first letter, even
+  before a subjoined one or another sign. The order of signs is only overlooked within one line.
 - Before a line's first syllable, the boundary is the start of the line, whatever punctuation is
   there.
 - While a boundary is undecided, its whole range is in doubt, as far as its neighbors allow. If the

@@ -45,13 +45,19 @@ Just these characters are punctuation:
   - Wylie: `/` `|` `;` `:` `=` `*` `_` `#` `>` `)`
   - Spaces and tabs of every kind (Unicode's White_Space), and invisible characters such as the
     zero-width space and the soft hyphen (its Default_Ignorable_Code_Point)
+  - The emphasis marks U+0F35 and U+0F37, where they stand by themselves and touch no letter
 
 Every other character counts as a letter. That includes digits, `+`, `-`, `?`, square brackets and
 the full stop, so `g.yag` is one syllable. Each line is counted from 1, even if it begins with the
 end of a syllable from the line above.
 
-In comparing, the curly apostrophes `‘` and `’` are the same letter as `'`. A stack that's typed as
-one character is the same as its parts, so ༀ (U+0F00) matches ཨོཾ.
+In comparing, these differences in spelling are overlooked, and no other is:
+- `‘`, `’` and `ʼ` (U+02BC) are the same letter as `'`.
+- The emphasis marks U+0F35 and U+0F37 are ignored, so སངས༵་རྒྱས༷ matches སངས་རྒྱས.
+- An anusvara (U+0F7E) that's typed before or among the vowel signs of its stack is the same as one
+  typed after them. It's still a letter, so ཨོཾ doesn't match ཨོ.
+- Encodings that Unicode takes for the same text (by NFD) are the same. So is a stack that's typed as
+  one character or as its parts, so ༀ (U+0F00) matches ཨོཾ.
 
 ## The collection
 This is a folder of UTF-8 files.
@@ -157,8 +163,8 @@ Only tested:
   no note to be attached to other words than its own, and no work to be settled if its range ends on
   its lost beginning.
 - Dividing and comparing syllables. Drawn syllables are spelled out in both scripts, with varied
-  punctuation and apostrophes, to see that every place of an opening or a note's words is found,
-  and that a reference in `decided` names the point that it was written for.
+  punctuation, apostrophes, emphasis marks and anusvaras, to see that every place of an opening or a
+  note's words is found, and that a reference in `decided` names the point that it was written for.
 - That a crash, a power cut or a second run never leaves half a library.
 - Size: a made-up canon of 30,000 leaves and 150 MB takes about 20 seconds and 650 MB of memory.
   Its ranges are 49 leaves wide. If each is a whole volume of 300, it takes about 90 seconds.

@@ -13,16 +13,21 @@ pub fn split(line: Str) -> List<Syllable> {
   var found = List<Syllable>(), rest = line
 
   // Asking each syllable is much slower.
-  has_variant = Variant.all.any(variant => line.contains(variant.typed))
+  variants = Variant.all.filter(variant => line.contains(variant.typed))
+  is_plain = variants.is_empty() and not line.contains(anusvara)
   loop {
-    (marks, after_marks) = unicode.split_prefix_where(rest, c => is_separator(c))
+    (marks, after_marks) = split_punctuation(rest)
     (letters, after) = split_first_syllable(after_marks)
     if letters.is_empty() { return found }
 
     // The marks before an opening mark close the previous passage, and the others go with this one.
     (closing, _) = unicode.split_prefix_where(marks, c => not is_opening_mark(c))
     found.push(Syllable {
-      key: if has_variant { unicode.nfd(spell_plainly(letters)) } else { unicode.nfd(letters) },
+      key: if is_plain {
+        unicode.nfd(letters)
+      } else {
+        unicode.nfd(spell_plainly(letters, variants))
+      },
       start: if found.is_empty() { 0 } else { line.size - rest.size + closing.size },
       touches_line_start: after_marks.size == line.size,
       touches_line_end: after.is_empty(),
@@ -33,19 +38,59 @@ pub fn split(line: Str) -> List<Syllable> {
 }
 
 // Other ways to type some letters, which NFD leaves as they are.
-table Variant      | typed: Str | plain: Str {
-  left_apostrophe  | "‘"        | "'"
-  right_apostrophe | "’"        | "'"
-  om               | "\u{f00}"  | "\u{f68}\u{f7c}\u{f7e}"
-  long_vocalic_r   | "\u{f77}"  | "\u{fb2}\u{f71}\u{f80}"
-  long_vocalic_l   | "\u{f79}"  | "\u{fb3}\u{f71}\u{f80}"
+table Variant       | typed: Str | plain: Str {
+  left_apostrophe   | "‘"        | "'"
+  right_apostrophe  | "’"        | "'"
+  letter_apostrophe | "\u{2bc}"  | "'"
+  om                | "\u{f00}"  | "\u{f68}\u{f7c}\u{f7e}"
+  long_vocalic_r    | "\u{f77}"  | "\u{fb2}\u{f71}\u{f80}"
+  long_vocalic_l    | "\u{f79}"  | "\u{fb3}\u{f71}\u{f80}"
+  emphasis_crescent | "\u{f35}"  | ""
+  emphasis_ring     | "\u{f37}"  | ""
 }
 
-fn spell_plainly(letters: Str) -> Text {
+fn spell_plainly(letters: Str, variants: [Variant]) -> Text {
   var spelled: Text = letters
-  for variant in Variant.all { spelled = spelled.replace(variant.typed, variant.plain) }
+  for variant in variants { spelled = spelled.replace(variant.typed, variant.plain) }
+  if spelled.contains(anusvara) { put_anusvaras_last(spelled) } else { spelled }
+}
+
+const anusvara = "\u{f7e}"
+
+// NFD puts a stack's other signs in order, but never moves one past an anusvara.
+fn put_anusvaras_last(letters: Str) -> Text {
+  var spelled = "", rest = letters
+  while not rest.is_empty() {
+    (bases, after_bases) = unicode.split_prefix_where(rest, c => not is_stacked(c))
+    (signs, after) = unicode.split_prefix_where(after_bases, c => is_stacked(c))
+    spelled += bases
+    if signs.chars.any(c => is_vowel_sign(c)) {
+      spelled += signs.replace(anusvara, "") + anusvara.repeat(signs.count(anusvara))
+    } else {
+      spelled += signs
+    }
+
+    rest = after
+  }
+
   spelled
 }
+
+// Subjoined letters, vowel signs and the anusvara are among these, but the visarga isn't.
+fn is_stacked(c: Char) -> Bool { unicode.category(c) is :nonspacing_mark }
+
+fn is_vowel_sign(c: Char) -> Bool { c is '\u{f71}'..='\u{f7d}' | '\u{f80}' | '\u{f81}' }
+
+// Returns the punctuation that some text begins with, and the rest. Emphasis marks are punctuation
+// unless they touch a letter.
+fn split_punctuation(text: Str) -> (Str, Str) {
+  (marks, after) = unicode.split_prefix_where(text, c => is_separator(c) or is_emphasis(c))
+  if after.is_empty() { return (marks, after) }
+  (punctuation, _) = unicode.split_suffix_where(marks, c => is_emphasis(c))
+  (punctuation, text[punctuation.size..])
+}
+
+fn is_emphasis(c: Char) -> Bool { c is '\u{f35}' | '\u{f37}' }
 
 const visarga = '\u{f7f}'
 

@@ -29,7 +29,7 @@ test "just the listed characters are punctuation" {
 
 test "a visarga ends its syllable, after any combining marks, but Wylie's H doesn't" {
   expect keys("མཿསརྦ་མཿ་ས") == ["མཿ", "སརྦ", "མཿ", "ས"]
-  expect keys("ཀཿ\u{f35}\u{f7f}\u{20dd}ཁ") == ["ཀཿ\u{f35}\u{f7f}\u{20dd}", "ཁ"]
+  expect keys("ཀཿ\u{f35}\u{f7f}\u{20dd}ཁ") == ["ཀཿ\u{f7f}\u{20dd}", "ཁ"]
   expect keys("ཀཿ\u{fe00}ཁ") == ["ཀཿ", "ཁ"]  // An invisible mark is punctuation, here too.
   expect keys("na maHsarba") == ["na", "maHsarba"]
 }
