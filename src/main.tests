@@ -295,3 +295,17 @@ test "those ways of typing are overlooked in notes too, and are written as typed
       == "# B\n\n[ka:1a.2] {second}\n[ka:1a.2 note] {on_second}\n[ka:1b blank]\n"
   })
 }
+
+test "a lone CR ends a line" with scenarios {
+  with_collection(() => {
+    write_file(
+      "in/contents.csv",
+      "{contents_header}A,,,ka:1a.1,,bla ma,\nB,,,ka:1a.2,,phyag 'tshal,",
+    )
+    write_file("in/leaves/box/b.TXT", "leaf ka:1\r\na.1 bla ma la\ra.2 phyag 'tshal lo/\nb blank\r")
+    expect run_command("in out") == all_settled(2)
+    expect read_file("out/works/A.txt") == "# A\n\n[ka:1a.1] bla ma la\n"
+    expect read_file("out/works/B.txt")
+      == "# B\n\n[ka:1a.2] phyag 'tshal lo/\n[ka:1b blank]\n[ka:2a.1] ང་ག\n[ka:2b blank]\n"
+  })
+}
