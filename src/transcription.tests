@@ -32,6 +32,32 @@ test "any text on a line or in a note is read as it is" (drawn: Text) {
   expect leaf.notes.map(note => note.text) == [text]
 }
 
+table Ending | text: Str {
+  lf         | "\n"
+  crlf       | "\r\n"
+  cr         | "\r"
+}
+
+// An empty line that ends with LF can't follow a lone CR, since the two would be one CR LF.
+test "however each line ends, it's read under its own label and reported by its own number" (
+  lines: List<(Ending, Bool)>,
+  last: Ending?,
+) {
+  var text = "leaf ka:1", expected = List<Line>(), count = 1
+  for (ending, is_empty) in lines {
+    if text.ends_with("\r") and ending is :lf { continue }
+    count += 1
+    text += ending.text
+    if is_empty { continue }
+    text += "a.{count} text {count}"
+    expected.push(Line { side: :a, number: count, text: "text {count}" })
+  }
+
+  expect parse("f", text + (last?.text else ""), shelf)[0].lines == expected
+  expect problems_in("{text}\rleaf ka:1a")
+    == ["f:{count + 1}: a heading names a leaf, with no side"]
+}
+
 test "reports every line that it would otherwise lose" {
   expect problems_in(
     "leaf ka:1\na.1 x\na.1 y\nstray words\na more\na blank\nb blank\nb.1 z\nnote x"
