@@ -8,8 +8,6 @@
 - **Should volumes.csv say how many lines a side has?** Without that, a file that's cut short partway
   through a side gets no gap. Unless an end of a range names a lost line, a lone match in what's left
   settles the boundary.
-- **Should a CR without an LF be refused in a transcription?** It's taken for text. So in a file with
-  mixed line endings, the lines after it are cited as part of the line before it.
 
 ## Rules that always hold
 1. Every transcribed character is kept exactly once, as it was typed, apostrophes and emphasis marks

@@ -66,7 +66,8 @@ This is a folder of UTF-8 files.
 starts again inside a volume, list each run as a volume of its own.
 
 **leaves/** holds the transcriptions, under any names and in any subfolders. A file has one leaf or
-several. All that follows a label and one space is text, in Tibetan script or in Wylie.
+several. All that follows a label and one space is text, in Tibetan script or in Wylie. A line ends
+with LF, CR LF or a lone CR.
 
     leaf ka:1
     a blank

@@ -14,7 +14,7 @@ table Scrap | text: Str {
   space     | " "
   bracket   | "[ka:1 gap] "
   quote     | "\{ཀ}"
-  control   | "\r\t\u{0}"
+  control   | "\u{c}\t\u{0}"
 }
 
 type Small = Int where 1 <= it <= 4

@@ -42,7 +42,7 @@ type Scrap = Text where it.size <= 20
 type Pieces = List<(Scrap, Sign)> where it.size <= 12
 
 test "in any line, each syllable's reference names that same point" (pieces: Pieces) {
-  line = pieces.map(((text, sign)) => text.replace("\n", "") + sign.text).join("")
+  line = pieces.map(((text, sign)) => text.replace("\n", "").replace("\r", "") + sign.text).join("")
   all = collection_of("ka,1", "leaf ka:1\na.1 {line}")
   for syllable in syllables.split(line) {
     point = Position { row: 0, offset: syllable.start }

@@ -26,7 +26,7 @@ pub type Leaf {
 
 pub fn parse(file: Str, text: Str, shelf: [Volume]) -> List<Leaf> {
   var leaves = List<Leaf>(), found = List<Problem>()
-  for index, line in text.lines() {
+  for index, line in with_lf_endings(text).lines() {
     if line.is_blank() { continue }
     (label, rest) = split_label(line)
     if label == "leaf" {
@@ -55,6 +55,9 @@ pub fn parse(file: Str, text: Str, shelf: [Volume]) -> List<Leaf> {
   fail_if_any(found)
   leaves
 }
+
+// `lines` would take a lone CR for text.
+fn with_lf_endings(text: Str) -> Text { text.replace("\r\n", "\n").replace("\r", "\n") }
 
 const after_label = ascii_set(" \t")
 

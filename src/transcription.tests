@@ -26,7 +26,7 @@ test "reads leaves with their lines, blank sides and notes" {
 }
 
 test "any text on a line or in a note is read as it is" (drawn: Text) {
-  text = drawn.replace("\n", "")
+  text = drawn.replace("\n", "").replace("\r", "")
   leaf = parse("f", "leaf ka:1\na.1 {text}\r\nnote a.1 {text}\r\n", shelf)[0]
   expect leaf.lines.map(line => line.text) == [text]
   expect leaf.notes.map(note => note.text) == [text]
