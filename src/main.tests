@@ -309,3 +309,13 @@ test "a lone CR ends a line" with scenarios {
       == "# B\n\n[ka:1a.2] phyag 'tshal lo/\n[ka:1b blank]\n[ka:2a.1] ང་ག\n[ka:2b blank]\n"
   })
 }
+
+test "Wylie's # goes with the new work, even without an @" with scenarios {
+  lines: List<Text> = ["a.1 rdzogs so// #/ /rgya gar skad du/"]
+  remodel_leaf(lines, ["A,,,ka:1a,,rdzogs so,", "B,,,ka:1a,,rgya gar,"], outcome => {
+    expect outcome == all_settled(2)
+    expect read_file("out/works/A.txt") == "# A\n\n[ka:1a.1] rdzogs so// \n"
+    expect read_file("out/works/B.txt")
+      == "# B\n\n[ka:1a.1/3] #/ /rgya gar skad du/\n[ka:1b blank]\n"
+  })
+}
