@@ -40,6 +40,8 @@ table Closing | tibetan: Str | wylie: Str {
 // These go with the text after them.
 table Opening | tibetan: Str | wylie: Str {
   head        | "༄༅། །"      | "@#/_/"
+  first_head  | "༄"          | "@"
+  second_head | "༅། །"       | "#/ /"
   caret_head  | "༆"          | "$"
   tsheg_head  | "༇"          | "%"
   section     | "༈ "         | "!_"

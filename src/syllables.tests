@@ -7,8 +7,8 @@ test "splits Tibetan and Wylie at their punctuation" {
 }
 
 // Librarians count by the lists in README.md, so keep these the same as those.
-const closing_marks = "་༌།༎༏༐༑༒༓༔༴༻༽࿒/|;:=*_#>)"
-const opening_marks = "༁༂༃༄༅༆༇༈༉༊༺༼࿐࿑࿓࿔@$%!<("
+const closing_marks = "་༌།༎༏༐༑༒༓༔༴༻༽࿒/|;:=*_>)"
+const opening_marks = "༁༂༃༄༅༆༇༈༉༊༺༼࿐࿑࿓࿔@#$%!<("
 
 test "just the listed characters are punctuation" {
   for code in 0..=0xffff {
