@@ -1,8 +1,6 @@
 # Notes
 
 ## Open questions
-- **Should Wylie's `#` be a head mark when it stands alone?** It stands for ༅, which goes with the
-  new work. `@#` does too, but a lone `#` stays with the old one.
 - **Should a line of nothing but punctuation end a broken syllable?** It doesn't, so the three lines
   `bsgru`, `/` and `bs pa` match `bsgrubs pa`, though the two lines `bsgru/` and `bs pa` don't.
 - **Should volumes.csv say how many lines a side has?** Without that, a file that's cut short partway

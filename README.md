@@ -39,10 +39,10 @@ Just these characters are punctuation:
 - **Opening marks,** which go with the new work if they're just before it on its line, along with
   any punctuation that follows them.
   - Tibetan: ༁ ༂ ༃ ༄ ༅ ༆ ༇ ༈ ༉ ༊ (U+0F01 to U+0F0A), and ༺ ༼ ࿐ ࿑ ࿓ ࿔
-  - Wylie: `@` `$` `%` `!` `<` `(`
+  - Wylie: `@` `#` `$` `%` `!` `<` `(`
 - **The rest,** which otherwise stay with the text before them.
   - Tibetan: ་ ༌ ། ༎ ༏ ༐ ༑ ༒ ༓ ༔ (U+0F0B to U+0F14), and ༴ ༻ ༽ ࿒
-  - Wylie: `/` `|` `;` `:` `=` `*` `_` `#` `>` `)`
+  - Wylie: `/` `|` `;` `:` `=` `*` `_` `>` `)`
   - Spaces and tabs of every kind (Unicode's White_Space), and invisible characters such as the
     zero-width space and the soft hyphen (its Default_Ignorable_Code_Point)
   - The emphasis marks U+0F35 and U+0F37, where they stand by themselves and touch no letter

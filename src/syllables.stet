@@ -113,7 +113,7 @@ fn is_separator(c: Char) -> Bool {
     // Tsheg, shad, the repetition mark and closing brackets.
     '\u{f0b}'..='\u{f14}' | '\u{f34}' | '\u{f3b}' | '\u{f3d}' | '\u{fd2}' => true
     // The same in Wylie transliteration.
-    '/' | '|' | '_' | ';' | '*' | '#' | ':' | '=' | '>' | ')' => true
+    '/' | '|' | '_' | ';' | '*' | ':' | '=' | '>' | ')' => true
     else => c.is_space() or is_opening_mark(c) or unicode.is_default_ignorable(c)
   }
 }
@@ -121,5 +121,5 @@ fn is_separator(c: Char) -> Bool {
 // Head marks such as ༄༅, the section mark ༈ and opening brackets, and Wylie's signs for them.
 fn is_opening_mark(c: Char) -> Bool {
   c is '\u{f01}'..='\u{f0a}' | '\u{f3a}' | '\u{f3c}' | '\u{fd0}' | '\u{fd1}' | '\u{fd3}' | '\u{fd4}'
-    | '@' | '$' | '%' | '!' | '<' | '('
+    | '@' | '#' | '$' | '%' | '!' | '<' | '('
 }
