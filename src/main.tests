@@ -319,3 +319,12 @@ test "Wylie's # goes with the new work, even without an @" with scenarios {
       == "# B\n\n[ka:1a.1/3] #/ /rgya gar skad du/\n[ka:1b blank]\n"
   })
 }
+
+test "a syllable that a line of punctuation divides isn't a second match" with scenarios {
+  last = "bsgrubs pa rdzogs so// #/ /rgya gar skad du/"
+  lines: List<Text> = ["a.1 bsgru", "a.2 /", "a.3 bs pa/", "a.4 {last}"]
+  remodel_leaf(lines, ["A,,,ka:1a,,bsgrubs pa,", "B,,,ka:1a,,rgya gar,"], outcome => {
+    expect outcome == all_settled(2)
+    expect read_file("out/works/A.txt") == "# A\n\n[ka:1a.4] bsgrubs pa rdzogs so// \n"
+  })
+}

@@ -32,6 +32,18 @@ test "a syllable may be broken by a line's end, but not by punctuation" {
   expect found("leaf ka:1\na.1 x bsgru\na.2 /bs pa y", "bsgrubs pa") == ""
 }
 
+test "a line of nothing but punctuation ends a broken syllable, but not a phrase" {
+  marks = each("/", "།", " ", "@", "\u{f35}")
+  expect found("leaf ka:1\na.1 bsgru\na.2 {marks}\na.3 bs pa", "bsgrubs pa") == ""
+  expect found("leaf ka:1\na.1 bsgru\na.2 {marks}\na.4 bs pa", "bsgrubs pa") == ""
+  expect found("leaf ka:1\na.1 bsgrubs\na.2 {marks}\na.3 pa", "bsgrubs pa") == "ka:1a.1"
+}
+
+test "an empty line or a blank side doesn't end a broken syllable" {
+  between = each("a.2\na.3", "a.2 \na.3", "b blank\nleaf ka:2\na.1")
+  expect found("leaf ka:1\na.1 bsgru\n{between} bs pa", "bsgrubs pa") == "ka:1a.1"
+}
+
 test "a syllable with a curly apostrophe may be broken by a line's end" {
   (first, second) = each(("rje", "’i"), ("rje’", "i"))
   expect found("leaf ka:1\na.1 rdo {first}\na.2 {second}", each("rje'i", "rje‘i")) == "ka:1a.1/2"
