@@ -25,6 +25,16 @@ pub spec fn syllables_of(row: Row) -> [Syllable] {
   if row.content is :text(line) { syllables.split(line) } else { [] }
 }
 
+// What a phrase meets as it runs on into a row. A line of nothing but punctuation reads as a
+// syllable without letters. A phrase passes over that, but a broken syllable can't go on in it.
+pub spec fn met_in(row: Row) -> [Syllable] {
+  if row.content is :text(line) and not line.is_empty() and syllables_of(row).is_empty() {
+    [Syllable { key: "", start: 0, touches_line_start: false, touches_line_end: true }]
+  } else {
+    syllables_of(row)
+  }
+}
+
 // A syllable at which a match might begin, with all that follows it.
 pub spec data Point { at: Position, rest_of_line: List<Syllable>, later_rows: List<Row> }
 
@@ -47,7 +57,7 @@ pub spec fn points_in(rows: [Row], first: Int, end: Int) -> [Point] {
 }
 
 pub spec fn fit_on(keys: [Text], rest_of_line: [Syllable], rows: [Row]) -> Fit {
-  fit(keys, 0, 0, rest_of_line + rows.flat_map(row => syllables_of(row)))
+  fit(keys, 0, 0, rest_of_line + rows.flat_map(row => met_in(row)))
 }
 
 pub spec fn before_gap(rows: [Row]) -> [Row] {
@@ -134,11 +144,11 @@ proof fn fit_joined(keys: [Text], count: Int, bytes: Int, a: [Syllable], b: [Syl
 pub proof fn one_more_row(keys: [Text], rest: [Syllable], rows: [Row], index: Int) {
   require 0 <= index < rows.size
   claim if fit_on(keys, rest, rows[..index]) is :partial(count, bytes) {
-    fit_on(keys, rest, rows[..index + 1]) == fit(keys, count, bytes, syllables_of(rows[index]))
+    fit_on(keys, rest, rows[..index + 1]) == fit(keys, count, bytes, met_in(rows[index]))
   }
 
-  spec done = rest + rows[..index].flat_map(row => syllables_of(row))
-  fit_joined(keys, 0, 0, done, syllables_of(rows[index]))
+  spec done = rest + rows[..index].flat_map(row => met_in(row))
+  fit_joined(keys, 0, 0, done, met_in(rows[index]))
 }
 
 // Once a phrase has agreed or differed, no later row changes that.
@@ -152,8 +162,8 @@ pub proof fn verdict_stands(keys: [Text], rest: [Syllable], rows: [Row], count: 
     prove every more in count..=rows.size {
       fit_on(keys, rest, rows[..more]) == fit_on(keys, rest, rows[..count])
     } by {
-      spec done = rest + rows[..count].flat_map(row => syllables_of(row))
-      spec added = rows[count..more].flat_map(row => syllables_of(row))
+      spec done = rest + rows[..count].flat_map(row => met_in(row))
+      spec added = rows[count..more].flat_map(row => met_in(row))
       fit_joined(keys, 0, 0, done, added)
     }
   }

@@ -149,7 +149,12 @@ fn Shelf.readings(self, from: Point, end: Int, length: Int) -> List<Text> {
     if @rows[row].kind is :lost { break }
     :written(line) = @rows[row].kind else continue
     words = if row == from.row { line.words[from.syllable..] } else { line.words[..] }
-    if words.is_empty() { continue }
+    if words.is_empty() {
+      is_empty = line.has_bare_start and line.has_bare_end
+      readings.retain(before => is_empty or before.size >= length or before.ends_with(" "))
+      continue
+    }
+
     readings = readings.flat_map(before => {
       if before.size >= length { return [before] }
       if not line.has_bare_start and not before.is_empty() and not before.ends_with(" ") {
