@@ -1,8 +1,6 @@
 # Notes
 
 ## Open questions
-- **Should a line of nothing but punctuation end a broken syllable?** It doesn't, so the three lines
-  `bsgru`, `/` and `bs pa` match `bsgrubs pa`, though the two lines `bsgru/` and `bs pa` don't.
 - **Should volumes.csv say how many lines a side has?** Without that, a file that's cut short partway
   through a side gets no gap. Unless an end of a range names a lost line, a lone match in what's left
   settles the boundary.

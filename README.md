@@ -49,7 +49,8 @@ Just these characters are punctuation:
 
 Every other character counts as a letter. That includes digits, `+`, `-`, `?`, square brackets and
 the full stop, so `g.yag` is one syllable. Each line is counted from 1, even if it begins with the
-end of a syllable from the line above.
+end of a syllable from the line above. A syllable that's broken so runs on over an empty line or a
+blank side, but a line of nothing but punctuation ends it, even if that's only spaces.
 
 In comparing, these differences in spelling are overlooked, and no other is:
 - `‘`, `’` and `ʼ` (U+02BC) are the same letter as `'`.

@@ -4,7 +4,8 @@ import ./matching { Point, fit, fit_on, points_in, points_on, runs_into }
 import ./positions { Position }
 import ./syllables { Syllable }
 
-pub type Phrase { pub readonly keys: List<Text> } where keys.size > 0
+pub type Phrase { pub readonly keys: List<Text> }
+  where keys.size > 0 and keys.all(key => not key.is_empty())
 
 // Returns none if the text has no syllables.
 pub fn Phrase.of_text(text: Str) -> Phrase? {
@@ -94,8 +95,11 @@ fn compare(phrase: Phrase, rest_of_line: [Syllable], later_rows: [Row]) -> (Comp
     proof matching.verdict_stands(phrase.keys, rest_of_line, later_rows, index + 1)
 
     match row.content {
-      :text(line) => if progress.follow(phrase, syllables.split(line)) is some(verdict) {
-        return (verdict, index + 1)
+      :text(text) => {
+        line = syllables.split(text)
+        is_only_punctuation = line.is_empty() and not text.is_empty()
+        if is_only_punctuation and progress.bytes > 0 { return (:differs, index + 1) }
+        if progress.follow(phrase, line) is some(verdict) { return (verdict, index + 1) }
       }
       :blank => {}
       :gap => return (:cut_off, index + 1)
