@@ -328,3 +328,13 @@ test "a syllable that a line of punctuation divides isn't a second match" with s
     expect read_file("out/works/A.txt") == "# A\n\n[ka:1a.4] bsgrubs pa rdzogs so// \n"
   })
 }
+
+test "a work's name that's too long for a file is a mistake in its row" with scenarios {
+  remodel_leaf(["a.1 bla ma la"], ["{"ཆོས་".repeat(21)},,,ka:1a,,bla ma,"], outcome => {
+    expect outcome == CommandResult {
+      exit_code: 2,
+      stderr: "folios: contents.csv:2: the work's name is too long: it has 252 bytes in UTF-8, "
+        + "and may have 251\n",
+    }
+  })
+}
