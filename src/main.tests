@@ -338,3 +338,19 @@ test "a work's name that's too long for a file is a mistake in its row" with sce
     }
   })
 }
+
+test "a work's name is saved, or is refused in its row, whatever its letters" with scenarios {
+  (letter, size) = (each("k", "é", "ཆ", "𠀀"), each(1, 250, 251, 252, 255, 256, 5000))
+  name = letter.repeat(size / letter.size) + "a".repeat(size % letter.size)
+  long = "c".repeat(300)  // A chapter's name and a title aren't in a file's name.
+  rows = ["{name},,{long},ka:1a,,bla ma,", "{name},{long},,ka:1a,,la,"]
+  remodel_leaf(["a.1 bla ma la"], rows, outcome => {
+    if size <= 251 {
+      expect outcome.exit_code == 0
+      expect read_file("out/works/{name}.txt")?.contains("[ka:1a.1] bla ma \n") == true
+    } else {
+      expect outcome.exit_code == 2
+      expect outcome.stderr.starts_with("folios: contents.csv:2: the work's name is too long")
+    }
+  })
+}
