@@ -85,7 +85,7 @@ names, and that's listed for review.
 
 | Column | Holds |
 |-|-|
-| `work` | A short name, which names the work's file |
+| `work` | A short name, which names the work's file. It may have 251 bytes in UTF-8, or 83 Tibetan characters |
 | `chapter` | A number or a short name. It's empty in the work's own row, which comes first |
 | `title` | The title, if there is one |
 | `from`, `to` | The leaves, sides or lines in which it *begins*. An empty `to` is the same as `from` |

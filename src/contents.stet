@@ -32,7 +32,7 @@ pub fn Entry.name(self) -> Text {
 pub fn parse(text: Str, all: Collection) -> List<Entry> {
   var entries = List<Entry>(), outline = Outline {}
   sheets.each_row(file, text, columns, row => {
-    work = sheets.parse_name("work", row.cell("work"))
+    work = parse_work_name(row.cell("work"))
     chapter: Text? = match row.cell("chapter") {
       "" => none
       else => sheets.parse_name("chapter", row.cell("chapter"))
@@ -43,6 +43,20 @@ pub fn parse(text: Str, all: Collection) -> List<Entry> {
   })
 
   entries
+}
+
+// A file's name has at most 255 bytes, and a work's ends with .txt.
+const max_work_name_bytes = 251
+
+fn parse_work_name(text: Str) -> Text {
+  if text.size > max_work_name_bytes {
+    fail Mistake {
+      message: "the work's name is too long: it has {text.size} bytes in UTF-8, "
+        + "and may have {max_work_name_bytes}",
+    }
+  }
+
+  sheets.parse_name("work", text)
 }
 
 // The names that have been used so far.
