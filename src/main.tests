@@ -110,6 +110,20 @@ test "never replaces the collection, or a folder that has anything else in it" w
   })
 }
 
+test "a library without its review isn't replaced, and the message says what it lacks"
+    with scenarios {
+  with_collection(() => {
+    make_earlier_library()
+    remove_file("out/review.txt")
+    expect run_command("in out --replace") == CommandResult {
+      exit_code: 3,
+      stderr: "folios: the library's folder lacks review.txt, so it won't be replaced\n",
+    }
+
+    expect read_file("out/works/B.txt") is not none
+  })
+}
+
 test "whatever fails, a replaced library is the old one or the new one" with scenarios {
   set_time_limit(120s)
   with_collection(() => {
