@@ -124,6 +124,30 @@ test "a library without its review isn't replaced, and the message says what it 
   })
 }
 
+test "whatever a folder holds, it's replaced or else refused for a true reason" with scenarios {
+  parts: List<Text> = ["review.txt", "unassigned.txt", "works/old.txt"]
+  var held = List<Text>()
+  for file in parts + ["mine.txt", ".DS_Store"] {
+    if each(false, true) { held.push(file) }
+  }
+
+  with_collection(() => {
+    for file in held { write_file("out/{file}", "old") }
+    outcome = run_command("in out --replace")
+    has_other = held.has("mine.txt")
+    if held.is_empty() or (parts.all(part => held.has(part)) and not has_other) {
+      expect outcome == all_settled(2)
+      return
+    }
+
+    expect outcome.exit_code == 3 and held.all(file => read_file("out/{file}") == "old")
+    expect outcome.stderr.contains("has other files") == has_other
+    for part in parts {
+      expect outcome.stderr.contains(part.cut('/').0) == (not has_other and not held.has(part))
+    }
+  })
+}
+
 test "whatever fails, a replaced library is the old one or the new one" with scenarios {
   set_time_limit(120s)
   with_collection(() => {
