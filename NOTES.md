@@ -60,3 +60,4 @@
 - Names of works can't differ only in case, since some disks couldn't hold both files.
 - The library's parent folder has to exist. The library and the collection can't be inside one
   another, and `--replace` refuses a folder whose top holds anything but a library's three names.
+  If it has no other names and lacks some of those, it's refused too, and the message names them.

@@ -37,7 +37,7 @@ fn remodel(options: Options) -> Outcome {
   (collection, library) = (options.collection.path(), options.library.path())
   output.check_destination(library, collection, options.replace) catch e {
     match e {
-      output.Refusal(refusal) => complain(refusal.message)
+      output.Refusal(refusal) => complain(refusal.message())
       io.Error(unread) => complain("{unread}")
     }
 

@@ -85,7 +85,7 @@ test "an earlier library is replaced only on request, and nothing of it is left"
   with_collection(() => {
     make_earlier_library()
     expect run_command("in out")
-      == CommandResult { exit_code: 3, stderr: "folios: {output.Refusal.not_empty.message}\n" }
+      == CommandResult { exit_code: 3, stderr: "folios: {output.Refusal.not_empty.message()}\n" }
 
     expect read_file("out/works/B.txt") is not none
     expect run_command("in out --replace").exit_code == 0
@@ -98,14 +98,14 @@ test "never replaces the collection, or a folder that has anything else in it" w
     ("in", output.Refusal.overlaps),
     ("in/leaves/new", output.Refusal.overlaps),
     (".", output.Refusal.overlaps),
-    ("out", output.Refusal.not_a_library),
+    ("out", output.Refusal.has_other_files),
   )
 
   with_collection(() => {
     make_earlier_library()
     write_file("out/.git/HEAD", "mine")
     expect run_command("in {library} --replace")
-      == CommandResult { exit_code: 3, stderr: "folios: {refusal.message}\n" }
+      == CommandResult { exit_code: 3, stderr: "folios: {refusal.message()}\n" }
     expect read_file("out/.git/HEAD") == "mine" and read_file("in/leaves/a.txt") is not none
   })
 }

@@ -7,10 +7,17 @@ import ./works { Texts }
 
 const works_folder = "works"
 
-pub table Refusal | message: Str {
-  overlaps        | "the library and the collection can't be inside one another"
-  not_empty       | "the library's folder isn't empty. To replace an earlier library, add --replace"
-  not_a_library   | "the library's folder has other files in it, so it won't be replaced"
+const library_names: List<Text> = [review.file, works.unassigned_file, works_folder]
+
+pub type Refusal = overlaps | not_empty | has_other_files | lacks(names: List<Text>)
+
+pub fn Refusal.message(self) -> Text {
+  match self {
+    :overlaps => "the library and the collection can't be inside one another"
+    :not_empty => "the library's folder isn't empty. To replace an earlier library, add --replace"
+    :has_other_files => "the library's folder has other files in it, so it won't be replaced"
+    :lacks(names) => "the library's folder lacks {names.join(" and ")}, so it won't be replaced"
+  }
 }
 
 // Fails unless saving there would remove nothing, or just an earlier library.
@@ -21,14 +28,15 @@ pub fn check_destination(library: Path, collection: Path, may_replace: Bool) {
 
   names = io.list_names(library) catch io.Error { reason: :missing, .. } { return }
   if names.is_empty() { return }
-  if not is_library(names) { fail Refusal.not_a_library }
-  if not may_replace { fail Refusal.not_empty }
-}
 
-// A Mac leaves .DS_Store in any folder that someone has looked at.
-fn is_library(names: [Text]) -> Bool {
-  names.filter(name => name != ".DS_Store").sorted().join("/")
-    == "{review.file}/{works.unassigned_file}/{works_folder}"
+  // A Mac leaves .DS_Store in any folder that someone has looked at.
+  if names.any(name => name != ".DS_Store" and not library_names.has(name)) {
+    fail Refusal.has_other_files
+  }
+
+  absent = library_names.filter(name => not names.has(name))
+  if not absent.is_empty() { fail Refusal.lacks(absent) }
+  if not may_replace { fail Refusal.not_empty }
 }
 
 pub fn save(library: Path, texts: Texts, review_text: Str, may_replace: Bool) {
