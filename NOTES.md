@@ -1,9 +1,7 @@
 # Notes
 
 ## Open questions
-- **Should volumes.csv say how many lines a side has?** Without that, a file that's cut short partway
-  through a side gets no gap. Unless an end of a range names a lost line, a lone match in what's left
-  settles the boundary.
+None.
 
 ## Rules that always hold
 1. Every transcribed character is kept exactly once, as it was typed, apostrophes and emphasis marks
@@ -31,7 +29,9 @@
   So do the turns in headings, but a guessed turn may be higher.
 - A side that has no lines and isn't marked blank is a gap, and so is a skipped line or turn (`~2`).
   Lines lost from the end of a side get no gap, and nor does the last leaf with a shared number.
-- Line endings, empty lines between labels and a byte-order mark aren't transcribed characters.
+  volumes.csv doesn't say how many lines a side has, since that varies within a volume.
+- Line endings, empty lines between labels and a byte-order mark aren't transcribed characters. A
+  lone CR is a line ending in a transcription, also at its end and for the line numbers in messages.
 - Hidden files in leaves/ are ignored. Any other file there has to be a transcription.
 - A leaf whose heading repeats another's takes the next turn that no transcriber has used.
 - A range whose end has no `~` runs on to the last leaf with that number. `~1` means only the first.
@@ -40,24 +40,27 @@
   boundary.
 - Two Unicode encodings of the same stack match each other. Wylie is compared with its case, and
   doesn't match Tibetan script.
-- An emphasis mark that touches a letter, before or after it, is part of that syllable. So one at the
-  start or end of a line doesn't end a broken syllable.
+- Emphasis marks are ignored in comparing. One that touches a letter, before or after it, is part of
+  that syllable, so at the start or end of a line it doesn't end a broken one.
 - In a stack that has a vowel sign, the anusvara may be typed anywhere after the first letter, even
   before a subjoined one or another sign. The order of signs is only overlooked within one line.
+- Wylie's `#` is an opening mark, with or without an `@` before it.
+- A line of nothing but punctuation ends a broken syllable, but an opening may run on over it.
 - Before a line's first syllable, the boundary is the start of the line, whatever punctuation is
   there.
 - While a boundary is undecided, its whole range is in doubt, as far as its neighbors allow. If the
   range names or takes in any part of some leaves whose order is a guess, all of those are in doubt
   too.
-- A decision that waits is checked against its range and the other rows by the guessed order, and is
-  refused like any other if it doesn't fit.
+- A decision on a leaf in a guessed order doesn't confirm that order, but waits. It's still checked
+  against its range and the other rows by the guess, and is refused if it doesn't fit.
 - Only a work and its first chapter, or entries decided to begin in a gap, may begin at one point.
   Such a gap is marked on both sides of the boundary.
 - A contents list whose ranges or decisions can't be in the listed order is refused.
 - A note that quotes no words isn't attached if it names only a side, or a boundary divides its line.
 - A single match isn't enough for a note either, if it names a side that has a missing line, or its
   words could run on into a gap, or to another leaf where the order is a guess.
-- Names of works can't differ only in case, since some disks couldn't hold both files.
+- Names of works can't differ only in case, since some disks couldn't hold both files. Only a work's
+  name is limited in length, to 251 bytes.
 - The library's parent folder has to exist. The library and the collection can't be inside one
   another, and `--replace` refuses a folder whose top holds anything but a library's three names.
   If it has no other names and lacks some of those, it's refused too, and the message names them.

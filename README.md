@@ -60,6 +60,8 @@ In comparing, these differences in spelling are overlooked, and no other is:
 - Encodings that Unicode takes for the same text (by NFD) are the same. So is a stack that's typed as
   one character or as its parts, so ༀ (U+0F00) matches ཨོཾ.
 
+If a line ends partway through a stack's signs, the order in which those were typed does count.
+
 ## The collection
 This is a folder of UTF-8 files.
 
@@ -80,6 +82,10 @@ with LF, CR LF or a lone CR.
 Head the second leaf with the same number `leaf ka:1~2`. If it's lost, that heading with no lines
 marks the gap. If two leaves have the same heading, both are kept, in the order of their files'
 names, and that's listed for review.
+
+A line whose number is skipped is marked as a gap, but lines lost from the end of a side get no gap,
+since nothing says how many a side has. A lone match in what's left then settles a boundary, unless
+an end of its range names a lost line.
 
 **contents.csv** has a row for each work and each chapter, in order. Each runs until the next begins.
 
@@ -128,8 +134,8 @@ Proved:
   from each line's syllables. Dividing a line into those, and which spellings count as the same,
   are only tested.
 - **Boundaries.** A librarian's decision waits if it's on a leaf whose order is a guess, and otherwise
-  always stands. One that waits may be anywhere on the leaves with that number, and nowhere else. Any
-  other boundary is settled if, and only if, all of these hold:
+  always stands. One that waits is taken to be anywhere on the leaves with that number, and nowhere
+  else. Any other boundary is settled if, and only if, all of these hold:
   - Its opening has exactly one match in its range.
   - The range has no gap, and no leaf whose order is a guess.
   - The opening can't run on from the range into either.
