@@ -11,6 +11,7 @@ pub data Syllable {
 
 pub fn split(line: Str) -> List<Syllable> {
   var found = List<Syllable>(), rest = line
+  found.reserve(line.size / 8)  // A Tibetan syllable and its tsheg seldom have fewer bytes.
 
   // Asking each syllable is much slower.
   variants = Variant.all.filter(variant => line.contains(variant.typed))
@@ -107,7 +108,7 @@ fn is_combining(c: Char) -> Bool {
   unicode.category(c) is :nonspacing_mark | :spacing_mark | :enclosing_mark
 }
 
-fn is_separator(c: Char) -> Bool {
+inline fn is_separator(c: Char) -> Bool {
   match c {
     '\u{f40}'..='\u{fbc}' => false  // Tibetan letters are most of the text, so this saves time.
     // Tsheg, shad, the repetition mark and closing brackets.
