@@ -15,7 +15,7 @@ pub fn split(line: Str) -> List<Syllable> {
 
   // Asking each syllable is much slower.
   variants = Variant.all.filter(variant => line.contains(variant.typed))
-  is_plain = variants.is_empty() and not line.contains(anusvara)
+  is_plain = variants.is_empty() and not has_early_anusvara(line)
   loop {
     (marks, after_marks) = split_punctuation(rest)
     (letters, after) = split_first_syllable(after_marks)
@@ -53,10 +53,21 @@ table Variant       | typed: Str | plain: Str {
 fn spell_plainly(letters: Str, variants: [Variant]) -> Text {
   var spelled: Text = letters
   for variant in variants { spelled = spelled.replace(variant.typed, variant.plain) }
-  if spelled.contains(anusvara) { put_anusvaras_last(spelled) } else { spelled }
+  if has_early_anusvara(spelled) { put_anusvaras_last(spelled) } else { spelled }
 }
 
 const anusvara = "\u{f7e}"
+
+// Whether an anusvara has more of its stack after it. Few do, even in mantras.
+fn has_early_anusvara(text: Str) -> Bool {
+  var rest = text
+  while rest.cut_text(anusvara).1 is some(after) {
+    if after.chars.first() is some(next) and is_stacked(next) { return true }
+    rest = after
+  }
+
+  false
+}
 
 // NFD puts a stack's other signs in order, but never moves one past an anusvara.
 fn put_anusvaras_last(letters: Str) -> Text {
