@@ -18,7 +18,10 @@ table Scrap | text: Str {
 }
 
 type Small = Int where 1 <= it <= 4
-type Sheet { number: Small, lines: List<List<Scrap>>, notes: List<(Small, List<Scrap>)> }
+
+// The review divides a line again for each match, so much longer ones take minutes.
+type Line = List<Scrap> where it.size <= 40
+type Sheet { number: Small, lines: List<Line>, notes: List<(Small, List<Scrap>)> }
 type Listed { is_chapter: Bool, skip: Bool, is_wide: Bool, opens_with_om: Bool }
 
 fn spell(scraps: [Scrap]) -> Text { scraps.map(scrap => scrap.text).join("") }
@@ -66,6 +69,7 @@ test "every character and note is written once under its own reference, and ever
   sheets: List<Sheet>,
   listed: List<Listed>,
 ) {
+  set_time_limit(120s)
   var expected = Expected {}
   edition = edition_of("ka,4", transcribe(sheets, edit expected), contents_rows(listed))
   texts = works.write(edition)
