@@ -8,18 +8,21 @@ None.
    included.
 2. Every passage can be cited by its original volume, leaf, side and line.
 3. A missing leaf appears as a marked gap, and leaves that share a number are all kept.
-4. When an opening phrase matches several places in its range, a librarian decides, and not the
+4. When an opening or a closing matches several places in its range, a librarian decides, and not the
    program, however each place is punctuated, and in whichever of README.md's ways it's typed.
-5. Text is never put in a work or chapter while it could still belong to another.
+5. Text is never put in a work or chapter while it could still belong to another, or to none. So a
+   work never holds text that lies, or may lie, after its end.
 6. A marginal note is either attached to its passage or listed, and never both.
 7. A run never changes the transcriptions, and never leaves half a library.
-8. A reference that the library or the review gives, put in `decided`, names that same point.
+8. A reference that the library or the review gives, put in `decided`, names that same point. A
+   closing's match, put in `end_decided`, ends the work just there.
 9. Whatever is decided, no text is put in a work or chapter on the strength of a guessed order of
    leaves. Only the headings settle that order.
 
 ## Other rules
 - The input formats are those in README.md: plain text for leaves, and CSV for the lists.
-- The stated range is where a work or chapter *begins*, and not its whole extent.
+- `from` and `to` are where a work or chapter *begins*, and `end_from` and `end_to` are where a work
+  ends. Neither range is its whole extent. The rules for a beginning hold for an end, mirrored.
 - A single match isn't enough where text in the range is missing. Works share their opening
   formulas, so the true opening may have been on the lost leaf.
 - Text counts as missing if an end of the range names a line or turn that isn't there, even though
@@ -38,6 +41,13 @@ None.
 - An opening has to begin in its range, and may run on past it, but never across a gap. One that
   agrees until it meets a gap, or leaves whose order is a guess, keeps any match from settling the
   boundary.
+- A closing has to end in its range, and may begin before it, but never across a gap. One that agrees
+  backward until it meets a gap, or leaves whose order is a guess, keeps any match from settling the
+  end. If its last syllable is broken across lines, the later part is the one that counts and is cited.
+- `end_decided` is within its range if the last line or side of what it names is. Without a `~`, it
+  names the first leaf with that number, as `decided` does.
+- A leaf in `end_decided` that has lost only its back isn't a gap, so the work keeps that gap whole.
+  If a leaf has a heading and has lost both sides, the end is in its back.
 - Two Unicode encodings of the same stack match each other. Wylie is compared with its case, and
   doesn't match Tibetan script.
 - Emphasis marks are ignored in comparing. One that touches a letter, before or after it, is part of
@@ -55,6 +65,11 @@ None.
   against its range and the other rows by the guess, and is refused if it doesn't fit.
 - Only a work and its first chapter, or entries decided to begin in a gap, may begin at one point.
   Such a gap is marked on both sides of the boundary.
+- An end comes after the beginnings of its work and chapters, unless they're decided to be in one gap.
+  It may be just where the next work begins. A work keeps something of its end's range, so the next
+  can't begin at the very start of that range.
+- Text in doubt isn't counted among the syllables outside the works. A syllable that's broken across
+  lines counts once on each, as it does in references.
 - A contents list whose ranges or decisions can't be in the listed order is refused.
 - A note that quotes no words isn't attached if it names only a side, or a boundary divides its line.
 - A single match isn't enough for a note either, if it names a side that has a missing line, or its
