@@ -1,4 +1,5 @@
 // Generates untidy collections, and reads what's written as a stranger would, by its references.
+import random
 import ./review
 import ./samples { edition_of }
 import ./works
@@ -18,10 +19,7 @@ table Scrap | text: Str {
 }
 
 type Small = Int where 1 <= it <= 4
-
-// The review divides a line again for each match, so much longer ones take minutes.
-type Line = List<Scrap> where it.size <= 40
-type Sheet { number: Small, lines: List<Line>, notes: List<(Small, List<Scrap>)> }
+type Sheet { number: Small, lines: List<List<Scrap>>, notes: List<(Small, List<Scrap>)> }
 type Listed { is_chapter: Bool, skip: Bool, is_wide: Bool, opens_with_om: Bool }
 
 fn spell(scraps: [Scrap]) -> Text { scraps.map(scrap => scrap.text).join("") }
@@ -65,13 +63,10 @@ fn contents_rows(listed: [Listed]) -> List<Text> {
   rows
 }
 
-test "every character and note is written once under its own reference, and every lost leaf is marked" (
-  sheets: List<Sheet>,
-  listed: List<Listed>,
-) {
-  set_time_limit(120s)
+// `rows` are those of contents.csv.
+fn expect_all_kept(sheets: [Sheet], rows: [Text]) {
   var expected = Expected {}
-  edition = edition_of("ka,4", transcribe(sheets, edit expected), contents_rows(listed))
+  edition = edition_of("ka,4", transcribe(sheets, edit expected), rows)
   texts = works.write(edition)
   written = (texts.works.values() + [texts.unassigned, review.write(edition)]).join("")
 
@@ -97,4 +92,25 @@ test "every character and note is written once under its own reference, and ever
     expect marks.count(mark => mark == "ka:{number} gap")
       == if sheets.any(sheet => sheet.number == number) { 0 } else { 1 }
   }
+}
+
+test "every character and note is written once under its own reference, and every lost leaf is marked" (
+  sheets: List<Sheet>,
+  listed: List<Listed>,
+) {
+  set_time_limit(120s)
+  expect_all_kept(sheets, contents_rows(listed))
+}
+
+test "every character is kept of very long lines, with many cuts and thousands of matches" {
+  set_time_limit(120s)
+  var rng = random.new(each(1, 2, 3))
+  lines = List.filled_by(2, _ => List.filled_by(20_000, _ => Scrap.all[rng.below(Scrap.all.size)]))
+  var rows = List<Text>()
+  for work in 0..20 {
+    rows.push("W{work},,,ka:1,,,ka:1a.1/{1 + work * 250 + rng.below(100)}")
+  }
+
+  rows.push("unsure,,,ka:1,,ཨོཾ,")
+  expect_all_kept([Sheet { number: 1, lines, notes: [] }], rows)
 }

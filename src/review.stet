@@ -65,9 +65,9 @@ fn boundary_item(edition: Edition, boundary: Boundary) -> Text? {
   if not entry.title.is_empty() { item += "  Title: {entry.title}\n" }
   if not entry.opening.is_empty() { item += "  Opening: {entry.opening}\n" }
   item += "  {explain(edition, doubt)}\n"
-  for at in boundary.matches.whole { item += "    {in_context(edition.all, at)}\n" }
-  for at in boundary.matches.cut_off {
-    item += "    {in_context(edition.all, at)} (cut off by a gap)\n"
+  for quoted in in_context(edition.all, boundary.matches.whole) { item += "    {quoted}\n" }
+  for quoted in in_context(edition.all, boundary.matches.cut_off) {
+    item += "    {quoted} (cut off by a gap)\n"
   }
 
   item
@@ -90,14 +90,26 @@ fn explain(edition: Edition, doubt: Doubt) -> Text {
 const syllables_before = 4
 const syllables_after = 8
 
-// Cites a match, and quotes its line around it, with a mark where the boundary would fall.
-fn in_context(all: Collection, at: Position) -> Text {
-  :text(line) = all.rows[at.row].content else panic("a match is in a transcribed line")
-  starts = syllables.split(line).map(syllable => syllable.start)
-  index = starts.count(start => start < at.offset)
+// Cites each match, and quotes its line around it, with a mark where the boundary would fall. A
+// long line may have thousands of matches, so it's divided only once.
+fn in_context(all: Collection, matches: [Position]) -> List<Text> {
+  matches.chunks_by(at => at.row).flat_map(on_row => {
+    row = all.rows[on_row[0].row]
+    :text(line) = row.content else panic("a match is in a transcribed line")
+    starts = syllables.split(line).map(syllable => syllable.start)
+    on_row.map(at => {
+      index = starts.partition_point(start => start < at.offset)
+      quote_opening(all.cite(row.place), line, starts, index)
+    })
+  })
+}
+
+// `starts` has the offset of each of the line's syllables, and `index` chooses one.
+fn quote_opening(place: Str, line: Str, starts: [Size], index: Size) -> Text {
+  reference: Text = if index == 0 { place } else { "{place}/{index + 1}" }
   from = starts[max(index - syllables_before, 0)]
   to = starts.get(index + syllables_after) else line.size
-  "{positions.cite(all, at)}  {line[from..at.offset]}>>{line[at.offset..to]}"
+  "{reference}  {line[from..starts[index]]}>>{line[starts[index]..to]}"
 }
 
 fn twin_item(all: Collection, twin: Twin) -> Text {
