@@ -224,16 +224,16 @@ fn as_listed(all: Collection, entry: Entry) -> Boundary {
 // The opening's only match, if no missing text and no guessed order could be hiding another.
 spec fn sure_match(all: Collection, entry: Entry) -> Position? {
   phrase = Phrase.of_text(entry.opening) else return none
-  points = points_in(all.rows, entry.range.first, entry.range.end)
-  [only] = matching.whole_matches(phrase.keys, points) else return none
+  points = points_in(all.rows, entry.range.first, entry.range.end, phrase.direction)
+  [only] = matching.whole_matches(phrase, points) else return none
   is_sure = entry.absent_end is none
-    and matching.cut_off_matches(phrase.keys, points).is_empty()
+    and matching.cut_off_matches(phrase, points).is_empty()
     and every index, row in all.rows {
       if entry.range.first <= index < entry.range.end {
         row.content is not :gap and not is_guessed(all, row)
       } else {
         index < entry.range.first
-          or not (is_guessed(all, row) and matching.reaches(phrase.keys, points, index))
+          or not (is_guessed(all, row) and matching.reaches(phrase, points, index))
       }
     }
 
@@ -247,8 +247,8 @@ spec fn has_its_matches(all: Collection, boundary: Boundary) -> Bool {
   boundary.entry.decided is not none
     or search.are_found(
       phrase,
-      points_in(all.rows, range.first, range.end),
-      range.end,
+      points_in(all.rows, range.first, range.end, phrase.direction),
+      range,
       boundary.matches,
     )
 }

@@ -1,8 +1,10 @@
 // What it means for a phrase to match, for the claims on the search and on the boundaries. None of
-// this runs. A phrase is given by the keys of its syllables.
+// this runs. A closing is read backward, so for one of those, "later" and "rest" mean what comes
+// before its last syllable, with the nearest first.
 import ./collection { Row }
 import ./positions { Position }
-import ./syllables { Syllable }
+import ./search { Phrase }
+import ./syllables { Direction, Syllable }
 
 // If some text is `partial`, it agrees with a phrase but runs out after so many whole syllables,
 // and so many bytes of the next.
@@ -21,88 +23,105 @@ pub spec fn fit(keys: [Text], count: Int, bytes: Int, text: [Syllable]) -> Fit {
   fit(keys, count, bytes + next.key.size, text[1..])
 }
 
-pub spec fn syllables_of(row: Row) -> [Syllable] {
-  if row.content is :text(line) { syllables.split(line) } else { [] }
+pub spec fn syllables_of(row: Row, direction: Direction) -> [Syllable] {
+  if row.content is :text(line) { syllables.read(line, direction) } else { [] }
 }
 
 // What a phrase meets as it runs on into a row. A line of nothing but punctuation reads as a
 // syllable without letters. A phrase passes over that, but a broken syllable can't go on in it.
-pub spec fn met_in(row: Row) -> [Syllable] {
-  if row.content is :text(line) and not line.is_empty() and syllables_of(row).is_empty() {
+pub spec fn met_in(row: Row, direction: Direction) -> [Syllable] {
+  found = syllables_of(row, direction)
+  if row.content is :text(line) and not line.is_empty() and found.is_empty() {
     [Syllable { key: "", start: 0, touches_line_start: false, touches_line_end: true }]
   } else {
-    syllables_of(row)
+    found
   }
 }
 
 // A syllable at which a match might begin, with all that follows it.
 pub spec data Point { at: Position, rest_of_line: List<Syllable>, later_rows: List<Row> }
 
-pub spec fn points_on(rows: [Row], row: Int) -> [Point] {
+pub spec fn as_met(rows: [Row], direction: Direction) -> [Row] {
+  if direction is :forward { rows } else { rows.reversed() }
+}
+
+// These are in reading order, whichever way the phrase is read.
+pub spec fn points_on(rows: [Row], row: Int, direction: Direction) -> [Point] {
   if not (0 <= row < rows.size) { return [] }
   index_of_row = Size.of(row) else return []
-  line = syllables_of(rows[row])
-  range_list(0, line.size).map(index => Point {
-    at: Position { row: index_of_row, offset: line[index].start },
-    rest_of_line: line[index..],
-    later_rows: rows[row + 1..],
+  line = syllables_of(rows[row], direction)
+  later_rows = as_met(if direction is :forward { rows[row + 1..] } else { rows[..row] }, direction)
+  range_list(0, line.size).map(number => {
+    index = if direction is :forward { number } else { line.size - 1 - number }
+    Point {
+      at: Position { row: index_of_row, offset: line[index].start },
+      rest_of_line: line[index..],
+      later_rows,
+    }
   })
 }
 
 // Every syllable of the rows from `first` up to, but not including, `end`.
-pub spec fn points_in(rows: [Row], first: Int, end: Int) -> [Point] {
+pub spec fn points_in(rows: [Row], first: Int, end: Int, direction: Direction) -> [Point] {
   decreases end - first
 
-  if end <= first { [] } else { points_in(rows, first, end - 1) + points_on(rows, end - 1) }
+  if end <= first { return [] }
+  points_in(rows, first, end - 1, direction) + points_on(rows, end - 1, direction)
 }
 
-pub spec fn fit_on(keys: [Text], rest_of_line: [Syllable], rows: [Row]) -> Fit {
-  fit(keys, 0, 0, rest_of_line + rows.flat_map(row => met_in(row)))
+pub spec fn fit_on(phrase: Phrase, rest_of_line: [Syllable], rows: [Row]) -> Fit {
+  fit(phrase.keys, 0, 0, rest_of_line + rows.flat_map(row => met_in(row, phrase.direction)))
 }
 
 pub spec fn before_gap(rows: [Row]) -> [Row] {
   rows[..rows.find_where(row => row.content is :gap) else rows.size]
 }
 
-pub spec fn is_match(keys: [Text], rest_of_line: [Syllable], later_rows: [Row]) -> Bool {
-  fit_on(keys, rest_of_line, before_gap(later_rows)) is :whole
+pub spec fn is_match(phrase: Phrase, rest_of_line: [Syllable], later_rows: [Row]) -> Bool {
+  fit_on(phrase, rest_of_line, before_gap(later_rows)) is :whole
 }
 
 // The phrase agrees with all the text up to one of the later rows, and needs more.
 pub spec fn runs_into(
-  keys: [Text],
+  phrase: Phrase,
   rest_of_line: [Syllable],
   later_rows: [Row],
   index: Int,
 ) -> Bool {
   0 <= index < later_rows.size
     and index <= before_gap(later_rows).size
-    and fit_on(keys, rest_of_line, later_rows[..index]) is :partial(_, _)
+    and fit_on(phrase, rest_of_line, later_rows[..index]) is :partial(_, _)
 }
 
-pub spec fn is_cut_off(keys: [Text], rest_of_line: [Syllable], later_rows: [Row]) -> Bool {
-  runs_into(keys, rest_of_line, later_rows, before_gap(later_rows).size)
+pub spec fn is_cut_off(phrase: Phrase, rest_of_line: [Syllable], later_rows: [Row]) -> Bool {
+  runs_into(phrase, rest_of_line, later_rows, before_gap(later_rows).size)
 }
 
-pub spec fn whole_matches(keys: [Text], points: [Point]) -> [Position] {
+pub spec fn whole_matches(phrase: Phrase, points: [Point]) -> [Position] {
   opaque
   points
-    .filter(point => is_match(keys, point.rest_of_line, point.later_rows))
+    .filter(point => is_match(phrase, point.rest_of_line, point.later_rows))
     .map(point => point.at)
 }
 
-pub spec fn cut_off_matches(keys: [Text], points: [Point]) -> [Position] {
+pub spec fn cut_off_matches(phrase: Phrase, points: [Point]) -> [Position] {
   opaque
   points
-    .filter(point => is_cut_off(keys, point.rest_of_line, point.later_rows))
+    .filter(point => is_cut_off(phrase, point.rest_of_line, point.later_rows))
     .map(point => point.at)
 }
 
 // From one of the points, the phrase runs on into this row.
-pub spec fn reaches(keys: [Text], points: [Point], row: Int) -> Bool {
+pub spec fn reaches(phrase: Phrase, points: [Point], row: Int) -> Bool {
   any point in points {
-    runs_into(keys, point.rest_of_line, point.later_rows, row - point.at.row - 1)
+    runs_into(phrase, point.rest_of_line, point.later_rows, rows_between(phrase, point.at.row, row))
   }
+}
+
+// How many rows the phrase passes on its way from one to another. It's negative for a row behind
+// it.
+spec fn rows_between(phrase: Phrase, from: Int, to: Int) -> Int {
+  if phrase.direction is :forward { to - from - 1 } else { from - to - 1 }
 }
 
 // Wherever the phrase's syllables stand one after another, it matches, however they're punctuated.
@@ -141,39 +160,40 @@ proof fn fit_joined(keys: [Text], count: Int, bytes: Int, a: [Syllable], b: [Syl
   }
 }
 
-pub proof fn one_more_row(keys: [Text], rest: [Syllable], rows: [Row], index: Int) {
+pub proof fn one_more_row(phrase: Phrase, rest: [Syllable], rows: [Row], index: Int) {
   require 0 <= index < rows.size
-  claim if fit_on(keys, rest, rows[..index]) is :partial(count, bytes) {
-    fit_on(keys, rest, rows[..index + 1]) == fit(keys, count, bytes, met_in(rows[index]))
+  claim if fit_on(phrase, rest, rows[..index]) is :partial(count, bytes) {
+    fit_on(phrase, rest, rows[..index + 1])
+      == fit(phrase.keys, count, bytes, met_in(rows[index], phrase.direction))
   }
 
-  spec done = rest + rows[..index].flat_map(row => met_in(row))
-  fit_joined(keys, 0, 0, done, met_in(rows[index]))
+  spec done = rest + rows[..index].flat_map(row => met_in(row, phrase.direction))
+  fit_joined(phrase.keys, 0, 0, done, met_in(rows[index], phrase.direction))
 }
 
 // Once a phrase has agreed or differed, no later row changes that.
-pub proof fn verdict_stands(keys: [Text], rest: [Syllable], rows: [Row], count: Int) {
+pub proof fn verdict_stands(phrase: Phrase, rest: [Syllable], rows: [Row], count: Int) {
   require 0 <= count <= rows.size
-  claim if fit_on(keys, rest, rows[..count]) is not :partial(_, _) {
+  claim if fit_on(phrase, rest, rows[..count]) is not :partial(_, _) {
     every more in count..=rows.size {
-      fit_on(keys, rest, rows[..more]) == fit_on(keys, rest, rows[..count])
+      fit_on(phrase, rest, rows[..more]) == fit_on(phrase, rest, rows[..count])
     }
   } by {
     prove every more in count..=rows.size {
-      fit_on(keys, rest, rows[..more]) == fit_on(keys, rest, rows[..count])
+      fit_on(phrase, rest, rows[..more]) == fit_on(phrase, rest, rows[..count])
     } by {
-      spec done = rest + rows[..count].flat_map(row => met_in(row))
-      spec added = rows[count..more].flat_map(row => met_in(row))
-      fit_joined(keys, 0, 0, done, added)
+      spec done = rest + rows[..count].flat_map(row => met_in(row, phrase.direction))
+      spec added = rows[count..more].flat_map(row => met_in(row, phrase.direction))
+      fit_joined(phrase.keys, 0, 0, done, added)
     }
   }
 }
 
-pub proof fn one_more_point(keys: [Text], done: [Point], point: Point) {
-  claim whole_matches(keys, done + [point])
-    == whole_matches(keys, done)
-      + if is_match(keys, point.rest_of_line, point.later_rows) { [point.at] } else { [] }
-  claim cut_off_matches(keys, done + [point])
-    == cut_off_matches(keys, done)
-      + if is_cut_off(keys, point.rest_of_line, point.later_rows) { [point.at] } else { [] }
+pub proof fn one_more_point(phrase: Phrase, done: [Point], point: Point) {
+  claim whole_matches(phrase, done + [point])
+    == whole_matches(phrase, done)
+      + if is_match(phrase, point.rest_of_line, point.later_rows) { [point.at] } else { [] }
+  claim cut_off_matches(phrase, done + [point])
+    == cut_off_matches(phrase, done)
+      + if is_cut_off(phrase, point.rest_of_line, point.later_rows) { [point.at] } else { [] }
 }

@@ -1,66 +1,79 @@
 // Finds a phrase by its whole syllables, across the ends of lines, leaves and volumes.
 import ./collection { Row, RowRange }
-import ./matching { Point, fit, fit_on, points_in, points_on, runs_into }
+import ./matching { Point, as_met, fit, fit_on, points_in, points_on, runs_into }
 import ./positions { Position }
-import ./syllables { Syllable }
+import ./syllables { Direction, Syllable }
 
-pub type Phrase { pub readonly keys: List<Text> }
+// `keys` are those of its syllables, as they're met in its direction.
+pub type Phrase { pub readonly keys: List<Text>, pub readonly direction: Direction }
   where keys.size > 0 and keys.all(key => not key.is_empty())
 
 // Returns none if the text has no syllables.
-pub fn Phrase.of_text(text: Str) -> Phrase? {
-  claim (result?.keys else []) == syllables.split(text).map(syllable => syllable.key)
+pub fn Phrase.of_text(text: Str, direction: Direction = :forward) -> Phrase? {
+  claim (result?.keys else []) == syllables.read(text, direction).map(syllable => syllable.key)
+  claim if result is some(phrase) { phrase.direction == direction }
 
-  keys = syllables.split(text).map(syllable => syllable.key)
-  if keys.is_empty() { none } else { Phrase { keys } }
+  keys = syllables.read(text, direction).map(syllable => syllable.key)
+  if keys.is_empty() { none } else { Phrase { keys, direction } }
 }
 
-// `cut_off` has the places where the phrase begins, and agrees until it runs into a gap.
+// A match is known by the syllable that it's read from, which is the last if that's backward.
+// `cut_off` has those from which the phrase agrees until it runs into a gap.
 pub data Matches {
   whole: List<Position> = [],
   cut_off: List<Position> = [],
-  rows_past_range: Size = 0,  // How many rows after the range had to be read.
+  rows_past_range: Size = 0,  // How many rows beyond the range had to be read.
 }
 
-// These are all the matches at some points, once each and in order. `end` is the range's end.
-pub spec fn are_found(phrase: Phrase, points: [Point], end: Int, matches: Matches) -> Bool {
-  matches.whole == matching.whole_matches(phrase.keys, points)
-    and matches.cut_off == matching.cut_off_matches(phrase.keys, points)
+// These are all the matches at some points of a range, once each and in order.
+pub spec fn are_found(phrase: Phrase, points: [Point], range: RowRange, matches: Matches) -> Bool {
+  matches.whole == matching.whole_matches(phrase, points)
+    and matches.cut_off == matching.cut_off_matches(phrase, points)
     and every past: Size {
-      (past < matches.rows_past_range) == matching.reaches(phrase.keys, points, end + past)
+      (past < matches.rows_past_range)
+        == matching.reaches(phrase, points, row_past(phrase, range, past))
     }
 }
 
-// Returns the matches that begin in the range, in order. They may overlap, or end beyond it.
-pub fn find(rows: [Row], range: RowRange, phrase: Phrase) -> Matches {
-  claim are_found(phrase, points_in(rows, range.first, range.end), range.end, result)
+spec fn row_past(phrase: Phrase, range: RowRange, past: Int) -> Int {
+  if phrase.direction is :forward { range.end + past } else { range.first - 1 - past }
+}
 
+// Returns the matches that are read from a syllable in the range, in reading order. They may
+// overlap, or run on beyond it.
+pub fn find(rows: [Row], range: RowRange, phrase: Phrase) -> Matches {
+  claim are_found(phrase, points_in(rows, range.first, range.end, phrase.direction), range, result)
+
+  direction = phrase.direction
   var matches = Matches {}
   for row in range.first..range.end {
-    invariant are_found(phrase, points_in(rows, range.first, row), range.end, matches)
+    invariant are_found(phrase, points_in(rows, range.first, row, direction), range, matches)
 
     :text(text) = rows[row].content else continue
-    line = syllables.split(text)
-    for index, syllable in line {
-      invariant are_found(
-        phrase,
-        points_in(rows, range.first, row) + points_on(rows, row)[..index],
-        range.end,
-        matches,
-      )
+    line = syllables.read(text, direction)
+    (ahead, ahead_in_range) = match direction {
+      :forward => (rows[row + 1..], range.end - 1 - row)
+      :backward => (rows[..row], row - range.first)
+    }
 
-      spec done = points_in(rows, range.first, row) + points_on(rows, row)[..index]
-      spec point = points_on(rows, row)[index]
-      prove point.at == Position { row, offset: syllable.start }
-      prove point.rest_of_line == line[index..] and point.later_rows == rows[row + 1..]
-      prove points_in(rows, range.first, row) + points_on(rows, row)[..index + 1] == done + [point]
-      proof matching.one_more_point(phrase.keys, done, point)
+    spec above = points_in(rows, range.first, row, direction)
+    spec points = points_on(rows, row, direction)
+    for number in 0..line.size {
+      invariant are_found(phrase, above + points[..number], range, matches)
 
-      (verdict, rows_read) = compare(phrase, line[index..], rows[row + 1..])
-      matches.rows_past_range = max(matches.rows_past_range, row + 1 + rows_read - range.end)
+      index = direction.index(number, line.size)
+      at = Position { row, offset: line[index].start }
+      spec point = points[number]
+      prove point.at == at
+      prove point.rest_of_line == line[index..] and point.later_rows == as_met(ahead, direction)
+      prove above + points[..number + 1] == above + points[..number] + [point]
+      proof matching.one_more_point(phrase, above + points[..number], point)
+
+      (verdict, rows_read) = compare(phrase, line[index..], ahead)
+      matches.rows_past_range = max(matches.rows_past_range, rows_read - ahead_in_range)
       match verdict {
-        :agrees => matches.whole.push(Position { row, offset: syllable.start })
-        :cut_off => matches.cut_off.push(Position { row, offset: syllable.start })
+        :agrees => matches.whole.push(at)
+        :cut_off => matches.cut_off.push(at)
         :differs => {}
       }
     }
@@ -71,32 +84,34 @@ pub fn find(rows: [Row], range: RowRange, phrase: Phrase) -> Matches {
 
 type Comparison = agrees | differs | cut_off
 
-// Also returns how many of the later rows it had to read.
-fn compare(phrase: Phrase, rest_of_line: [Syllable], later_rows: [Row]) -> (Comparison, Size) {
-  claim (result.0 is :agrees) == matching.is_match(phrase.keys, rest_of_line, later_rows)
-  claim (result.0 is :cut_off) == matching.is_cut_off(phrase.keys, rest_of_line, later_rows)
+// `ahead` has the rows that the phrase may run on into, in reading order. This also returns how
+// many of them it had to read.
+fn compare(phrase: Phrase, rest_of_line: [Syllable], ahead: [Row]) -> (Comparison, Size) {
+  spec later_rows = as_met(ahead, phrase.direction)
+  claim (result.0 is :agrees) == matching.is_match(phrase, rest_of_line, later_rows)
+  claim (result.0 is :cut_off) == matching.is_cut_off(phrase, rest_of_line, later_rows)
   claim result.1 <= later_rows.size
   claim every index in 0..later_rows.size {
-    (index < result.1) == runs_into(phrase.keys, rest_of_line, later_rows, index)
+    (index < result.1) == runs_into(phrase, rest_of_line, later_rows, index)
   }
 
   var progress = Progress {}
-  prove fit_on(phrase.keys, rest_of_line, later_rows[..0]) == fit(phrase.keys, 0, 0, rest_of_line)
-  proof matching.verdict_stands(phrase.keys, rest_of_line, later_rows, 0)
+  prove fit_on(phrase, rest_of_line, later_rows[..0]) == fit(phrase.keys, 0, 0, rest_of_line)
+  proof matching.verdict_stands(phrase, rest_of_line, later_rows, 0)
   if progress.follow(phrase, rest_of_line) is some(verdict) { return (verdict, 0) }
-  for index, row in later_rows {
+  for index in 0..ahead.size {
     invariant progress.is_within(phrase)
     invariant index <= matching.before_gap(later_rows).size
-    invariant every done in 0..index { runs_into(phrase.keys, rest_of_line, later_rows, done) }
-    invariant fit_on(phrase.keys, rest_of_line, later_rows[..index])
+    invariant every done in 0..index { runs_into(phrase, rest_of_line, later_rows, done) }
+    invariant fit_on(phrase, rest_of_line, later_rows[..index])
       == :partial(progress.syllables, progress.bytes)
 
-    proof matching.one_more_row(phrase.keys, rest_of_line, later_rows, index)
-    proof matching.verdict_stands(phrase.keys, rest_of_line, later_rows, index + 1)
+    proof matching.one_more_row(phrase, rest_of_line, later_rows, index)
+    proof matching.verdict_stands(phrase, rest_of_line, later_rows, index + 1)
 
-    match row.content {
+    match ahead[phrase.direction.index(index, ahead.size)].content {
       :text(text) => {
-        line = syllables.split(text)
+        line = syllables.read(text, phrase.direction)
         is_only_punctuation = line.is_empty() and not text.is_empty()
         if is_only_punctuation and progress.bytes > 0 { return (:differs, index + 1) }
         if progress.follow(phrase, line) is some(verdict) { return (verdict, index + 1) }
@@ -106,7 +121,7 @@ fn compare(phrase: Phrase, rest_of_line: [Syllable], later_rows: [Row]) -> (Comp
     }
   }
 
-  (:differs, later_rows.size)
+  (:differs, ahead.size)
 }
 
 // How much of a phrase has agreed: some whole syllables, and then some bytes of the next.

@@ -63,6 +63,29 @@ test "a match never bridges a gap" {
   expect found("leaf ka:1\na blank\nb.1 x rgya\nleaf kha:1\na.1 gar", "rgya gar") == "ka:1b.1/2?"
 }
 
+// Returns the last syllables of a closing's matches in one row, and then of those cut off.
+fn closed(leaves: Str, text: Str, place: Str) -> Text {
+  all = collection_of("ka,2\nkha,1", leaves)
+  phrase = Phrase.of_text(text, :backward) else panic("the phrase has syllables")
+  row = positions.parse(all, place).row
+  matches = find(all.rows, RowRange { first: row, end: row + 1 }, phrase)
+  whole = matches.whole.map(at => positions.cite(all, at))
+  (whole + matches.cut_off.map(at => "{positions.cite(all, at)}?")).join(" ")
+}
+
+test "a closing is found by its last syllable, and may begin in the volume before" {
+  leaves = "leaf ka:2\na.1 mdo rdzo\nb blank\nleaf kha:1\na.1 gs so// mdo rdzogs\na.2 so//"
+  expect closed(leaves, "mdo rdzogs so", "kha:1a.1") == "kha:1a.1/2"
+  expect closed(leaves, "mdo rdzogs so", "kha:1a.2") == "kha:1a.2"
+  expect closed(leaves, "mdo rdzogs", "kha:1a.1") == "kha:1a.1 kha:1a.1/4"
+  expect closed(leaves, "mdo rdzogs", "ka:2a.1") == ""
+}
+
+test "a closing never bridges a gap" {
+  leaves = "leaf ka:1\na blank\nb.1 mdo\nleaf kha:1\na.1 རྫོགས་སོ། mdo རྫོགས་སོ།"
+  expect closed(leaves, "mdo རྫོགས་སོ", "kha:1a.1") == "kha:1a.1/5 kha:1a.1/2?"
+}
+
 type Word = ka | kha
 
 test "finds what a plain search of the words finds" (
@@ -103,5 +126,22 @@ test "finds every match that begins in a range of a drawn collection, and no oth
       == starts.filter(at => shelf.is_match(words, at)).map(at => shelf.cite(at))
     expect matches.cut_off.map(at => positions.cite(all, at))
       == starts.filter(at => shelf.is_cut_off(words, at)).map(at => shelf.cite(at))
+  }
+}
+
+test "finds every closing that ends in a range of a drawn collection, and no other" (seed: u64) {
+  var rng = random.new(seed)
+  shelf = draw_shelf(edit rng)
+  all = collection_of(shelf.listed, shelf.transcribe())
+  for first in 0..shelf.rows.size {
+    end = first + 1 + rng.below(shelf.rows.size - first)
+    words = draw_words(edit rng, 1 + first % 4)
+    phrase = Phrase.of_text(spell(words), :backward) else panic("the phrase has syllables")
+    matches = find(all.rows, RowRange { first, end }, phrase)
+    lasts = shelf.syllables(first, end)
+    expect matches.whole.map(at => positions.cite(all, at))
+      == lasts.filter(at => shelf.is_closing(words, at)).map(at => shelf.cite(at))
+    expect matches.cut_off.map(at => positions.cite(all, at))
+      == lasts.filter(at => shelf.is_closing_cut_off(words, at)).map(at => shelf.cite(at))
   }
 }

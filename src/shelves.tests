@@ -208,3 +208,51 @@ pub fn Shelf.runs_into_guess(self, words: [Word], at: Point) -> Bool {
   to_guess = @rows[at.row..].find_where(row => row.is_guessed) else return false
   @runs_into(words, at, at.row + to_guess)
 }
+
+// Returns each way of reading back from a point, as far as the row `first`, a gap or `length`
+// bytes. A space comes before each syllable that's taken to be complete.
+fn Shelf.readings_back(self, from: Point, first: Int, length: Int) -> List<Text> {
+  var readings: List<Text> = [""]
+  for row in reverse first..from.row + 1 {
+    if @rows[row].kind is :lost { break }
+    :written(line) = @rows[row].kind else continue
+    words = if row == from.row { line.words[..=from.syllable] } else { line.words[..] }
+    if words.is_empty() {
+      is_empty = line.has_bare_start and line.has_bare_end
+      readings.retain(after => is_empty or after.size >= length or after.starts_with(" "))
+      continue
+    }
+
+    readings = readings.flat_map(after => {
+      if after.size >= length { return [after] }
+      if not line.has_bare_end and not after.is_empty() and not after.starts_with(" ") { return [] }
+      text = spell(words) + after
+      if line.has_bare_start { [" " + text, text] } else { [" " + text] }
+    })
+  }
+
+  readings
+}
+
+// Whether the words end with the syllable at this point.
+pub fn Shelf.is_closing(self, words: [Word], at: Point) -> Bool {
+  wanted = " " + spell(words)
+  @readings_back(at, 0, wanted.size).any(reading => reading.ends_with(wanted))
+}
+
+// Whether the words agree with all the text from a point back to just after a row, and need more.
+fn Shelf.runs_back_into(self, words: [Word], from: Point, row: Int) -> Bool {
+  wanted = " " + spell(words)
+  readings = @readings_back(from, row + 1, wanted.size)
+  not @rows[row + 1..from.row + 1].any(between => between.kind is :lost)
+    and not readings.any(reading => reading.ends_with(wanted))
+    and readings.any(reading => {
+      before = wanted.strip_suffix(reading) else return false
+      reading.starts_with(" ") or not before.ends_with(" ")
+    })
+}
+
+pub fn Shelf.is_closing_cut_off(self, words: [Word], at: Point) -> Bool {
+  gap = @rows[..at.row].find_last_where(row => row.kind is :lost) else return false
+  @runs_back_into(words, at, gap)
+}

@@ -38,6 +38,37 @@ pub fn split(line: Str) -> List<Syllable> {
   }
 }
 
+// An opening is read forward from its first syllable, and a closing backward from its last.
+pub type Direction = forward | backward
+
+// Returns the index of the item that's met after `passed` others, in a list of `size`.
+pub fn Direction.index(self, passed: Size, size: Size) -> Size {
+  match self {
+    :forward => passed
+    :backward => size - 1 - passed
+  }
+}
+
+// Returns a line's syllables as they're met. Backward, that's as if in a mirror, with each one's
+// letters reversed and the line's ends swapped, so the same rules of comparing serve both ways.
+pub fn read(line: Str, direction: Direction) -> List<Syllable> {
+  var found = split(line)
+  if direction is :forward { return found }
+  found.reverse()
+  for edit syllable in found {
+    syllable.key = reverse_letters(syllable.key)
+    swap(edit syllable.touches_line_start, edit syllable.touches_line_end)
+  }
+
+  found
+}
+
+fn reverse_letters(key: Str) -> Text {
+  var reversed = ""
+  for c in reverse key.char_list() { reversed.push_char(c) }
+  reversed
+}
+
 // Other ways to type some letters, which NFD leaves as they are.
 table Variant       | typed: Str | plain: Str {
   left_apostrophe   | "‘"        | "'"
