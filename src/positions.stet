@@ -1,7 +1,7 @@
 // Points in the collection's text. One inside a line is cited by the syllable that it comes before,
 // as in ka:12a.3/5, since a librarian can count those, and mending a spelling doesn't move them.
-import ./collection { Collection }
-import ./places
+import ./collection { Collection, RowRange }
+import ./places { Place }
 import ./problems { Mistake }
 import ./syllables
 
@@ -21,15 +21,17 @@ pub fn cite(all: Collection, position: Position) -> Text {
   "{place}/{syllables.split(line).count(syllable => syllable.start <= position.offset)}"
 }
 
+// Cites the last thing that a work keeps. A line alone would mean all of it, so even its first
+// syllable has a number.
+pub fn cite_last(all: Collection, last: Position) -> Text {
+  is_first_syllable = last.offset == 0 and not syllable_starts(all, last.row).is_empty()
+  if is_first_syllable { "{cite(all, last)}/1" } else { cite(all, last) }
+}
+
 // A citation that has no syllable stands for the start of its leaf, side or line.
 pub fn parse(all: Collection, text: Str) -> Position {
   (citation, syllable) = text.cut('/')
-  place = places.parse(citation, all.shelf)
-  range = all.rows_between(place, place)
-  if range.first >= range.end {
-    fail Mistake { message: "{citation} isn't in the transcriptions" }
-  }
-
+  (place, range) = parse_place(all, citation)
   content = all.rows[range.first].content
   digits = syllable
     else return Position { row: range.first, offset: if content is :gap { inside_gap } else { 0 } }
@@ -42,4 +44,44 @@ pub fn parse(all: Collection, text: Str) -> Position {
   }
 
   Position { row: range.first, offset: chosen.start }
+}
+
+// Returns the start of the last thing that a citation takes in: a syllable, or a row that has none.
+// If all that it names is lost, the position is inside the gap.
+pub fn parse_last(all: Collection, text: Str) -> Position {
+  if text.has('/') { return parse(all, text) }
+  (_, range) = parse_place(all, text)
+  row = range.end - 1
+  is_lost = all.rows[range.first..range.end].all(each => each.content is :gap)
+  Position {
+    row,
+    offset: if is_lost { inside_gap } else { syllable_starts(all, row).last() else 0 },
+  }
+}
+
+fn parse_place(all: Collection, citation: Str) -> (Place, RowRange) {
+  place = places.parse(citation, all.shelf)
+  range = all.rows_between(place, place)
+  if range.first >= range.end {
+    fail Mistake { message: "{citation} isn't in the transcriptions" }
+  }
+
+  (place, range)
+}
+
+pub fn is_inside_gap(all: Collection, position: Position) -> Bool {
+  position.offset == inside_gap and all.rows.get(position.row)?.content is some(:gap)
+}
+
+// Returns where a work ends, given the last thing that it keeps. That's where another would begin
+// at the line's next syllable, or else the start of the next row, even if there's no such row.
+pub fn after(all: Collection, last: Position) -> Position {
+  if is_inside_gap(all, last) { return last }
+  next = syllable_starts(all, last.row).filter(start => start > last.offset).min()
+  if next is some(offset) { Position { ..last, offset } } else { Position { row: last.row + 1 } }
+}
+
+fn syllable_starts(all: Collection, row: Size) -> List<Size> {
+  :text(line) = all.rows[row].content else return []
+  syllables.split(line).map(syllable => syllable.start)
 }

@@ -14,9 +14,39 @@ test "a place stands for its start, unless it's missing" {
   expect parse(sample(), each("ka:2", "ka:2b.4")) == Position { row: 3, offset: inside_gap }
 }
 
+// Returns what a citation is taken to keep last, and where the text after that begins.
+fn ending(leaves: Str, text: Str) -> (Text, Text) {
+  all = collection_of("ka,3", leaves)
+  last = parse_last(all, text)
+  (cite_last(all, last), cite(all, after(all, last)))
+}
+
+test "a work ends after the syllable that's cited, or after all of a line, side or leaf" {
+  (text, last, next) = each(
+    ("ka:1a.1/1", "ka:1a.1/1", "ka:1a.1/2"),
+    ("ka:1a.1/3", "ka:1a.1/3", "ka:1a.2"),
+    ("ka:1a.1", "ka:1a.1/3", "ka:1a.2"),
+    ("ka:1a.2", "ka:1a.2", "ka:1a.3"),
+    ("ka:1a", "ka:1a.3/1", "ka:1b"),
+    ("ka:1", "ka:1b", "ka:2"),
+  )
+
+  expect ending("leaf ka:1\na.1 །ཀ་ཁ། ༄༅། །ག\na.2 །\na.3 ང\nb blank", text) == (last, next)
+}
+
+test "a work ends inside a gap only if all that's cited is lost" {
+  leaves = "leaf ka:1\na.2 ka\nleaf ka:2"
+  expect ending(leaves, "ka:1a.1").1 == "ka:1a.1"
+  expect ending(leaves, "ka:1b").1 == "ka:1b"
+  expect ending(leaves, "ka:1").1 == "ka:2a"
+  expect ending(leaves, "ka:2").1 == "ka:2b"
+  expect ending(leaves, each("ka:3", "ka:3a.4")).1 == "ka:3"
+}
+
 test "refuses a point that isn't there" {
   text = each("ka:1a.3", "ka:1~2", "ka:1a.1/4", "ka:1a.1/0", "ka:1a/1", "ka:2a.1/1", "ka:1a.1/")
   expect parse(sample(), text) fails Mistake { .. }
+  expect parse_last(sample(), text) fails Mistake { .. }
 }
 
 test "a syllable's number isn't limited as a leaf's is" {
@@ -47,6 +77,7 @@ test "in any line, each syllable's reference names that same point" (pieces: Pie
   for syllable in syllables.split(line) {
     point = Position { row: 0, offset: syllable.start }
     expect parse(all, cite(all, point)) == point
+    expect parse_last(all, cite_last(all, point)) == point
   }
 }
 
