@@ -100,7 +100,7 @@ spec fn clash(
   if not (0 <= earlier < later < entries.size == windows.size) { return false }
   start = windows[later].earliest
   is_first_chapter =
-    later == earlier + 1 and entries[earlier].chapter is none and entries[later].chapter is not none
+    later == earlier + 1 and entries[earlier].kind is :work and entries[later].kind is :chapter(_)
   is_in_gap = start.row < all.rows.size and all.rows[start.row].content is :gap
   windows[earlier].earliest >= windows[later].latest
     and not (windows[earlier].earliest == start and (is_first_chapter or is_in_gap))
@@ -223,7 +223,7 @@ fn as_listed(all: Collection, entry: Entry) -> Boundary {
 
 // The opening's only match, if no missing text and no guessed order could be hiding another.
 spec fn sure_match(all: Collection, entry: Entry) -> Position? {
-  phrase = Phrase.of_text(entry.opening) else return none
+  phrase = Phrase.of_text(entry.words) else return none
   points = points_in(all.rows, entry.range.first, entry.range.end, phrase.direction)
   [only] = matching.whole_matches(phrase, points) else return none
   is_sure = entry.absent_end is none
@@ -243,7 +243,7 @@ spec fn sure_match(all: Collection, entry: Entry) -> Position? {
 // An entry that nobody has decided has all the matches of its opening, for the review to list.
 spec fn has_its_matches(all: Collection, boundary: Boundary) -> Bool {
   range = boundary.entry.range
-  phrase = Phrase.of_text(boundary.entry.opening) else return true
+  phrase = Phrase.of_text(boundary.entry.words) else return true
   boundary.entry.decided is not none
     or search.are_found(
       phrase,
@@ -261,12 +261,12 @@ fn examine(all: Collection, entry: Entry) -> Boundary {
     :undecided(doubt) => sure_match(all, entry) is none and doubt is not :out_of_order(_)
   }
 
-  claim if result.start is :found(at) and Phrase.of_text(entry.opening) is some(phrase) {
+  claim if result.start is :found(at) and Phrase.of_text(entry.words) is some(phrase) {
     search.find(all.rows, entry.range, phrase).whole == [at]
   }
 
   if entry.decided is not none { return as_listed(all, entry) }
-  phrase = Phrase.of_text(entry.opening) else return as_listed(all, entry)
+  phrase = Phrase.of_text(entry.words) else return as_listed(all, entry)
   matches = search.find(all.rows, entry.range, phrase)
   has_gap = all.rows[entry.range.first..entry.range.end].any(row => row.content is :gap)
   searched = RowRange { ..entry.range, end: entry.range.end + matches.rows_past_range }
@@ -354,7 +354,7 @@ fn find_rivals(all: Collection, entries: [Entry], windows: [Window]) -> List<Siz
 // A work may open with its first chapter, and several short works may have been on one lost leaf.
 fn may_coincide(entries: [Entry], earlier: Size, later: Size, row: Row) -> Bool {
   is_first_chapter =
-    later == earlier + 1 and entries[earlier].chapter is none and entries[later].chapter is not none
+    later == earlier + 1 and entries[earlier].kind is :work and entries[later].kind is :chapter(_)
   is_first_chapter or row.content is :gap
 }
 

@@ -12,21 +12,26 @@ pub const file = "contents.csv"
 // All are required, since a misspelled "to" would otherwise narrow every range unnoticed.
 const columns: List<Text> = ["work", "chapter", "title", "from", "to", "opening", "decided"]
 
+pub type Kind = work | chapter(Text)
+
 pub data Entry {
   line: Int,
   work: Text,
-  chapter: Text?,  // This is none in the work's own row.
+  kind: Kind,
   title: Text,
   stated_range: Text,
   range: RowRange,     // The rows in which it's said to begin.
   first_leaf: LeafId,  // The leaf that `from` names.
   absent_end: Text?,   // An end of that range which has no row, not even a gap.
-  opening: Text,
+  words: Text,         // Its opening.
   decided: Position?,  // Where a librarian has ruled that it begins.
 } where range.first < range.end
 
 pub fn Entry.name(self) -> Text {
-  if @chapter is some(chapter) { "work {@work} chapter {chapter}" } else { "work {@work}" }
+  match @kind {
+    :work => "work {@work}"
+    :chapter(chapter) => "work {@work} chapter {chapter}"
+  }
 }
 
 pub fn parse(text: Str, all: Collection) -> List<Entry> {
@@ -39,7 +44,8 @@ pub fn parse(text: Str, all: Collection) -> List<Entry> {
     }
 
     outline.add(work, chapter)
-    entries.push(read_entry(row, work, chapter, all))
+    kind: Kind = if chapter is some(name) { :chapter(name) } else { :work }
+    entries.push(read_entry(row, work, kind, all))
   })
 
   entries
@@ -82,7 +88,7 @@ fn Outline.add(edit self, work: Str, chapter: Str?) {
   if not @chapters.add(name) { fail Mistake { message: "chapter {name} is listed twice" } }
 }
 
-fn read_entry(row: sheets.Row, work: Str, chapter: Str?, all: Collection) -> Entry {
+fn read_entry(row: sheets.Row, work: Str, kind: Kind, all: Collection) -> Entry {
   from = row.cell("from")
   to = if row.cell("to").is_empty() { from } else { row.cell("to") }
   stated_range: Text = if from == to { from } else { "{from} to {to}" }
@@ -93,8 +99,8 @@ fn read_entry(row: sheets.Row, work: Str, chapter: Str?, all: Collection) -> Ent
     fail Mistake { message: "{stated_range} isn't in the transcriptions" }
   }
 
-  opening = one_line(row.cell("opening"))
-  if not opening.is_empty() and Phrase.of_text(opening) is none {
+  words = one_line(row.cell("opening"))
+  if not words.is_empty() and Phrase.of_text(words) is none {
     fail Mistake { message: "the opening has nothing but punctuation" }
   }
 
@@ -109,13 +115,13 @@ fn read_entry(row: sheets.Row, work: Str, chapter: Str?, all: Collection) -> Ent
   Entry {
     line: row.line,
     work,
-    chapter,
+    kind,
     title,
     stated_range,
     range,
     first_leaf: first.leaf,
     absent_end,
-    opening,
+    words,
     decided,
   }
 }

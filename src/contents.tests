@@ -17,7 +17,7 @@ fn problems_in(rows: [Text]) -> List<Text> {
 test "reads a work and a chapter" {
   rows = "W,,\"Two\nlines\",ka:1a,,p,\nW,1,,ka:1,ka:3,,ka:1a.1/2"
   [work, chapter] = parse(contents_header + rows, sample()) else panic("there are two rows")
-  expect (work.name(), work.title, work.opening) == ("work W", "Two lines", "p")
+  expect (work.name(), work.title, work.words) == ("work W", "Two lines", "p")
   expect work.range == RowRange { first: 0, end: 2 } and work.decided is none
   expect (chapter.name(), chapter.stated_range) == ("work W chapter 1", "ka:1 to ka:3")
   expect chapter.decided == Position { row: 0, offset: 2 }

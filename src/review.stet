@@ -63,7 +63,7 @@ fn boundary_item(edition: Edition, boundary: Boundary) -> Text? {
   entry = boundary.entry
   var item = "{contents.file}:{entry.line}: {entry.name()}, which begins in {entry.stated_range}\n"
   if not entry.title.is_empty() { item += "  Title: {entry.title}\n" }
-  if not entry.opening.is_empty() { item += "  Opening: {entry.opening}\n" }
+  if not entry.words.is_empty() { item += "  Opening: {entry.words}\n" }
   item += "  {explain(edition, doubt)}\n"
   for quoted in in_context(edition.all, boundary.matches.whole) { item += "    {quoted}\n" }
   for quoted in in_context(edition.all, boundary.matches.cut_off) {

@@ -15,7 +15,7 @@ pub fn write(edition: Edition) -> Texts {
   var texts = Texts { works: Map(), unassigned: "# Text that isn't in any work\n" }
   for boundary in edition.boundaries {
     entry = boundary.entry
-    if entry.chapter is none {
+    if entry.kind is :work {
       texts.works[entry.work] = heading("#", entry.work, entry.title)
     }
   }
@@ -64,7 +64,7 @@ fn section_heading(edition: Edition, index: Size) -> Text {
 
   if section.begun == 0 { return "\n? What follows comes before the first work\n" }
   entry = edition.boundaries[section.begun - 1].entry
-  if entry.chapter is some(chapter) { return "\n" + heading("##", chapter, entry.title) }
+  if entry.kind is :chapter(chapter) { return "\n" + heading("##", chapter, entry.title) }
   if edition.passages[index].is_empty() { "" } else { "\n" }
 }
 
