@@ -1,13 +1,14 @@
-// Decides where each work and chapter begins, or else why a librarian has to.
+// Decides where each work and chapter begins, and where a work ends, or else why a librarian has
+// to.
 import ./collection { Collection, Row, RowRange, has_twins, is_guessed }
 import ./contents { Entry }
 import ./matching { points_in }
 import ./positions { Position }
 import ./problems { Problem, fail_if_any }
-import ./search { Matches, Phrase }
+import ./search { Matches }
 
 pub type Doubt =
-  | no_opening
+  | no_words
   | not_found
   | several_matches
   | text_missing                // The one match may not be the only one.
@@ -16,15 +17,25 @@ pub type Doubt =
   | out_of_order(rival: Size)     // The one match contradicts the entry at that index.
   | decision_waits(at: Position)  // It's on a leaf whose order only the headings can settle.
 
+// As in a match or a decision, an end's position here is that of the last thing that its work
+// keeps.
 pub type Start = decided(Position) | found(Position) | undecided(Doubt)
 
 pub data Boundary { entry: Entry, matches: Matches, start: Start }
 
 // Where an entry may begin. That's one point if it's settled, and otherwise anywhere from
-// `earliest` until just before `latest`.
+// `earliest` until just before `latest`, or for an end, from just after `earliest` until `latest`.
 pub data Window { earliest: Position, latest: Position }
 
-fn Window.at(point: Position) -> Window { Window { earliest: point, latest: point } }
+fn Window.at(all: Collection, entry: Entry, at: Position) -> Window {
+  point = if entry.kind is :end { positions.after(all, at) } else { at }
+  Window { earliest: point, latest: point }
+}
+
+// Where the text is divided if an entry's match or decision is at this position.
+spec fn cut_for(all: Collection, entry: Entry, at: Position) -> Position {
+  if entry.kind is :end { positions.after(all, at) } else { at }
+}
 
 fn Window.over(range: RowRange) -> Window {
   Window { earliest: Position { row: range.first }, latest: Position { row: range.end } }
@@ -34,7 +45,7 @@ fn Window.over(range: RowRange) -> Window {
 // them, or of a range that ends there.
 pub fn Boundary.window(self, all: Collection) -> Window {
   claim match @start {
-    :decided(at) | :found(at) => result == Window { earliest: at, latest: at }
+    :decided(at) | :found(at) => result.earliest == result.latest == cut_for(all, @entry, at)
     // All the leaves with that number are in doubt, and nothing else is.
     :undecided(:decision_waits(at)) => at.row < all.rows.size and every index, row in all.rows {
       (result.earliest <= Position { row: index } < result.latest)
@@ -45,7 +56,7 @@ pub fn Boundary.window(self, all: Collection) -> Window {
   }
 
   match @start {
-    :decided(at) | :found(at) => Window.at(at)
+    :decided(at) | :found(at) => Window.at(all, @entry, at)
     :undecided(:decision_waits(at)) =>
       Window.over(all.rows_numbered_as(all.rows[at.row].place.leaf))
     :undecided(_) => Window.over(all.in_any_order(@entry.range, @entry.first_leaf))
@@ -53,9 +64,9 @@ pub fn Boundary.window(self, all: Collection) -> Window {
 }
 
 // Entries are compared with each other by the ranges and decisions that the list states.
-fn Boundary.stated_window(self) -> Window {
+fn Boundary.stated_window(self, all: Collection) -> Window {
   match @start {
-    :decided(at) | :found(at) | :undecided(:decision_waits(at)) => Window.at(at)
+    :decided(at) | :found(at) | :undecided(:decision_waits(at)) => Window.at(all, @entry, at)
     :undecided(_) => Window.over(@entry.range)
   }
 }
@@ -73,23 +84,24 @@ spec fn is_fair(all: Collection, entry: Entry, boundary: Boundary) -> Bool {
   }
 }
 
-// Where an entry may begin if it's known to be at `point`, or else by its range alone.
-spec fn window_for(entry: Entry, point: Position?) -> Window {
+// Where an entry may begin if its match or decision is `known`, or else by its range alone.
+spec fn window_for(all: Collection, entry: Entry, known: Position?) -> Window {
+  point = known.map(at => cut_for(all, entry, at))
   Window {
     earliest: point else Position { row: entry.range.first },
     latest: point else Position { row: entry.range.end },
   }
 }
 
-spec fn listed_windows(entries: [Entry]) -> [Window] {
-  entries.map(entry => window_for(entry, entry.decided))
+spec fn listed_windows(all: Collection, entries: [Entry]) -> [Window] {
+  entries.map(entry => window_for(all, entry, entry.decided))
 }
 
 spec fn searched_windows(all: Collection, entries: [Entry]) -> [Window] {
-  entries.map(entry => window_for(entry, entry.decided else sure_match(all, entry)))
+  entries.map(entry => window_for(all, entry, entry.decided else sure_match(all, entry)))
 }
 
-// Two entries can't begin in the order of the list, and may not begin together.
+// Two entries can't be in the order of the list, and may not be at one point.
 spec fn clash(
   all: Collection,
   entries: [Entry],
@@ -101,9 +113,14 @@ spec fn clash(
   start = windows[later].earliest
   is_first_chapter =
     later == earlier + 1 and entries[earlier].kind is :work and entries[later].kind is :chapter(_)
-  is_in_gap = start.row < all.rows.size and all.rows[start.row].content is :gap
+  is_in_gap = start.offset == positions.inside_gap
+    and start.row < all.rows.size
+    and all.rows[start.row].content is :gap
+  is_next_work =
+    later == earlier + 1 or (later == earlier + 2 and entries[later].kind is :chapter(_))
+  is_at_end = entries[earlier].kind is :end and windows[earlier].latest == start and is_next_work
   windows[earlier].earliest >= windows[later].latest
-    and not (windows[earlier].earliest == start and (is_first_chapter or is_in_gap))
+    and not (windows[earlier].earliest == start and (is_first_chapter or is_in_gap or is_at_end))
 }
 
 spec fn has_rival(all: Collection, entries: [Entry], windows: [Window], index: Int) -> Bool {
@@ -113,7 +130,7 @@ spec fn has_rival(all: Collection, entries: [Entry], windows: [Window], index: I
 }
 
 spec fn contradicts_itself(all: Collection, entries: [Entry]) -> Bool {
-  any index in 0..entries.size { has_rival(all, entries, listed_windows(entries), index) }
+  any index in 0..entries.size { has_rival(all, entries, listed_windows(all, entries), index) }
 }
 
 // The program settles a boundary if its match is sure and in order with all the rest, and only
@@ -128,9 +145,9 @@ spec fn is_judged(all: Collection, entries: [Entry], index: Int, start: Start) -
   }
 }
 
-spec fn Start.point(self) -> Position? {
-  match self {
-    :decided(at) | :found(at) => at
+spec fn Boundary.point(self, all: Collection) -> Position? {
+  match @start {
+    :decided(at) | :found(at) => cut_for(all, @entry, at)
     :undecided(_) => none
   }
 }
@@ -149,20 +166,18 @@ pub fn locate(all: Collection, entries: [Entry]) -> List<Boundary> {
     }
   }
 
-  // No work or chapter is ever settled to begin before one that's listed above it.
+  // No beginning or end is ever settled to be before one that's listed above it.
   claim if succeeds {
     every later in 0..result.size {
       every earlier in 0..later {
-        if result[earlier].start.point() is some(a) and result[later].start.point() is some(b) {
-          a <= b
-        }
+        if result[earlier].point(all) is some(a) and result[later].point(all) is some(b) { a <= b }
       }
     }
   }
 
   check_listed_order(all, entries)
   var boundaries = entries.map(entry => examine(all, entry))
-  windows = boundaries.map(boundary => boundary.stated_window())
+  windows = boundaries.map(boundary => boundary.stated_window(all))
   prove windows == searched_windows(all, entries)
   for index, rival in find_rivals(all, entries, windows) {
     invariant every i in 0..index { is_judged(all, entries, i, boundaries[i].start) }
@@ -174,13 +189,12 @@ pub fn locate(all: Collection, entries: [Entry]) -> List<Boundary> {
 
   prove every later in 0..boundaries.size {
     every earlier in 0..later {
-      if boundaries[earlier].start.point() is some(a)
-          and boundaries[later].start.point() is some(b) {
+      if boundaries[earlier].point(all) is some(a) and boundaries[later].point(all) is some(b) {
         a <= b
       }
     }
   } by {
-    prove not clash(all, entries, listed_windows(entries), earlier, later)
+    prove not clash(all, entries, listed_windows(all, entries), earlier, later)
   }
 
   boundaries
@@ -190,7 +204,7 @@ fn check_listed_order(all: Collection, entries: [Entry]) {
   claim fails == contradicts_itself(all, entries)
 
   var found = List<Problem>()
-  windows = entries.map(entry => as_listed(all, entry).stated_window())
+  windows = entries.map(entry => as_listed(all, entry).stated_window(all))
   for index, rival in find_rivals(all, entries, windows) {
     invariant found.is_empty() == every later in 0..index {
       every earlier in 0..later { not clash(all, entries, windows, earlier, later) }
@@ -200,8 +214,7 @@ fn check_listed_order(all: Collection, entries: [Entry]) {
       found.push(Problem {
         file: contents.file,
         line: entries[index].line,
-        message: "{entries[index].name()} is listed after {entries[earlier].name()}, "
-          + "but can't begin after it",
+        message: misordered(entries[earlier], entries[index]),
       })
     }
   }
@@ -209,10 +222,18 @@ fn check_listed_order(all: Collection, entries: [Entry]) {
   fail_if_any(found)
 }
 
+fn misordered(earlier: Entry, later: Entry) -> Text {
+  match (earlier.kind, later.kind) {
+    (:end, :end) => "{later.name()} has to come after {earlier.name()}, but can't"
+    (_, :end) => "{later.name()} has to come after the beginning of {earlier.name()}, but can't"
+    else => "{later.name()} is listed after {earlier.name()}, but can't begin after it"
+  }
+}
+
 // All that's known before searching.
 fn as_listed(all: Collection, entry: Entry) -> Boundary {
   start: Start = match entry.decided {
-    none => :undecided(:no_opening)
+    none => :undecided(:no_words)
     some(at) if has_twins(all, RowRange { first: at.row, end: at.row + 1 }) =>
       :undecided(:decision_waits(at))
     some(at) => :decided(at)
@@ -221,9 +242,9 @@ fn as_listed(all: Collection, entry: Entry) -> Boundary {
   Boundary { entry, matches: Matches {}, start }
 }
 
-// The opening's only match, if no missing text and no guessed order could be hiding another.
+// The phrase's only match, if no missing text and no guessed order could be hiding another.
 spec fn sure_match(all: Collection, entry: Entry) -> Position? {
-  phrase = Phrase.of_text(entry.words) else return none
+  phrase = entry.phrase() else return none
   points = points_in(all.rows, entry.range.first, entry.range.end, phrase.direction)
   [only] = matching.whole_matches(phrase, points) else return none
   is_sure = entry.absent_end is none
@@ -232,18 +253,17 @@ spec fn sure_match(all: Collection, entry: Entry) -> Position? {
       if entry.range.first <= index < entry.range.end {
         row.content is not :gap and not is_guessed(all, row)
       } else {
-        index < entry.range.first
-          or not (is_guessed(all, row) and matching.reaches(phrase, points, index))
+        not (is_guessed(all, row) and matching.reaches(phrase, points, index))
       }
     }
 
   if is_sure { only } else { none }
 }
 
-// An entry that nobody has decided has all the matches of its opening, for the review to list.
+// An entry that nobody has decided has all the matches of its phrase, for the review to list.
 spec fn has_its_matches(all: Collection, boundary: Boundary) -> Bool {
   range = boundary.entry.range
-  phrase = Phrase.of_text(boundary.entry.words) else return true
+  phrase = boundary.entry.phrase() else return true
   boundary.entry.decided is not none
     or search.are_found(
       phrase,
@@ -261,15 +281,19 @@ fn examine(all: Collection, entry: Entry) -> Boundary {
     :undecided(doubt) => sure_match(all, entry) is none and doubt is not :out_of_order(_)
   }
 
-  claim if result.start is :found(at) and Phrase.of_text(entry.words) is some(phrase) {
+  claim if result.start is :found(at) and entry.phrase() is some(phrase) {
     search.find(all.rows, entry.range, phrase).whole == [at]
   }
 
   if entry.decided is not none { return as_listed(all, entry) }
-  phrase = Phrase.of_text(entry.words) else return as_listed(all, entry)
+  phrase = entry.phrase() else return as_listed(all, entry)
   matches = search.find(all.rows, entry.range, phrase)
   has_gap = all.rows[entry.range.first..entry.range.end].any(row => row.content is :gap)
-  searched = RowRange { ..entry.range, end: entry.range.end + matches.rows_past_range }
+  searched = match phrase.direction {
+    :forward => RowRange { ..entry.range, end: entry.range.end + matches.rows_past_range }
+    :backward => RowRange { ..entry.range, first: entry.range.first - matches.rows_past_range }
+  }
+
   start = judge(matches, has_gap, entry.absent_end, has_twins(all, searched))
   Boundary { entry, matches, start }
 }
@@ -339,7 +363,7 @@ fn find_rivals(all: Collection, entries: [Entry], windows: [Window]) -> List<Siz
       if floors[earlier] < window.latest { break }  // Nothing from here back can be too late.
       if windows[earlier].earliest < window.latest { continue }
       if windows[earlier].earliest == window.earliest
-          and may_coincide(entries, earlier, later, all.rows[window.earliest.row]) {
+          and may_coincide(all, entries, earlier, later, windows[earlier]) {
         continue
       }
 
@@ -351,11 +375,23 @@ fn find_rivals(all: Collection, entries: [Entry], windows: [Window]) -> List<Siz
   rivals
 }
 
-// A work may open with its first chapter, and several short works may have been on one lost leaf.
-fn may_coincide(entries: [Entry], earlier: Size, later: Size, row: Row) -> Bool {
-  is_first_chapter =
-    later == earlier + 1 and entries[earlier].kind is :work and entries[later].kind is :chapter(_)
-  is_first_chapter or row.content is :gap
+// Whether the later entry may be at the start of the earlier one's window. A work may open with its
+// first chapter, and several short works may have been on one lost leaf. The next work may begin at
+// an end, but not at the start of an end's range, since the work that ends keeps some of that.
+fn may_coincide(
+  all: Collection,
+  entries: [Entry],
+  earlier: Size,
+  later: Size,
+  window: Window,
+) -> Bool {
+  is_chapter = entries[later].kind is :chapter(_)
+  positions.is_inside_gap(all, window.earliest) or match entries[earlier].kind {
+    :work => later == earlier + 1 and is_chapter
+    :chapter(_) => false
+    :end => window.earliest == window.latest
+      and (later == earlier + 1 or (later == earlier + 2 and is_chapter))
+  }
 }
 
 // Returns how early each entry can begin, given that it can't begin before those listed above it.

@@ -1,7 +1,7 @@
 import random { Rng }
 import ./listings { Listed, words_at }
 import ./problems { BadInput }
-import ./samples { collection_of, contents_header }
+import ./samples { collection_of, contents_header, header_with_ends }
 import ./shelves { Point, Shelf, draw_shelf }
 
 // Leaf 2 is missing, and two leaves are headed 4.
@@ -22,9 +22,9 @@ const leaves = """
   """
 
 // Each row has a work, a chapter, a title, a range's two ends, an opening and a decision.
-fn starts(rows: [Text]) -> List<Text> {
-  all = collection_of("ka,4", leaves)
-  entries = contents.parse(contents_header + rows.join("\n"), all)
+fn starts(rows: [Text], header: Str = contents_header, transcribed: Str = leaves) -> List<Text> {
+  all = collection_of("ka,4", transcribed)
+  entries = contents.parse(header + rows.join("\n"), all)
   locate(all, entries).map(boundary => match boundary.start {
     :decided(at) => "decided {positions.cite(all, at)}"
     :found(at) => positions.cite(all, at)
@@ -53,7 +53,7 @@ test "a decision waits on any leaf whose order is a guess, but not just for one 
 }
 
 test "each other doubt leaves a boundary undecided" {
-  expect starts(["A,,,ka:1a,,,"]) == ["no_opening"]
+  expect starts(["A,,,ka:1a,,,"]) == ["no_words"]
   expect starts(["A,,,ka:1a,,five,"]) == ["not_found"]
   expect starts(["A,,,ka:2,ka:3,six,"]) == ["text_missing"]
   expect starts(["A,,,ka:1,,om three,"]) == ["text_missing"]  // The last om runs into leaf 2.
@@ -65,7 +65,7 @@ test "matches that are out of order or at one point are all in doubt, but a deci
     == ["against B", "against A", "against A", "ka:1b.1"]
   expect starts(["A,,,ka:1,,one,", "B,,,ka:1,,one,"]) == ["against B", "against A"]
   expect starts(["A,,,ka:1,,,ka:1a.2", "B,,,ka:1,,one,"]) == ["decided ka:1a.2", "against A"]
-  expect starts(["A,,,ka:1,,five,", "B,,,ka:1a,,,"]) == ["against B", "no_opening"]
+  expect starts(["A,,,ka:1,,five,", "B,,,ka:1a,,,"]) == ["against B", "no_words"]
 }
 
 test "only a work and its first chapter, or works on a lost leaf, may begin together" {
@@ -131,4 +131,75 @@ test "a work whose range ends on its lost first line or leaf is never begun else
       shelf.rows.filter(row => if loses_leaf { row.leaf() != lost.leaf() } else { row != lost })
     expect_not_settled(edit rng, shelf, start, Shelf { ..shelf, rows })
   }
+}
+
+// These rows also have an end's range, closing and decision. An end is given by its last syllable.
+fn with_ends(rows: [Text]) -> List<Text> { starts(rows, header_with_ends) }
+
+test "an end is settled or left to a librarian as a beginning is, mirrored" {
+  (end, expected) = each(
+    ("ka:1a.2,,two om,", "ka:1a.2"),
+    ("ka:1a.1,,two om,", "not_found"),
+    ("ka:1b,,five om,", "ka:1b.1/2"),  // An opening would run on into leaf 2 here.
+    ("ka:1a,,om,", "several_matches"),
+    ("ka:1a,,om,ka:1a.2/1", "decided ka:1a.2"),
+    ("ka:1a,,,", "no_words"),
+    ("ka:1,ka:2,four,", "text_missing"),
+    ("ka:1a.2,ka:1a.3,four,", "end_absent(\"ka:1a.3\")"),
+    ("ka:4,,nine,", "leaf_order_guessed"),
+    ("ka:3,ka:4,,ka:3", "decided ka:3b"),  // That's just where the guessed leaves begin.
+    ("ka:3,ka:4,,ka:4~2", "waiting ka:4~2b"),
+  )
+
+  expect with_ends(["A,,,ka:1a,,one,,{end}"]) == ["ka:1a.1/2", expected]
+}
+
+test "a lone match isn't enough if the closing agrees backward into a gap or a guessed order" {
+  (before, doubt) =
+    each(("", "text_missing"), ("leaf ka:2\nb.1 mdo\nleaf ka:2\nb.1 x\n", "leaf_order_guessed"))
+
+  transcribed = "{before}leaf ka:3\na.1 so/ mdo so/\nb blank"
+  row = "A,,,ka:1,,,ka:1,ka:3,,"
+  expect starts(["{row}mdo so,"], header_with_ends, transcribed)[1] == doubt
+  expect starts(["{row}so mdo,"], header_with_ends, transcribed)[1] == "ka:3a.1/2"
+}
+
+test "a work may have one syllable, and the next work and its first chapter may begin at its end" {
+  expect with_ends(["A,,,ka:1a,,two,,ka:1a,,two,", "B,,,ka:1a.2,,om,,,,,", "B,1,,ka:1a.2,,om,,,,,"])
+    == ["ka:1a.1/3", "ka:1a.1/3", "ka:1a.2", "ka:1a.2"]
+}
+
+test "works may begin and end on one lost leaf" {
+  expect with_ends(["A,,,ka:2,,,ka:2,ka:2,,,ka:2", "B,,,ka:2,,,ka:2,ka:2,,,ka:2"])
+    == ["decided ka:2", "decided ka:2", "decided ka:2", "decided ka:2"]
+}
+
+test "a closing's match is in doubt if it's before its work or chapter, or in the next work" {
+  expect with_ends(["A,,,ka:1a,,two,,ka:1a,,one,"]) == ["against A", "against A"]
+  expect with_ends(["A,,,ka:1a,,one,,ka:1a,,two,", "A,1,,ka:1a.2,,om,ka:1a.2,,,,"])
+    == ["ka:1a.1/2", "decided ka:1a.2", "against A"]
+  expect with_ends(["A,,,ka:1a,,one,,ka:1a,,three,", "B,,,ka:1a,,three,,,,,"])
+    == ["ka:1a.1/2", "against B", "against A"]
+  expect with_ends(["A,,,ka:1a,,one,,ka:1a.2,,,", "B,,,ka:1a.2,,om,,,,,"])
+    == ["ka:1a.1/2", "no_words", "against A"]
+}
+
+test "a list whose ends can't be in order is refused" {
+  too_early = "2: the end of work A has to come after the beginning of work A, but can't"
+  too_late = "3: work B is listed after the end of work A, but can't begin after it"
+  (first, second, message) = each(
+    ("A,,,ka:1b,,five,,ka:1a,,,", "", too_early),
+    ("A,,,ka:1,,,ka:1a.1/2,ka:1,,,ka:1a.1/1", "", too_early),
+    ("A,,,ka:2,,,,ka:1,,,ka:1", "", too_early),  // That's just before the gap, and not in it.
+    ("A,,,ka:1a,,one,,ka:3,,,", "B,,,ka:1,,five,,,,,", too_late),
+    ("A,,,ka:1a,,one,,ka:1a,,,ka:1a.2", "B,,,ka:1a.2,,four,,,,,", too_late),
+    ("A,,,ka:1a,,one,,ka:1a.2,,,", "B,,,ka:1a,,,ka:1a.2,,,,", too_late),
+    ("A,,,ka:1a,,one,,ka:4,,,ka:4~2a.1", "B,,,ka:4,,,ka:4a.1,,,,", too_late),
+  )
+
+  reported = with_ends(["{first}", "{second}"]) catch BadInput(bad) {
+    bad.problems.map(each => "{each}")
+  }
+
+  expect reported == ["contents.csv:{message}"]
 }

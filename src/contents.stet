@@ -6,13 +6,26 @@ import ./positions { Position }
 import ./problems { Mistake }
 import ./search { Phrase }
 import ./sheets
+import ./syllables { Direction }
 
 pub const file = "contents.csv"
 
-// All are required, since a misspelled "to" would otherwise narrow every range unnoticed.
+// All are required, since a misspelled "to" would otherwise narrow every range unnoticed. Those of
+// an end aren't, since older lists don't have them.
 const columns: List<Text> = ["work", "chapter", "title", "from", "to", "opening", "decided"]
 
-pub type Kind = work | chapter(Text)
+// A work's end is an entry too, after its chapters. What begins there belongs to no work.
+pub type Kind = work | chapter(Text) | end
+
+// The columns that say where an entry is.
+pub table Edge | from: Str  | to: Str  | words: Str | decided: Str  | direction: Direction {
+  beginning    | "from"     | "to"     | "opening"  | "decided"     | :forward
+  end          | "end_from" | "end_to" | "closing"  | "end_decided" | :backward
+}
+
+pub fn Kind.edge(self) -> Edge {
+  if self is :end { :end } else { :beginning }
+}
 
 pub data Entry {
   line: Int,
@@ -20,22 +33,32 @@ pub data Entry {
   kind: Kind,
   title: Text,
   stated_range: Text,
-  range: RowRange,     // The rows in which it's said to begin.
-  first_leaf: LeafId,  // The leaf that `from` names.
-  absent_end: Text?,   // An end of that range which has no row, not even a gap.
-  words: Text,         // Its opening.
-  decided: Position?,  // Where a librarian has ruled that it begins.
+  range: RowRange,  // The rows in which it's said to begin, or for an end, to have its last text.
+  first_leaf: LeafId,  // The leaf that the range is said to be from.
+  absent_end: Text?,  // An end of that range which has no row, not even a gap.
+  words: Text,  // Its opening or closing.
+  // Where a librarian has ruled that it begins, or the last thing that it keeps.
+  decided: Position?,
 } where range.first < range.end
 
 pub fn Entry.name(self) -> Text {
   match @kind {
     :work => "work {@work}"
     :chapter(chapter) => "work {@work} chapter {chapter}"
+    :end => "the end of work {@work}"
   }
+}
+
+pub fn Entry.phrase(self) -> Phrase? { Phrase.of_text(@words, @kind.edge().direction) }
+
+// Returns the work that has the text from this entry until the next.
+pub fn Entry.owner(self) -> Str? {
+  if @kind is :end { none } else { @work }
 }
 
 pub fn parse(text: Str, all: Collection) -> List<Entry> {
   var entries = List<Entry>(), outline = Outline {}
+  var end: Entry? = none  // It waits here until its work's chapters have been read.
   sheets.each_row(file, text, columns, row => {
     work = parse_work_name(row.cell("work"))
     chapter: Text? = match row.cell("chapter") {
@@ -44,11 +67,37 @@ pub fn parse(text: Str, all: Collection) -> List<Entry> {
     }
 
     outline.add(work, chapter)
-    kind: Kind = if chapter is some(name) { :chapter(name) } else { :work }
-    entries.push(read_entry(row, work, kind, all))
+    if chapter is some(name) {
+      entries.push(read_entry(row, work, :chapter(name), all))
+      if first_end_column(row) is some(column) {
+        fail Mistake { message: "'{column}' is only for a work's own row, and not a chapter's" }
+      }
+    } else {
+      if end.take() is some(previous) { entries.push(previous) }
+      entries.push(read_entry(row, work, :work, all))
+      end = read_end(row, work, all)
+    }
   })
 
+  if end is some(last) { entries.push(last) }
   entries
+}
+
+// Returns the first of an end's columns that the row fills.
+fn first_end_column(row: sheets.Row) -> Str? {
+  edge = Edge.end
+  [edge.from, edge.to, edge.words, edge.decided].first_where(
+    column => not row.cell(column).is_empty()
+  )
+}
+
+fn read_end(row: sheets.Row, work: Str, all: Collection) -> Entry? {
+  column = try first_end_column(row)
+  if column != Edge.end.from {
+    fail Mistake { message: "'{column}' needs an '{Edge.end.from}'" }
+  }
+
+  read_entry(row, work, :end, all)
 }
 
 // A file's name has at most 255 bytes, and a work's ends with .txt.
@@ -89,8 +138,9 @@ fn Outline.add(edit self, work: Str, chapter: Str?) {
 }
 
 fn read_entry(row: sheets.Row, work: Str, kind: Kind, all: Collection) -> Entry {
-  from = row.cell("from")
-  to = if row.cell("to").is_empty() { from } else { row.cell("to") }
+  edge = kind.edge()
+  from = row.cell(edge.from)
+  to = if row.cell(edge.to).is_empty() { from } else { row.cell(edge.to) }
   stated_range: Text = if from == to { from } else { "{from} to {to}" }
   (first, last) = (places.parse(from, all.shelf), range_end(to, all))
   range = all.rows_between(first, last)
@@ -99,13 +149,18 @@ fn read_entry(row: sheets.Row, work: Str, kind: Kind, all: Collection) -> Entry 
     fail Mistake { message: "{stated_range} isn't in the transcriptions" }
   }
 
-  words = one_line(row.cell("opening"))
+  words = one_line(row.cell(edge.words))
   if not words.is_empty() and Phrase.of_text(words) is none {
-    fail Mistake { message: "the opening has nothing but punctuation" }
+    fail Mistake { message: "the {edge.words} has nothing but punctuation" }
   }
 
-  ruling = row.cell("decided")
-  decided: Position? = if ruling.is_empty() { none } else { positions.parse(all, ruling) }
+  ruling = row.cell(edge.decided)
+  decided: Position? = match edge {
+    _ if ruling.is_empty() => none
+    :beginning => positions.parse(all, ruling)
+    :end => positions.parse_last(all, ruling)
+  }
+
   if decided is some(position) and not (range.first <= position.row < range.end) {
     fail Mistake { message: "{ruling} is outside the range {stated_range}" }
   }

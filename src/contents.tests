@@ -1,13 +1,13 @@
 import ./problems { BadInput }
-import ./samples { collection_of, contents_header }
+import ./samples { collection_of, contents_header, header_with_ends }
 
 // Its rows are 1a.1, 1a.2, 1b, 2a.1, 2b, 2~2a.1, 2~2b and 3.
 fn sample() -> Collection {
   collection_of("ka,3", "leaf ka:1\na.1 p q\na.2 r\nleaf ka:2\na.1 s\nleaf ka:2~2\na.1 t")
 }
 
-fn problems_in(rows: [Text]) -> List<Text> {
-  _ = parse(contents_header + rows.join("\n"), sample()) catch BadInput(bad) {
+fn problems_in(rows: [Text], header: Str = contents_header) -> List<Text> {
+  _ = parse(header + rows.join("\n"), sample()) catch BadInput(bad) {
     return bad.problems.map(problem => "{problem}".trim_prefix("contents.csv:"))
   }
 
@@ -74,4 +74,48 @@ test "reports ranges, openings and decisions that can't be used" {
       "6: ka:1a.1 has only 2 syllables",
       "7: ka:1a.1/2 is outside the range ka:1a.2",
     ]
+}
+
+test "an end is listed after its work's chapters, and a work needn't have one" {
+  rows = "A,,,ka:1,,p,,ka:1a,ka:2,q,\nA,1,,ka:1,,q,,,,,\nB,,,ka:2,,s,,,,,\nC,,,ka:2,,t,,ka:3,,,ka:3"
+  expect parse(header_with_ends + rows, sample()).map(entry => "{entry.line} {entry.name()}") == [
+    "2 work A",
+    "3 work A chapter 1",
+    "2 the end of work A",
+    "4 work B",
+    "5 work C",
+    "5 the end of work C",
+  ]
+}
+
+test "reports ends that can't be used" {
+  ends = [
+    ",ka:1,,", ",,p,", ",,,ka:1", "ka:3b,ka:3a,,", "ka:1a.3,,,", "ka:4,,,", "ka:1,,། །,",
+    "ka:1a,,,ka:1", "ka:1,,,ka:1a.1/3",
+  ]
+
+  rows = List.filled_by(ends.size, index => "W{index},,,ka:1,,p,,{ends[index]}")
+  expect problems_in(rows, header_with_ends) == [
+    "2: 'end_to' needs an 'end_from'",
+    "3: 'closing' needs an 'end_from'",
+    "4: 'end_decided' needs an 'end_from'",
+    "5: ka:3a comes before ka:3b",
+    "6: ka:1a.3 isn't in the transcriptions",
+    "7: volume ka ends at leaf 3, before ka:4",
+    "8: the closing has nothing but punctuation",
+    "9: ka:1 is outside the range ka:1a",
+    "10: ka:1a.1 has only 2 syllables",
+  ]
+}
+
+test "a chapter can't have an end" {
+  (end, column) = each(
+    ("ka:1,,q,", "end_from"),
+    (",ka:1,,", "end_to"),
+    (",,q,", "closing"),
+    (",,,ka:1", "end_decided"),
+  )
+
+  expect problems_in(["A,,,ka:1,,p,,,,,", "A,1,,ka:1,,q,,{end}"], header_with_ends)
+    == ["3: '{column}' is only for a work's own row, and not a chapter's"]
 }

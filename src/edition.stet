@@ -26,8 +26,9 @@ pub fn Edition.new(take all: Collection, entries: [Entry]) -> Edition {
 // Returns the work that a section belongs to however its boundaries are decided, if there is one.
 pub fn Edition.sure_work(self, section: Section) -> Str? {
   if section.begun == 0 { return none }
-  work = @boundaries[section.begun - 1].entry.work
-  if work == @boundaries[section.maybe_begun - 1].entry.work { work } else { none }
+  possible = @boundaries[section.begun - 1..section.maybe_begun]
+  work = try possible[0].entry.owner()
+  if possible.all(boundary => boundary.entry.owner() == work) { work } else { none }
 }
 
 // Cites the first and last of some passages.

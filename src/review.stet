@@ -1,7 +1,7 @@
 // Lists what a librarian should look at.
 import ./boundaries { Boundary, Doubt }
 import ./collection { Collection, Twin }
-import ./contents
+import ./contents { Edge }
 import ./edition { Edition }
 import ./places { Place }
 import ./positions { Position }
@@ -24,7 +24,7 @@ fn topics(edition: Edition) -> List<Topic> {
   [
     Topic {
       title: "Boundaries to decide",
-      advice: "To decide one, put a place in the column 'decided' of its row, and run again.",
+      advice: boundary_advice(edition),
       items: edition.boundaries.filter_map(boundary => boundary_item(edition, boundary)),
     },
     Topic {
@@ -58,48 +58,72 @@ pub fn write(edition: Edition) -> Text {
   text
 }
 
+fn boundary_advice(edition: Edition) -> Text {
+  advice = "To decide one, put a place in the column 'decided' of its row, and run again."
+  has_end = edition.boundaries.any(each => each.entry.kind is :end and each.start is :undecided(_))
+  if not has_end { return advice }
+  "{advice}\nFor an end, put the last syllable, line, side or leaf that the work keeps in 'end_decided'."
+}
+
 fn boundary_item(edition: Edition, boundary: Boundary) -> Text? {
   :undecided(doubt) = boundary.start else return none
-  entry = boundary.entry
-  var item = "{contents.file}:{entry.line}: {entry.name()}, which begins in {entry.stated_range}\n"
+  (entry, edge) = (boundary.entry, boundary.entry.kind.edge())
+  (verb, label) = match edge {
+    :beginning => ("begins", "Opening")
+    :end => ("is", "Closing")
+  }
+
+  var item = "{contents.file}:{entry.line}: {entry.name()}, which {verb} in {entry.stated_range}\n"
   if not entry.title.is_empty() { item += "  Title: {entry.title}\n" }
-  if not entry.words.is_empty() { item += "  Opening: {entry.words}\n" }
-  item += "  {explain(edition, doubt)}\n"
-  for quoted in in_context(edition.all, boundary.matches.whole) { item += "    {quoted}\n" }
-  for quoted in in_context(edition.all, boundary.matches.cut_off) {
+  if not entry.words.is_empty() { item += "  {label}: {entry.words}\n" }
+  item += "  {explain(edition, edge, doubt)}\n"
+  for quoted in in_context(edition.all, edge, boundary.matches.whole) { item += "    {quoted}\n" }
+  for quoted in in_context(edition.all, edge, boundary.matches.cut_off) {
     item += "    {quoted} (cut off by a gap)\n"
   }
 
   item
 }
 
-fn explain(edition: Edition, doubt: Doubt) -> Text {
+fn explain(edition: Edition, edge: Edge, doubt: Doubt) -> Text {
+  words = edge.words
   match doubt {
-    :no_opening => "No opening is given."
-    :not_found => "The opening isn't found in the range."
-    :several_matches => "The opening matches several places."
-    :text_missing => "The opening matches once, but may also have been in text that's missing."
-    :end_absent(citation) => "The opening matches once, but may also have been in {citation}, which isn't in the transcriptions."
-    :leaf_order_guessed => "The opening matches once, but the order of the leaves here is a guess."
-    :out_of_order(rival) => "The opening matches once, but that's out of order with {edition.boundaries[rival].entry.name()}."
-    :decision_waits(at) => "The decision {positions.cite(edition.all, at)} waits, since the order of the leaves with that number is a guess.\n"
+    :no_words => "No {words} is given."
+    :not_found => "The {words} isn't found in the range."
+    :several_matches => "The {words} matches several places."
+    :text_missing => "The {words} matches once, but may also have been in text that's missing."
+    :end_absent(citation) => "The {words} matches once, but may also have been in {citation}, which isn't in the transcriptions."
+    :leaf_order_guessed => "The {words} matches once, but the order of the leaves here is a guess."
+    :out_of_order(rival) => "The {words} matches once, but that's out of order with {edition.boundaries[rival].entry.name()}."
+    :decision_waits(at) => "The decision {cite(edition.all, edge, at)} waits, since the order of the leaves with that number is a guess.\n"
       + "  Mend their headings, and the decision too if its leaf gets another turn."
   }
 }
 
-const syllables_before = 4
-const syllables_after = 8
+fn cite(all: Collection, edge: Edge, at: Position) -> Text {
+  match edge {
+    :beginning => positions.cite(all, at)
+    :end => positions.cite_last(all, at)
+  }
+}
+
+// How many syllables are quoted on the phrase's side of a boundary, and on the other.
+const syllables_inside = 8
+const syllables_outside = 4
 
 // Cites each match, and quotes its line around it, with a mark where the boundary would fall. A
 // long line may have thousands of matches, so it's divided only once.
-fn in_context(all: Collection, matches: [Position]) -> List<Text> {
+fn in_context(all: Collection, edge: Edge, matches: [Position]) -> List<Text> {
   matches.chunks_by(at => at.row).flat_map(on_row => {
     row = all.rows[on_row[0].row]
     :text(line) = row.content else panic("a match is in a transcribed line")
     starts = syllables.split(line).map(syllable => syllable.start)
     on_row.map(at => {
       index = starts.partition_point(start => start < at.offset)
-      quote_opening(all.cite(row.place), line, starts, index)
+      match edge {
+        :beginning => quote_opening(all.cite(row.place), line, starts, index)
+        :end => quote_closing(all.cite(row.place), line, starts, index)
+      }
     })
   })
 }
@@ -107,9 +131,17 @@ fn in_context(all: Collection, matches: [Position]) -> List<Text> {
 // `starts` has the offset of each of the line's syllables, and `index` chooses one.
 fn quote_opening(place: Str, line: Str, starts: [Size], index: Size) -> Text {
   reference: Text = if index == 0 { place } else { "{place}/{index + 1}" }
-  from = starts[max(index - syllables_before, 0)]
-  to = starts.get(index + syllables_after) else line.size
+  from = starts[max(index - syllables_outside, 0)]
+  to = starts.get(index + syllables_inside) else line.size
   "{reference}  {line[from..starts[index]]}>>{line[starts[index]..to]}"
+}
+
+fn quote_closing(place: Str, line: Str, starts: [Size], index: Size) -> Text {
+  next = index + 1
+  from = starts[max(next - syllables_inside, 0)]
+  end = starts.get(next) else line.size
+  to = starts.get(next + syllables_outside) else line.size
+  "{place}/{index + 1}  {line[from..end]}<<{line[end..to]}"
 }
 
 fn twin_item(all: Collection, twin: Twin) -> Text {

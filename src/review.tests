@@ -1,4 +1,4 @@
-import ./samples { edition_of }
+import ./samples { edition_of, header_with_ends }
 
 test "lists each kind of question, and the gaps" {
   leaves = """
@@ -76,4 +76,30 @@ test "any one question calls for a review, but a gap doesn't" {
 
   edition = edition_of("ka,2", "leaf ka:1\na.1 x\n{more}", ["A,,,ka:1a,,{opening},"])
   expect is_needed(edition) == needed
+}
+
+test "says that a boundary is an end, and cites each match by its last syllable" {
+  leaves = "leaf ka:2\na.1 so/ a b c d e f g rdzogs so// @h i j k l rdzogs\na.2 so\nb blank"
+  rows: List<Text> = ["A,,First,ka:2,,,ka:2,ka:2,,rdzogs so,"]
+  expect write(edition_of("ka,2", leaves, rows, header_with_ends)).contains("""
+    ## Boundaries to decide: 1
+    To decide one, put a place in the column 'decided' of its row, and run again.
+    For an end, put the last syllable, line, side or leaf that the work keeps in 'end_decided'.
+
+    contents.csv:2: the end of work A, which is in ka:2
+      Title: First
+      Closing: rdzogs so
+      The closing matches several places.
+        ka:2a.1/10  b c d e f g rdzogs so// <<@h i j k\u{20}
+        ka:2a.2/1  so<<
+        ka:2a.1/1  so/ <<a b c d  (cut off by a gap)
+
+    ## Leaves
+    """)
+}
+
+test "gives an end's decision that waits by its last syllable" {
+  rows: List<Text> = ["A,,,ka:1,,,ka:1,ka:2,,,ka:2~2a.1/1"]
+  edition = edition_of("ka,2", "leaf ka:2\nleaf ka:2\na.1 x om", rows, header_with_ends)
+  expect write(edition).contains("  The decision ka:2~2a.1/1 waits, since")
 }

@@ -13,9 +13,17 @@ pub fn collection_of(listed: Str, leaves: Str) -> Collection {
 
 pub const contents_header = "work,chapter,title,from,to,opening,decided\n"
 
+pub const header_with_ends =
+  "work,chapter,title,from,to,opening,decided,end_from,end_to,closing,end_decided\n"
+
 // `rows` are those of contents.csv.
-pub fn edition_of(listed: Str, leaves: Str, rows: [Text]) -> Edition {
+pub fn edition_of(
+  listed: Str,
+  leaves: Str,
+  rows: [Text],
+  header: Str = contents_header,
+) -> Edition {
   all = collection_of(listed, leaves)
-  entries = contents.parse(contents_header + rows.join("\n"), all)
+  entries = contents.parse(header + rows.join("\n"), all)
   Edition(all, entries)
 }

@@ -5,10 +5,8 @@ import ./problems { BadInput, Mistake, Problem, fail_if_any }
 
 pub type Row { pub readonly line: Int, cells: Map<Text, Text> }
 
-// Returns the trimmed cell of a required column.
-pub fn Row.cell(self, column: Str) -> Str {
-  @cells.get(column) else panic("the sheet has each required column")
-}
+// Returns a trimmed cell. A column that isn't required may be absent, and then it counts as empty.
+pub fn Row.cell(self, column: Str) -> Str { @cells.get(column) else "" }
 
 // Passes each row that isn't empty to `handle`, and then fails with all the mistakes that it found.
 pub fn each_row(file: Str, text: Str, required: [Text], handle: fn(Row) fails Mistake) {

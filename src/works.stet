@@ -40,7 +40,7 @@ fn Texts.add_to_work(edit self, work: Str, more: Str) {
 // Tells the reader of each work that may own a section where to find it.
 fn Texts.add_pointers(edit self, edition: Edition, index: Size) {
   var works = edition.sections[index].candidates()
-    .filter_map(candidate => { edition.boundaries[try candidate].entry.work })
+    .filter_map(candidate => { edition.boundaries[try candidate].entry.owner() })
 
   works.dedup()
   extent = edition.extent(edition.passages[index])
@@ -64,13 +64,18 @@ fn section_heading(edition: Edition, index: Size) -> Text {
 
   if section.begun == 0 { return "\n? What follows comes before the first work\n" }
   entry = edition.boundaries[section.begun - 1].entry
-  if entry.kind is :chapter(chapter) { return "\n" + heading("##", chapter, entry.title) }
-  if edition.passages[index].is_empty() { "" } else { "\n" }
+  match entry.kind {
+    :work => if edition.passages[index].is_empty() { "" } else { "\n" }
+    :chapter(chapter) => "\n" + heading("##", chapter, entry.title)
+    :end => "\n? What follows comes after {entry.name()}\n"
+  }
 }
 
 fn ownership(edition: Edition, section: Section) -> Text {
   names = section.candidates().map(candidate => {
-    if candidate is some(index) { edition.boundaries[index].entry.name() } else { "no work" }
+    index = candidate else return "no work"
+    entry = edition.boundaries[index].entry
+    if entry.kind is :end { "no work (after {entry.name()})" } else { entry.name() }
   })
 
   "belongs to {names.join(", or to ")}"

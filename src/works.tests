@@ -1,4 +1,4 @@
-import ./samples { edition_of }
+import ./samples { edition_of, header_with_ends }
 
 const leaves = """
   leaf ka:1
@@ -97,4 +97,48 @@ test "they're in doubt too if the range begins at a line that only the other lea
   twins = "leaf ka:1\na.1 one\nb.1 x\nb.2 two\nleaf ka:1\na.1 zero\nb.1 y\nleaf ka:2\na.1 z"
   texts = write(edition_of("ka,2", twins, ["B,,,ka:1~2b.2,ka:2,two,"]))
   expect texts.unassigned.contains("belongs to no work, or to work B\n[ka:1a.1] one\n")
+}
+
+test "what follows an end is set aside under its work's name, with its gaps and notes" {
+  noted = "leaf ka:1\na.1 mdo rdzogs so// @#/ /bkra shis\nb blank\nnote a.1 \{bkra} x\nnote a.1 y"
+  rows: List<Text> = ["A,,,ka:1a,,mdo,,ka:1a,,rdzogs so,", "A,1,,ka:1a,,mdo,,,,,"]
+  texts = write(edition_of("ka,2", noted, rows, header_with_ends))
+  expect texts.works.get("A") == "# A\n\n## 1\n[ka:1a.1] mdo rdzogs so// \n"
+  expect texts.unassigned == """
+    # Text that isn't in any work
+
+    ? What follows comes after the end of work A
+    [ka:1a.1/4] @#/ /bkra shis
+    [ka:1a.1 note] \{bkra} x
+    [ka:1b blank]
+    [ka:2 gap]
+
+    """
+}
+
+fn texts_with_ends(rows: [Text]) -> Texts {
+  write(edition_of("ka,2\nkha,1", leaves, rows, header_with_ends))
+}
+
+test "a gap in which a work ends is marked on both sides" {
+  texts = texts_with_ends(["A,,,ka:1b,,four,,ka:2,,,ka:2", "B,,,kha:1,,six,,kha:1,,,kha:1"])
+  expect texts.works.get("A") == "# A\n\n[ka:1b.2] four [five]\n[ka:2 gap]\n"
+  expect texts.works.get("B") == "# B\n\n[kha:1a.1] six seven\n[kha:1b blank]\n"
+  expect texts.unassigned.ends_with("? What follows comes after the end of work A\n[ka:2 gap]\n")
+}
+
+test "text that may lie after an end isn't in the work, which points to it" {
+  texts = texts_with_ends(["A,,,ka:1a,,title,,ka:1b.1,,om,", "B,,,ka:1b.2,,,,,,,"])
+  pointer = "\n? Undecided: part of this work may be in unassigned.txt, at ka:1b.1\n"
+  expect texts.works.get("A") == "# A\n\n[ka:1a.1] title\n{pointer}"
+  expect texts.unassigned == """
+    # Text that isn't in any work
+
+    ? Undecided: what follows belongs to work A, or to no work (after the end of work A)
+    [ka:1b.1] one om two om three
+
+    ? Undecided: what follows belongs to no work (after the end of work A), or to work B
+    [ka:1b.2] four [five]
+
+    """
 }
