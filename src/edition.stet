@@ -31,6 +31,13 @@ pub fn Edition.sure_work(self, section: Section) -> Str? {
   if possible.all(boundary => boundary.entry.owner() == work) { work } else { none }
 }
 
+// Whether a section belongs to no work, however its boundaries are decided. One that's in doubt may
+// always be a work's, since no end follows another or comes first.
+pub fn Edition.is_outside(self, section: Section) -> Bool {
+  not section.is_undecided()
+    and (section.begun == 0 or @boundaries[section.begun - 1].entry.kind is :end)
+}
+
 // Cites the first and last of some passages.
 pub fn Edition.extent(self, part: [Passage]) -> Text {
   first = positions.cite(@all, part[0].start)

@@ -3,6 +3,7 @@ import ./boundaries { Boundary, Doubt }
 import ./collection { Collection, Twin }
 import ./contents { Edge }
 import ./edition { Edition }
+import ./passages { Passage }
 import ./places { Place }
 import ./positions { Position }
 import ./syllables
@@ -10,18 +11,22 @@ import ./works
 
 pub const file = "review.txt"
 
-// Whether there's a question that a librarian can answer. A gap isn't one.
+// Whether there's a question that a librarian can answer. A gap isn't one, and nor is text outside
+// the works.
 pub fn is_needed(edition: Edition) -> Bool {
   edition.boundaries.any(boundary => boundary.start is :undecided(_))
     or not edition.margins.loose.is_empty()
     or not edition.all.twins.is_empty()
 }
 
-type Topic { title: Text, advice: Text, items: List<Text> }
+// `total` is for a topic that counts something else than its items.
+type Topic { title: Text, advice: Text, items: List<Text>, total: Int? = none }
+
+fn Topic.heading(self) -> Text { "{@title}: {@total else @items.size}\n" }
 
 fn topics(edition: Edition) -> List<Topic> {
   all = edition.all
-  [
+  var found: List<Topic> = [
     Topic {
       title: "Boundaries to decide",
       advice: boundary_advice(edition),
@@ -41,17 +46,21 @@ fn topics(edition: Edition) -> List<Topic> {
     },
     Topic { title: "Gaps", advice: "These aren't in the transcriptions.", items: gap_items(all) },
   ]
+
+  if edition.boundaries.any(boundary => boundary.entry.kind is :end) {
+    found.push(outside_topic(edition))
+  }
+
+  found
 }
 
 // Returns a line for each topic, with its count.
-pub fn summary(edition: Edition) -> Text {
-  topics(edition).map(topic => "{topic.title}: {topic.items.size}\n").join("")
-}
+pub fn summary(edition: Edition) -> Text { topics(edition).map(topic => topic.heading()).join("") }
 
 pub fn write(edition: Edition) -> Text {
   var text = "# Review\n"
   for topic in topics(edition) {
-    text += "\n## {topic.title}: {topic.items.size}\n"
+    text += "\n## {topic.heading()}"
     if not topic.items.is_empty() { text += "{topic.advice}\n\n{topic.items.join("\n")}" }
   }
 
@@ -160,4 +169,51 @@ fn gap_items(all: Collection) -> List<Text> {
     first = all.cite(run[0].place)
     if run.size == 1 { "{first}\n" } else { "{first} to {all.cite(run[run.size - 1].place)}\n" }
   })
+}
+
+fn outside_topic(edition: Edition) -> Topic {
+  var items = List<Text>(), total = 0
+  for index, section in edition.sections {
+    if not edition.is_outside(section) { continue }
+    part = edition.passages[index]
+    count = part.sum(passage => syllable_count(passage))
+    if count == 0 { continue }
+    total += count
+    neighbor: Text = if section.begun == 0 {
+      "before the first work"
+    } else {
+      "after {edition.boundaries[section.begun - 1].entry.name()}"
+    }
+
+    items.push(
+      "{edition.extent(part)}: {count.with_noun("syllable", "syllables")} {neighbor}\n"
+        + "  First words: {first_words(part)}\n"
+    )
+  }
+
+  Topic {
+    title: "Syllables outside the works",
+    advice: "These are in {works.unassigned_file}. If one is a work, give it a row in {contents.file}.",
+    items,
+    total,
+  }
+}
+
+fn syllable_count(passage: Passage) -> Size {
+  if passage.content is :text(text) { syllables.split(text).size } else { 0 }
+}
+
+// Quotes the first syllables, from as many lines as that takes, but not from both sides of a gap.
+fn first_words(part: [Passage]) -> Text {
+  var pieces = List<Text>(), wanted = syllables_inside
+  for passage in part {
+    if wanted <= 0 or (passage.content is :gap and not pieces.is_empty()) { break }
+    :text(text) = passage.content else continue
+    found = syllables.split(text)
+    if found.is_empty() { continue }
+    pieces.push(text[..found.get(wanted)?.start else text.size].trim())
+    wanted -= found.size
+  }
+
+  pieces.join(" ")
 }

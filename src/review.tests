@@ -103,3 +103,51 @@ test "gives an end's decision that waits by its last syllable" {
   edition = edition_of("ka,2", "leaf ka:2\nleaf ka:2\na.1 x om", rows, header_with_ends)
   expect write(edition).contains("  The decision ka:2~2a.1/1 waits, since")
 }
+
+test "lists each stretch outside the works that has syllables, but not as a question" {
+  leaves = """
+    leaf ka:1
+    a.1 title/ one so// @#/ /a b
+    a.2 /
+    a.3 c d e f g h i two
+    b.1 so three so
+    b.2 //
+    leaf ka:3
+    a.1 prayer
+    a.3 more four so
+    b blank
+    """
+  rows: List<Text> = [
+    "A,,,ka:1,,one,,ka:1a.1,,so,",
+    "B,,,ka:1,,two,,ka:1b,,two so,",
+    "C,,,ka:1,,three,,ka:1b,,three so,",
+    "D,,,ka:3a.3,,four,,ka:3a.3,,so,",
+  ]
+
+  edition = edition_of("ka,3", leaves, rows, header_with_ends)
+  expect not is_needed(edition)
+  expect summary(edition).ends_with("Gaps: 2\nSyllables outside the works: 12\n")
+  expect write(edition).cut_text("ka:3a.2\n\n").1 == """
+    ## Syllables outside the works: 12
+    These are in unassigned.txt. If one is a work, give it a row in contents.csv.
+
+    ka:1a.1: 1 syllable before the first work
+      First words: title/
+
+    ka:1a.1/4 to ka:1a.3: 9 syllables after the end of work A
+      First words: @#/ /a b c d e f g h
+
+    ka:1b.2 to ka:3a.3: 2 syllables after the end of work C
+      First words: prayer
+
+    """
+}
+
+test "a list whose columns for ends are empty gives what one without them does" {
+  leaves = "leaf ka:1\na.1 title om one om\nb.1 two"
+  plain = edition_of("ka,1", leaves, ["A,,,ka:1,,one,", "B,,,ka:1,,om,"])
+  wide = edition_of("ka,1", leaves, ["A,,,ka:1,,one,,,,,", "B,,,ka:1,,om,,,,,"], header_with_ends)
+  expect (summary(wide), write(wide)) == (summary(plain), write(plain))
+  expect works.write(wide) == works.write(plain)
+  expect summary(wide).ends_with("Gaps: 0\n")
+}
