@@ -1,5 +1,5 @@
 import random { Rng }
-import ./listings { Listed, words_at }
+import ./listings { Listed, exact_csv, words_at }
 import ./problems { BadInput }
 import ./samples { collection_of, contents_header, header_with_ends }
 import ./shelves { Point, Shelf, draw_shelf }
@@ -109,12 +109,12 @@ fn expect_not_settled(edit rng: Rng, shelf: Shelf, start: Point, kept: Shelf) {
     start,
     first: min(start.row, other),
     end: max(start.row, other) + 1,
-    opening: words_at(shelf, start, 1 + rng.below(2)),
+    words: words_at(shelf, start, 1 + rng.below(2)),
     is_decided: false,
   }
 
   all = collection_of(kept.listed, kept.transcribe())
-  entries = contents.parse(contents_header + listed.exact_csv(shelf), all) catch _ { return }
+  entries = contents.parse(header_with_ends + exact_csv(shelf, [listed])[0], all) catch _ { return }
   expect locate(all, entries)[0].start is :undecided(_)
 }
 

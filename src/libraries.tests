@@ -1,9 +1,11 @@
 // Remodels drawn collections, and reads each library as a stranger would, by its headings.
 import random { Rng }
-import ./listings { Listed, Span, draw_listing, owners, points_in, spans, words_at }
+import ./listings {
+  Listed, Span, draw_listing, exact_csv, owners, points_in, spans, turnless_csv, words_at,
+}
 import ./problems { BadInput }
 import ./review
-import ./samples { edition_of }
+import ./samples { edition_of, header_with_ends }
 import ./shelves { Point, Shelf, Word, draw_shelf, draw_words, spell }
 import ./works
 
@@ -28,6 +30,8 @@ fn read_file(work: Str, text: Str) -> List<Filed> {
       named = names.split_text(", or to ").map(name => "{name}")
     } else if line == "? What follows comes before the first work" {
       named = ["no work"]
+    } else if line.strip_prefix("? What follows comes after ") is some(end) {
+      named = ["no work (after {end})"]
     }
   }
 
@@ -144,16 +148,19 @@ fn name_of(listing: [Listed], owner: Int) -> Text {
   if owner < 0 { "no work" } else { listing[owner].name() }
 }
 
+fn is_no_work(listing: [Listed], owner: Int) -> Bool { owner < 0 or listing[owner].is_end() }
+
 fn file_for(listing: [Listed], some_of: [Int]) -> Text {
-  files = some_of.map(owner => if owner < 0 { "" } else { "{listing[owner].work}" })
+  files =
+    some_of.map(owner => if is_no_work(listing, owner) { "" } else { "{listing[owner].work}" })
   if files.all(file => file == files[0]) { files[0] } else { "" }
 }
 
 fn expect_modeled_library(edit rng: Rng) {
   shelf = draw_shelf(edit rng)
   (listing, notes) = (draw_listing(edit rng, shelf), draw_notes(edit rng, shelf))
-  rows = listing.map(listed => listed.exact_csv(shelf))
-  edition = edition_of(shelf.listed, transcribe(shelf, notes), rows)
+  rows = exact_csv(shelf, listing)
+  edition = edition_of(shelf.listed, transcribe(shelf, notes), rows, header_with_ends)
 
   all = spans(shelf, listing)
   var expected = List<Filed>()
@@ -173,6 +180,7 @@ fn expect_modeled_library(edit rng: Rng) {
   reviewed = review.write(edition)
   expect_boundaries_listed(shelf, listing, all, reviewed)
   expect_leaves_listed(shelf, reviewed)
+  expect_outside_listed(shelf, listing, all, reviewed)
   loose = notes.filter(note => note.anchor(shelf, all) is none).map(note => note.line(shelf))
   expect lines_under("Notes not attached", reviewed).filter(line => line.starts_with("[")).sorted()
     == loose.sorted()
@@ -214,17 +222,36 @@ fn expect_boundaries_listed(shelf: Shelf, listing: [Listed], all: [Span], review
   var expected = List<Text>()
   for index, listed in listing {
     if all[index].is_settled() { continue }
-    expected.push("contents.csv:{index + 2}:")
-    if listed.is_decided or listed.opening.is_empty() { continue }
-    starts = shelf.syllables(listed.first, listed.end)
-    matches = starts.filter(at => shelf.is_match(listed.opening, at))
-      + starts.filter(at => shelf.is_cut_off(listed.opening, at))
-    expected.append(matches.map(at => shelf.cite(at)))
+    row = listing
+      .filter(other => not other.is_end())
+      .find_where(other => other.work == listed.work and other.chapter == listed.chapter)
+    expected.push("contents.csv:{(row else panic("an end's work is listed")) + 2}:")
+    if listed.is_decided or listed.words.is_empty() { continue }
+    matches = listed.matches(shelf) + listed.cut_off_matches(shelf)
+    expected.append(matches.map(at => listed.cite(shelf, at)))
   }
 
   lines = lines_under("Boundaries to decide", reviewed)
     .filter(line => line.starts_with("contents.csv") or line.starts_with("    "))
   expect lines.map(line => "{line.trim().cut(' ').0}") == expected
+}
+
+// Each stretch's count is listed, and their total, if any work has an end.
+fn expect_outside_listed(shelf: Shelf, listing: [Listed], all: [Span], reviewed: Str) {
+  title = "Syllables outside the works"
+  if not listing.any(listed => listed.is_end()) {
+    expect not reviewed.contains(title)
+    return
+  }
+
+  outside = shelf.syllables(0, shelf.rows.size)
+    .map(point => owners(all, point))
+    .filter(some_of => some_of.all(owner => is_no_work(listing, owner)))
+  expect reviewed.contains("## {title}: {outside.size}\n")
+  counts = lines_under(title, reviewed)
+    .filter(line => not line.starts_with(" "))
+    .map(line => "{(line.cut_text(": ").1 else "").cut(' ').0}")
+  expect counts == outside.chunks_by(some_of => some_of[0]).map(stretch => "{stretch.size}")
 }
 
 fn expect_leaves_listed(shelf: Shelf, reviewed: Str) {
@@ -252,22 +279,31 @@ test "each passage and note is under the work or chapter that the rules give it"
 
 // `rows` are those of contents.csv.
 fn expect_true_owners(shelf: Shelf, listing: [Listed], rows: [Text]) {
-  filed = read_library(works.write(edition_of(shelf.listed, shelf.transcribe(), rows)))
-  var named = List<Text>()
+  filed =
+    read_library(works.write(edition_of(shelf.listed, shelf.transcribe(), rows, header_with_ends)))
+  var named = List<Text>(), file = ""
   for point in shelf.syllables(0, shelf.rows.size) {
     passage = filed.first_where(each => each.line.starts_with("[{shelf.cite(point)}]"))
-    if passage is some(begun) { named = begun.owners }
-    expect named.has(name_of(listing, listing.count(listed => listed.start <= point) - 1))
+    if passage is some(begun) { (named, file) = (begun.owners, begun.file) }
+    owner = listing.count(listed => listed.start <= point) - 1
+    expect named.has(name_of(listing, owner))
+    expect file.is_empty() or file == file_for(listing, [owner])
   }
+}
+
+fn is_about_order(message: Str) -> Bool {
+  message.contains(
+    if message.starts_with("the end of") { "has to come after" } else { "can't begin after" }
+  )
 }
 
 fn expect_true_owners_if_misfiled(drawn: Shelf, listing: [Listed]) {
   shelf = drawn.misfiled()
-  waits = listing.map(listed => listed.is_decided and shelf.rows[listed.start.row].is_guessed)
-  rows = listing.map(listed => listed.turnless_csv(shelf))
+  waits = listing.map(listed => listed.is_decided and shelf.rows[listed.named().row].is_guessed)
+  rows = turnless_csv(shelf, listing)
   expect_true_owners(shelf, listing, rows) catch BadInput(bad) {
     // The wrong guess may put a true decision out of order, and then the list is refused.
-    expect waits.has(true) and bad.problems.all(each => each.message.contains("can't begin after"))
+    expect waits.has(true) and bad.problems.all(each => is_about_order(each.message))
   }
 
   var undecided = copy listing
@@ -275,10 +311,10 @@ fn expect_true_owners_if_misfiled(drawn: Shelf, listing: [Listed]) {
     if waits[index] { listed.is_decided = false }
   }
 
-  expect_true_owners(shelf, listing, undecided.map(listed => listed.turnless_csv(shelf)))
+  expect_true_owners(shelf, listing, turnless_csv(shelf, undecided))
 }
 
-// This knows no rule for settling a boundary, but only where each entry truly begins.
+// This knows no rule for settling a boundary, but only where each entry truly begins or ends.
 test "no syllable is given to the wrong owner, even if the order of leaves is guessed wrongly" (
   seed: u64,
 ) {
@@ -288,7 +324,7 @@ test "no syllable is given to the wrong owner, even if the order of leaves is gu
     shelf = draw_shelf(edit rng)
     listing = draw_listing(edit rng, shelf)
     if round == 0 {
-      expect_true_owners(shelf, listing, listing.map(listed => listed.turnless_csv(shelf)))
+      expect_true_owners(shelf, listing, turnless_csv(shelf, listing))
     } else {
       expect_true_owners_if_misfiled(shelf, listing)
     }
@@ -311,11 +347,11 @@ test "no syllable is given to the wrong owner if a list has the true turns of mi
       start,
       first: start.row,
       end: start.row + 1 + rng.below(shelf.rows.size - start.row),
-      opening: words_at(shelf, start, 1 + rng.below(2)),
+      words: words_at(shelf, start, 1 + rng.below(2)),
       is_decided: rng.chance(0.25),
     }
 
     // It's refused if it names no text on the other leaf.
-    expect_true_owners(shelf.misfiled(), [listed], [listed.exact_csv(shelf)]) catch BadInput(_) {}
+    expect_true_owners(shelf.misfiled(), [listed], exact_csv(shelf, [listed])) catch BadInput(_) {}
   }
 }

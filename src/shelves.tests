@@ -141,6 +141,16 @@ pub fn Shelf.cite(self, point: Point) -> Text {
   "{row.reference()}/{point.syllable + 1}"
 }
 
+// Cites the last thing that a work keeps, where even a first syllable has its number.
+pub fn Shelf.cite_last(self, point: Point) -> Text {
+  row = @rows[point.row]
+  if row.kind is :written(line) and not line.words.is_empty() {
+    "{row.reference()}/{point.syllable + 1}"
+  } else {
+    row.reference()
+  }
+}
+
 // Returns each way of reading on from a point, until the row `end` or a gap, as far as `length`
 // bytes. A space follows each syllable that's taken to be complete.
 fn Shelf.readings(self, from: Point, end: Int, length: Int) -> List<Text> {
@@ -255,4 +265,9 @@ fn Shelf.runs_back_into(self, words: [Word], from: Point, row: Int) -> Bool {
 pub fn Shelf.is_closing_cut_off(self, words: [Word], at: Point) -> Bool {
   gap = @rows[..at.row].find_last_where(row => row.kind is :lost) else return false
   @runs_back_into(words, at, gap)
+}
+
+pub fn Shelf.runs_back_into_guess(self, words: [Word], at: Point) -> Bool {
+  guess = @rows[..at.row].find_last_where(row => row.is_guessed) else return false
+  @runs_back_into(words, at, guess)
 }
