@@ -1,7 +1,7 @@
 // Generates untidy collections, and reads what's written as a stranger would, by its references.
 import random
 import ./review
-import ./samples { edition_of }
+import ./samples { edition_of, header_with_ends }
 import ./works
 
 // These are few, so that openings repeat. Some look like the output's own marks.
@@ -20,7 +20,8 @@ table Scrap | text: Str {
 
 type Small = Int where 1 <= it <= 4
 type Sheet { number: Small, lines: List<List<Scrap>>, notes: List<(Small, List<Scrap>)> }
-type Listed { is_chapter: Bool, skip: Bool, is_wide: Bool, opens_with_om: Bool }
+type Listed { is_chapter: Bool, skip: Bool, is_wide: Bool, opens_with_om: Bool, closing: Closing? }
+type Closing = om | ka
 
 fn spell(scraps: [Scrap]) -> Text { scraps.map(scrap => scrap.text).join("") }
 
@@ -47,26 +48,30 @@ fn transcribe(sheets: [Sheet], edit expected: Expected) -> Text {
   file
 }
 
-// The ranges overlap, but never go backward.
+// The ranges overlap, but never go backward. A work's end has the range of its last row.
 fn contents_rows(listed: [Listed]) -> List<Text> {
-  var rows = List<Text>(), work = 0, from = 1
+  var rows = List<Text>(), ends = List<Text>(), work_row = 0, from = 1
   for index, entry in listed {
-    is_chapter = entry.is_chapter and work > 0
-    if not is_chapter { work += 1 }
+    is_chapter = entry.is_chapter and index > 0
+    if not is_chapter { work_row = index }
     if entry.skip and from < 4 { from += 1 }
     chapter = if is_chapter { "{index}" } else { "" }
-    to = if entry.is_wide { 4 } else { from }
+    range = "ka:{from},ka:{if entry.is_wide { 4 } else { from }}"
     opening = if entry.opens_with_om { "ཨོཾ" } else { "ཀ" }
-    rows.push("W{work},{chapter},,ka:{from},ka:{to},{opening},")
+    rows.push("W{work_row},{chapter},,{range},{opening},")
+    ends.push(",,,")
+    if listed[work_row].closing is some(closing) {
+      ends[work_row] = "{range},{if closing is :om { "ཨོཾ" } else { "ཀ" }},"
+    }
   }
 
-  rows
+  List.filled_by(rows.size, index => "{rows[index]},{ends[index]}")
 }
 
 // `rows` are those of contents.csv.
 fn expect_all_kept(sheets: [Sheet], rows: [Text]) {
   var expected = Expected {}
-  edition = edition_of("ka,4", transcribe(sheets, edit expected), rows)
+  edition = edition_of("ka,4", transcribe(sheets, edit expected), rows, header_with_ends)
   texts = works.write(edition)
   written = (texts.works.values() + [texts.unassigned, review.write(edition)]).join("")
 
@@ -108,9 +113,10 @@ test "every character is kept of very long lines, with many cuts and thousands o
   lines = List.filled_by(2, _ => List.filled_by(20_000, _ => Scrap.all[rng.below(Scrap.all.size)]))
   var rows = List<Text>()
   for work in 0..20 {
-    rows.push("W{work},,,ka:1,,,ka:1a.1/{1 + work * 250 + rng.below(100)}")
+    end = "ka:1,,,ka:1a.1/{101 + work * 250 + rng.below(150)}"
+    rows.push("W{work},,,ka:1,,,ka:1a.1/{1 + work * 250 + rng.below(100)},{end}")
   }
 
-  rows.push("unsure,,,ka:1,,ཨོཾ,")
+  rows.push("unsure,,,ka:1,,ཨོཾ,,ka:1,,ཨོཾ,")
   expect_all_kept([Sheet { number: 1, lines, notes: [] }], rows)
 }

@@ -1,7 +1,8 @@
 // Draws syllables and spells them out as a scribe might. So these tests know where each syllable
 // is, and which are the same, without asking the program to divide any text.
+import ./edition { Edition }
 import ./review
-import ./samples { edition_of }
+import ./samples { edition_of, header_with_ends }
 import ./works
 
 type Script = tibetan | wylie
@@ -192,5 +193,55 @@ test "a note is attached just if its words are in one place" (side: Side, quoted
     expect attached_to == ["{only.reference.cut('/').0}"]
   } else {
     expect attached_to.is_empty()
+  }
+}
+
+// Work A begins with the side, and this returns its edition if the row has these cells for its end.
+fn with_end(side: Side, closing: Str, decided: Str) -> Edition {
+  rows = ["A,,,ka:1,,,ka:1,ka:1,,{closing},{decided}"]
+  edition_of("ka,1", transcribe(side), rows, header_with_ends)
+}
+
+fn Point.numbered(self) -> Text {
+  if @reference.has('/') { @reference } else { "{@reference}/1" }
+}
+
+// `index` is that of the last syllable that the work should keep.
+fn expect_work_until(side: Side, index: Int, edition: Edition) {
+  points = points_on(side)
+  last = points[index]
+  kept: Text = if points.get(index + 1) is some(next) and not next.before.is_empty() {
+    next.before
+  } else {
+    last.before + last.after
+  }
+
+  expect works.write(edition).works.get("A")?.lines().last()
+    == "[{last.reference.cut('/').0}] {kept}"
+  expect review.summary(edition).ends_with("outside the works: {points.size - index - 1}\n")
+}
+
+test "a work ends at its closing's only place, or else at the one that's chosen from the review" (
+  side: Side,
+  closing: Quotation,
+) {
+  points = points_on(side)
+  lasts = places_of(closing, side)
+    .map(first => (points.find(first) else panic("it's a point")) + closing.size - 1)
+  spelled = side.script.spell(closing).join("")
+  edition = with_end(side, spelled, "")
+  expect review.is_needed(edition) == (lasts.size != 1)
+  if lasts is [only] {
+    expect_work_until(side, only, edition)
+    return
+  }
+
+  listed = review.write(edition)
+    .lines()
+    .filter(line => line.starts_with("    "))
+    .map(line => "{line.trim().cut(' ').0}")
+  expect listed == lasts.map(last => points[last].numbered())
+  for index, reference in listed {
+    expect_work_until(side, lasts[index], with_end(side, spelled, reference))
   }
 }

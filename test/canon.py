@@ -2,6 +2,7 @@
 """Writes known works onto leaves, and expects the built program to give each chapter back exactly.
 
 The collection is about as large as a Kangyur: 100 volumes of 300 leaves, and 150 MB of text.
+Some of the works have ends, and what follows those has to be set aside and counted.
 """
 import os
 import random
@@ -14,26 +15,43 @@ rng = random.Random(1)
 LETTERS = "ཀཁགངཅཆཇཉཏཐདནཔཕབམཙཚཛཞཟཡརལཤསཧ"
 WORDS = [first + vowel + last + "་" for first in LETTERS for vowel in "ིེོུ" for last in "གངདནབམརལས"]
 
-contents = ["work,chapter,title,from,to,opening,decided"]
+contents = ["work,chapter,title,from,to,opening,decided,end_from,end_to,closing,end_decided"]
 expected = {}  # The lines of each work's file, apart from empty ones.
-work, chapter = 0, 0
+outside = ["# Text that isn't in any work"]  # The same for unassigned.txt.
+current = outside  # The one of those that's being written.
+work, chapter, work_row = 0, 0, 0
+
+
+def range_around(volume, number):
+    """Lost leaves are multiples of 50, and the range is as wide as it can be without one."""
+    low = number - number % 50 + 1
+    return f"v{volume}:{low},v{volume}:{low + 48}"
 
 
 def begin_entry(volume, number):
     """Starts a work or a chapter, and returns its opening, which occurs nowhere else."""
-    global work, chapter
+    global work, chapter, work_row, current
     opening = f"༄༅། །ཨ་{len(contents)}་"
-    if work == 0 or rng.random() < 0.2:
-        work, chapter = work + 1, 0
-        expected[work] = [f"# W{work}"]
+    if current is outside or rng.random() < 0.2:
+        work, chapter, work_row = work + 1, 0, len(contents)
+        current = expected[work] = [f"# W{work}"]
     else:
         chapter += 1
-        expected[work].append(f"## {chapter}")
+        current.append(f"## {chapter}")
 
-    # Lost leaves are multiples of 50, and the range is as wide as it can be without one.
-    low = number - number % 50 + 1
-    contents.append(f"W{work},{chapter or ''},,v{volume}:{low},v{volume}:{low + 48},{opening},")
+    contents.append(f"W{work},{chapter or ''},,{range_around(volume, number)},{opening},,,,,")
     return opening
+
+
+def end_work(volume, number):
+    """Ends the work, and returns its closing, which occurs nowhere else."""
+    global current
+    closing = f"ཨ{work}།། །།"
+    row = contents[work_row].removesuffix(",,,")
+    contents[work_row] = f"{row}{range_around(volume, number)},{closing},"
+    current = outside
+    outside.append(f"? What follows comes after the end of work W{work}")
+    return closing
 
 
 def transcribe(volume, number, leaf):
@@ -43,12 +61,17 @@ def transcribe(volume, number, leaf):
         if work == 0 or rng.random() < 0.012:
             cut = rng.randrange(SYLLABLES) if work else 0
             if cut:
-                expected[work].append(f"[{leaf}{label}] {''.join(words[:cut])}")
+                current.append(f"[{leaf}{label}] {''.join(words[:cut])}")
             words.insert(cut, begin_entry(volume, number))
             syllable = f"/{cut + 1}" if cut else ""
-            expected[work].append(f"[{leaf}{label}{syllable}] {''.join(words[cut:])}")
+            current.append(f"[{leaf}{label}{syllable}] {''.join(words[cut:])}")
+        elif current is not outside and rng.random() < 0.002:
+            cut = rng.randrange(1, SYLLABLES)
+            words.insert(cut - 1, end_work(volume, number))
+            expected[work].append(f"[{leaf}{label}] {''.join(words[:cut])}")
+            outside.append(f"[{leaf}{label}/{cut + 1}] {''.join(words[cut:])}")
         else:
-            expected[work].append(f"[{leaf}{label}] {''.join(words)}")
+            current.append(f"[{leaf}{label}] {''.join(words)}")
         lines.append(f"{label} {''.join(words)}")
 
     # File names say nothing about the order.
@@ -59,7 +82,7 @@ os.makedirs("in/leaves")
 for volume in range(VOLUMES):
     for number in range(1, LEAVES + 1):
         if number % 50 == 0:
-            expected[work].append(f"[v{volume}:{number} gap]")
+            current.append(f"[v{volume}:{number} gap]")
             continue
         transcribe(volume, number, f"v{volume}:{number}")
         if number % 77 == 0:
@@ -70,11 +93,15 @@ Path("in/volumes.csv").write_text("\n".join(listed), encoding="utf-8")
 Path("in/contents.csv").write_text("\n".join(contents), encoding="utf-8")
 
 started = time.monotonic()
-subprocess.run([os.environ["PROGRAM"], "in", "out"], check=True)
-print(f"{len(contents) - 1} boundaries in {time.monotonic() - started:.1f} s")
+printed = subprocess.check_output([os.environ["PROGRAM"], "in", "out"], text=True)
+ends = sum(line.startswith("?") for line in outside)
+print(f"{len(contents) - 1} beginnings and {ends} ends in {time.monotonic() - started:.1f} s")
 
 assert len(os.listdir("out/works")) == len(expected)
 for name, lines in expected.items():
     written = Path(f"out/works/W{name}.txt").read_text(encoding="utf-8").split("\n")
     assert [line for line in written if line] == lines, f"work W{name} differs"
-assert "[" not in Path("out/unassigned.txt").read_text(encoding="utf-8")
+written = Path("out/unassigned.txt").read_text(encoding="utf-8").split("\n")
+assert [line for line in written if line] == outside, "unassigned.txt differs"
+syllables = sum(line.count("་") for line in outside)
+assert printed.endswith(f"Syllables outside the works: {syllables}\n"), printed
