@@ -289,9 +289,14 @@ fn examine(all: Collection, entry: Entry) -> Boundary {
   phrase = entry.phrase() else return as_listed(all, entry)
   matches = search.find(all.rows, entry.range, phrase)
   has_gap = all.rows[entry.range.first..entry.range.end].any(row => row.content is :gap)
-  searched = match phrase.direction {
-    :forward => RowRange { ..entry.range, end: entry.range.end + matches.rows_past_range }
-    :backward => RowRange { ..entry.range, first: entry.range.first - matches.rows_past_range }
+  searched = search.rows_searched(entry.range, phrase, matches)
+  spec points = points_in(all.rows, entry.range.first, entry.range.end, phrase.direction)
+  prove every index in 0..all.rows.size {
+    if not (entry.range.first <= index < entry.range.end) {
+      (searched.first <= index < searched.end) == matching.reaches(phrase, points, index)
+    }
+  } by {
+    search.reaches_just_so_far(phrase, points, entry.range, matches, index)
   }
 
   start = judge(matches, has_gap, entry.absent_end, has_twins(all, searched))

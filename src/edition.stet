@@ -25,6 +25,21 @@ pub fn Edition.new(take all: Collection, entries: [Entry]) -> Edition {
 
 // Returns the work that a section belongs to however its boundaries are decided, if there is one.
 pub fn Edition.sure_work(self, section: Section) -> Str? {
+  // No work gets text that may lie after an end, or in another work.
+  claim if result is some(work) {
+    section.begun > 0 and every index in section.begun - 1..section.maybe_begun {
+      @boundaries[index].entry.work == work and @boundaries[index].entry.kind is not :end
+    }
+  }
+
+  // Any other text goes to its work.
+  claim if result is none and section.begun > 0 {
+    any index in section.begun - 1..section.maybe_begun {
+      @boundaries[index].entry.kind is :end
+        or @boundaries[index].entry.work != @boundaries[section.begun - 1].entry.work
+    }
+  }
+
   if section.begun == 0 { return none }
   possible = @boundaries[section.begun - 1..section.maybe_begun]
   work = try possible[0].entry.owner()

@@ -63,6 +63,7 @@ pub spec fn points_on(rows: [Row], row: Int, direction: Direction) -> [Point] {
 
 // Every syllable of the rows from `first` up to, but not including, `end`.
 pub spec fn points_in(rows: [Row], first: Int, end: Int, direction: Direction) -> [Point] {
+  claim every point in result { first <= point.at.row < end }
   decreases end - first
 
   if end <= first { return [] }

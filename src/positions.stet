@@ -76,6 +76,18 @@ pub fn is_inside_gap(all: Collection, position: Position) -> Bool {
 // Returns where a work ends, given the last thing that it keeps. That's where another would begin
 // at the line's next syllable, or else the start of the next row, even if there's no such row.
 pub fn after(all: Collection, last: Position) -> Position {
+  // The work keeps that last thing, and no syllable after it, and the cut is at a syllable's start.
+  claim if is_inside_gap(all, last) {
+    result == last
+  } else {
+    last < result
+      and (every start in syllable_starts(all, last.row) {
+        start <= last.offset or result <= Position { ..last, offset: start }
+      })
+      and (result == Position { row: last.row + 1 }
+        or (result.row == last.row and syllable_starts(all, last.row).has(result.offset)))
+  }
+
   if is_inside_gap(all, last) { return last }
   next = syllable_starts(all, last.row).filter(start => start > last.offset).min()
   if next is some(offset) { Position { ..last, offset } } else { Position { row: last.row + 1 } }

@@ -82,6 +82,32 @@ pub fn find(rows: [Row], range: RowRange, phrase: Phrase) -> Matches {
   matches
 }
 
+// Returns the range, and the rows beyond it that had to be read for its matches.
+pub fn rows_searched(range: RowRange, phrase: Phrase, matches: Matches) -> RowRange {
+  match phrase.direction {
+    :forward => RowRange { ..range, end: range.end + matches.rows_past_range }
+    :backward => RowRange { ..range, first: range.first - matches.rows_past_range }
+  }
+}
+
+// A phrase runs on into just the rows that were read, which are all on one side of its range.
+pub proof fn reaches_just_so_far(
+  phrase: Phrase,
+  points: [Point],
+  range: RowRange,
+  matches: Matches,
+  row: Size,
+) {
+  require are_found(phrase, points, range, matches)
+  require every point in points { range.first <= point.at.row < range.end }
+  require not (range.first <= row < range.end)
+
+  spec past = if phrase.direction is :forward { row - range.end } else { range.first - 1 - row }
+  claim matching.reaches(phrase, points, row) == (0 <= past < matches.rows_past_range)
+
+  prove row_past(phrase, range, past) == row
+}
+
 type Comparison = agrees | differs | cut_off
 
 // `ahead` has the rows that the phrase may run on into, in reading order. This also returns how
