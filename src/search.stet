@@ -170,7 +170,6 @@ fn Progress.follow(edit self, phrase: Phrase, line: [Syllable]) -> Comparison? {
   claim if result is none { @is_within(phrase) }
 
   for index, syllable in line {
-    invariant @is_within(phrase)
     invariant fit(phrase.keys, @syllables, @bytes, line[index..])
       == fit(phrase.keys, old @syllables, old @bytes, line)
 
