@@ -25,11 +25,11 @@ tmp/library/review.txt, put `kha:2a.1/7` at the end of the last row of example/c
 |-|-|
 | `ka:12`, `ka:12a`, `ka:12a.3` | Volume ka, leaf 12, side a (the front), line 3 |
 | `ka:12~2a.3` | The same line of the second leaf that bears the number 12 |
-| `ka:12a.3/5` | That line from its fifth syllable on |
+| `ka:12a.3/5` | That line from its fifth syllable on, or for an end, up to and including it |
 
 ## Syllables
-These rules apply to openings, the words that a note quotes, and the `/5` of a reference, whether
-the program writes it or a librarian does. They never change the text that's written.
+These rules apply to openings, closings, the words that a note quotes, and the `/5` of a reference,
+whether the program writes it or a librarian does. They never change the text that's written.
 
 A syllable ends at punctuation. It also ends after a visarga (ཿ) and any combining marks that follow
 it, with or without a tsheg, so ཨོཾ་ཨཱཿཧཱུྃ has three. The visarga is part of its syllable, so ཨཱཿ doesn't
@@ -87,7 +87,8 @@ A line whose number is skipped is marked as a gap, but lines lost from the end o
 since nothing says how many a side has. A lone match in what's left then settles a boundary, unless
 an end of its range names a lost line.
 
-**contents.csv** has a row for each work and each chapter, in order. Each runs until the next begins.
+**contents.csv** has a row for each work and each chapter, in order. Each runs until the next begins,
+unless its work has an [end](#ends).
 
 | Column | Holds |
 |-|-|
@@ -107,12 +108,34 @@ boundary is listed as one to decide, and all those leaves are in doubt, but not 
 range. The decision stands once the headings are mended. If that gives its leaf another turn, mend
 the decision too.
 
+### Ends
+A work's own row may fill four more columns. One that's absent counts as empty.
+
+| Column | Holds |
+|-|-|
+| `end_from`, `end_to` | The leaves, sides or lines in which it ends. The other three need an `end_from` |
+| `closing` | Its last words, compared as an opening is. Their *last* syllable has to be in that range |
+| `end_decided` | Empty, or the last syllable that it keeps, or a line, side or leaf that it keeps to the end, in that range. A gap that's named here is marked on both sides |
+
+The work and its last chapter end where another would begin at the line's next syllable, or at the
+line's end if there's none. So in `rdzogs so// @#/ /bkra shis`, it keeps `rdzogs so// `.
+
+An end is left to a librarian as a beginning is, but a closing is read backward. So a single match
+isn't enough if the closing also agrees from the range back to a gap, or to leaves in a guessed
+order. The review cites each match by its last syllable, to be put in `end_decided`, and marks the
+end with `<<`. An end has to come after the beginnings of its work and chapters, and no later than
+the next work's.
+
 ## The library
 - **works/NAME.txt** has each work, with `##` before each chapter.
-- **unassigned.txt** has the text before the first work, and any that two works may own until a
-  boundary is decided. Text that two chapters may own stays in their work, under a `?` line.
+- **unassigned.txt** has the text before the first work, and any between an end and the next work,
+  under a `?` line that names the work that it follows. It also has any text that may or may not be
+  a work's until a boundary is decided. Text that two chapters may own stays in their work, under a
+  `?` line.
 - **review.txt** lists the undecided boundaries with their matches, the guessed leaf orders, the
-  notes that couldn't be attached, in full, and the gaps.
+  notes that couldn't be attached, in full, and the gaps. If any work has an end, it then lists each
+  stretch that surely belongs to no work, with its count of syllables and its first words, and the
+  summary has their total. Those aren't questions, and don't change the exit code.
 
 Transcribed text is on the lines that begin with a bracket, after the reference and one space:
 
@@ -128,26 +151,29 @@ Proved:
   leaf, side and line, and the lines are in order. Each missing leaf, side, line and turn has one
   gap, and nothing else has. Leaves with the same heading are all kept, and only a repeat is given
   another turn, which is the next free one. That this order is the reading order is only tested.
-- **The search** finds every match that begins in a range, once each, and no other. That includes
-  matches that run past the range, over a blank side or into another volume, and syllables that are
-  broken across lines. It also finds every place that agrees until it meets a gap. The proof starts
-  from each line's syllables. Dividing a line into those, and which spellings count as the same,
-  are only tested.
-- **Boundaries.** A librarian's decision waits if it's on a leaf whose order is a guess, and otherwise
-  always stands. One that waits is taken to be anywhere on the leaves with that number, and nowhere
-  else. Any other boundary is settled if, and only if, all of these hold:
-  - Its opening has exactly one match in its range.
+- **The search** finds every opening that begins in a range, and every closing that ends in one, once
+  each, and no other. That includes matches that run out of the range, over a blank side or into
+  another volume, and syllables that are broken across lines. It also finds every place that agrees
+  until it meets a gap. The proof starts from each line's syllables. Dividing a line into those,
+  reversing them for a closing, and which spellings count as the same, are only tested.
+- **Boundaries,** which are beginnings and ends. A librarian's decision waits if it's on a leaf whose
+  order is a guess, and otherwise always stands. One that waits is taken to be anywhere on the leaves
+  with that number, and nowhere else. Any other boundary is settled if, and only if, all of these hold:
+  - Its opening or closing has exactly one match in its range.
   - The range has no gap, and no leaf whose order is a guess.
-  - The opening can't run on from the range into either.
+  - The opening can't run on from the range into either, or the closing back.
   - Neither end of the range names a line or leaf that isn't there. Noticing those is only tested.
   - The match is in order with the other rows' matches, decisions and ranges.
 
   Settled boundaries are never out of order, and a contents list is refused for its order only if its
-  ranges and decisions contradict each other, and always then. The proof starts from the list as it
-  was read.
+  ranges and decisions contradict each other, and always then. A settled end keeps the syllable that
+  was matched or decided, and none after it. The proof starts from the list as it was read. That an
+  end is put after its work's chapters, and is searched for backward, is only tested.
 - **Owners.** Wherever in their ranges the undecided boundaries turn out to be, each stretch of text
-  belongs to one of the works or chapters that were worked out for it. That there are no needless
-  ones, and that a wrong guess at the order of leaves is allowed for, is only tested.
+  belongs to one of the works or chapters that were worked out for it, or to no work if that was. A
+  stretch is given to a work just if all of those are that work's, so never if it may lie after an
+  end. That there are no needless ones, and that a wrong guess at the order of leaves is allowed for,
+  is only tested.
 - **Cutting** the lines at the boundaries doesn't lose, repeat, change or reorder any character, and
   each keeps its leaf, side and line. That the cuts fall in the right places, and that gaps and blank
   sides get through to the library, is only tested.
@@ -162,17 +188,19 @@ program would stop before it wrote anything.
 Only tested:
 - Reading the transcriptions and the lists, and writing the files. Generated collections are read
   back from the output, to see that every character and note is there exactly once, under its own
-  reference.
+  reference. That includes lines of thousands of syllables.
 - The stages working together. Drawn collections have two volumes, text on both sides, gaps, shared
-  numbers, broken syllables, notes, chapters and decisions. A plain model says which file and heading
-  each passage is under, which passage each note follows, and what review.txt lists. Another test
-  knows where each work truly begins, and expects no syllable to be given to the wrong one, even if
-  leaves are in the wrong order, and whether or not there's a decision on them. Two more expect
-  no note to be attached to other words than its own, and no work to be settled if its range ends on
-  its lost beginning.
+  numbers, broken syllables, notes, chapters, ends and decisions. A plain model says which file and
+  heading each passage is under, which passage each note follows, what review.txt lists, and how many
+  syllables are outside the works. Another test knows where each work truly begins and ends, and
+  expects no syllable to be given to the wrong one, even if leaves are in the wrong order, and
+  whether or not there's a decision on them. Two more expect no note to be attached to other words
+  than its own, and no work to be settled if its range ends on its lost beginning.
 - Dividing and comparing syllables. Drawn syllables are spelled out in both scripts, with varied
-  punctuation, apostrophes, emphasis marks and anusvaras, to see that every place of an opening or a
-  note's words is found, and that a reference in `decided` names the point that it was written for.
+  punctuation, apostrophes, emphasis marks and anusvaras, to see that every place of an opening, a
+  closing or a note's words is found, and that a reference in `decided` or `end_decided` names the
+  point that it was written for.
 - That a crash, a power cut or a second run never leaves half a library.
-- Size: a made-up canon of 30,000 leaves and 150 MB takes about 20 seconds and 650 MB of memory.
-  Its ranges are 49 leaves wide. If each is a whole volume of 300, it takes about 90 seconds.
+- Size: a made-up canon of 30,000 leaves and 150 MB, in which nearly half the works have ends, takes
+  about 20 seconds and 650 MB of memory. Its ranges are 49 leaves wide. If each is a whole volume of
+  300, it takes about 90 seconds.
