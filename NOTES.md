@@ -1,7 +1,9 @@
 # Notes
 
 ## Open questions
-None.
+- If two leaves are both headed `kha:1`, which has the title page? The owner gives it to the first,
+  and leaves the other's front in its work. But which is first is then a guess, so that would break
+  rules 5 and 9. For now both fronts are in doubt, and in no work, until the headings are mended.
 
 ## Rules that always hold
 1. Every transcribed character is kept exactly once, as it was typed, apostrophes and emphasis marks
@@ -18,6 +20,8 @@ None.
    closing's match, put in `end_decided`, ends the work just there.
 9. Whatever is decided, no text is put in a work or chapter on the strength of a guessed order of
    leaves. Only the headings settle that order.
+10. A work reads on from one volume into the next without the title page between.
+11. If no volume says `yes` in `title_page`, that column changes nothing in the library.
 
 ## Other rules
 - The input formats are those in README.md: plain text for leaves, and CSV for the lists.
@@ -68,8 +72,17 @@ None.
 - An end comes after the beginnings of its work and chapters, unless they're decided to be in one gap.
   It may be just where the next work begins. A work keeps something of its end's range, so the next
   can't begin at the very start of that range.
-- Text in doubt isn't counted among the syllables outside the works. A syllable that's broken across
-  lines counts once on each, as it does in references.
+- Text in doubt isn't counted among the syllables outside the works, but a title page always is, even
+  within an undecided range. A syllable that's broken across lines counts once on each, as it does in
+  references.
+- A leaf 1 that has a heading and has lost both sides is lost whole, so both its gaps stay in the work.
+- A title page takes its lost lines with it. Each of its gaps is marked once, in unassigned.txt, even
+  if a boundary is decided to be in it.
+- A boundary on a title page still divides its line there. A work or chapter that has no other text
+  keeps its heading.
+- A title page divides the stretch that it lies in. The rest gets its `?` line again, its own pointer
+  in a work that may own it, and its own item in the review.
+- A phrase is searched for in the volumes as they are, so it can't skip a title page.
 - A contents list whose ranges or decisions can't be in the listed order is refused.
 - A note that quotes no words isn't attached if it names only a side, or a boundary divides its line.
 - A single match isn't enough for a note either, if it names a side that has a missing line, or its
