@@ -10,7 +10,7 @@ const max_number = 99_999
 // The number of a leaf or a line.
 pub type Number = Int where 1 <= it <= max_number
 
-pub data Volume { name: Text, last_leaf: Number }
+pub data Volume { name: Text, last_leaf: Number, has_title_page: Bool = false }
 
 pub fn parse_number(text: Str) -> Number {
   digits = text.parse_digits(10) else fail not_a_number(text)
@@ -29,8 +29,20 @@ pub fn parse(text: Str) -> List<Volume> {
       fail Mistake { message: "volume {name} is listed twice" }
     }
 
-    volumes.push(Volume { name, last_leaf: parse_number(row.cell("last_leaf")) })
+    volumes.push(Volume {
+      name,
+      last_leaf: parse_number(row.cell("last_leaf")),
+      has_title_page: parse_title_page(row.cell("title_page")),
+    })
   })
 
   volumes
+}
+
+fn parse_title_page(cell: Str) -> Bool {
+  match cell.lower_ascii() {
+    "yes" => true
+    "no" | "" => false
+    else => fail Mistake { message: "'title_page' has to be yes, no or empty, and not '{cell}'" }
+  }
 }

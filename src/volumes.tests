@@ -22,3 +22,15 @@ test "reports a sheet that has the wrong shape" {
   expect problems_in("volume\nka\n") == ["volumes.csv:1: there's no column 'last_leaf'"]
   expect problems_in("volume,last_leaf\n\"ka,3\n") == ["volumes.csv:2: a quote isn't closed"]
 }
+
+test "a volume has a title page just if it says yes, in either case" {
+  listed = "volume,last_leaf,Title_Page\na,1,yes\nb,1, YES \nc,1,yEs\nd,1,no\ne,1,No\nf,1,\n"
+  expect parse(listed).map(volume => volume.has_title_page)
+    == [true, true, true, false, false, false]
+}
+
+test "anything else in title_page is a mistake" {
+  cell = each("1a", "y", "true", "yes no", "-")
+  expect problems_in("volume,last_leaf,title_page\nka,1,{cell}\n")
+    == ["volumes.csv:2: 'title_page' has to be yes, no or empty, and not '{cell}'"]
+}
