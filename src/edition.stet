@@ -6,6 +6,7 @@ import ./margins { Margins }
 import ./passages { Passage }
 import ./positions
 import ./sections { Section }
+import ./title_pages { Role, role_of }
 
 pub data Edition {
   all: Collection,
@@ -44,6 +45,18 @@ pub fn Edition.sure_work(self, section: Section) -> Str? {
   possible = @boundaries[section.begun - 1..section.maybe_begun]
   work = try possible[0].entry.owner()
   if possible.all(boundary => boundary.entry.owner() == work) { work } else { none }
+}
+
+// Some of a section's passages, which are written together, in `work` or else among the unassigned.
+pub data Stretch { section: Size, role: Role, work: Str?, passages: [Passage] }
+
+// Divides a section where a title page begins or ends.
+pub fn Edition.stretches(self, section: Size) -> List<Stretch> {
+  owner = @sure_work(@sections[section])
+  @passages[section].chunks_by(passage => role_of(@all, passage.place)).map(run => {
+    role = role_of(@all, run[0].place)
+    Stretch { section, role, work: if role is :ordinary { owner } else { none }, passages: run }
+  })
 }
 
 // Whether a section belongs to no work, however its boundaries are decided. One that's in doubt may

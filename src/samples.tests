@@ -5,9 +5,15 @@ import ./edition { Edition }
 import ./transcription
 import ./volumes
 
+// `listed` has its rows, which may all have a third cell, for `title_page`.
+pub fn volumes_csv(listed: Str) -> Text {
+  has_third = listed.cut('\n').0.count(",") == 2
+  "volume,last_leaf{if has_third { ",title_page" } else { "" }}\n{listed}"
+}
+
 // `listed` has the rows of volumes.csv, and `leaves` is one file of transcriptions.
 pub fn collection_of(listed: Str, leaves: Str) -> Collection {
-  shelf = volumes.parse("volume,last_leaf\n{listed}")
+  shelf = volumes.parse(volumes_csv(listed))
   Collection(shelf, transcription.parse("f", leaves, shelf))
 }
 

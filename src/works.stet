@@ -1,10 +1,11 @@
 // Writes out the works. Each line of transcribed text follows a reference in brackets and a space,
 // and no other line starts with a bracket, so the text never needs escaping.
 import ./collection { Collection, Note }
-import ./edition { Edition }
+import ./edition { Edition, Stretch }
 import ./margins { Anchor }
 import ./positions
 import ./sections { Section }
+import ./title_pages
 
 pub const unassigned_file = "unassigned.txt"
 
@@ -20,12 +21,25 @@ pub fn write(edition: Edition) -> Texts {
     }
   }
 
+  var last_heading = ""  // Boundaries may divide a title page, which is still headed only once.
   for index, section in edition.sections {
+    stretches = edition.stretches(index)
+    has_text = stretches.any(stretch => stretch.role is :ordinary)
     if edition.sure_work(section) is some(work) {
-      texts.add_to_work(work, section_heading(edition, index) + lines(edition, index))
-    } else if not edition.passages[index].is_empty() {
-      texts.unassigned += section_heading(edition, index) + lines(edition, index)
-      texts.add_pointers(edition, index)
+      texts.add_to_work(work, section_heading(edition, section, has_text))
+    }
+
+    for stretch in stretches {
+      if stretch.work is some(work) {
+        texts.add_to_work(work, lines(edition, stretch))
+        continue
+      }
+
+      next_heading = unassigned_heading(edition, stretch)
+      if next_heading != last_heading { texts.unassigned += next_heading }
+      last_heading = next_heading
+      texts.unassigned += lines(edition, stretch)
+      if stretch.role is not :title_page(_) { texts.add_pointers(edition, stretch) }
     }
   }
 
@@ -37,13 +51,13 @@ fn Texts.add_to_work(edit self, work: Str, more: Str) {
   text += more
 }
 
-// Tells the reader of each work that may own a section where to find it.
-fn Texts.add_pointers(edit self, edition: Edition, index: Size) {
-  var works = edition.sections[index].candidates()
+// Tells the reader of each work that may own a stretch where to find it.
+fn Texts.add_pointers(edit self, edition: Edition, stretch: Stretch) {
+  var works = edition.sections[stretch.section].candidates()
     .filter_map(candidate => { edition.boundaries[try candidate].entry.owner() })
 
   works.dedup()
-  extent = edition.extent(edition.passages[index])
+  extent = edition.extent(stretch.passages)
   for work in works {
     @add_to_work(
       work,
@@ -56,16 +70,27 @@ fn heading(level: Str, name: Str, title: Str) -> Text {
   if title.is_empty() { "{level} {name}\n" } else { "{level} {name} {title}\n" }
 }
 
-fn section_heading(edition: Edition, index: Size) -> Text {
-  section = edition.sections[index]
+fn unassigned_heading(edition: Edition, stretch: Stretch) -> Text {
+  match stretch.role {
+    :ordinary => section_heading(edition, edition.sections[stretch.section], has_text: true)
+    :title_page(volume) => "\n? What follows is {title_pages.name(edition.all, volume)}\n"
+  }
+}
+
+// `has_text` is false if the section is empty, or has nothing but a title page.
+fn section_heading(edition: Edition, section: Section, has_text: Bool) -> Text {
   if section.is_undecided() {
-    return "\n? Undecided: what follows {ownership(edition, section)}\n"
+    return if has_text {
+      "\n? Undecided: what follows {ownership(edition, section)}\n"
+    } else {
+      ""
+    }
   }
 
   if section.begun == 0 { return "\n? What follows comes before the first work\n" }
   entry = edition.boundaries[section.begun - 1].entry
   match entry.kind {
-    :work => if edition.passages[index].is_empty() { "" } else { "\n" }
+    :work => if has_text { "\n" } else { "" }
     :chapter(chapter) => "\n" + heading("##", chapter, entry.title)
     :end => "\n? What follows comes after {entry.name()}\n"
   }
@@ -81,9 +106,14 @@ fn ownership(edition: Edition, section: Section) -> Text {
   "belongs to {names.join(", or to ")}"
 }
 
-fn lines(edition: Edition, section: Size) -> Text {
+fn lines(edition: Edition, stretch: Stretch) -> Text {
   var written = ""
-  for passage in edition.passages[section] {
+  for passage in stretch.passages {
+    // A boundary repeats a gap for its other side, but both sides of this one are the title page.
+    if stretch.role is :title_page(_) and positions.is_inside_gap(edition.all, passage.start) {
+      continue
+    }
+
     reference = positions.cite(edition.all, passage.start)
     written += match passage.content {
       :text(text) => "[{reference}] {text}\n"
@@ -91,7 +121,8 @@ fn lines(edition: Edition, section: Size) -> Text {
       :gap => "[{reference} gap]\n"
     }
 
-    if edition.margins.attached.get(Anchor { section, row: passage.start.row }) is some(notes) {
+    anchor = Anchor { section: stretch.section, row: passage.start.row }
+    if edition.margins.attached.get(anchor) is some(notes) {
       for note in notes { written += note_line(edition.all, note) }
     }
   }

@@ -142,3 +142,74 @@ test "text that may lie after an end isn't in the work, which points to it" {
 
     """
 }
+
+const unassigned_top = "# Text that isn't in any work\n"
+const title_heading = "\n? What follows is the title page of volume kha\n"
+
+// Volume kha has a title page. `rest` follows the heading of its leaf 1.
+fn texts_with_title(rest: Str, rows: [Text]) -> Texts {
+  both = "leaf ka:1\na.1 one\nb.1 om two\nleaf kha:1\n{rest}"
+  write(edition_of("ka,1,no\nkha,1,yes", both, rows, header_with_ends))
+}
+
+const only_a: List<Text> = ["A,,,ka:1a,,one,,,,,"]
+const start_of_a = "# A\n\n[ka:1a.1] one\n[ka:1b.1] om two\n"
+
+test "a work and its chapter read on past a title page, which keeps its notes and lost lines" {
+  rest = "a.1 mdo sde\na.3 kha pa\nnote a.1 seal\nb.1 three\nnote b.1 gloss"
+  texts = texts_with_title(rest, only_a + ["A,1,,ka:1b,,om,,,,,"])
+  expect texts.works.get("A")
+    == "# A\n\n[ka:1a.1] one\n\n## 1\n[ka:1b.1] om two\n[kha:1b.1] three\n[kha:1b.1 note] gloss\n"
+  expect texts.unassigned
+    == unassigned_top
+      + title_heading
+      + "[kha:1a.1] mdo sde\n[kha:1a.1 note] seal\n[kha:1a.2 gap]\n[kha:1a.3] kha pa\n"
+}
+
+test "a title page that's blank or lost is set aside too" {
+  (front, mark) = each(("a blank", "blank"), ("", "gap"))
+  texts = texts_with_title("{front}\nb blank", only_a)
+  expect texts.works.get("A") == "{start_of_a}[kha:1b blank]\n"
+  expect texts.unassigned == "{unassigned_top}{title_heading}[kha:1a {mark}]\n"
+}
+
+test "a leaf that's lost whole stays a gap in its work, with or without a heading" {
+  (heading, gaps) = each(("", "[kha:1 gap]"), ("leaf kha:1", "[kha:1a gap]\n[kha:1b gap]"))
+  both = "leaf ka:1\na.1 one\nb.1 om two\n{heading}\nleaf kha:1~2\na.1 x\nb blank"
+  texts = write(edition_of("ka,1,\nkha,1,yes", both, only_a, header_with_ends))
+  expect texts.works.get("A") == "{start_of_a}{gaps}\n[kha:1~2a.1] x\n[kha:1~2b blank]\n"
+  expect texts.unassigned == unassigned_top
+}
+
+test "boundaries on a title page divide its line, but none of it goes to their works" {
+  rows = only_a + ["B,,,kha:1a,,sde,,,,,", "C,,,kha:1a,,kha pa,,,,,"]
+  texts = texts_with_title("a.1 mdo sde kha pa\nnote a \{pa} seal\nb.1 three", rows)
+  expect texts.works.values() == [start_of_a, "# B\n", "# C\n\n[kha:1b.1] three\n"]
+  expect texts.unassigned
+    == unassigned_top
+      + title_heading
+      + "[kha:1a.1] mdo \n[kha:1a.1/2] sde \n[kha:1a.1/3] kha pa\n[kha:1a note] \{pa} seal\n"
+}
+
+test "a lost title page is marked once, though a work begins in it" {
+  texts = texts_with_title("b.1 three", only_a + ["B,,,kha:1a,,,kha:1a,,,,"])
+  expect texts.works.values() == [start_of_a, "# B\n\n[kha:1b.1] three\n"]
+  expect texts.unassigned == "{unassigned_top}{title_heading}[kha:1a gap]\n"
+}
+
+test "text in doubt is headed again after a title page, and no work points to the page" {
+  texts = texts_with_title("a.1 om\nb.1 three", only_a + ["B,,,ka:1b,kha:1,om,,,,,"])
+  doubt = "\n? Undecided: what follows belongs to work A, or to work B\n"
+  expect texts.unassigned
+    == "{unassigned_top}{doubt}[ka:1b.1] om two\n"
+      + "{title_heading}[kha:1a.1] om\n{doubt}[kha:1b.1] three\n"
+  pointer = "\n? Undecided: part of this work may be in unassigned.txt, at"
+  expect texts.works.get("B") == "# B\n{pointer} ka:1b.1\n{pointer} kha:1b.1\n"
+}
+
+test "a range that has only a title page leaves no doubt in a work" {
+  (row, heading) = each(("A,1", "\n## 1\n"), ("B,", "# B\n\n"))
+  texts = texts_with_title("a.1 om om\nb.1 three", only_a + ["{row},,kha:1a,,om,,,,,"])
+  expect texts.works.values().join("") == "{start_of_a}{heading}[kha:1b.1] three\n"
+  expect texts.unassigned == "{unassigned_top}{title_heading}[kha:1a.1] om om\n"
+}
