@@ -59,9 +59,11 @@ pub fn Edition.stretches(self, section: Size) -> List<Stretch> {
   })
 }
 
-// Whether a section belongs to no work, however its boundaries are decided. One that's in doubt may
+// Whether a stretch belongs to no work, however its boundaries are decided. One that's in doubt may
 // always be a work's, since no end follows another or comes first.
-pub fn Edition.is_outside(self, section: Section) -> Bool {
+pub fn Edition.is_outside(self, stretch: Stretch) -> Bool {
+  if stretch.role is :title_page(_) { return true }
+  section = @sections[stretch.section]
   not section.is_undecided()
     and (section.begun == 0 or @boundaries[section.begun - 1].entry.kind is :end)
 }
@@ -69,5 +71,6 @@ pub fn Edition.is_outside(self, section: Section) -> Bool {
 // Cites the first and last of some passages.
 pub fn Edition.extent(self, part: [Passage]) -> Text {
   first = positions.cite(@all, part[0].start)
-  if part.size == 1 { first } else { "{first} to {@all.cite(part[part.size - 1].place)}" }
+  last = part[part.size - 1].place
+  if last == part[0].place { first } else { "{first} to {@all.cite(last)}" }
 }

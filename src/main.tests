@@ -3,7 +3,7 @@ import server/scenarios {
   CommandResult, check_all_or_nothing, check_concurrent, read_file, remove_file, run_command,
   write_file,
 }
-import ./samples { contents_header, header_with_ends }
+import ./samples { contents_header, header_with_ends, volumes_csv }
 
 fn with_collection(scene: fn()) {
   scenarios.run(
@@ -396,7 +396,7 @@ test "a work's name is saved, or is refused in its row, whatever its letters" wi
 // Runs the command on one file of leaves and a list with ends, and then lets `check` go on.
 fn remodel_with_ends(listed: Str, leaves: Str, rows: [Text], check: fn(CommandResult)) {
   with_collection(() => {
-    write_file("in/volumes.csv", "volume,last_leaf\n{listed}")
+    write_file("in/volumes.csv", volumes_csv(listed))
     write_file("in/contents.csv", header_with_ends + rows.join("\n"))
     write_file("in/leaves/a.txt", leaves)
     remove_file("in/leaves/box/b.TXT")
@@ -526,6 +526,107 @@ test "an end in a chapter's row is a mistake" with scenarios {
     expect outcome == CommandResult {
       exit_code: 2,
       stderr: "folios: contents.csv:3: 'end_from' is only for a work's own row, and not a chapter's\n",
+    }
+  })
+}
+
+test "a work runs on into the next volume without its title page" with scenarios {
+  leaves = """
+    leaf ka:1
+    a.1 ༄༅། །མདོ་སྡེ་ཀ་པ་བཞུགས་སོ། །
+    b.1 ༄༅། །རྒྱ་གར་སྐད་དུ། རྡོ་རྗེ་གཅོད་པ།
+    leaf ka:2
+    a.1 བམ་པོ་དང་པོ། སེམས་ཅན་ཐམས་ཅད་
+    b.1 ཡོངས་སུ་མྱ་ངན་ལས་
+    leaf kha:1
+    a.1 ༄༅། །མདོ་སྡེ་ཁ་པ་བཞུགས་སོ། །
+    note a.1 དཔེ་མཛོད་ཀྱི་ཐམ་ག
+    b.1 བཟླའོ། །
+    """
+  rows: List<Text> = ["A,,,ka:1b,,རྒྱ་གར་སྐད་དུ,,,,,", "A,1,,ka:2,,བམ་པོ་དང་པོ,,,,,"]
+  remodel_with_ends("ka,2,yes\nkha,1,yes", leaves, rows, outcome => {
+    expect outcome == Summary { works: 1, outside: 12 }.outcome()
+    expect read_file("out/works/A.txt")?.ends_with("མྱ་ངན་ལས་\n[kha:1b.1] བཟླའོ། །\n") == true
+    expect read_file("out/unassigned.txt") == """
+      # Text that isn't in any work
+
+      ? What follows is the title page of volume ka
+      [ka:1a.1] ༄༅། །མདོ་སྡེ་ཀ་པ་བཞུགས་སོ། །
+
+      ? What follows is the title page of volume kha
+      [kha:1a.1] ༄༅། །མདོ་སྡེ་ཁ་པ་བཞུགས་སོ། །
+      [kha:1a.1 note] དཔེ་མཛོད་ཀྱི་ཐམ་ག
+
+      """
+  })
+}
+
+test "only a volume that says yes has a title page" with scenarios {
+  leaves = "leaf ka:1\na.1 mdo sde ka pa/\nb.1 rgya gar skad du/ sems can thams cad\n"
+    + "leaf kha:1\na.1 mdo sde kha pa\na.2 bzhugs so//\nb.1 bod skad du/\n"
+    + "leaf ga:1\na.1 de nas yang/\nb blank\n"
+  rows: List<Text> = ["A,,,ka:1a,,mdo sde,,,,,", "B,,,kha:1b,,bod skad du,,,,,"]
+  remodel_with_ends("ka,1,No\nkha,1,YES\nga,1,", leaves, rows, outcome => {
+    expect outcome == Summary { works: 2, outside: 6 }.outcome()
+  })
+}
+
+test "a title page counts once before the first work or after an end" with scenarios {
+  leaves = "leaf ka:1\na.1 mdo sde ka pa/\nb.1 rgya gar skad du/ mdo rdzogs so// bkra shis/\n"
+    + "leaf kha:1\na.1 mdo sde kha pa/\nb.1 na mo/ bod skad du/\n"
+  rows: List<Text> = [
+    "A,,,ka:1b,,rgya gar skad du,,ka:1b,,rdzogs so,",
+    "B,,,kha:1b,,bod skad du,,,,,",
+  ]
+  remodel_with_ends("ka,1,yes\nkha,1,yes", leaves, rows, outcome => {
+    expect outcome == Summary { works: 2, outside: 12 }.outcome()
+  })
+}
+
+test "a title page is searched, and counts within an undecided range" with scenarios {
+  leaves = "leaf ka:1\na.1 mdo sde ka pa/\nb.1 rgya gar skad du/ sems can thams cad\n"
+    + "leaf kha:1\na.1 sher phyin kha pa bzhugs/\nb.1 sgrol lo// sher phyin snying po/\n"
+  rows: List<Text> = ["A,,,ka:1a,,mdo sde ka pa,,,,,", "B,,,ka:1b,kha:1,sher phyin,,,,,"]
+  remodel_with_ends("ka,1,\nkha,1,yes", leaves, rows, outcome => {
+    expect outcome == Summary { works: 2, to_decide: 1, outside: 5 }.outcome()
+    expect read_file("out/review.txt")?.contains("    kha:1a.1  >>sher phyin kha pa") == true
+  })
+}
+
+test "only the first of the leaves with the number 1 has the title page" with scenarios {
+  leaves = "leaf ka:1\na.1 mdo sde ka pa/\nb.1 rgya gar skad du/ sems can thams cad\n"
+    + "leaf kha:1~2\na.1 yongs su mya ngan las bzla'o//\nb.1 rdzogs so//\n"
+    + "leaf kha:1\na.1 mdo sde kha pa/\nb blank\n"
+  remodel_with_ends("ka,1,no\nkha,1,yes", leaves, ["A,,,ka:1a,,mdo sde,,,,,"], outcome => {
+    expect outcome == Summary { works: 1, outside: 4 }.outcome()
+    expect read_file("out/works/A.txt")?.contains("cad\n[kha:1b blank]\n[kha:1~2a.1] yongs") == true
+  })
+}
+
+test "title pages that are blank or lost have no syllables, and their gaps are listed"
+    with scenarios {
+  leaves = "leaf ka:1\na.1 mdo sde ka pa/\nb.1 rgya gar skad du/ sems can thams cad\n"
+    + "leaf kha:1\na blank\nb.1 yongs su\nleaf ga:1\nb.1 mya ngan las\n"
+    + "leaf nga:2\na.1 rdzogs so//\nb blank\n"
+  listed = "ka,1,\nkha,1,yes\nga,1,yes\nnga,2,yes"
+  remodel_with_ends(listed, leaves, ["A,,,ka:1a,,mdo sde,,,,,"], outcome => {
+    expect outcome == Summary { works: 1, gaps: 2, outside: 0 }.outcome()
+  })
+}
+
+test "other columns are ignored, and without a yes nothing is counted" with scenarios {
+  with_collection(() => {
+    write_file("in/volumes.csv", "volume,last_leaf,title_page,shelf\nka,2,{each("no", "")},12\n")
+    expect run_command("in out") == all_settled(2)
+  })
+}
+
+test "a title_page that's neither yes nor no is a mistake" with scenarios {
+  with_collection(() => {
+    write_file("in/volumes.csv", "volume,last_leaf,title_page\nka,2,1a\n")
+    expect run_command("in out") == CommandResult {
+      exit_code: 2,
+      stderr: "folios: volumes.csv:2: 'title_page' has to be yes, no or empty, and not '1a'\n",
     }
   })
 }

@@ -2,11 +2,12 @@
 import ./boundaries { Boundary, Doubt }
 import ./collection { Collection, Twin }
 import ./contents { Edge }
-import ./edition { Edition }
+import ./edition { Edition, Stretch }
 import ./passages { Passage }
 import ./places { Place }
 import ./positions { Position }
 import ./syllables
+import ./title_pages
 import ./works
 
 pub const file = "review.txt"
@@ -47,7 +48,8 @@ fn topics(edition: Edition) -> List<Topic> {
     Topic { title: "Gaps", advice: "These aren't in the transcriptions.", items: gap_items(all) },
   ]
 
-  if edition.boundaries.any(boundary => boundary.entry.kind is :end) {
+  has_end = edition.boundaries.any(boundary => boundary.entry.kind is :end)
+  if has_end or all.shelf.any(volume => volume.has_title_page) {
     found.push(outside_topic(edition))
   }
 
@@ -172,21 +174,20 @@ fn gap_items(all: Collection) -> List<Text> {
 }
 
 fn outside_topic(edition: Edition) -> Topic {
+  var outside = List<Stretch>()
+  for section in 0..edition.sections.size { outside.append(edition.stretches(section)) }
+  outside.retain(stretch => edition.is_outside(stretch))
+
+  // A title page is one item, though boundaries may divide it.
   var items = List<Text>(), total = 0
-  for index, section in edition.sections {
-    if not edition.is_outside(section) { continue }
-    part = edition.passages[index]
+  for run in outside.chunks_by(stretch => whereabouts(edition, stretch)) {
+    part = run.flat_map(stretch => stretch.passages)
     count = part.sum(passage => syllable_count(passage))
     if count == 0 { continue }
     total += count
-    neighbor: Text = if section.begun == 0 {
-      "before the first work"
-    } else {
-      "after {edition.boundaries[section.begun - 1].entry.name()}"
-    }
-
+    counted = count.with_noun("syllable", "syllables")
     items.push(
-      "{edition.extent(part)}: {count.with_noun("syllable", "syllables")} {neighbor}\n"
+      "{edition.extent(part)}: {counted} {whereabouts(edition, run[0])}\n"
         + "  First words: {first_words(part)}\n"
     )
   }
@@ -197,6 +198,13 @@ fn outside_topic(edition: Edition) -> Topic {
     items,
     total,
   }
+}
+
+fn whereabouts(edition: Edition, stretch: Stretch) -> Text {
+  if stretch.role is :title_page(volume) { return "on {title_pages.name(edition.all, volume)}" }
+  begun = edition.sections[stretch.section].begun
+  if begun == 0 { return "before the first work" }
+  "after {edition.boundaries[begun - 1].entry.name()}"
 }
 
 fn syllable_count(passage: Passage) -> Size {

@@ -151,3 +151,56 @@ test "a list whose columns for ends are empty gives what one without them does" 
   expect works.write(wide) == works.write(plain)
   expect summary(wide).ends_with("Gaps: 0\n")
 }
+
+test "lists each title page that has syllables as one stretch of its own, wherever it lies" {
+  leaves = """
+    leaf ka:1
+    a.1 ka pa
+    b.1 na mo/ one so// prayer
+    leaf kha:1
+    a.1 kha pa
+    a.2 bzhugs
+    b.1 more/ two
+    leaf ga:1
+    a.1 ga pa three
+    b.1 four
+    leaf nga:1
+    a.1 //
+    b.1 five
+    """
+  rows: List<Text> = ["A,,,ka:1,,one,,ka:1,,so,", "B,,,kha:1,,two,,,,,", "C,,,ga:1,,three,,,,,"]
+  edition = edition_of("ka,1,yes\nkha,1,yes\nga,1,yes\nnga,1,yes", leaves, rows, header_with_ends)
+  expect not is_needed(edition)
+  expect write(edition).cut_text("## Gaps: 0\n\n").1 == """
+    ## Syllables outside the works: 12
+    These are in unassigned.txt. If one is a work, give it a row in contents.csv.
+
+    ka:1a.1: 2 syllables on the title page of volume ka
+      First words: ka pa
+
+    ka:1b.1: 2 syllables before the first work
+      First words: na mo/
+
+    ka:1b.1/5: 1 syllable after the end of work A
+      First words: prayer
+
+    kha:1a.1 to kha:1a.2: 3 syllables on the title page of volume kha
+      First words: kha pa bzhugs
+
+    kha:1b.1: 1 syllable after the end of work A
+      First words: more/
+
+    ga:1a.1: 3 syllables on the title page of volume ga
+      First words: ga pa three
+
+    """
+}
+
+test "a list in which no volume says yes gives what one without title_page does" {
+  leaves = "leaf ka:1\na.1 title om one om\nb.1 two\nleaf kha:1\na.1 title\nb blank"
+  rows: List<Text> = ["A,,,ka:1,,one,", "B,,,ka:1,,om,"]
+  plain = edition_of("ka,1\nkha,1", leaves, rows)
+  wide = edition_of("ka,1,no\nkha,1,", leaves, rows)
+  expect (summary(wide), write(wide)) == (summary(plain), write(plain))
+  expect works.write(wide) == works.write(plain)
+}
