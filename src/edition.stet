@@ -50,7 +50,7 @@ pub fn Edition.sure_work(self, section: Section) -> Str? {
 // Some of a section's passages, which are written together, in `work` or else among the unassigned.
 pub data Stretch { section: Size, role: Role, work: Str?, passages: [Passage] }
 
-// Divides a section where a title page begins or ends.
+// Divides a section where a title page, or a side that may be one, begins or ends.
 pub fn Edition.stretches(self, section: Size) -> List<Stretch> {
   owner = @sure_work(@sections[section])
   @passages[section].chunks_by(passage => role_of(@all, passage.place)).map(run => {

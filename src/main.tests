@@ -630,3 +630,19 @@ test "a title_page that's neither yes nor no is a mistake" with scenarios {
     }
   })
 }
+
+test "a title page in a guessed order is in doubt until the headings are mended" with scenarios {
+  start = "leaf ka:1\na.1 mdo/\nb.1 sems can\n"
+  rest = "a.1 thams cad/\nb blank\nleaf kha:1\na.1 mdo sde kha pa/\nb blank\n"
+  rows: List<Text> = ["A,,,ka:1a,,mdo,,,,,"]
+  remodel_with_ends("ka,1,\nkha,1,yes", "{start}leaf kha:1\n{rest}", rows, outcome => {
+    expect outcome == Summary { works: 1, guessed: 1, outside: 0 }.outcome()
+    expect read_file("out/works/A.txt")?.contains("kha pa") == false
+
+    write_file("in/leaves/a.txt", "{start}leaf kha:1~2\n{rest}")
+    expect run_command("in mended") == Summary { works: 1, outside: 4 }.outcome()
+    expect read_file("mended/works/A.txt")
+      == "# A\n\n[ka:1a.1] mdo/\n[ka:1b.1] sems can\n[kha:1b blank]\n[kha:1~2a.1] thams cad/\n"
+        + "[kha:1~2b blank]\n"
+  })
+}

@@ -1,9 +1,11 @@
 // Tells which places are on a volume's title page, which is in no work.
 import ./collection { Collection }
-import ./places { Place }
+import ./places { LeafId, Place }
 
-// A title page is named by its volume's index.
-pub type Role = ordinary | title_page(Size)
+pub type Role =
+  | ordinary
+  | title_page(volume: Size)
+  | maybe_title_page(LeafId)  // This leaf may be its volume's first, but the order is a guess.
 
 pub fn role_of(all: Collection, place: Place) -> Role {
   leaf = place.leaf
@@ -14,7 +16,15 @@ pub fn role_of(all: Collection, place: Place) -> Role {
     :whole => false
   }
 
-  if is_front and leaf.turn == 1 { :title_page(leaf.volume) } else { :ordinary }
+  if not is_front { return :ordinary }
+
+  // Any of the leaves that are all headed as the first may truly be so.
+  first = LeafId { ..leaf, turn: 1 }
+  if all.twins.any(twin => twin.first_id == first and (leaf == first or leaf == twin.id)) {
+    return :maybe_title_page(leaf)
+  }
+
+  if leaf == first { :title_page(leaf.volume) } else { :ordinary }
 }
 
 // A heading with no lines marks a lost leaf too, though each of its sides has a gap.

@@ -3,6 +3,7 @@
 import ./collection { Collection, Note }
 import ./edition { Edition, Stretch }
 import ./margins { Anchor }
+import ./places { Place }
 import ./positions
 import ./sections { Section }
 import ./title_pages
@@ -23,9 +24,9 @@ pub fn write(edition: Edition) -> Texts {
 
   var last_heading = ""  // Boundaries may divide a title page, which is still headed only once.
   for index, section in edition.sections {
-    stretches = edition.stretches(index)
+    (owner, stretches) = (edition.sure_work(section), edition.stretches(index))
     has_text = stretches.any(stretch => stretch.role is :ordinary)
-    if edition.sure_work(section) is some(work) {
+    if owner is some(work) {
       texts.add_to_work(work, section_heading(edition, section, has_text))
     }
 
@@ -40,6 +41,11 @@ pub fn write(edition: Edition) -> Texts {
       last_heading = next_heading
       texts.unassigned += lines(edition, stretch)
       if stretch.role is not :title_page(_) { texts.add_pointers(edition, stretch) }
+
+      // The work's text goes on after this pointer, which mustn't look like its heading.
+      if stretch.role is :maybe_title_page(_) and owner is some(work) {
+        texts.add_to_work(work, "\n")
+      }
     }
   }
 
@@ -71,9 +77,13 @@ fn heading(level: Str, name: Str, title: Str) -> Text {
 }
 
 fn unassigned_heading(edition: Edition, stretch: Stretch) -> Text {
+  (all, section) = (edition.all, edition.sections[stretch.section])
   match stretch.role {
-    :ordinary => section_heading(edition, edition.sections[stretch.section], has_text: true)
-    :title_page(volume) => "\n? What follows is {title_pages.name(edition.all, volume)}\n"
+    :ordinary => section_heading(edition, section, has_text: true)
+    :title_page(volume) => "\n? What follows is {title_pages.name(all, volume)}\n"
+    :maybe_title_page(leaf) =>
+      "\n? Undecided: what follows is {title_pages.name(all, leaf.volume)} "
+        + "if {all.cite(Place { leaf })} is its first leaf, and otherwise {ownership(edition, section)}\n"
   }
 }
 

@@ -213,3 +213,35 @@ test "a range that has only a title page leaves no doubt in a work" {
   expect texts.works.values().join("") == "{start_of_a}{heading}[kha:1b.1] three\n"
   expect texts.unassigned == "{unassigned_top}{title_heading}[kha:1a.1] om om\n"
 }
+
+test "if two leaves are headed as the first, neither front is in the work, which points to both" {
+  rest = "a.1 text\nb.1 three\nleaf kha:1\na.1 title\nb blank\nleaf kha:1~2\na.1 four\nb blank"
+  texts = texts_with_title(rest, only_a)
+  expect texts.works.get("A") == start_of_a + """
+
+    ? Undecided: part of this work may be in unassigned.txt, at kha:1a.1
+
+    [kha:1b.1] three
+    [kha:1~2a.1] four
+    [kha:1~2b blank]
+
+    ? Undecided: part of this work may be in unassigned.txt, at kha:1~3a.1
+
+    [kha:1~3b blank]
+
+    """
+  expect texts.unassigned == unassigned_top + """
+
+    ? Undecided: what follows is the title page of volume kha if kha:1 is its first leaf, and otherwise belongs to work A
+    [kha:1a.1] text
+
+    ? Undecided: what follows is the title page of volume kha if kha:1~3 is its first leaf, and otherwise belongs to work A
+    [kha:1~3a.1] title
+
+    """
+}
+
+test "a guess among the later leaves with the number 1 leaves the title page sure" {
+  texts = texts_with_title("a.1 title\nleaf kha:1~2\na.1 x\nleaf kha:1~2\na.1 y", only_a)
+  expect texts.unassigned == "{unassigned_top}{title_heading}[kha:1a.1] title\n"
+}
