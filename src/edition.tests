@@ -69,9 +69,10 @@ fn contents_rows(listed: [Listed]) -> List<Text> {
 }
 
 // `rows` are those of contents.csv.
-fn expect_all_kept(sheets: [Sheet], rows: [Text]) {
+fn expect_all_kept(sheets: [Sheet], rows: [Text], has_title_page: Bool) {
   var expected = Expected {}
-  edition = edition_of("ka,4", transcribe(sheets, edit expected), rows, header_with_ends)
+  listed = if has_title_page { "ka,4,yes" } else { "ka,4" }
+  edition = edition_of(listed, transcribe(sheets, edit expected), rows, header_with_ends)
   texts = works.write(edition)
   written = (texts.works.values() + [texts.unassigned, review.write(edition)]).join("")
 
@@ -102,9 +103,10 @@ fn expect_all_kept(sheets: [Sheet], rows: [Text]) {
 test "every character and note is written once under its own reference, and every lost leaf is marked" (
   sheets: List<Sheet>,
   listed: List<Listed>,
+  has_title_page: Bool,
 ) {
   set_time_limit(120s)
-  expect_all_kept(sheets, contents_rows(listed))
+  expect_all_kept(sheets, contents_rows(listed), has_title_page)
 }
 
 test "every character is kept of very long lines, with many cuts and thousands of matches" {
@@ -118,5 +120,5 @@ test "every character is kept of very long lines, with many cuts and thousands o
   }
 
   rows.push("unsure,,,ka:1,,ཨོཾ,,ka:1,,ཨོཾ,")
-  expect_all_kept([Sheet { number: 1, lines, notes: [] }], rows)
+  expect_all_kept([Sheet { number: 1, lines, notes: [] }], rows, has_title_page: each(false, true))
 }

@@ -6,7 +6,7 @@ import ./listings {
 import ./problems { BadInput }
 import ./review
 import ./samples { edition_of, header_with_ends }
-import ./shelves { Point, Shelf, Word, draw_shelf, draw_words, spell }
+import ./shelves { Point, Row, Shelf, Word, draw_shelf, draw_words, spell }
 import ./works
 
 // A line that begins with a reference, with the owners that the heading above it names.
@@ -32,6 +32,12 @@ fn read_file(work: Str, text: Str) -> List<Filed> {
       named = ["no work"]
     } else if line.strip_prefix("? What follows comes after ") is some(end) {
       named = ["no work (after {end})"]
+    } else if line.strip_prefix("? What follows is ") is some(page) {
+      named = [page]
+    } else if line.strip_prefix("? Undecided: what follows is ") is some(choice) {
+      (_, some(names)) = choice.cut_text(" otherwise belongs to ") else panic("it names owners")
+      named = names.split_text(", or to ").map(name => "{name}")
+      named.insert(0, choice.cut_text(" if ").0)
     }
   }
 
@@ -116,6 +122,7 @@ fn expected_lines(shelf: Shelf, all: [Span], notes: [Note], row: Int) -> List<(L
   line = match shelf.rows[row].kind {
     :written(written) => written
     :blank => return [(owners(all, points[0]), "[{reference} blank]")]
+    :lost if shelf.rows[row].is_sure_title_page() => return [([], "[{reference} gap]")]
     :lost =>
       return gap_owners(all, points[0], points[1]).map(some_of => (some_of, "[{reference} gap]"))
   }
@@ -156,6 +163,16 @@ fn file_for(listing: [Listed], some_of: [Int]) -> Text {
   if files.all(file => file == files[0]) { files[0] } else { "" }
 }
 
+fn title_page_name(row: Row) -> Text { "the title page of volume {row.number.cut(':').0}" }
+
+// Files one of a row's lines, given the entries that its place in the list leaves as its owners.
+fn file_line(listing: [Listed], row: Row, some_of: [Int], line: Str) -> Filed {
+  (page, names) = (title_page_name(row), some_of.map(owner => name_of(listing, owner)))
+  if row.may_be_title_page { return Filed { file: "", owners: [page] + names, line } }
+  if row.is_title_page { return Filed { file: "", owners: [page], line } }
+  Filed { file: file_for(listing, some_of), owners: names, line }
+}
+
 fn expect_modeled_library(edit rng: Rng) {
   shelf = draw_shelf(edit rng)
   (listing, notes) = (draw_listing(edit rng, shelf), draw_notes(edit rng, shelf))
@@ -166,8 +183,7 @@ fn expect_modeled_library(edit rng: Rng) {
   var expected = List<Filed>()
   for row in 0..shelf.rows.size {
     for (some_of, line) in expected_lines(shelf, all, notes, row) {
-      names = some_of.map(owner => name_of(listing, owner))
-      expected.push(Filed { file: file_for(listing, some_of), owners: names, line })
+      expected.push(file_line(listing, shelf.rows[row], some_of, line))
     }
   }
 
@@ -236,22 +252,42 @@ fn expect_boundaries_listed(shelf: Shelf, listing: [Listed], all: [Span], review
   expect lines.map(line => "{line.trim().cut(' ').0}") == expected
 }
 
-// Each stretch's count is listed, and their total, if any work has an end.
+// Each stretch's count is listed, and their total, if there's an end or a volume says yes.
 fn expect_outside_listed(shelf: Shelf, listing: [Listed], all: [Span], reviewed: Str) {
   title = "Syllables outside the works"
-  if not listing.any(listed => listed.is_end()) {
+  if not listing.any(listed => listed.is_end()) and not shelf.listed.contains("yes") {
     expect not reviewed.contains(title)
     return
   }
 
-  outside = shelf.syllables(0, shelf.rows.size)
-    .map(point => owners(all, point))
-    .filter(some_of => some_of.all(owner => is_no_work(listing, owner)))
-  expect reviewed.contains("## {title}: {outside.size}\n")
+  // Each point is named for the stretch that it's in, or has no name if it may be a work's.
+  var points = List<(Text, Bool)>()
+  for index, row in shelf.rows {
+    has_syllables = not shelf.syllables(index, index + 1).is_empty()
+    for point in points_in(shelf, index) {
+      some_of = owners(all, point)
+      stretch: Text = if row.is_sure_title_page() {
+        title_page_name(row)
+      } else if some_of.all(owner => is_no_work(listing, owner)) {
+        name_of(listing, some_of[0])
+      } else {
+        ""
+      }
+
+      points.push((stretch, has_syllables))
+    }
+  }
+
+  sizes = points
+    .chunks_by(point => point.0[..])
+    .filter(run => not run[0].0.is_empty())
+    .map(run => run.count(point => point.1))
+    .filter(size => size > 0)
+  expect reviewed.contains("## {title}: {sizes.sum()}\n")
   counts = lines_under(title, reviewed)
     .filter(line => not line.starts_with(" "))
     .map(line => "{(line.cut_text(": ").1 else "").cut(' ').0}")
-  expect counts == outside.chunks_by(some_of => some_of[0]).map(stretch => "{stretch.size}")
+  expect counts == sizes.map(size => "{size}")
 }
 
 fn expect_leaves_listed(shelf: Shelf, reviewed: Str) {
@@ -285,6 +321,11 @@ fn expect_true_owners(shelf: Shelf, listing: [Listed], rows: [Text]) {
   for point in shelf.syllables(0, shelf.rows.size) {
     passage = filed.first_where(each => each.line.starts_with("[{shelf.cite(point)}]"))
     if passage is some(begun) { (named, file) = (begun.owners, begun.file) }
+    if shelf.rows[point.row].is_title_page {
+      expect file.is_empty() and named.has(title_page_name(shelf.rows[point.row]))
+      continue
+    }
+
     owner = listing.count(listed => listed.start <= point) - 1
     expect named.has(name_of(listing, owner))
     expect file.is_empty() or file == file_for(listing, [owner])
@@ -314,7 +355,8 @@ fn expect_true_owners_if_misfiled(drawn: Shelf, listing: [Listed]) {
   expect_true_owners(shelf, listing, turnless_csv(shelf, undecided))
 }
 
-// This knows no rule for settling a boundary, but only where each entry truly begins or ends.
+// This knows no rule for settling a boundary, but only where each entry truly begins or ends, and
+// which side is truly a title page.
 test "no syllable is given to the wrong owner, even if the order of leaves is guessed wrongly" (
   seed: u64,
 ) {

@@ -17,8 +17,12 @@ pub data Row {
   side: Text = "",
   line: Text = "",  // Such as .3.
   kind: Kind = :lost,
-  is_guessed: Bool = false,  // Two leaves with this number have the same heading.
+  is_guessed: Bool = false,         // Two leaves with this number have the same heading.
+  is_title_page: Bool = false,      // It truly is, whatever the guess.
+  may_be_title_page: Bool = false,  // It's on a front, and only a guess says if that's the one.
 }
+
+pub fn Row.is_sure_title_page(self) -> Bool { @is_title_page and not @may_be_title_page }
 
 pub fn Row.leaf(self) -> Text {
   if @turn == 1 { @number } else { "{@number}~{@turn}" }
@@ -42,13 +46,28 @@ pub fn draw_shelf(edit rng: Rng) -> Shelf {
   var shelf = Shelf { listed: "", rows: [] }
   for volume in ["nga", "ca"] {  // These aren't in alphabetical order.
     last_leaf = 1 + rng.below(2)
-    shelf.listed += "{volume},{last_leaf}\n"
+    has_title_page = rng.chance(0.3)
+    shelf.listed += "{volume},{last_leaf},{if has_title_page { "yes" } else { "no" }}\n"
     for number in 1..=last_leaf {
-      shelf.rows.append(draw_leaves(edit rng, "{volume}:{number}"))
+      rows = draw_leaves(edit rng, "{volume}:{number}")
+      shelf.rows.append(if has_title_page and number == 1 { with_title_page(rows) } else { rows })
     }
   }
 
   shelf
+}
+
+// Marks the front of the first of some leaves with one number, unless that leaf is lost whole.
+fn with_title_page(rows: [Row]) -> List<Row> {
+  rows.map(row => {
+    is_front =
+      row.side == "a" and rows.any(other => other.turn == row.turn and other.kind is not :lost)
+    Row {
+      ..row,
+      is_title_page: is_front and row.turn == 1,
+      may_be_title_page: is_front and row.is_guessed,
+    }
+  })
 }
 
 // Draws the leaves that bear one number.

@@ -2,7 +2,8 @@
 """Writes known works onto leaves, and expects the built program to give each chapter back exactly.
 
 The collection is about as large as a Kangyur: 100 volumes of 300 leaves, and 150 MB of text.
-Some of the works have ends, and what follows those has to be set aside and counted.
+Some of the works have ends, and what follows those has to be set aside and counted. So do the
+title pages, which two volumes in three have.
 """
 import os
 import random
@@ -54,9 +55,29 @@ def end_work(volume, number):
     return closing
 
 
+def has_title_page(volume):
+    return volume % 3 != 0
+
+
+def set_title_page_aside(volume, passages):
+    """Text that follows an end is headed again after the page."""
+    headings = [line for line in outside if line.startswith("?")]
+    outside.append(f"? What follows is the title page of volume v{volume}")
+    outside.extend(passages)
+    if current is outside:
+        outside.append(headings[-1])
+
+
 def transcribe(volume, number, leaf):
     lines = [f"leaf {leaf}"]
-    for label in (f"{side}.{line}" for side in "ab" for line in range(1, LINES + 1)):
+    sides = "ab"
+    if number == 1 and has_title_page(volume):
+        sides = "b"
+        page = [(f"a.{line}", "".join(rng.choices(WORDS, k=SYLLABLES))) for line in (1, 2)]
+        lines += [f"{label} {text}" for label, text in page]
+        set_title_page_aside(volume, [f"[{leaf}{label}] {text}" for label, text in page])
+
+    for label in (f"{side}.{line}" for side in sides for line in range(1, LINES + 1)):
         words = rng.choices(WORDS, k=SYLLABLES)
         if work == 0 or rng.random() < 0.012:
             cut = rng.randrange(SYLLABLES) if work else 0
@@ -88,13 +109,15 @@ for volume in range(VOLUMES):
         if number % 77 == 0:
             transcribe(volume, number, f"v{volume}:{number}~2")
 
-listed = ["volume,last_leaf"] + [f"v{volume},{LEAVES}" for volume in range(VOLUMES)]
+listed = ["volume,last_leaf,title_page"] + [
+    f"v{volume},{LEAVES},{'yes' if has_title_page(volume) else 'no'}" for volume in range(VOLUMES)
+]
 Path("in/volumes.csv").write_text("\n".join(listed), encoding="utf-8")
 Path("in/contents.csv").write_text("\n".join(contents), encoding="utf-8")
 
 started = time.monotonic()
 printed = subprocess.check_output([os.environ["PROGRAM"], "in", "out"], text=True)
-ends = sum(line.startswith("?") for line in outside)
+ends = len({line for line in outside if line.startswith("? What follows comes after")})
 print(f"{len(contents) - 1} beginnings and {ends} ends in {time.monotonic() - started:.1f} s")
 
 assert len(os.listdir("out/works")) == len(expected)
