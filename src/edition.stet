@@ -4,6 +4,7 @@ import ./collection { Collection }
 import ./contents { Entry }
 import ./margins { Margins }
 import ./passages { Passage }
+import ./places { LeafId }
 import ./positions
 import ./sections { Section }
 import ./title_pages { Role, role_of }
@@ -50,13 +51,44 @@ pub fn Edition.sure_work(self, section: Section) -> Str? {
 // Some of a section's passages, which are written together, in `work` or else among the unassigned.
 pub data Stretch { section: Size, role: Role, work: Str?, passages: [Passage] }
 
+// The leaf's volume says yes, and the leaf is its first, or has the same heading as that.
+spec fn may_bear_title(all: Collection, leaf: LeafId) -> Bool {
+  first = LeafId { volume: leaf.volume, number: 1 }
+  all.shelf.get(leaf.volume)?.has_title_page == true
+    and leaf.number == 1
+    and (leaf == first or any twin in all.twins { twin.id == leaf and twin.first_id == first })
+}
+
 // Divides a section where a title page, or a side that may be one, begins or ends.
 pub fn Edition.stretches(self, section: Size) -> List<Stretch> {
+  // No passage is lost, repeated or moved, and only a title page's are taken from their work.
+  claim result.flat_map(stretch => stretch.passages) == @passages[section]
+  claim every stretch in result {
+    stretch.section == section and every passage in stretch.passages {
+      stretch.role == role_of(@all, passage.place)
+        and stretch.work
+          == if stretch.role is :ordinary { @sure_work(@sections[section]) } else { none }
+    }
+  }
+
+  // Whatever the rule for roles says, no work gets a line that is a title page's, or may be.
+  claim every stretch in result {
+    every passage in stretch.passages {
+      if stretch.work is not none and passage.place.part is :line(:a, _) {
+        not may_bear_title(@all, passage.place.leaf)
+      }
+    }
+  }
+
   owner = @sure_work(@sections[section])
-  @passages[section].chunks_by(passage => role_of(@all, passage.place)).map(run => {
+  runs = @passages[section].chunks_by(passage => role_of(@all, passage.place))
+  stretches = runs.map(run => {
     role = role_of(@all, run[0].place)
     Stretch { section, role, work: if role is :ordinary { owner } else { none }, passages: run }
   })
+
+  proof flat_map_same(stretches, stretch => stretch.passages, runs, run => run)
+  stretches
 }
 
 // Whether a stretch belongs to no work, however its boundaries are decided. One that's in doubt may

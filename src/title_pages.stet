@@ -7,7 +7,36 @@ pub type Role =
   | title_page(volume: Size)
   | maybe_title_page(LeafId)  // This leaf may be its volume's first, but the order is a guess.
 
+// The place is on side a of a leaf 1 that isn't lost whole, in a volume that says yes.
+spec fn is_on_a_front(all: Collection, place: Place) -> Bool {
+  all.shelf.get(place.leaf.volume)?.has_title_page == true
+    and place.leaf.number == 1
+    and (place.part is :line(:a, _)
+      or (place.part is :side(:a)
+        and any row in all.rows { row.place.leaf == place.leaf and row.content is not :gap }))
+}
+
+// The leaf is one of several whose headings all say that they're the first with their number.
+spec fn vies_for_first(all: Collection, leaf: LeafId) -> Bool {
+  any twin in all.twins {
+    twin.first_id.numbered() == leaf.numbered()
+      and twin.first_id.turn == 1
+      and (leaf == twin.first_id or leaf == twin.id)
+  }
+}
+
 pub fn role_of(all: Collection, place: Place) -> Role {
+  claim match result {
+    :title_page(volume) => is_on_a_front(all, place)
+      and not vies_for_first(all, place.leaf)
+      and place.leaf.turn == 1
+      and volume == place.leaf.volume
+    :maybe_title_page(leaf) =>
+      is_on_a_front(all, place) and vies_for_first(all, place.leaf) and leaf == place.leaf
+    :ordinary => not is_on_a_front(all, place)
+      or (place.leaf.turn != 1 and not vies_for_first(all, place.leaf))
+  }
+
   leaf = place.leaf
   if leaf.number != 1 or not all.shelf[leaf.volume].has_title_page { return :ordinary }
   is_front = match place.part {
