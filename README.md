@@ -63,10 +63,14 @@ In comparing, these differences in spelling are overlooked, and no other is:
 If a line ends partway through a stack's signs, the order in which those were typed does count.
 
 ## The collection
-This is a folder of UTF-8 files.
+This is a folder of UTF-8 files. In both lists, columns with other names than those below are ignored,
+so you can keep your own there. That also means that an optional column counts as empty if its name is
+misspelled.
 
 **volumes.csv** lists the volumes in order, in the columns `volume` and `last_leaf`. If the numbering
-starts again inside a volume, list each run as a volume of its own.
+starts again inside a volume, list each run as a volume of its own. One more column, `title_page`, may
+hold `yes`, `no` or nothing, in either case of letters, to say whether the volume has a
+[title page](#title-pages). If it's absent or empty, that means no.
 
 **leaves/** holds the transcriptions, under any names and in any subfolders. A file has one leaf or
 several. All that follows a label and one space is text, in Tibetan script or in Wylie. A line ends
@@ -126,16 +130,28 @@ order. The review cites each match by its last syllable, to be put in `end_decid
 end with `<<`. An end has to come after the beginnings of its work and chapters, and no later than
 the next work's.
 
+### Title pages
+If a volume says `yes`, side a of its leaf 1 is its title page. That goes to unassigned.txt with its
+notes, even if it's blank or lost, and the work and its chapter read straight on. A leaf that's lost
+whole stays the gap that it was. Boundaries and notes are searched for, decided and cited on a title
+page as anywhere else.
+
+If several leaves bear the number 1, only the first has the title page, and the fronts of the others
+are ordinary text. But while several are headed as the first, that's a guess. Their fronts are then
+all in doubt: they're in unassigned.txt, their work points to them, and none is counted as a title
+page until the headings are mended.
+
 ## The library
 - **works/NAME.txt** has each work, with `##` before each chapter.
 - **unassigned.txt** has the text before the first work, and any between an end and the next work,
-  under a `?` line that names the work that it follows. It also has any text that may or may not be
-  a work's until a boundary is decided. Text that two chapters may own stays in their work, under a
-  `?` line.
+  under a `?` line that names the work that it follows. Each title page is there, in reading order,
+  under one that names its volume. It also has any text that may or may not be a work's until a
+  boundary is decided. Text that two chapters may own stays in their work, under a `?` line.
 - **review.txt** lists the undecided boundaries with their matches, the guessed leaf orders, the
-  notes that couldn't be attached, in full, and the gaps. If any work has an end, it then lists each
-  stretch that surely belongs to no work, with its count of syllables and its first words, and the
-  summary has their total. Those aren't questions, and don't change the exit code.
+  notes that couldn't be attached, in full, and the gaps. If any work has an end, or any volume says
+  `yes`, it then lists each stretch that surely belongs to no work, with its count of syllables and
+  its first words, and the summary has their total. A title page is a stretch of its own, wherever it
+  lies. Those aren't questions, and don't change the exit code.
 
 Transcribed text is on the lines that begin with a bracket, after the reference and one space:
 
@@ -170,10 +186,14 @@ Proved:
   was matched or decided, and none after it. The proof starts from the list as it was read. That an
   end is put after its work's chapters, and is searched for backward, is only tested.
 - **Owners.** Wherever in their ranges the undecided boundaries turn out to be, each stretch of text
-  belongs to one of the works or chapters that were worked out for it, or to no work if that was. A
-  stretch is given to a work just if all of those are that work's, so never if it may lie after an
-  end. That there are no needless ones, and that a wrong guess at the order of leaves is allowed for,
-  is only tested.
+  belongs to one of the works or chapters that were worked out for it, or to no work if that was. Title
+  pages apart, a stretch is given to a work just if all of those are that work's, so never if it may
+  lie after an end. That there are no needless ones, and that a wrong guess at the order of leaves is
+  allowed for, is only tested.
+- **Title pages.** No work is given a line of a title page, or of a front that may be one because its
+  leaf has the same heading as the first. Only those sides are taken from a work, and setting them
+  apart doesn't lose, repeat or reorder any passage. Reading `title_page`, recording which heading a
+  leaf repeats, and counting and writing the pages, are only tested.
 - **Cutting** the lines at the boundaries doesn't lose, repeat, change or reorder any character, and
   each keeps its leaf, side and line. That the cuts fall in the right places, and that gaps and blank
   sides get through to the library, is only tested.
@@ -190,17 +210,18 @@ Only tested:
   back from the output, to see that every character and note is there exactly once, under its own
   reference. That includes lines of thousands of syllables.
 - The stages working together. Drawn collections have two volumes, text on both sides, gaps, shared
-  numbers, broken syllables, notes, chapters, ends and decisions. A plain model says which file and
-  heading each passage is under, which passage each note follows, what review.txt lists, and how many
-  syllables are outside the works. Another test knows where each work truly begins and ends, and
-  expects no syllable to be given to the wrong one, even if leaves are in the wrong order, and
-  whether or not there's a decision on them. Two more expect no note to be attached to other words
-  than its own, and no work to be settled if its range ends on its lost beginning.
+  numbers, broken syllables, notes, chapters, ends, title pages and decisions. A plain model says
+  which file and heading each passage is under, which passage each note follows, what review.txt
+  lists, and how many syllables are outside the works. Another test knows where each work truly begins
+  and ends, and which sides are truly title pages. It expects no syllable to be given to the wrong
+  owner, even if leaves are in the wrong order, and whether or not there's a decision on them. Two
+  more expect no note to be attached to other words than its own, and no work to be settled if its
+  range ends on its lost beginning.
 - Dividing and comparing syllables. Drawn syllables are spelled out in both scripts, with varied
   punctuation, apostrophes, emphasis marks and anusvaras, to see that every place of an opening, a
   closing or a note's words is found, and that a reference in `decided` or `end_decided` names the
   point that it was written for.
 - That a crash, a power cut or a second run never leaves half a library.
-- Size: a made-up canon of 30,000 leaves and 150 MB, in which nearly half the works have ends, takes
-  about 20 seconds and 650 MB of memory. Its ranges are 49 leaves wide. If each is a whole volume of
-  300, it takes about 90 seconds.
+- Size: a made-up canon of 30,000 leaves and 150 MB, in which nearly half the works have ends and two
+  volumes in three have title pages, takes about 20 seconds and 650 MB of memory. Its ranges are 49
+  leaves wide. If each is a whole volume of 300, it takes about 90 seconds.
