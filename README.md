@@ -134,7 +134,7 @@ the next work's.
 If a volume says `yes`, side a of its leaf 1 is its title page. That goes to unassigned.txt with its
 notes, even if it's blank or lost, and the work and its chapter read straight on. A leaf that's lost
 whole stays the gap that it was. Boundaries and notes are searched for, decided and cited on a title
-page as anywhere else.
+page as anywhere else, but a gap on one is marked only there, even if a boundary is in it.
 
 If several leaves bear the number 1, only the first has the title page, and the fronts of the others
 are ordinary text. But while several are headed as the first, that's a guess. Their fronts are then
