@@ -160,17 +160,20 @@ Transcribed text is on the lines that begin with a bracket, after the reference 
     [ka:3a.1] བམ་པོ་གཅིག་གོ། །
 
 ## What's proved, and what's tested
-Each proof covers one stage, for every run that doesn't crash.
+Each proof covers one stage, for every run that doesn't crash. None knows of lines lost from the end
+of a side, or of a lost leaf that was the last with a shared number, since those get no gap.
 
 Proved:
 - **Leaves.** Every line that was read is in the collection exactly once, unchanged, under its volume,
-  leaf, side and line, and the lines are in order. Each missing leaf, side, line and turn has one
-  gap, and nothing else has. Leaves with the same heading are all kept, and only a repeat is given
-  another turn, which is the next free one. That this order is the reading order is only tested.
+  leaf, side and line. There's one gap for each missing leaf or side, and for each line number or turn
+  (`~2`) that's skipped, and for nothing else. Leaves with the same heading are all kept, and only a
+  repeat is given another turn, which is the next free one. The lines are sorted by their places. That
+  this gives the reading order is only tested.
 - **The search** finds every opening that begins in a range, and every closing that ends in one, once
   each, and no other. That includes matches that run out of the range, over a blank side or into
   another volume, and syllables that are broken across lines. It also finds every place that agrees
-  until it meets a gap. The proof starts from each line's syllables. Dividing a line into those,
+  until it meets a gap. But it reads a title page like any other side, so words that one interrupts
+  aren't found, and another match may then pass for the only one. Dividing a line into syllables,
   reversing them for a closing, and which spellings count as the same, are only tested.
 - **Boundaries,** which are beginnings and ends. A librarian's decision waits if it's on a leaf whose
   order is a guess, and otherwise always stands. One that waits is taken to be anywhere on the leaves
@@ -181,15 +184,18 @@ Proved:
   - Neither end of the range names a line or leaf that isn't there. Noticing those is only tested.
   - The match is in order with the other rows' matches, decisions and ranges.
 
-  Settled boundaries are never out of order, and a contents list is refused for its order only if its
-  ranges and decisions contradict each other, and always then. A settled end keeps the syllable that
-  was matched or decided, and none after it. The proof starts from the list as it was read. That an
-  end is put after its work's chapters, and is searched for backward, is only tested.
-- **Owners.** Wherever in their ranges the undecided boundaries turn out to be, each stretch of text
-  belongs to one of the works or chapters that were worked out for it, or to no work if that was. Title
-  pages apart, a stretch is given to a work just if all of those are that work's, so never if it may
-  lie after an end. That there are no needless ones, and that a wrong guess at the order of leaves is
-  allowed for, is only tested.
+  Settled boundaries are never out of order. A settled end keeps the syllable that was matched or
+  decided, and none after it. That an end is put after its work's chapters, and is searched for
+  backward, is only tested.
+- **The list's order.** A contents list is refused for its order if, and only if, the ranges or
+  decisions of some two boundaries contradict each other. That's judged by the lines and gaps that the
+  collection has, with its leaves in their guessed order. So a true list may be refused if the guess
+  is wrong, or if a boundary lay in lost text that has no gap (see [REVIEWS.md](REVIEWS.md)).
+- **Owners.** Each stretch of text has a list of possible owners: works, chapters or no work. Its true
+  owner is on that list, wherever in their ranges the undecided boundaries turn out to be. Title pages
+  apart, a work is given a stretch just if the list has nothing but that work and its chapters, so
+  never if the stretch may lie after its end. That the list has no needless owners, and that it allows
+  for a wrong guess at the order of leaves, is only tested.
 - **Title pages.** No work is given a line of a title page, or of a front that may be one because its
   leaf has the same heading as the first. Only those sides are taken from a work, and setting them
   apart doesn't lose, repeat or reorder any passage. Reading `title_page`, recording which heading a
