@@ -81,3 +81,99 @@ Each of these follows the rules as they're written, but could hurt a user.
 These are refused safely, but README.md doesn't warn of them: a volume named `'a`, which is Wylie for
 འ; a link from leaves/ to outside the collection, whose message is meant for a programmer; a library
 given as `.` or as a link; and files joined into one with their byte-order marks left in.
+
+## 2027-01-07, a second review, at b6ca5db
+Three more bugs, all small. Only the first can give a wrong library with exit code 0. No character or
+note was lost or repeated. The code hasn't changed since the review above, so its findings still stand.
+
+### Bugs
+All use this transcription. Unless it's given, volumes.csv is `volume,last_leaf` and `ka,1`.
+
+    leaf ka:1
+    a.1 na mo/
+    a.2 rdzogs so//
+    a.3 rgya gar skad du/
+    b blank
+
+**1. A line of a blank side is taken to exist.** The librarian means `ka:1a.3`, and types `b` for `a`.
+
+    work,chapter,title,from,to,opening,decided
+    A,,,ka:1a.1,,na mo,
+    B,,,ka:1,,,ka:1b.3
+
+- Right: exit code 2, and `ka:1b.3 isn't in the transcriptions`, since a blank side has no lines.
+  That's the answer for `ka:1a.4`, and for `ka:1b.3` if the back has just a line b.1.
+- Seen: exit code 0, and nothing to review. B has only `[ka:1b blank]`, and its text is in A.
+- `end_decided` takes such a line too, and so does a range. With `rgya gar` as B's opening and no
+  decision, the range `ka:1b.3` gives exit code 1, with a.3 in A and only the blank side in doubt.
+  NOTES.md says that such a range is refused. The range `ka:1a.2` to `ka:1b.3` is settled, though
+  README.md says that none is if an end of it names a line that isn't there.
+
+**2. A note on the collection's last line isn't attached if that leaf's heading is a repeat.** Here
+volumes.csv has `ka,2`, contents.csv has just A's row from above, and these leaves are added:
+
+    leaf ka:2
+    a blank
+    b.1 de nas/
+    leaf ka:2
+    a blank
+    b.1 bod skad du/
+    note b.1 {bod skad} mchan
+
+- Right: the note follows `[ka:2~2b.1]`. Its words are there once, and can't run on, since `du/` comes
+  after them. It's attached if volumes.csv has `ka,3`, or if it's on the first of the two leaves.
+- Seen: it's listed as not attached, because "The words that it quotes may run on to the next leaf".
+  The same happens with `note b`.
+
+**3. A row that fills only the librarians' own columns is refused.** A remark under the list, or a
+running number that's filled in past the last work, makes such a row.
+
+    work,chapter,title,from,to,opening,decided,remark
+    A,,,ka:1a.1,,na mo,,
+    ,,,,,,,checked
+
+- Right: exit code 0, as it is without that column, since an empty row is skipped. README.md and the
+  ticket say that columns with other names are ignored.
+- Seen: exit code 2, no library, and `contents.csv:3: '' can't name a work`. volumes.csv does the same.
+
+### For the owner to decide
+Each of these follows the rules as they're written, but could hurt a user.
+
+1. **Should a column whose name is nearly one of the program's be refused?** If `end_to` is headed
+   `end to` or `end-to`, it's ignored, and every end's range shrinks to its `end_from`. Take
+   `a.1 na mo/ le'u rdzogs so//` and `b.1 de nas mdo rdzogs so// bkra shis/`, where A closes with
+   `rdzogs so` in `ka:1a` to `ka:1b`. A is ended on the front, with exit code 0, and the back is put
+   outside the works. With the right heading, a librarian is asked.
+2. **Where leaves share a number, should a range of one line or side take in all that lies between
+   the two?** B opens with `rgya gar` in `ka:2a.1`, and the true opening is misspelled:
+
+       leaf ka:2
+       a.1 de nas/
+       b.1 rgya gar yul du/
+       leaf ka:2~2
+       a.1 rgya kar skad du/
+       b blank
+
+   B is begun at `ka:2b.1`, with exit code 0, though that's line a.1 of neither leaf.
+3. **Should `end_decided` need a `~` where leaves share a number?** With those leaves, `ka:2` means
+   both in `end_from`, but only the first in `end_decided`. So with `ka:2` in both columns, `ka:2~2` is
+   put outside the works, with exit code 0. Only NOTES.md tells of the difference.
+4. **Should volumes.csv be able to say which numbers are shared?** If `ka:2~2` above is lost and nobody
+   writes its heading, it gets no gap. B, sought in `ka:2`, is then settled at `ka:2b.1` with exit code 0.
+5. **Should `--replace` refuse a library that has something foreign in works/?** It refuses a stray
+   file at the top, but deletes a document or even a whole other collection inside works/, without a
+   word. So it does with a file that's put at the top while it's running.
+
+### What was tried
+- 20,000 small random collections with arbitrary lists, which needn't be true, and so few different
+  syllables that most phrases tie. About 17,000 gave a library. In 5,600, matches from the review were
+  then put in `decided` or `end_decided`, one at a time, and were refused only for their order. Nothing
+  crashed, every character and note came back once, and each pointer led to a passage.
+- 100,000 openings and closings in random heaps of vowel signs, anusvaras, visargas, emphasis marks and
+  punctuation, each within one line. A separate model of README.md's rules found just the same matches.
+- Interrupting and killing a run while it saved, and a save that hit a limit on the size of files. The
+  old library stayed whole, and the next run cleared the leftovers. A private folder stayed private.
+- Empty lists, cells of several lines, odd names of works, and a library's path that's a file.
+- 64,000 leaves in one file (4 s, 1.2 GB). With 30,000 leaves: one work (1 s), 420,000 notes (10 s), and
+  one syllable throughout (8 s). If 5,000 undecided ranges all run to the canon's end, that takes 7 s,
+  but the library has 1.4 GB. One mistyped range there can give 5,000 messages, which all name its work.
