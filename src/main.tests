@@ -646,3 +646,48 @@ test "a title page in a guessed order is in doubt until the headings are mended"
         + "[kha:1~2b blank]\n"
   })
 }
+
+test "a closing that stands twice is left to a librarian, though a title page interrupts one"
+    with scenarios {
+  leaves = "leaf ka:1\na.1 rgya gar skad du/\nb.1 le'u rdzogs so// de nas mdo rdzogs\n"
+    + "leaf kha:1\na.1 mdo sde kha pa/\nb.1 so// bkra shis/\n"
+  rows: List<Text> = ["A,,,ka:1a,,rgya gar,,ka:1b,kha:1b,rdzogs so,"]
+  remodel_with_ends("ka,1,\nkha,1,yes", leaves, rows, outcome => {
+    expect outcome == Summary { works: 1, to_decide: 1, outside: 4 }.outcome()
+    expect read_file("out/review.txt")?.contains("    kha:1b.1/1  so// <<bkra shis/\n") == true
+  })
+}
+
+test "a closing and an opening are read past title pages, even one that has lost a line"
+    with scenarios {
+  leaves = """
+    leaf ka:1
+    a.1 རྒྱ་གར་སྐད་དུ།
+    b.1 དེ་ནས་མདོ་རྫོགས་
+    leaf kha:1
+    a.1 མདོ་སྡེ་ཁ་པ།
+    b.1 སོ། །བཀྲ་ཤིས། ༄༅། །བོད་
+    leaf ga:1
+    a.1 མདོ་སྡེ་
+    a.3 ག་པ།
+    b.1 སྐད་དུ། ཆོས།
+    """
+  rows: List<Text> = ["A,,,ka:1a,,རྒྱ་གར་སྐད་དུ,,kha:1b,,མདོ་རྫོགས་སོ,", "B,,,kha:1b,,བོད་སྐད་དུ,,,,,"]
+  remodel_with_ends("ka,1,\nkha,1,yes\nga,1,yes", leaves, rows, outcome => {
+    expect outcome == Summary { works: 2, gaps: 1, outside: 10 }.outcome()
+    expect read_file("out/works/A.txt")?.ends_with("\n[kha:1b.1] སོ། །\n") == true
+    expect read_file("out/works/B.txt") == "# B\n\n[kha:1b.1/4] ༄༅། །བོད་\n[ga:1b.1] སྐད་དུ། ཆོས།\n"
+  })
+}
+
+test "a note's words are read past a title page" with scenarios {
+  leaves = "leaf ka:1\na.1 rgya gar skad du/\nb.1 sems can thams cad/ de nas sems\n"
+    + "note b.1 \{sems can} mchan dang po\nnote b \{sems can} mchan gnyis pa\n"
+    + "note b.1 \{nas sems can} mchan gsum pa\nleaf kha:1\na.1 mdo sde kha pa/\nb.1 can rnams/\n"
+  remodel_with_ends("ka,1,\nkha,1,yes", leaves, ["A,,,ka:1a,,rgya gar,,,,,"], outcome => {
+    expect outcome == Summary { works: 1, notes: 2, outside: 4 }.outcome()
+    expect read_file("out/works/A.txt")?.ends_with(
+      "nas sems\n[ka:1b.1 note] \{nas sems can} mchan gsum pa\n[kha:1b.1] can rnams/\n"
+    ) == true
+  })
+}
