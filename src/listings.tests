@@ -70,9 +70,9 @@ fn draw_end(edit rng: Rng, shelf: Shelf, previous: Listed, limit: Point) -> List
 
   lasts.retain(last => previous.start <= last and after(shelf, last) <= limit)
   last = lasts[if rng.chance(0.3) { lasts.size - 1 } else { rng.below(lasts.size) }]
-  length = rng.below(5)
+  (length, quoted) = (rng.below(5), draw_reading(edit rng, shelf, last))
   words: List<Word> = match shelf.rows[last.row].kind {
-    :written(line) if not line.words.is_empty() => words_until(shelf, last, length)
+    :written(line) if not line.words.is_empty() => words_until(quoted, last, length)
     :lost => draw_words(edit rng, length)
     else => []
   }
@@ -108,9 +108,15 @@ fn draw_entry(edit rng: Rng, shelf: Shelf, work: Str, chapter: Str, start: Point
   first = max(start.row - rng.below(reach), 0)
   end = min(start.row + 1 + rng.below(reach), shelf.rows.size)
   is_lost = shelf.rows[start.row].kind is :lost
-  length = rng.below(5)
-  words = if is_lost { draw_words(edit rng, length) } else { words_at(shelf, start, length) }
+  (length, quoted) = (rng.below(5), draw_reading(edit rng, shelf, start))
+  words = if is_lost { draw_words(edit rng, length) } else { words_at(quoted, start, length) }
   Listed { work, chapter, start, first, end, words, is_decided: rng.chance(0.25) }
+}
+
+// The words at a point may be quoted from the volumes as they are, or as the work reads.
+pub fn draw_reading(edit rng: Rng, shelf: Shelf, at: Point) -> Shelf {
+  if shelf.rows[at.row].is_title_page or rng.chance(0.5) { return shelf }
+  shelf.with_blank(row => row.is_title_page)
 }
 
 // Returns up to `count` words from a point on, which may run on into a gap or the next volume.

@@ -1,5 +1,5 @@
 import random { Rng }
-import ./listings { words_at }
+import ./listings { draw_reading, words_at }
 import ./places
 import ./samples { collection_of, edition_of }
 import ./shelves { Point, Shelf, Word, draw_shelf, draw_words, spell }
@@ -68,7 +68,8 @@ fn expect_there_or_listed(all: Collection, shelf: Shelf, at: Point, words: [Word
 fn expect_true_words(edit rng: Rng, shelf: Shelf) {
   all = collection_of(shelf.listed, shelf.transcribe())
   for at in shelf.syllables(0, shelf.rows.size) {
-    expect_there_or_listed(all, shelf, at, words_at(shelf, at, 1 + rng.below(3)))
+    quoted = draw_reading(edit rng, shelf, at)
+    expect_there_or_listed(all, shelf, at, words_at(quoted, at, 1 + rng.below(3)))
   }
 
   for row, drawn in shelf.rows {

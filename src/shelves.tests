@@ -170,6 +170,19 @@ pub fn Shelf.cite_last(self, point: Point) -> Text {
   }
 }
 
+pub fn Shelf.with_blank(self, is_blank: fn(Row) -> Bool) -> Shelf {
+  rows = @rows.map(row => if is_blank(row) { Row { ..row, kind: :blank } } else { row })
+  Shelf { ..self, rows }
+}
+
+// Whether something holds of a point on the shelf as it is, or would if the title pages were blank.
+fn Shelf.either_way(self, at: Point, holds: fn(Shelf) -> Bool) -> Bool {
+  if holds(self) { return true }
+  not @rows[at.row].is_sure_title_page()
+    and @rows.any(row => row.is_sure_title_page())
+    and holds(@with_blank(row => row.is_sure_title_page()))
+}
+
 // Returns each way of reading on from a point, until the row `end` or a gap, as far as `length`
 // bytes. A space follows each syllable that's taken to be complete.
 fn Shelf.readings(self, from: Point, end: Int, length: Int) -> List<Text> {
@@ -199,12 +212,16 @@ fn Shelf.readings(self, from: Point, end: Int, length: Int) -> List<Text> {
 }
 
 // Whether the words agree with all the text from a point up to a row, and need more.
-pub fn Shelf.runs_into(self, words: [Word], from: Point, row: Int) -> Bool {
+fn Shelf.runs_on_into(self, words: [Word], from: Point, row: Int) -> Bool {
   wanted = spell(words) + " "
   readings = @readings(from, row, wanted.size)
   not @rows[from.row..row].any(between => between.kind is :lost)
     and not readings.any(reading => reading.starts_with(wanted))
     and readings.any(reading => wanted.starts_with(reading) and is_partial(reading, wanted))
+}
+
+pub fn Shelf.runs_into(self, words: [Word], from: Point, row: Int) -> Bool {
+  @either_way(from, shelf => shelf.runs_on_into(words, from, row))
 }
 
 // A syllable that has all its letters isn't broken.
@@ -225,12 +242,16 @@ pub fn Shelf.syllables(self, first: Int, end: Int) -> List<Point> {
 
 pub fn Shelf.is_match(self, words: [Word], at: Point) -> Bool {
   wanted = spell(words) + " "
-  @readings(at, @rows.size, wanted.size).any(reading => reading.starts_with(wanted))
+  @either_way(at, shelf => {
+    shelf.readings(at, @rows.size, wanted.size).any(reading => reading.starts_with(wanted))
+  })
 }
 
 pub fn Shelf.is_cut_off(self, words: [Word], at: Point) -> Bool {
-  to_gap = @rows[at.row..].find_where(row => row.kind is :lost) else return false
-  @runs_into(words, at, at.row + to_gap)
+  @either_way(at, shelf => {
+    to_gap = shelf.rows[at.row..].find_where(row => row.kind is :lost) else return false
+    shelf.runs_on_into(words, at, at.row + to_gap)
+  })
 }
 
 pub fn Shelf.runs_into_guess(self, words: [Word], at: Point) -> Bool {
@@ -266,7 +287,9 @@ fn Shelf.readings_back(self, from: Point, first: Int, length: Int) -> List<Text>
 // Whether the words end with the syllable at this point.
 pub fn Shelf.is_closing(self, words: [Word], at: Point) -> Bool {
   wanted = " " + spell(words)
-  @readings_back(at, 0, wanted.size).any(reading => reading.ends_with(wanted))
+  @either_way(at, shelf => {
+    shelf.readings_back(at, 0, wanted.size).any(reading => reading.ends_with(wanted))
+  })
 }
 
 // Whether the words agree with all the text from a point back to just after a row, and need more.
@@ -282,11 +305,13 @@ fn Shelf.runs_back_into(self, words: [Word], from: Point, row: Int) -> Bool {
 }
 
 pub fn Shelf.is_closing_cut_off(self, words: [Word], at: Point) -> Bool {
-  gap = @rows[..at.row].find_last_where(row => row.kind is :lost) else return false
-  @runs_back_into(words, at, gap)
+  @either_way(at, shelf => {
+    gap = shelf.rows[..at.row].find_last_where(row => row.kind is :lost) else return false
+    shelf.runs_back_into(words, at, gap)
+  })
 }
 
 pub fn Shelf.runs_back_into_guess(self, words: [Word], at: Point) -> Bool {
   guess = @rows[..at.row].find_last_where(row => row.is_guessed) else return false
-  @runs_back_into(words, at, guess)
+  @either_way(at, shelf => shelf.runs_back_into(words, at, guess))
 }
