@@ -22,6 +22,7 @@
    leaves. Only the headings settle that order.
 10. A work reads on from one volume into the next without the title page between.
 11. If no volume says `yes` in `title_page`, that column changes nothing in the library.
+12. Words that stand twice in their range as the work reads never settle a boundary or attach a note.
 
 ## Other rules
 - The input formats are those in README.md: plain text for leaves, and CSV for the lists.
@@ -82,7 +83,11 @@
   keeps its heading.
 - A title page divides the stretch that it lies in. The rest gets its `?` line again, its own pointer
   in a work that may own it, and its own item in the review.
-- A phrase is searched for in the volumes as they are, so it can't skip a title page.
+- A phrase is read through all the title pages or past them all, so one that's read from a title page
+  can't skip the next. It doesn't skip a front that only may be a title page, but the guessed order
+  there keeps any match from being enough.
+- A place that matches past a title page, and also agrees until it meets a gap on that page, is listed
+  once as a match, and doesn't settle a boundary or attach a note.
 - A contents list whose ranges or decisions can't be in the listed order is refused.
 - A note that quotes no words isn't attached if it names only a side, or a boundary divides its line.
 - A single match isn't enough for a note either, if it names a side that has a missing line, or its

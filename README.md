@@ -136,6 +136,11 @@ notes, even if it's blank or lost, and the work and its chapter read straight on
 whole stays the gap that it was. Boundaries and notes are searched for, decided and cited on a title
 page as anywhere else, but a gap on one is marked only there, even if a boundary is in it.
 
+An opening, a closing or a note's words are read in two ways: through the volumes as they are, and as
+if the title pages were blank, even those that have lost lines. A place that matches either way is one
+match. Whatever keeps a single match from being enough does so by either reading, so words that agree
+until they meet a gap on a title page are left to a librarian.
+
 If several leaves bear the number 1, only the first has the title page, and the fronts of the others
 are ordinary text. But while several are headed as the first, that's a guess. Their fronts are then
 all in doubt: they're in unassigned.txt, their work points to them, and none is counted as a title
@@ -172,9 +177,9 @@ Proved:
 - **The search** finds every opening that begins in a range, and every closing that ends in one, once
   each, and no other. That includes matches that run out of the range, over a blank side or into
   another volume, and syllables that are broken across lines. It also finds every place that agrees
-  until it meets a gap. But it reads a title page like any other side, so words that one interrupts
-  aren't found, and another match may then pass for the only one. Dividing a line into syllables,
-  reversing them for a closing, and which spellings count as the same, are only tested.
+  until it meets a gap. Both hold whether the title pages are read or taken to be blank. Dividing a
+  line into syllables, reversing them for a closing, and which spellings count as the same, are only
+  tested.
 - **Boundaries,** which are beginnings and ends. A librarian's decision waits if it's on a leaf whose
   order is a guess, and otherwise always stands. One that waits is taken to be anywhere on the leaves
   with that number, and nowhere else. Any other boundary is settled if, and only if, all of these hold:
@@ -203,8 +208,9 @@ Proved:
 - **Cutting** the lines at the boundaries doesn't lose, repeat, change or reorder any character, and
   each keeps its leaf, side and line. That the cuts fall in the right places, and that gaps and blank
   sides get through to the library, is only tested.
-- **Notes.** Each is either attached once or set aside for the review once. Which of those, and to
-  which passage, is only tested.
+- **Notes.** Each is either attached once or set aside for the review once. A place is chosen for
+  a note's quoted words only if it's their one match in the rows that are searched. The rest of which
+  notes are attached, and to which passage, is only tested.
 - **The disk.** The only change is saving the library, after its folder has been checked. What that
   check refuses is only tested.
 
@@ -222,7 +228,8 @@ Only tested:
   and ends, and which sides are truly title pages. It expects no syllable to be given to the wrong
   owner, even if leaves are in the wrong order, and whether or not there's a decision on them. Two
   more expect no note to be attached to other words than its own, and no work to be settled if its
-  range ends on its lost beginning.
+  range ends on its lost beginning. Another expects words that stand twice as a work reads never to
+  settle a boundary or attach a note.
 - Dividing and comparing syllables. Drawn syllables are spelled out in both scripts, with varied
   punctuation, apostrophes, emphasis marks and anusvaras, to see that every place of an opening, a
   closing or a note's words is found, and that a reference in `decided` or `end_decided` names the

@@ -245,7 +245,7 @@ fn as_listed(all: Collection, entry: Entry) -> Boundary {
 // The phrase's only match, if no missing text and no guessed order could be hiding another.
 spec fn sure_match(all: Collection, entry: Entry) -> Position? {
   phrase = entry.phrase() else return none
-  points = points_in(all.rows, entry.range.first, entry.range.end, phrase.direction)
+  points = points_in(all, entry.range.first, entry.range.end, phrase.direction)
   [only] = matching.whole_matches(phrase, points) else return none
   is_sure = entry.absent_end is none
     and matching.cut_off_matches(phrase, points).is_empty()
@@ -267,7 +267,7 @@ spec fn has_its_matches(all: Collection, boundary: Boundary) -> Bool {
   boundary.entry.decided is not none
     or search.are_found(
       phrase,
-      points_in(all.rows, range.first, range.end, phrase.direction),
+      points_in(all, range.first, range.end, phrase.direction),
       range,
       boundary.matches,
     )
@@ -282,15 +282,15 @@ fn examine(all: Collection, entry: Entry) -> Boundary {
   }
 
   claim if result.start is :found(at) and entry.phrase() is some(phrase) {
-    search.find(all.rows, entry.range, phrase).whole == [at]
+    search.find(all, entry.range, phrase).whole == [at]
   }
 
   if entry.decided is not none { return as_listed(all, entry) }
   phrase = entry.phrase() else return as_listed(all, entry)
-  matches = search.find(all.rows, entry.range, phrase)
+  matches = search.find(all, entry.range, phrase)
   has_gap = all.rows[entry.range.first..entry.range.end].any(row => row.content is :gap)
   searched = search.rows_searched(entry.range, phrase, matches)
-  spec points = points_in(all.rows, entry.range.first, entry.range.end, phrase.direction)
+  spec points = points_in(all, entry.range.first, entry.range.end, phrase.direction)
   prove every index in 0..all.rows.size {
     if not (entry.range.first <= index < entry.range.end) {
       (searched.first <= index < searched.end) == matching.reaches(phrase, points, index)

@@ -233,7 +233,7 @@ fn lines_under(title: Str, reviewed: Str) -> List<Text> {
 }
 
 // Each undecided row is listed. Unless it has a decision that waits, it's followed by its matches
-// and then those that are cut off.
+// and then the other places that are cut off.
 fn expect_boundaries_listed(shelf: Shelf, listing: [Listed], all: [Span], reviewed: Str) {
   var expected = List<Text>()
   for index, listed in listing {
@@ -243,7 +243,8 @@ fn expect_boundaries_listed(shelf: Shelf, listing: [Listed], all: [Span], review
       .find_where(other => other.work == listed.work and other.chapter == listed.chapter)
     expected.push("contents.csv:{(row else panic("an end's work is listed")) + 2}:")
     if listed.is_decided or listed.words.is_empty() { continue }
-    matches = listed.matches(shelf) + listed.cut_off_matches(shelf)
+    whole = listed.matches(shelf)
+    matches = whole + listed.cut_off_matches(shelf).filter(at => not whole.has(at))
     expected.append(matches.map(at => listed.cite(shelf, at)))
   }
 

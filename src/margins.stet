@@ -1,6 +1,7 @@
 // Attaches marginal notes to the passages that they're about. A note may begin by quoting, in
 // braces, the words that its mark stands on.
 import ./collection { Collection, Note, RowRange, has_twins }
+import ./matching
 import ./positions { Position }
 import ./search { Phrase }
 import ./sections { Section, holding }
@@ -65,7 +66,14 @@ fn find_anchor(all: Collection, divided: [Section], note: Note) -> Anchor {
 
 // Returns the only match, if no gap and no guessed order could be hiding another.
 fn find_words(all: Collection, range: RowRange, phrase: Phrase) -> Position {
-  matches = search.find(all.rows, range, phrase)
+  claim if succeeds {
+    matching.whole_matches(
+      phrase,
+      matching.points_in(all, range.first, range.end, phrase.direction),
+    ) == [result]
+  }
+
+  matches = search.find(all, range, phrase)
   if matches.whole.size > 1 { fail Obstacle.words_repeated }
   only = matches.whole.first() else fail Obstacle.words_absent
   has_gap = all.rows[range.first..range.end].any(row => row.content is :gap)

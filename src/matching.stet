@@ -1,10 +1,11 @@
 // What it means for a phrase to match, for the claims on the search and on the boundaries. None of
 // this runs. A closing is read backward, so for one of those, "later" and "rest" mean what comes
 // before its last syllable, with the nearest first.
-import ./collection { Row }
+import ./collection { Collection, Row }
 import ./positions { Position }
 import ./search { Phrase }
 import ./syllables { Direction, Syllable }
+import ./title_pages { is_title_page }
 
 // If some text is `partial`, it agrees with a phrase but runs out after so many whole syllables,
 // and so many bytes of the next.
@@ -38,36 +39,54 @@ pub spec fn met_in(row: Row, direction: Direction) -> [Syllable] {
   }
 }
 
-// A syllable at which a match might begin, with all that follows it.
-pub spec data Point { at: Position, rest_of_line: List<Syllable>, later_rows: List<Row> }
+// A syllable at which a match might begin, with all that follows it in the volumes, and all that
+// would if the title pages were blank. A point on one of those has only the first reading, twice.
+pub spec data Point {
+  at: Position,
+  rest_of_line: List<Syllable>,
+  later_rows: List<Row>,
+  later_in_work: List<Row>,
+}
+
+pub spec fn with_blank_title_pages(all: Collection, rows: [Row]) -> [Row] {
+  rows.map(row => if is_title_page(all, row.place) { Row { ..row, content: :blank } } else { row })
+}
 
 pub spec fn as_met(rows: [Row], direction: Direction) -> [Row] {
   if direction is :forward { rows } else { rows.reversed() }
 }
 
 // These are in reading order, whichever way the phrase is read.
-pub spec fn points_on(rows: [Row], row: Int, direction: Direction) -> [Point] {
+pub spec fn points_on(all: Collection, row: Int, direction: Direction) -> [Point] {
+  rows = all.rows
   if not (0 <= row < rows.size) { return [] }
   index_of_row = Size.of(row) else return []
   line = syllables_of(rows[row], direction)
   later_rows = as_met(if direction is :forward { rows[row + 1..] } else { rows[..row] }, direction)
+  later_in_work = if is_title_page(all, rows[row].place) {
+    later_rows
+  } else {
+    with_blank_title_pages(all, later_rows)
+  }
+
   range_list(0, line.size).map(number => {
     index = if direction is :forward { number } else { line.size - 1 - number }
     Point {
       at: Position { row: index_of_row, offset: line[index].start },
       rest_of_line: line[index..],
       later_rows,
+      later_in_work,
     }
   })
 }
 
 // Every syllable of the rows from `first` up to, but not including, `end`.
-pub spec fn points_in(rows: [Row], first: Int, end: Int, direction: Direction) -> [Point] {
+pub spec fn points_in(all: Collection, first: Int, end: Int, direction: Direction) -> [Point] {
   claim every point in result { first <= point.at.row < end }
   decreases end - first
 
   if end <= first { return [] }
-  points_in(rows, first, end - 1, direction) + points_on(rows, end - 1, direction)
+  points_in(all, first, end - 1, direction) + points_on(all, end - 1, direction)
 }
 
 pub spec fn fit_on(phrase: Phrase, rest_of_line: [Syllable], rows: [Row]) -> Fit {
@@ -98,24 +117,34 @@ pub spec fn is_cut_off(phrase: Phrase, rest_of_line: [Syllable], later_rows: [Ro
   runs_into(phrase, rest_of_line, later_rows, before_gap(later_rows).size)
 }
 
+pub spec fn Point.is_match(self, phrase: Phrase) -> Bool {
+  is_match(phrase, @rest_of_line, @later_rows) or is_match(phrase, @rest_of_line, @later_in_work)
+}
+
+pub spec fn Point.is_cut_off(self, phrase: Phrase) -> Bool {
+  is_cut_off(phrase, @rest_of_line, @later_rows)
+    or is_cut_off(phrase, @rest_of_line, @later_in_work)
+}
+
+pub spec fn Point.runs_into(self, phrase: Phrase, index: Int) -> Bool {
+  runs_into(phrase, @rest_of_line, @later_rows, index)
+    or runs_into(phrase, @rest_of_line, @later_in_work, index)
+}
+
 pub spec fn whole_matches(phrase: Phrase, points: [Point]) -> [Position] {
   opaque
-  points
-    .filter(point => is_match(phrase, point.rest_of_line, point.later_rows))
-    .map(point => point.at)
+  points.filter(point => point.is_match(phrase)).map(point => point.at)
 }
 
 pub spec fn cut_off_matches(phrase: Phrase, points: [Point]) -> [Position] {
   opaque
-  points
-    .filter(point => is_cut_off(phrase, point.rest_of_line, point.later_rows))
-    .map(point => point.at)
+  points.filter(point => point.is_cut_off(phrase)).map(point => point.at)
 }
 
 // From one of the points, the phrase runs on into this row.
 pub spec fn reaches(phrase: Phrase, points: [Point], row: Int) -> Bool {
   any point in points {
-    runs_into(phrase, point.rest_of_line, point.later_rows, rows_between(phrase, point.at.row, row))
+    point.runs_into(phrase, rows_between(phrase, point.at.row, row))
   }
 }
 
@@ -192,9 +221,12 @@ pub proof fn verdict_stands(phrase: Phrase, rest: [Syllable], rows: [Row], count
 
 pub proof fn one_more_point(phrase: Phrase, done: [Point], point: Point) {
   claim whole_matches(phrase, done + [point])
-    == whole_matches(phrase, done)
-      + if is_match(phrase, point.rest_of_line, point.later_rows) { [point.at] } else { [] }
+    == whole_matches(phrase, done) + if point.is_match(phrase) { [point.at] } else { [] }
   claim cut_off_matches(phrase, done + [point])
-    == cut_off_matches(phrase, done)
-      + if is_cut_off(phrase, point.rest_of_line, point.later_rows) { [point.at] } else { [] }
+    == cut_off_matches(phrase, done) + if point.is_cut_off(phrase) { [point.at] } else { [] }
+  claim every row: Int {
+    reaches(phrase, done + [point], row)
+      == (reaches(phrase, done, row)
+        or point.runs_into(phrase, rows_between(phrase, point.at.row, row)))
+  }
 }

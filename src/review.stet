@@ -88,8 +88,10 @@ fn boundary_item(edition: Edition, boundary: Boundary) -> Text? {
   if not entry.title.is_empty() { item += "  Title: {entry.title}\n" }
   if not entry.words.is_empty() { item += "  {label}: {entry.words}\n" }
   item += "  {explain(edition, edge, doubt)}\n"
-  for quoted in in_context(edition.all, edge, boundary.matches.whole) { item += "    {quoted}\n" }
-  for quoted in in_context(edition.all, edge, boundary.matches.cut_off) {
+  whole = boundary.matches.whole
+  for quoted in in_context(edition.all, edge, whole) { item += "    {quoted}\n" }
+  cut_off = boundary.matches.cut_off.filter(at => not whole.has(at))
+  for quoted in in_context(edition.all, edge, cut_off) {
     item += "    {quoted} (cut off by a gap)\n"
   }
 

@@ -1,8 +1,10 @@
-// Finds a phrase by its whole syllables, across the ends of lines, leaves and volumes.
-import ./collection { Row, RowRange }
+// Finds a phrase by its whole syllables, across the ends of lines, leaves and volumes. It's read
+// both through the title pages, and past them as if they were blank.
+import ./collection { Collection, Row, RowRange }
 import ./matching { Point, as_met, fit, fit_on, points_in, points_on, runs_into }
 import ./positions { Position }
 import ./syllables { Direction, Syllable }
+import ./title_pages { role_of }
 
 // `keys` are those of its syllables, as they're met in its direction.
 pub type Phrase { pub readonly keys: List<Text>, pub readonly direction: Direction }
@@ -18,7 +20,8 @@ pub fn Phrase.of_text(text: Str, direction: Direction = :forward) -> Phrase? {
 }
 
 // A match is known by the syllable that it's read from, which is the last if that's backward.
-// `cut_off` has those from which the phrase agrees until it runs into a gap.
+// `cut_off` has those from which the phrase agrees until it runs into a gap. One may be whole by
+// one reading, and cut off by the other.
 pub data Matches {
   whole: List<Position> = [],
   cut_off: List<Position> = [],
@@ -41,13 +44,13 @@ spec fn row_past(phrase: Phrase, range: RowRange, past: Int) -> Int {
 
 // Returns the matches that are read from a syllable in the range, in reading order. They may
 // overlap, or run on beyond it.
-pub fn find(rows: [Row], range: RowRange, phrase: Phrase) -> Matches {
-  claim are_found(phrase, points_in(rows, range.first, range.end, phrase.direction), range, result)
+pub fn find(all: Collection, range: RowRange, phrase: Phrase) -> Matches {
+  claim are_found(phrase, points_in(all, range.first, range.end, phrase.direction), range, result)
 
-  direction = phrase.direction
+  (rows, direction) = (all.rows[..], phrase.direction)
   var matches = Matches {}
   for row in range.first..range.end {
-    invariant are_found(phrase, points_in(rows, range.first, row, direction), range, matches)
+    invariant are_found(phrase, points_in(all, range.first, row, direction), range, matches)
 
     :text(text) = rows[row].content else continue
     line = syllables.read(text, direction)
@@ -56,8 +59,9 @@ pub fn find(rows: [Row], range: RowRange, phrase: Phrase) -> Matches {
       :backward => (rows[..row], row - range.first)
     }
 
-    spec above = points_in(rows, range.first, row, direction)
-    spec points = points_on(rows, row, direction)
+    is_on_title_page = role_of(all, rows[row].place) is :title_page(_)
+    spec above = points_in(all, range.first, row, direction)
+    spec points = points_on(all, row, direction)
     for number in 0..line.size {
       invariant are_found(phrase, above + points[..number], range, matches)
 
@@ -69,13 +73,24 @@ pub fn find(rows: [Row], range: RowRange, phrase: Phrase) -> Matches {
       prove above + points[..number + 1] == above + points[..number] + [point]
       proof matching.one_more_point(phrase, above + points[..number], point)
 
-      (verdict, rows_read) = compare(phrase, line[index..], ahead)
-      matches.rows_past_range = max(matches.rows_past_range, rows_read - ahead_in_range)
-      match verdict {
-        :agrees => matches.whole.push(at)
-        :cut_off => matches.cut_off.push(at)
-        :differs => {}
+      (through, rows_read) = compare(all, phrase, line[index..], ahead, skips_title_pages: false)
+
+      // The readings can only part ways beyond the line.
+      proof matching.verdict_stands(phrase, point.rest_of_line, point.later_rows, 0)
+      proof matching.verdict_stands(phrase, point.rest_of_line, point.later_in_work, 0)
+      (past, rows_passed) = if rows_read == 0 or is_on_title_page {
+        (through, rows_read)
+      } else {
+        compare(all, phrase, line[index..], ahead, skips_title_pages: true)
       }
+
+      reach = max(rows_read, rows_passed)
+      prove every later: Int { point.runs_into(phrase, later) == (0 <= later < reach) }
+      prove point.is_match(phrase) == (through is :agrees or past is :agrees)
+      prove point.is_cut_off(phrase) == (through is :cut_off or past is :cut_off)
+      matches.rows_past_range = max(matches.rows_past_range, reach - ahead_in_range)
+      if through is :agrees or past is :agrees { matches.whole.push(at) }
+      if through is :cut_off or past is :cut_off { matches.cut_off.push(at) }
     }
   }
 
@@ -112,8 +127,15 @@ type Comparison = agrees | differs | cut_off
 
 // `ahead` has the rows that the phrase may run on into, in reading order. This also returns how
 // many of them it had to read.
-fn compare(phrase: Phrase, rest_of_line: [Syllable], ahead: [Row]) -> (Comparison, Size) {
-  spec later_rows = as_met(ahead, phrase.direction)
+fn compare(
+  all: Collection,
+  phrase: Phrase,
+  rest_of_line: [Syllable],
+  ahead: [Row],
+  skips_title_pages: Bool,
+) -> (Comparison, Size) {
+  spec met = as_met(ahead, phrase.direction)
+  spec later_rows = if skips_title_pages { matching.with_blank_title_pages(all, met) } else { met }
   claim (result.0 is :agrees) == matching.is_match(phrase, rest_of_line, later_rows)
   claim (result.0 is :cut_off) == matching.is_cut_off(phrase, rest_of_line, later_rows)
   claim result.1 <= later_rows.size
@@ -135,7 +157,9 @@ fn compare(phrase: Phrase, rest_of_line: [Syllable], ahead: [Row]) -> (Compariso
     proof matching.one_more_row(phrase, rest_of_line, later_rows, index)
     proof matching.verdict_stands(phrase, rest_of_line, later_rows, index + 1)
 
-    match ahead[phrase.direction.index(index, ahead.size)].content {
+    row = ahead[phrase.direction.index(index, ahead.size)]
+    if skips_title_pages and role_of(all, row.place) is :title_page(_) { continue }
+    match row.content {
       :text(text) => {
         line = syllables.read(text, phrase.direction)
         is_only_punctuation = line.is_empty() and not text.is_empty()

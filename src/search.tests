@@ -2,13 +2,17 @@ import random
 import ./samples { collection_of }
 import ./shelves { draw_shelf, draw_words, spell }
 
+// A match that's cut off has a question mark.
+fn cited(all: Collection, matches: Matches) -> Text {
+  whole = matches.whole.map(at => positions.cite(all, at))
+  (whole + matches.cut_off.map(at => "{positions.cite(all, at)}?")).join(" ")
+}
+
 // Searches the first `row_count` rows, and returns the whole matches and then those cut off.
 fn found(leaves: Str, text: Str, row_count: Size? = none) -> Text {
   all = collection_of("ka,2\nkha,1", leaves)
   phrase = Phrase.of_text(text) else panic("the phrase has syllables")
-  matches = find(all.rows, RowRange { first: 0, end: row_count else all.rows.size }, phrase)
-  whole = matches.whole.map(at => positions.cite(all, at))
-  (whole + matches.cut_off.map(at => "{positions.cite(all, at)}?")).join(" ")
+  cited(all, find(all, RowRange { first: 0, end: row_count else all.rows.size }, phrase))
 }
 
 test "matches whole syllables, whatever the punctuation" {
@@ -68,9 +72,7 @@ fn closed(leaves: Str, text: Str, place: Str) -> Text {
   all = collection_of("ka,2\nkha,1", leaves)
   phrase = Phrase.of_text(text, :backward) else panic("the phrase has syllables")
   row = positions.parse(all, place).row
-  matches = find(all.rows, RowRange { first: row, end: row + 1 }, phrase)
-  whole = matches.whole.map(at => positions.cite(all, at))
-  (whole + matches.cut_off.map(at => "{positions.cite(all, at)}?")).join(" ")
+  cited(all, find(all, RowRange { first: row, end: row + 1 }, phrase))
 }
 
 test "a closing is found by its last syllable, and may begin in the volume before" {
@@ -120,7 +122,7 @@ test "finds every match that begins in a range of a drawn collection, and no oth
     end = first + 1 + rng.below(shelf.rows.size - first)
     words = draw_words(edit rng, 1 + first % 4)
     phrase = Phrase.of_text(spell(words)) else panic("the phrase has syllables")
-    matches = find(all.rows, RowRange { first, end }, phrase)
+    matches = find(all, RowRange { first, end }, phrase)
     starts = shelf.syllables(first, end)
     expect matches.whole.map(at => positions.cite(all, at))
       == starts.filter(at => shelf.is_match(words, at)).map(at => shelf.cite(at))
@@ -137,11 +139,36 @@ test "finds every closing that ends in a range of a drawn collection, and no oth
     end = first + 1 + rng.below(shelf.rows.size - first)
     words = draw_words(edit rng, 1 + first % 4)
     phrase = Phrase.of_text(spell(words), :backward) else panic("the phrase has syllables")
-    matches = find(all.rows, RowRange { first, end }, phrase)
+    matches = find(all, RowRange { first, end }, phrase)
     lasts = shelf.syllables(first, end)
     expect matches.whole.map(at => positions.cite(all, at))
       == lasts.filter(at => shelf.is_closing(words, at)).map(at => shelf.cite(at))
     expect matches.cut_off.map(at => positions.cite(all, at))
       == lasts.filter(at => shelf.is_closing_cut_off(words, at)).map(at => shelf.cite(at))
   }
+}
+
+// Searches all of ka, which is followed by kha's title page, and then by the lines in `rest`.
+fn found_before_title_page(text: Str, rest: Str) -> Text {
+  all = collection_of("ka,1,no\nkha,2,yes", "leaf ka:1\na blank\nb.1 x mdo\n{rest}")
+  phrase = Phrase.of_text(text) else panic("the phrase has syllables")
+  cited(all, find(all, RowRange { first: 0, end: 2 }, phrase))
+}
+
+test "a phrase runs through a title page or past it, and a place that does both is one match" {
+  leaf = "leaf kha:1\na.1 sde kha pa\nb.1 sde snod"
+  expect found_before_title_page(each("mdo sde kha", "mdo sde snod", "mdo sde"), leaf)
+    == "ka:1b.1/2"
+}
+
+test "a phrase is cut off by a gap that it meets by either reading" {
+  (rest, expected) = each(
+    ("leaf kha:1\na.1 sde\na.3 pa\nb.1 yin", "ka:1b.1/2"),
+    ("leaf kha:1\na.2 pa\nb.1 yin", "ka:1b.1/2 ka:1b.1/2?"),
+    ("leaf kha:1\nb.1 yin", "ka:1b.1/2 ka:1b.1/2?"),
+    ("leaf kha:1\na.1 sde", "ka:1b.1/2?"),
+    ("leaf kha:1\nleaf kha:2\na.1 yin", "ka:1b.1/2?"),  // That's a lost leaf, and no title page.
+  )
+
+  expect found_before_title_page("mdo yin", rest) == expected
 }

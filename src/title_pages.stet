@@ -25,12 +25,13 @@ spec fn vies_for_first(all: Collection, leaf: LeafId) -> Bool {
   }
 }
 
+pub spec fn is_title_page(all: Collection, place: Place) -> Bool {
+  is_on_a_front(all, place) and not vies_for_first(all, place.leaf) and place.leaf.turn == 1
+}
+
 pub fn role_of(all: Collection, place: Place) -> Role {
   claim match result {
-    :title_page(volume) => is_on_a_front(all, place)
-      and not vies_for_first(all, place.leaf)
-      and place.leaf.turn == 1
-      and volume == place.leaf.volume
+    :title_page(volume) => is_title_page(all, place) and volume == place.leaf.volume
     :maybe_title_page(leaf) =>
       is_on_a_front(all, place) and vies_for_first(all, place.leaf) and leaf == place.leaf
     :ordinary => not is_on_a_front(all, place)
