@@ -148,6 +148,18 @@ test "whatever a folder holds, it's replaced or else refused for a true reason" 
   })
 }
 
+test "a library isn't replaced if works/ has a document in it" with scenarios {
+  with_collection(() => {
+    make_earlier_library()
+    write_file("out/works/thesis.docx", "my own work\n")
+    outcome = run_command("in out --replace")
+    expect outcome.exit_code == 3 and outcome.stdout.is_empty()
+    expect outcome.stderr.contains("works/thesis.docx")
+    expect read_file("out/works/thesis.docx") == "my own work\n"
+    expect read_file("out/works/B.txt") is not none
+  })
+}
+
 test "whatever fails, a replaced library is the old one or the new one" with scenarios {
   set_time_limit(120s)
   with_collection(() => {
