@@ -97,3 +97,5 @@
 - The library's parent folder has to exist. The library and the collection can't be inside one
   another, and `--replace` refuses a folder whose top holds anything but a library's three names.
   If it has no other names and lacks some of those, it's refused too, and the message names them.
+- At the library's top, `works` has to be a folder and the rest plain files. `.DS_Store` is only
+  overlooked if it's a plain file, and `.txt` has to be in lower case.

@@ -19,6 +19,9 @@ tmp/library/review.txt, put `kha:2a.1/7` at the end of the last row of example/c
 | 3 | The library couldn't be saved, or its folder was refused. |
 
 `--replace` replaces an earlier library whole, so make corrections in the collection and not there.
+It refuses a folder that has anything else at its top, or whose works/ holds a folder, a link or a
+file whose name doesn't end in `.txt`. A Mac's `.DS_Store` is overlooked in both. But any `.txt` file
+in works/ is taken for an old work and removed, as is anything added to the library during a run.
 
 ## References
 | Reference | Meaning |
