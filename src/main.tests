@@ -703,3 +703,26 @@ test "a note's words are read past a title page" with scenarios {
     ) == true
   })
 }
+
+const three_lines: List<Text> = ["a.1 na mo/", "a.2 rdzogs so//", "a.3 rgya gar skad du/"]
+
+test "a decision at a line of a blank side is a mistake" with scenarios {
+  remodel_leaf(three_lines, ["A,,,ka:1a.1,,na mo,", "B,,,ka:1,,,ka:1b.3"], outcome => {
+    expect outcome == CommandResult {
+      exit_code: 2,
+      stderr: "folios: contents.csv:3: ka:1b.3 isn't in the transcriptions\n",
+    }
+  })
+}
+
+test "a lone match isn't enough if the range ends on a line of a blank side" with scenarios {
+  remodel_leaf(three_lines, ["A,,,ka:1a.1,,na mo,", "B,,,ka:1a.2,ka:1b.3,rgya gar,"], outcome => {
+    expect outcome == CommandResult {
+      exit_code: 1,
+      stdout: "Wrote 2 works.\nBoundaries to decide: 1\nLeaves in a guessed order: 0\n"
+        + "Notes not attached: 0\nGaps: 0\nA librarian should read review.txt in the library.\n",
+    }
+
+    expect read_file("out/review.txt")?.contains("in ka:1b.3, which isn't in the") == true
+  })
+}
