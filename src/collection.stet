@@ -22,6 +22,14 @@ pub type Collection {
   pub readonly twins: List<Twin>,
 }
   claim are_in_order(@rows)
+  claim every row in @rows {
+    match row.content {
+      :text(_) => row.place.part is :line(_, _)
+      :blank => row.place.part is :side(_)
+      :gap => true
+    }
+  }
+
   claim every twin in @twins {
     any row in @rows { row.place.leaf == twin.id }
   }

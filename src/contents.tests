@@ -1,5 +1,7 @@
+import random
 import ./problems { BadInput }
 import ./samples { collection_of, contents_header, header_with_ends }
+import ./shelves { Shelf, draw_shelf }
 
 // Its rows are 1a.1, 1a.2, 1b, 2a.1, 2b, 2~2a.1, 2~2b and 3.
 fn sample() -> Collection {
@@ -118,4 +120,67 @@ test "a chapter can't have an end" {
 
   expect problems_in(["A,,,ka:1,,p,,,,,", "A,1,,ka:1,,q,,{end}"], header_with_ends)
     == ["3: '{column}' is only for a work's own row, and not a chapter's"]
+}
+
+// The line is transcribed, or is in a marked gap.
+fn has_line(shelf: Shelf, leaf: Str, side: Str, line: Str) -> Bool {
+  shelf.rows.any(row => {
+    is_in_gap =
+      row.kind is :lost and row.line.is_empty() and (row.side.is_empty() or row.side == side)
+    row.leaf() == leaf and (is_in_gap or (row.side == side and row.line == line))
+  })
+}
+
+// Names a line as each decision, as each whole range, and then as each end of a range.
+fn expect_named_just_if(is_there: Bool, all: Collection, line: Str) {
+  (start, end) = (all.cite(all.rows[0].place), "ca:{all.shelf[1].last_leaf}")
+  for cells in [
+    "{start},{end},,{line},,,,",
+    "{start},,,,{start},{end},,{line}",
+    "{line},,,,,,,",
+    "{start},,,,{line},,,",
+  ] {
+    messages = {
+      _ = parse("{header_with_ends}A,,,{cells}", all)
+      List<Text>()
+    } catch BadInput(bad) {
+      bad.problems.map(problem => problem.message)
+    }
+
+    expect messages == if is_there { [] } else { ["{line} isn't in the transcriptions"] }
+  }
+
+  for range in ["{start},{line}", "{line},{end}"] {
+    entries = parse("{contents_header}A,,,{range},,", all) catch _ {
+      expect not is_there
+      continue
+    }
+
+    expect (entries[0].absent_end is none) == is_there
+  }
+}
+
+test "a line can be named just if it's transcribed or in a marked gap" (seed: u64) {
+  set_time_limit(120s)
+  var rng = random.new(seed)
+  shelf = draw_shelf(edit rng)
+  all = collection_of(shelf.listed, shelf.transcribe())
+  for leaf in shelf.rows.chunks_by(row => row.leaf()) {
+    for side in ["a", "b"] {
+      line = ".{1 + rng.below(4)}"
+      is_there = has_line(shelf, leaf[0].leaf(), side, line)
+      expect_named_just_if(is_there, all, "{leaf[0].number}~{leaf[0].turn}{side}{line}")
+    }
+  }
+}
+
+test "a blank side can be named, and its lines come after it, like those past a side's last" {
+  all = collection_of("ka,1", "leaf ka:1\na blank\nb.1 p")
+  (cells, first, end) =
+    each(("ka:1a,,,ka:1a", 0, 1), ("ka:1a,ka:1a.2,,ka:1", 0, 1), ("ka:1a.2,ka:1b,,", 1, 2))
+
+  expect parse("{contents_header}A,,,{cells}", all)[0].range == RowRange { first, end }
+  expect parse("{contents_header}A,,,ka:1a.1,{each("ka:1a.2", "ka:1a")},,", all) fails BadInput {
+    ..,
+  }
 }

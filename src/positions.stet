@@ -60,6 +60,13 @@ pub fn parse_last(all: Collection, text: Str) -> Position {
 }
 
 fn parse_place(all: Collection, citation: Str) -> (Place, RowRange) {
+  // No decision is at a line that's neither transcribed nor in a marked gap.
+  claim if succeeds and result.0.part is :line(_, _) {
+    every row in all.rows[result.1.first..result.1.end] {
+      row.content is :gap or (row.content is :text(_) and row.place == result.0)
+    }
+  }
+
   place = places.parse(citation, all.shelf)
   range = all.rows_between(place, place)
   if range.first >= range.end {
