@@ -23,6 +23,7 @@
 10. A work reads on from one volume into the next without the title page between.
 11. If no volume says `yes` in `title_page`, that column changes nothing in the library.
 12. Words that stand twice in their range as the work reads never settle a boundary or attach a note.
+13. No boundary is decided at a line that's neither transcribed nor in a marked gap.
 
 ## Other rules
 - The input formats are those in README.md: plain text for leaves, and CSV for the lists.
@@ -32,6 +33,8 @@
   formulas, so the true opening may have been on the lost leaf.
 - Text counts as missing if an end of the range names a line or turn that isn't there, even though
   no gap is marked for it. A range that has nothing else in it is refused.
+- The lines that a blank side doesn't have come after it. So a range from one of them leaves the side
+  out, and a range that runs from before the side to one of them takes it in.
 - A leaf has one number. One that bears two is transcribed under one, and the other shows as a gap.
 - Leaf and line numbers run from 1 to 99,999, since each one that's skipped is written as a gap.
   So do the turns in headings, but a guessed turn may be higher.

@@ -94,6 +94,10 @@ A line whose number is skipped is marked as a gap, but lines lost from the end o
 since nothing says how many a side has. A lone match in what's left then settles a boundary, unless
 an end of its range names a lost line.
 
+A blank side can be named, but it has no lines. So `ka:1a.3` above is like a line past a side's last:
+it's refused as a decision, and so is a range of nothing else. A range with an end there isn't settled
+by a single match.
+
 **contents.csv** has a row for each work and each chapter, in order. Each runs until the next begins,
 unless its work has an [end](#ends).
 
@@ -192,9 +196,10 @@ Proved:
   - Neither end of the range names a line or leaf that isn't there. Noticing those is only tested.
   - The match is in order with the other rows' matches, decisions and ranges.
 
-  Settled boundaries are never out of order. A settled end keeps the syllable that was matched or
-  decided, and none after it. That an end is put after its work's chapters, and is searched for
-  backward, is only tested.
+  A line that's named in a decision is transcribed, or is in a marked gap. That every such line can be
+  named is only tested. Settled boundaries are never out of order. A settled end keeps the syllable
+  that was matched or decided, and none after it. That an end is put after its work's chapters, and is
+  searched for backward, is only tested.
 - **The list's order.** A contents list is refused for its order if, and only if, the ranges or
   decisions of some two boundaries contradict each other. That's judged by the lines and gaps that the
   collection has, with its leaves in their guessed order. So a true list may be refused if the guess

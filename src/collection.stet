@@ -1,7 +1,7 @@
 // Puts all the leaves in reading order, as one list of rows, and marks what's missing.
 part layout, twins
 
-import ./places { LeafId, Place, Side }
+import ./places { LeafId, Place, Side, SortKey }
 import ./transcription { Leaf, Line }
 import ./volumes { Number, Volume }
 
@@ -9,6 +9,11 @@ pub type Content = text(Text) | blank | gap
 
 // A transcribed line, a blank side, or a leaf, side or line that's missing.
 pub data Row { place: Place, content: Content }
+
+// A gap takes in all the lines that it may have had, but a blank side has none.
+fn Row.last_key(self) -> SortKey {
+  if @content is :blank { @place.first_key() } else { @place.last_key() }
+}
 
 pub data Note { beside: Place, text: Text }
 
@@ -105,11 +110,11 @@ pub fn Collection.rows_between(self, from: Place, to: Place) -> RowRange {
   claim result.first <= @rows.size and result.end <= @rows.size
   claim every index, row in @rows {
     (result.first <= index < result.end)
-      == (from.first_key() <= row.place.last_key() and row.place.first_key() <= to.last_key())
+      == (from.first_key() <= row.last_key() and row.place.first_key() <= to.last_key())
   }
 
   RowRange {
-    first: @rows.partition_point(row => row.place.last_key() < from.first_key()),
+    first: @rows.partition_point(row => row.last_key() < from.first_key()),
     end: @rows.partition_point(row => row.place.first_key() <= to.last_key()),
   }
 }

@@ -35,7 +35,8 @@ test "an end of a range is absent just if no leaf that it may mean has a row for
   all = collection_of("ka,2", "leaf ka:1\na.1 p\nb blank\nleaf ka:1~2\na.2 q\nb.1 r")
   (range, absent) = each(
     ("ka:1a.2,ka:2b.9", ""),
-    ("ka:1~2a.1,ka:1b.2", ""),
+    ("ka:1~2a.1,ka:1b.1", ""),
+    ("ka:1~2a.1,ka:1b.2", "ka:1b.2"),
     ("ka:1~1a.2,ka:2", "ka:1~1a.2"),
     ("ka:1a.3,ka:2", "ka:1a.3"),
     ("ka:1,ka:1~3", "ka:1~3"),
@@ -180,7 +181,6 @@ test "a blank side can be named, and its lines come after it, like those past a 
     each(("ka:1a,,,ka:1a", 0, 1), ("ka:1a,ka:1a.2,,ka:1", 0, 1), ("ka:1a.2,ka:1b,,", 1, 2))
 
   expect parse("{contents_header}A,,,{cells}", all)[0].range == RowRange { first, end }
-  expect parse("{contents_header}A,,,ka:1a.1,{each("ka:1a.2", "ka:1a")},,", all) fails BadInput {
-    ..,
-  }
+  to = each("ka:1a.2", "ka:1a")
+  expect parse("{contents_header}A,,,ka:1a.1,{to},,", all) fails BadInput { .. }
 }
