@@ -726,3 +726,22 @@ test "a lone match isn't enough if the range ends on a line of a blank side" wit
     expect read_file("out/review.txt")?.contains("in ka:1b.3, which isn't in the") == true
   })
 }
+
+test "a column headed 'end to' is a mistake, and the message gives the right name" with scenarios {
+  with_collection(() => {
+    write_file("in/volumes.csv", "volume,last_leaf\nka,1\n")
+    write_file(
+      "in/contents.csv",
+      header_with_ends.replace("end_to", "end to") + "A,,,ka:1a.1,,na mo,,ka:1a,ka:1b,rdzogs so,\n",
+    )
+    write_file(
+      "in/leaves/a.txt",
+      "leaf ka:1\na.1 na mo/ le'u rdzogs so//\nb.1 de nas mdo rdzogs so// bkra shis/\n",
+    )
+    remove_file("in/leaves/box/b.TXT")
+    expect run_command("in out") == CommandResult {
+      exit_code: 2,
+      stderr: "folios: contents.csv:1: the column 'end to' has to be headed 'end_to'\n",
+    }
+  })
+}
