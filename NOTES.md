@@ -27,6 +27,8 @@
 
 ## Other rules
 - The input formats are those in README.md: plain text for leaves, and CSV for the lists.
+- In a heading that's nearly one of the program's, Unicode's other spaces and hyphens count too. Only
+  ASCII spaces are overlooked around a heading, so a no-break space there is a mistake.
 - `from` and `to` are where a work or chapter *begins*, and `end_from` and `end_to` are where a work
   ends. Neither range is its whole extent. The rules for a beginning hold for an end, mirrored.
 - A single match isn't enough where text in the range is missing. Works share their opening

@@ -67,8 +67,12 @@ If a line ends partway through a stack's signs, the order in which those were ty
 
 ## The collection
 This is a folder of UTF-8 files. In both lists, columns with other names than those below are ignored,
-so you can keep your own there. That also means that an optional column counts as empty if its name is
-misspelled.
+so you can keep your own there.
+
+A heading's case, and spaces around it, are overlooked. One that differs from a name of that list only
+in spaces, hyphens or underscores, such as `end to` or `Title Page`, is a mistake, even if the right
+one is there too. **Other misspellings can't be told from your own columns,** so an optional column
+counts as empty if it's headed `end_too`, for example.
 
 **volumes.csv** lists the volumes in order, in the columns `volume` and `last_leaf`. If the numbering
 starts again inside a volume, list each run as a volume of its own. One more column, `title_page`, may

@@ -10,9 +10,12 @@ import ./syllables { Direction }
 
 pub const file = "contents.csv"
 
-// All are required, since a misspelled "to" would otherwise narrow every range unnoticed. Those of
+// Most are required, since a misspelled "to" would otherwise narrow every range unnoticed. Those of
 // an end aren't, since older lists don't have them.
-const columns: List<Text> = ["work", "chapter", "title", "from", "to", "opening", "decided"]
+const columns = sheets.Columns {
+  required: ["work", "chapter", "title", "from", "to", "opening", "decided"],
+  optional: ["end_from", "end_to", "closing", "end_decided"],
+}
 
 // A work's end is an entry too, after its chapters. What begins there belongs to no work.
 pub type Kind = work | chapter(Text) | end

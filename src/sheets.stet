@@ -3,14 +3,19 @@ import csv
 import unicode
 import ./problems { BadInput, Mistake, Problem, fail_if_any }
 
+// The program's names in one list. Any other column is the librarians' own.
+pub data Columns { required: List<Text>, optional: List<Text> }
+
+fn Columns.names(self) -> List<Text> { @required + @optional }
+
 pub type Row { pub readonly line: Int, cells: Map<Text, Text> }
 
 // Returns a trimmed cell. A column that isn't required may be absent, and then it counts as empty.
 pub fn Row.cell(self, column: Str) -> Str { @cells.get(column) else "" }
 
 // Passes each row that isn't empty to `handle`, and then fails with all the mistakes that it found.
-pub fn each_row(file: Str, text: Str, required: [Text], handle: fn(Row) fails Mistake) {
-  rows = read_rows(file, text, required) catch csv.ParseError(e) {
+pub fn each_row(file: Str, text: Str, columns: Columns, handle: fn(Row) fails Mistake) {
+  rows = read_rows(file, text, columns) catch csv.ParseError(e) {
     fail BadInput { problems: [Problem { file, line: e.line, message: "{e.kind.message()}" }] }
   }
 
@@ -24,15 +29,12 @@ pub fn each_row(file: Str, text: Str, required: [Text], handle: fn(Row) fails Mi
   fail_if_any(found)
 }
 
-fn read_rows(file: Str, text: Str, required: [Text]) -> List<Row> {
+fn read_rows(file: Str, text: Str, columns: Columns) -> List<Row> {
   var reader = csv.named_reader(text, ',')
-  reader.rename_columns(name => name.trim().lower_ascii())
-  absent = required.filter(column => not reader.names.any(name => name == column))
-  fail_if_any(absent.map(column => Problem {
-    file,
-    line: 1,
-    message: "there's no column '{column}'",
-  }))
+  headings = copy reader.names
+  reader.rename_columns(heading => name_in(heading))
+  fail_if_any(heading_mistakes(headings, columns)
+    .map(message => Problem { file, line: reader.line, message }))
 
   var rows = List<Row>()
   while reader.next() {
@@ -42,6 +44,30 @@ fn read_rows(file: Str, text: Str, required: [Text]) -> List<Row> {
   }
 
   rows
+}
+
+fn name_in(heading: Str) -> Text { heading.trim().lower_ascii() }
+
+fn heading_mistakes(headings: [Text], columns: Columns) -> List<Text> {
+  var messages = List<Text>()
+  for name in columns.names() {
+    for heading in headings {
+      if name_in(heading) != name and letters_of(heading) == letters_of(name) {
+        messages.push("the column '{heading.trim()}' has to be headed '{name}'")
+      }
+    }
+
+    count = headings.count(heading => name_in(heading) == name)
+    if count == 0 and columns.required.has(name) { messages.push("there's no column '{name}'") }
+  }
+
+  messages
+}
+
+// Leaves out underscores, and spaces and hyphens of every kind.
+fn letters_of(heading: Str) -> List<Char> {
+  heading.lower_ascii().chars
+    .filter(c => not c.is_space() and c is not '_' | '-' | '\u{ad}' | '\u{2010}' | '\u{2011}')
 }
 
 // Volumes, works and chapters have names that are safe in a citation and as a file's name.

@@ -4,6 +4,8 @@ import ./sheets
 
 pub const file = "volumes.csv"
 
+const columns = sheets.Columns { required: ["volume", "last_leaf"], optional: ["title_page"] }
+
 // Each leaf or line that's skipped is written as a gap, so a mistyped number mustn't be endless.
 const max_number = 99_999
 
@@ -23,7 +25,7 @@ pub fn not_a_number(text: Str) -> Mistake {
 
 pub fn parse(text: Str) -> List<Volume> {
   var volumes = List<Volume>()
-  sheets.each_row(file, text, ["volume", "last_leaf"], row => {
+  sheets.each_row(file, text, columns, row => {
     name = sheets.parse_name("volume", row.cell("volume"))
     if volumes.any(volume => volume.name == name) {
       fail Mistake { message: "volume {name} is listed twice" }
