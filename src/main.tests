@@ -745,3 +745,18 @@ test "a column headed 'end to' is a mistake, and the message gives the right nam
     }
   })
 }
+
+test "the librarians' own columns may share a name, and a row may fill only them" with scenarios {
+  remodel_leaf(three_lines, ["A,,,ka:1a.1,,na mo,", "B,,,ka:1,,rgya gar,"], without => {
+    write_file("in/volumes.csv", "volume,last_leaf,note,Note\nka,1,x,y\n,,,to do\n")
+    write_file(
+      "in/contents.csv",
+      "work,chapter,title,from,to,opening,decided,by,by\nA,,,ka:1a.1,,na mo,,x,y\n"
+        + ",,,,,,,checked,\nB,,,ka:1,,rgya gar,,,\n",
+    )
+    expect run_command("in own") == without and without == all_settled(2)
+    for file in ["works/A.txt", "works/B.txt", "unassigned.txt", "review.txt"] {
+      expect read_file("own/{file}") == read_file("out/{file}")
+    }
+  })
+}
