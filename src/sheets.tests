@@ -1,4 +1,5 @@
 // Reads both lists under all sorts of headings.
+import csv
 import random { Rng }
 import ./contents
 import ./samples { collection_of }
@@ -67,4 +68,66 @@ test "a heading that's nearly one of the program's is read as that, or refused w
     expect other.parse("{other.header},{heading}\n{other.row},x")
       == other.parse("{other.header}\n{other.row}")
   }
+}
+
+// Returns a list's rows of cells. Some are empty, and some have mistakes, which cite their lines.
+fn draw_list(edit rng: Rng, sheet: Sheet) -> List<List<Text>> {
+  var rows: List<List<Text>> = [sheet.names()]
+  for number in 0..rng.below(5) {
+    var cells = sheet.row.split(',').map(cell => "{cell}")
+    cells[0] = if rng.chance(0.1) { "" } else { "n{number}" }
+    rows.push(if rng.chance(0.4) { cells.map(_ => "") } else { cells })
+  }
+
+  rows
+}
+
+fn saved(rows: [List<Text>]) -> Text {
+  var writer = csv.Writer.for_programs(',')
+  for row in rows { writer.write_row(row) }
+  writer.take_text()
+}
+
+type Remark = Text where it.size <= 20
+
+test "the librarians' own columns change nothing, wherever they are and whatever they hold" (
+  seed: u64,
+  sheet: Sheet,
+  remark: Remark,
+) {
+  var rng = random.new(seed)
+  rows = draw_list(edit rng, sheet)
+  headings: List<Text> = ["note", "Note", " note", "", "end_too", sheet.other().names()[0]]
+
+  // A line break would move the later rows, and a message counts every line.
+  cells: List<Text> = ["", "yes", "ka:1b", "a, \"b\"", remark.replace("\n", "").replace("\r", "")]
+  var wider = copy rows
+  for _ in 0..1 + rng.below(4) {
+    column = rng.below(wider[0].size + 1)
+    for index, edit row in wider {
+      choices = if index == 0 { headings[..] } else { cells[..] }
+      row.insert(column, choices[rng.below(choices.size)])
+    }
+  }
+
+  expect sheet.parse(saved(wider)) == sheet.parse(saved(rows))
+}
+
+test "a message counts the lines of remarks, and empty ones" {
+  expect Sheet.volumes.parse("volume,last_leaf,note\n,,\"to\ndo\"\n\nka,0,\n")
+    == :refused(["5: '0' isn't a number from 1 to 99,999"])
+}
+
+test "two columns with one of the program's names are refused" {
+  sheet = each(Sheet.all)
+  for name in sheet.names() {
+    expect sheet.parse("\n{sheet.header}, {name.upper_ascii()}\n{sheet.row},")
+        is :refused([message])
+      and message.starts_with("2: two columns have the same name")
+  }
+}
+
+test "a row has to have a cell for each column" {
+  expect Sheet.volumes.parse("volume,last_leaf,note\n{each("ka,1", "ka,1,x,y", ",,x,y")}\n")
+    == :refused(["2: a row has a different number of cells than the header"])
 }
