@@ -24,9 +24,12 @@
 11. If no volume says `yes` in `title_page`, that column changes nothing in the library.
 12. Words that stand twice in their range as the work reads never settle a boundary or attach a note.
 13. No boundary is decided at a line that's neither transcribed nor in a marked gap.
+14. The librarians' own columns never change the library, whatever they hold.
 
 ## Other rules
 - The input formats are those in README.md: plain text for leaves, and CSV for the lists.
+- A list has to be sound CSV, with a cell for each column in each row, even a row of remarks. Messages
+  and the review cite a row by its line in the file, so a remark of several lines moves those below it.
 - In a heading that's nearly one of the program's, Unicode's other spaces and hyphens count too. Only
   ASCII spaces are overlooked around a heading, so a no-break space there is a mistake.
 - `from` and `to` are where a work or chapter *begins*, and `end_from` and `end_to` are where a work

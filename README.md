@@ -67,7 +67,7 @@ If a line ends partway through a stack's signs, the order in which those were ty
 
 ## The collection
 This is a folder of UTF-8 files. In both lists, columns with other names than those below are ignored,
-so you can keep your own there.
+so you can keep your own there. Those may share a name, and a row that fills only them is skipped.
 
 A heading's case, and spaces around it, are overlooked. One that differs from a name of that list only
 in spaces, hyphens or underscores, such as `end to` or `Title Page`, is a mistake, even if the right
@@ -233,6 +233,8 @@ Only tested:
 - Reading the transcriptions and the lists, and writing the files. Generated collections are read
   back from the output, to see that every character and note is there exactly once, under its own
   reference. That includes lines of thousands of syllables.
+- The lists' columns. Drawn lists have to read the same with any columns of your own, and a respelled
+  heading has to be read as the right one or be refused.
 - The stages working together. Drawn collections have two volumes, text on both sides, gaps, shared
   numbers, broken syllables, notes, chapters, ends, title pages and decisions. A plain model says
   which file and heading each passage is under, which passage each note follows, what review.txt

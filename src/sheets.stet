@@ -8,10 +8,13 @@ pub data Columns { required: List<Text>, optional: List<Text> }
 
 fn Columns.names(self) -> List<Text> { @required + @optional }
 
+// It has a cell for each of the program's columns, and for no other.
 pub type Row { pub readonly line: Int, cells: Map<Text, Text> }
 
 // Returns a trimmed cell. A column that isn't required may be absent, and then it counts as empty.
-pub fn Row.cell(self, column: Str) -> Str { @cells.get(column) else "" }
+pub fn Row.cell(self, column: Str) -> Str {
+  @cells.get(column) else panic("the list declares each column that it reads")
+}
 
 // Passes each row that isn't empty to `handle`, and then fails with all the mistakes that it found.
 pub fn each_row(file: Str, text: Str, columns: Columns, handle: fn(Row) fails Mistake) {
@@ -29,17 +32,26 @@ pub fn each_row(file: Str, text: Str, columns: Columns, handle: fn(Row) fails Mi
   fail_if_any(found)
 }
 
+// A named reader won't do, since the librarians' own columns may share a name.
 fn read_rows(file: Str, text: Str, columns: Columns) -> List<Row> {
-  var reader = csv.named_reader(text, ',')
-  headings = copy reader.names
-  reader.rename_columns(heading => name_in(heading))
+  var reader = csv.reader(text, ',')
+  headings: List<Text> = if reader.next() { reader.row } else { [] }
   fail_if_any(heading_mistakes(headings, columns)
     .map(message => Problem { file, line: reader.line, message }))
 
+  indexes =
+    Map.of(columns.names(), name => (name, headings.find_where(each => name_in(each) == name)))
   var rows = List<Row>()
   while reader.next() {
+    if reader.row.size != headings.size {
+      fail csv.ParseError { line: reader.line, kind: :wrong_cell_count }
+    }
+
     var cells = Map<Text, Text>()
-    for index, name in reader.names { cells[name] = unicode.trim(reader.row[index]) }
+    for name, index in indexes {
+      cells[name] = if index is some(at) { unicode.trim(reader.row[at]) } else { "" }
+    }
+
     if cells.any((_, cell) => not cell.is_empty()) { rows.push(Row { line: reader.line, cells }) }
   }
 
@@ -58,6 +70,7 @@ fn heading_mistakes(headings: [Text], columns: Columns) -> List<Text> {
     }
 
     count = headings.count(heading => name_in(heading) == name)
+    if count > 1 { messages.push("two columns have the same name, '{name}'") }
     if count == 0 and columns.required.has(name) { messages.push("there's no column '{name}'") }
   }
 

@@ -122,8 +122,7 @@ test "two columns with one of the program's names are refused" {
   sheet = each(Sheet.all)
   for name in sheet.names() {
     expect sheet.parse("\n{sheet.header}, {name.upper_ascii()}\n{sheet.row},")
-        is :refused([message])
-      and message.starts_with("2: two columns have the same name")
+      == :refused(["2: two columns have the same name, '{name}'"])
   }
 }
 
