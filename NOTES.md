@@ -39,7 +39,7 @@
 - Text counts as missing if an end of the range names a line or turn that isn't there, even though
   no gap is marked for it. A range that has nothing else in it is refused.
 - The lines that a blank side doesn't have come after it. So a range from one of them leaves the side
-  out, and a range that runs from before the side to one of them takes it in.
+  out, and a range to one of them takes it in, unless it also begins at one.
 - A leaf has one number. One that bears two is transcribed under one, and the other shows as a gap.
 - Leaf and line numbers run from 1 to 99,999, since each one that's skipped is written as a gap.
   So do the turns in headings, but a guessed turn may be higher.

@@ -219,6 +219,33 @@ pub proof fn verdict_stands(phrase: Phrase, rest: [Syllable], rows: [Row], count
   }
 }
 
+pub spec fn reads_alike(phrase: Phrase, rest: [Syllable], a: [Row], b: [Row]) -> Bool {
+  is_match(phrase, rest, a) == is_match(phrase, rest, b)
+    and is_cut_off(phrase, rest, a) == is_cut_off(phrase, rest, b)
+    and every index: Int {
+      runs_into(phrase, rest, a, index) == runs_into(phrase, rest, b, index)
+    }
+}
+
+// If a phrase runs into just so many rows, it doesn't matter what the others hold.
+pub proof fn unread_rows_change_nothing(
+  phrase: Phrase,
+  rest: [Syllable],
+  a: [Row],
+  b: [Row],
+  count: Int,
+) {
+  require 0 <= count <= a.size == b.size, a[..count] == b[..count]
+  require not runs_into(phrase, rest, a, count)
+  claim reads_alike(phrase, rest, a, b)
+
+  prove every index in 0..=count { a[..index] == b[..index] }
+  prove min(before_gap(a).size, count) == min(before_gap(b).size, count)
+
+  verdict_stands(phrase, rest, a, count)
+  verdict_stands(phrase, rest, b, count)
+}
+
 pub proof fn one_more_point(phrase: Phrase, done: [Point], point: Point) {
   claim whole_matches(phrase, done + [point])
     == whole_matches(phrase, done) + if point.is_match(phrase) { [point.at] } else { [] }

@@ -74,11 +74,16 @@ pub fn find(all: Collection, range: RowRange, phrase: Phrase) -> Matches {
       proof matching.one_more_point(phrase, above + points[..number], point)
 
       (through, rows_read) = compare(all, phrase, line[index..], ahead, skips_title_pages: false)
+      (past, rows_passed) = if is_on_title_page
+          or not meets_title_page(all, ahead, direction, rows_read) {
+        prove if not is_on_title_page {
+          matching.reads_alike(phrase, point.rest_of_line, point.later_rows, point.later_in_work)
+        } by {
+          matching.unread_rows_change_nothing(
+            phrase, point.rest_of_line, point.later_rows, point.later_in_work, rows_read,
+          )
+        }
 
-      // The readings can only part ways beyond the line.
-      proof matching.verdict_stands(phrase, point.rest_of_line, point.later_rows, 0)
-      proof matching.verdict_stands(phrase, point.rest_of_line, point.later_in_work, 0)
-      (past, rows_passed) = if rows_read == 0 or is_on_title_page {
         (through, rows_read)
       } else {
         compare(all, phrase, line[index..], ahead, skips_title_pages: true)
@@ -95,6 +100,23 @@ pub fn find(all: Collection, range: RowRange, phrase: Phrase) -> Matches {
   }
 
   matches
+}
+
+// Whether one of the first rows that are met is on a title page. If not, both readings are the
+// same.
+fn meets_title_page(all: Collection, ahead: [Row], direction: Direction, count: Size) -> Bool {
+  require count <= ahead.size
+  spec met = as_met(ahead, direction)
+  claim result or met[..count] == matching.with_blank_title_pages(all, met)[..count]
+
+  for passed in 0..count {
+    invariant every done in 0..passed { not title_pages.is_title_page(all, met[done].place) }
+
+    row = ahead[direction.index(passed, ahead.size)]
+    if role_of(all, row.place) is :title_page(_) { return true }
+  }
+
+  false
 }
 
 // Returns the range, and the rows beyond it that had to be read for its matches.
