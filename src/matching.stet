@@ -239,10 +239,8 @@ pub proof fn unread_rows_change_nothing(
   require not runs_into(phrase, rest, a, count)
   claim reads_alike(phrase, rest, a, b)
 
-  prove every index in 0..=count { a[..index] == b[..index] }
   prove min(before_gap(a).size, count) == min(before_gap(b).size, count)
 
-  verdict_stands(phrase, rest, a, count)
   verdict_stands(phrase, rest, b, count)
 }
 

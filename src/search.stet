@@ -110,8 +110,6 @@ fn meets_title_page(all: Collection, ahead: [Row], direction: Direction, count: 
   claim result or met[..count] == matching.with_blank_title_pages(all, met)[..count]
 
   for passed in 0..count {
-    invariant every done in 0..passed { not title_pages.is_title_page(all, met[done].place) }
-
     row = ahead[direction.index(passed, ahead.size)]
     if role_of(all, row.place) is :title_page(_) { return true }
   }
