@@ -1,7 +1,6 @@
 import random { Rng }
 import ./listings { Listed, exact_csv, words_at }
-import ./problems { BadInput }
-import ./samples { collection_of, contents_header, header_with_ends }
+import ./samples { collection_of, contents_header, header_with_ends, problems_in }
 import ./shelves { Point, Shelf, draw_shelf }
 
 // Leaf 2 is missing, and two leaves are headed 4.
@@ -85,8 +84,8 @@ test "a list that contradicts itself is refused" {
     ("A,,,ka:4,,,ka:4~2a.1", "B,,,ka:4~1,,eight,"),
   )
 
-  reported = starts([rows.0, rows.1]) catch BadInput(bad) { bad.problems.map(each => "{each}") }
-  expect reported == ["contents.csv:3: work B is listed after work A, but can't begin after it"]
+  expect problems_in(() => starts([rows.0, rows.1]))
+    == ["contents.csv:3: work B is listed after work A, but can't begin after it"]
 }
 
 test "a lone match isn't enough if the opening runs on into leaves in a guessed order" {
@@ -197,9 +196,5 @@ test "a list whose ends can't be in order is refused" {
     ("A,,,ka:1a,,one,,ka:4,,,ka:4~2a.1", "B,,,ka:4,,,ka:4a.1,,,,", too_late),
   )
 
-  reported = with_ends(["{first}", "{second}"]) catch BadInput(bad) {
-    bad.problems.map(each => "{each}")
-  }
-
-  expect reported == ["contents.csv:{message}"]
+  expect problems_in(() => with_ends(["{first}", "{second}"])) == ["contents.csv:{message}"]
 }

@@ -1,6 +1,6 @@
 import random
 import ./problems { BadInput }
-import ./samples { collection_of, contents_header, header_with_ends }
+import ./samples { collection_of, contents_header, header_with_ends, problems_in }
 import ./shelves { Shelf, draw_shelf }
 
 // Its rows are 1a.1, 1a.2, 1b, 2a.1, 2b, 2~2a.1, 2~2b and 3.
@@ -8,12 +8,8 @@ fn sample() -> Collection {
   collection_of("ka,3", "leaf ka:1\na.1 p q\na.2 r\nleaf ka:2\na.1 s\nleaf ka:2~2\na.1 t")
 }
 
-fn problems_in(rows: [Text], header: Str = contents_header) -> List<Text> {
-  _ = parse(header + rows.join("\n"), sample()) catch BadInput(bad) {
-    return bad.problems.map(problem => "{problem}".trim_prefix("contents.csv:"))
-  }
-
-  []
+fn parse_rows(rows: [Text], header: Str = contents_header) -> List<Entry> {
+  parse(header + rows.join("\n"), sample())
 }
 
 test "reads a work and a chapter" {
@@ -51,32 +47,33 @@ test "a misspelled column is refused" {
 
 test "reports names that clash or are out of place" {
   rows = ["A,1", "A,", "A,1", "A,1", "a,", "A,2", "../x,"].map(names => "{names},,ka:1,,p,")
-  expect problems_in(rows) == [
-    "2: chapter 1 has to follow the row for work A",
-    "5: chapter 1 is listed twice",
-    "6: work a is listed twice",
-    "7: chapter 2 has to follow the row for work A",
-    "8: '../x' can't name a work: use letters, digits, - and _, or . after the start",
+  expect problems_in(() => parse_rows(rows)) == [
+    "contents.csv:2: chapter 1 has to follow the row for work A",
+    "contents.csv:5: chapter 1 is listed twice",
+    "contents.csv:6: work a is listed twice",
+    "contents.csv:7: chapter 2 has to follow the row for work A",
+    "contents.csv:8: '../x' can't name a work: use letters, digits, - and _, or . after the start",
   ]
 }
 
 test "reports ranges, openings and decisions that can't be used" {
-  expect problems_in([
+  rows: List<Text> = [
     "A,,,ka:3b,ka:3a,p,",
     "B,,,ka:1a.3,,p,",
     "C,,,ka:1,,། །,",
     "D,,,ka:1,,p,ka:2a.1",
     "E,,,ka:1,,p,ka:1a.1/3",
     "F,,,ka:1a.2,,r,ka:1a.1/2",
-  ])
-    == [
-      "2: ka:3a comes before ka:3b",
-      "3: ka:1a.3 isn't in the transcriptions",
-      "4: the opening has nothing but punctuation",
-      "5: ka:2a.1 is outside the range ka:1",
-      "6: ka:1a.1 has only 2 syllables",
-      "7: ka:1a.1/2 is outside the range ka:1a.2",
-    ]
+  ]
+
+  expect problems_in(() => parse_rows(rows)) == [
+    "contents.csv:2: ka:3a comes before ka:3b",
+    "contents.csv:3: ka:1a.3 isn't in the transcriptions",
+    "contents.csv:4: the opening has nothing but punctuation",
+    "contents.csv:5: ka:2a.1 is outside the range ka:1",
+    "contents.csv:6: ka:1a.1 has only 2 syllables",
+    "contents.csv:7: ka:1a.1/2 is outside the range ka:1a.2",
+  ]
 }
 
 test "an end is listed after its work's chapters, and a work needn't have one" {
@@ -98,16 +95,16 @@ test "reports ends that can't be used" {
   ]
 
   rows = List.filled_by(ends.size, index => "W{index},,,ka:1,,p,,{ends[index]}")
-  expect problems_in(rows, header_with_ends) == [
-    "2: 'end_to' needs an 'end_from'",
-    "3: 'closing' needs an 'end_from'",
-    "4: 'end_decided' needs an 'end_from'",
-    "5: ka:3a comes before ka:3b",
-    "6: ka:1a.3 isn't in the transcriptions",
-    "7: volume ka ends at leaf 3, before ka:4",
-    "8: the closing has nothing but punctuation",
-    "9: ka:1 is outside the range ka:1a",
-    "10: ka:1a.1 has only 2 syllables",
+  expect problems_in(() => parse_rows(rows, header_with_ends)) == [
+    "contents.csv:2: 'end_to' needs an 'end_from'",
+    "contents.csv:3: 'closing' needs an 'end_from'",
+    "contents.csv:4: 'end_decided' needs an 'end_from'",
+    "contents.csv:5: ka:3a comes before ka:3b",
+    "contents.csv:6: ka:1a.3 isn't in the transcriptions",
+    "contents.csv:7: volume ka ends at leaf 3, before ka:4",
+    "contents.csv:8: the closing has nothing but punctuation",
+    "contents.csv:9: ka:1 is outside the range ka:1a",
+    "contents.csv:10: ka:1a.1 has only 2 syllables",
   ]
 }
 
@@ -119,8 +116,9 @@ test "a chapter can't have an end" {
     (",,,ka:1", "end_decided"),
   )
 
-  expect problems_in(["A,,,ka:1,,p,,,,,", "A,1,,ka:1,,q,,{end}"], header_with_ends)
-    == ["3: '{column}' is only for a work's own row, and not a chapter's"]
+  rows: List<Text> = ["A,,,ka:1,,p,,,,,", "A,1,,ka:1,,q,,{end}"]
+  expect problems_in(() => parse_rows(rows, header_with_ends))
+    == ["contents.csv:3: '{column}' is only for a work's own row, and not a chapter's"]
 }
 
 // The line is transcribed, or is in a marked gap.
@@ -141,14 +139,8 @@ fn expect_named_just_if(is_there: Bool, all: Collection, line: Str) {
     "{line},,,,,,,",
     "{start},,,,{line},,,",
   ] {
-    messages = {
-      _ = parse("{header_with_ends}A,,,{cells}", all)
-      List<Text>()
-    } catch BadInput(bad) {
-      bad.problems.map(problem => problem.message)
-    }
-
-    expect messages == if is_there { [] } else { ["{line} isn't in the transcriptions"] }
+    expect problems_in(() => parse("{header_with_ends}A,,,{cells}", all))
+      == if is_there { [] } else { ["contents.csv:2: {line} isn't in the transcriptions"] }
   }
 
   for range in ["{start},{line}", "{line},{end}"] {

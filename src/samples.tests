@@ -1,7 +1,8 @@
-// Builds small collections for the tests of other modules.
+// Builds small collections for the tests of other modules, and reads their mistakes.
 import ./collection { Collection }
 import ./contents
 import ./edition { Edition }
+import ./problems { BadInput }
 import ./transcription
 import ./volumes
 
@@ -32,4 +33,10 @@ pub fn edition_of(
   all = collection_of(listed, leaves)
   entries = contents.parse(header + rows.join("\n"), all)
   Edition(all, entries)
+}
+
+// Returns the problems that `parse` fails with, as they'd be printed, or none if it succeeds.
+pub fn problems_in<T>(parse: fn() -> T fails BadInput) -> List<Text> {
+  _ = parse() catch bad { return bad.problems.map(problem => "{problem}") }
+  []
 }

@@ -1,15 +1,12 @@
-import ./problems { BadInput }
+import ./samples { problems_in }
 
 const shelf: List<Volume> = [Volume { name: "ka", last_leaf: 20 }]
 
-fn problems_in(text: Str) -> List<Text> {
-  _ = parse("f", text, shelf) catch BadInput(bad) { return bad.problems.map(each => "{each}") }
-  []
-}
+fn parse_file(text: Str) -> List<Leaf> { parse("f", text, shelf) }
 
 test "reads leaves with their lines, blank sides and notes" {
   text = "\u{feff}leaf ka:2\r\na blank\r\nb.1\tཀ་ཁ། \r\nnote b  ག\r\n\r\nleaf ka:2~2\r\na.3"
-  expect parse("f", text, shelf) == [
+  expect parse_file(text) == [
     Leaf {
       id: LeafId { volume: 0, number: 2 },
       source: "f:1",
@@ -27,7 +24,7 @@ test "reads leaves with their lines, blank sides and notes" {
 
 test "any text on a line or in a note is read as it is" (drawn: Text) {
   text = drawn.replace("\n", "").replace("\r", "")
-  leaf = parse("f", "leaf ka:1\na.1 {text}\r\nnote a.1 {text}\r\n", shelf)[0]
+  leaf = parse_file("leaf ka:1\na.1 {text}\r\nnote a.1 {text}\r\n")[0]
   expect leaf.lines.map(line => line.text) == [text]
   expect leaf.notes.map(note => note.text) == [text]
 }
@@ -53,14 +50,16 @@ test "however each line ends, it's read under its own label and reported by its 
     expected.push(Line { side: :a, number: count, text: "text {count}" })
   }
 
-  expect parse("f", text + (last?.text else ""), shelf)[0].lines == expected
-  expect problems_in("{text}\rleaf ka:1a")
+  expect parse_file(text + (last?.text else ""))[0].lines == expected
+  expect problems_in(() => parse_file("{text}\rleaf ka:1a"))
     == ["f:{count + 1}: a heading names a leaf, with no side"]
 }
 
 test "reports every line that it would otherwise lose" {
   expect problems_in(
-    "leaf ka:1\na.1 x\na.1 y\nstray words\na more\na blank\nb blank\nb.1 z\nnote x"
+    () => parse_file(
+      "leaf ka:1\na.1 x\na.1 y\nstray words\na more\na blank\nb blank\nb.1 z\nnote x"
+    )
   )
     == [
       "f:3: this leaf already has a line a.1",
@@ -73,9 +72,12 @@ test "reports every line that it would otherwise lose" {
 }
 
 test "stops at a heading that's bad or absent" {
-  expect problems_in("a.1 x\na.2 y") == ["f:1: expected a heading, as in: leaf ka:12"]
-  expect problems_in("leaf ka:1~100000") == ["f:1: '100000' isn't a number from 1 to 99,999"]
-  expect problems_in("leaf ka:1a") == ["f:1: a heading names a leaf, with no side"]
-  expect problems_in("leaf ka:1\na.1 x\nleaf ka:21\na.1 y")
+  expect problems_in(() => parse_file("a.1 x\na.2 y"))
+    == ["f:1: expected a heading, as in: leaf ka:12"]
+  expect problems_in(() => parse_file("leaf ka:1~100000"))
+    == ["f:1: '100000' isn't a number from 1 to 99,999"]
+  expect problems_in(() => parse_file("leaf ka:1a"))
+    == ["f:1: a heading names a leaf, with no side"]
+  expect problems_in(() => parse_file("leaf ka:1\na.1 x\nleaf ka:21\na.1 y"))
     == ["f:3: volume ka ends at leaf 20, before ka:21"]
 }

@@ -1,9 +1,4 @@
-import ./problems { BadInput }
-
-fn problems_in(text: Str) -> List<Text> {
-  _ = parse(text) catch BadInput(bad) { return bad.problems.map(problem => "{problem}") }
-  []
-}
+import ./samples { problems_in }
 
 test "reads a list as a spreadsheet saves it" {
   expect parse("\u{feff}Volume, Last_Leaf,shelf\r\nkha, 12,top\r\n,,\r\nka,3,\r\n")
@@ -11,7 +6,7 @@ test "reads a list as a spreadsheet saves it" {
 }
 
 test "reports every bad row" {
-  expect problems_in("volume,last_leaf\nka,3\nka,4\nkha,0\nga,100000\n") == [
+  expect problems_in(() => parse("volume,last_leaf\nka,3\nka,4\nkha,0\nga,100000\n")) == [
     "volumes.csv:3: volume ka is listed twice",
     "volumes.csv:4: '0' isn't a number from 1 to 99,999",
     "volumes.csv:5: '100000' isn't a number from 1 to 99,999",
@@ -19,8 +14,10 @@ test "reports every bad row" {
 }
 
 test "reports a sheet that has the wrong shape" {
-  expect problems_in("volume\nka\n") == ["volumes.csv:1: there's no column 'last_leaf'"]
-  expect problems_in("volume,last_leaf\n\"ka,3\n") == ["volumes.csv:2: a quote isn't closed"]
+  expect problems_in(() => parse("volume\nka\n"))
+    == ["volumes.csv:1: there's no column 'last_leaf'"]
+  expect problems_in(() => parse("volume,last_leaf\n\"ka,3\n"))
+    == ["volumes.csv:2: a quote isn't closed"]
 }
 
 test "a volume has a title page just if it says yes, in either case" {
@@ -31,6 +28,6 @@ test "a volume has a title page just if it says yes, in either case" {
 
 test "anything else in title_page is a mistake" {
   cell = each("1a", "y", "true", "yes no", "-")
-  expect problems_in("volume,last_leaf,title_page\nka,1,{cell}\n")
+  expect problems_in(() => parse("volume,last_leaf,title_page\nka,1,{cell}\n"))
     == ["volumes.csv:2: 'title_page' has to be yes, no or empty, and not '{cell}'"]
 }
