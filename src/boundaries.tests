@@ -112,7 +112,7 @@ fn expect_not_settled(edit rng: Rng, shelf: Shelf, start: Point, kept: Shelf) {
     is_decided: false,
   }
 
-  all = collection_of(kept.listed, kept.transcribe())
+  all = collection_of(kept.listed, kept.transcribe(), :with_title_pages)
   entries = contents.parse(header_with_ends + exact_csv(shelf, [listed])[0], all) catch _ { return }
   expect locate(all, entries)[0].start is :undecided(_)
 }

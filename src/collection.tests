@@ -55,7 +55,7 @@ test "a drawn collection comes back in order, with each line once and every gap 
 ) {
   var rng = random.new(seed)
   shelf = draw_shelf(edit rng)
-  all = collection_of(shelf.listed, shelf.transcribe())
+  all = collection_of(shelf.listed, shelf.transcribe(), :with_title_pages)
   expected = shelf.rows.map(row => match row.kind {
     :written(line) => "{row.reference()}={line.pieces().join("")}"
     :blank => "{row.reference()} blank"

@@ -157,7 +157,7 @@ test "a line can be named just if it's transcribed or in a marked gap" (seed: u6
   set_time_limit(120s)
   var rng = random.new(seed)
   shelf = draw_shelf(edit rng)
-  all = collection_of(shelf.listed, shelf.transcribe())
+  all = collection_of(shelf.listed, shelf.transcribe(), :with_title_pages)
   for leaf in shelf.rows.chunks_by(row => row.leaf()) {
     for side in ["a", "b"] {
       line = ".{1 + rng.below(4)}"

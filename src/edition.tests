@@ -1,7 +1,7 @@
 // Generates untidy collections, and reads what's written as a stranger would, by its references.
 import random
 import ./review
-import ./samples { edition_of, header_with_ends }
+import ./samples { Columns, edition_of }
 import ./works
 
 // These are few, so that openings repeat. Some look like the output's own marks.
@@ -72,7 +72,8 @@ fn contents_rows(listed: [Listed]) -> List<Text> {
 fn expect_all_kept(sheets: [Sheet], rows: [Text], has_title_page: Bool) {
   var expected = Expected {}
   listed = if has_title_page { "ka,4,yes" } else { "ka,4" }
-  edition = edition_of(listed, transcribe(sheets, edit expected), rows, header_with_ends)
+  columns: Columns = if has_title_page { :with_both } else { :with_ends }
+  edition = edition_of(listed, transcribe(sheets, edit expected), rows, columns)
   texts = works.write(edition)
   written = (texts.works.values() + [texts.unassigned, review.write(edition)]).join("")
 

@@ -5,7 +5,7 @@ import ./listings {
 }
 import ./problems { BadInput }
 import ./review
-import ./samples { edition_of, header_with_ends }
+import ./samples { edition_of }
 import ./shelves { Point, Row, Shelf, Word, draw_shelf, draw_words, spell }
 import ./works
 
@@ -177,7 +177,7 @@ fn expect_modeled_library(edit rng: Rng) {
   shelf = draw_shelf(edit rng)
   (listing, notes) = (draw_listing(edit rng, shelf), draw_notes(edit rng, shelf))
   rows = exact_csv(shelf, listing)
-  edition = edition_of(shelf.listed, transcribe(shelf, notes), rows, header_with_ends)
+  edition = edition_of(shelf.listed, transcribe(shelf, notes), rows, :with_both)
 
   all = spans(shelf, listing)
   var expected = List<Filed>()
@@ -316,8 +316,7 @@ test "each passage and note is under the work or chapter that the rules give it"
 
 // `rows` are those of contents.csv.
 fn expect_true_owners(shelf: Shelf, listing: [Listed], rows: [Text]) {
-  filed =
-    read_library(works.write(edition_of(shelf.listed, shelf.transcribe(), rows, header_with_ends)))
+  filed = read_library(works.write(edition_of(shelf.listed, shelf.transcribe(), rows, :with_both)))
   var named = List<Text>(), file = ""
   for point in shelf.syllables(0, shelf.rows.size) {
     passage = filed.first_where(each => each.line.starts_with("[{shelf.cite(point)}]"))

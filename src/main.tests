@@ -3,13 +3,17 @@ import server/scenarios {
   CommandResult, check_all_or_nothing, check_concurrent, read_file, remove_file, run_command,
   write_file,
 }
-import ./samples { contents_header, header_with_ends, volumes_csv }
+import ./samples { Columns, contents_header, header_with_ends }
 
+// Starts a machine whose disk has these files, each with its path.
+fn with_files(files: [(Str, [u8])], scene: fn()) {
+  scenarios.run(main, autostart: false, files: files, scene)
+}
+
+// Two works on two leaves, in which nothing is left to decide.
 fn with_collection(scene: fn()) {
-  scenarios.run(
-    main,
-    autostart: false,
-    files: [
+  with_files(
+    [
       ("in/volumes.csv", "volume,last_leaf\nka,2\n"),
       ("in/contents.csv", "{contents_header}A,,,ka:1a,,ཀ,\nB,,,ka:1,,ག,\n"),
       ("in/leaves/a.txt", "leaf ka:2\na.1 ང་ག\nb blank\n"),
@@ -175,15 +179,28 @@ test "two runs at once leave one whole library" with scenarios {
   })
 }
 
-// Runs the command on a single leaf, whose back is blank, and then lets `check` read the library.
+// Runs the command on one file of leaves, and then lets `check` read the library, or go on.
+// `listed` has the rows of volumes.csv, and `rows` are those of contents.csv.
+fn remodel_leaves(
+  listed: Str,
+  leaves: Str,
+  rows: [Text],
+  columns: Columns,
+  check: fn(CommandResult),
+) {
+  with_files(
+    [
+      ("in/volumes.csv", columns.volumes + listed),
+      ("in/contents.csv", columns.contents + rows.join("\n")),
+      ("in/leaves/a.txt", leaves),
+    ],
+    () => check(run_command("in out")),
+  )
+}
+
+// The collection is a single leaf, whose back is blank.
 fn remodel_leaf(lines: [Text], rows: [Text], check: fn(CommandResult)) {
-  with_collection(() => {
-    write_file("in/volumes.csv", "volume,last_leaf\nka,1\n")
-    write_file("in/contents.csv", contents_header + rows.join("\n"))
-    write_file("in/leaves/a.txt", "leaf ka:1\nb blank\n{lines.join("\n")}\n")
-    remove_file("in/leaves/box/b.TXT")
-    check(run_command("in out"))
-  })
+  remodel_leaves("ka,1", "leaf ka:1\nb blank\n{lines.join("\n")}\n", rows, :plain, check)
 }
 
 fn all_settled(work_count: Int) -> CommandResult {
@@ -290,14 +307,18 @@ test "a lone match isn't enough if the range names a leaf or line that isn't the
 }
 
 test "a decision on a leaf in a guessed order waits until the headings are mended" with scenarios {
-  rows = "A,,,ka:1a,,sngon ma,\nB,,,ka:1,ka:3,rgya gar,ka:2a.1/3\nC,,,ka:2,ka:3,bod skad,ka:3a.1/3"
-  with_collection(() => {
-    write_file("in/volumes.csv", "volume,last_leaf\nka,3\n")
-    write_file("in/contents.csv", contents_header + rows)
-    write_file("in/leaves/1.txt", "leaf ka:1\na.1 sngon ma/\nb blank\n")
-    write_file("in/leaves/3.txt", "leaf ka:3\na.1 tha ma/ bod skad du/\nb blank\n")
-    write_file("in/leaves/a.txt", "leaf ka:2\na.1 rdzogs so/ rgya gar skad du/\nb blank\n")
-    write_file("in/leaves/box/b.TXT", "leaf ka:2\na.1 bar ma/\nb blank\n")
+  listed = contents_header
+    + "A,,,ka:1a,,sngon ma,\nB,,,ka:1,ka:3,rgya gar,ka:2a.1/3\nC,,,ka:2,ka:3,bod skad,ka:3a.1/3"
+  files: List<(Str, [u8])> = [
+    ("in/volumes.csv", "volume,last_leaf\nka,3\n"),
+    ("in/contents.csv", listed),
+    ("in/leaves/1.txt", "leaf ka:1\na.1 sngon ma/\nb blank\n"),
+    ("in/leaves/3.txt", "leaf ka:3\na.1 tha ma/ bod skad du/\nb blank\n"),
+    ("in/leaves/a.txt", "leaf ka:2\na.1 rdzogs so/ rgya gar skad du/\nb blank\n"),
+    ("in/leaves/box/b.TXT", "leaf ka:2\na.1 bar ma/\nb blank\n"),
+  ]
+
+  with_files(files, () => {
     expect run_command("in first") == CommandResult {
       exit_code: 1,
       stdout: "Wrote 3 works.\nBoundaries to decide: 1\nLeaves in a guessed order: 1\n"
@@ -405,17 +426,6 @@ test "a work's name is saved, or is refused in its row, whatever its letters" wi
   })
 }
 
-// Runs the command on one file of leaves and a list with ends, and then lets `check` go on.
-fn remodel_with_ends(listed: Str, leaves: Str, rows: [Text], check: fn(CommandResult)) {
-  with_collection(() => {
-    write_file("in/volumes.csv", volumes_csv(listed))
-    write_file("in/contents.csv", header_with_ends + rows.join("\n"))
-    write_file("in/leaves/a.txt", leaves)
-    remove_file("in/leaves/box/b.TXT")
-    check(run_command("in out"))
-  })
-}
-
 type Summary {
   works: Int,
   to_decide: Int = 0,
@@ -453,7 +463,7 @@ test "a printer's prayer and the next volume's title page are in no work" with s
     "C,,,kha:1,,རྒྱ་གར་སྐད་དུ,,,,,",
   ]
 
-  remodel_with_ends("ka,2\nkha,1", leaves, rows, outcome => {
+  remodel_leaves("ka,2\nkha,1", leaves, rows, :with_ends, outcome => {
     expect outcome == Summary { works: 3, outside: 16 }.outcome()
     expect read_file("out/works/B.txt")?.ends_with("\n[ka:2b.1] སྙིང་པོ་རྫོགས་སོ།། \n") == true
     expect read_file("out/unassigned.txt")
@@ -466,7 +476,7 @@ test "a place from the review settles an end, and absent columns count as empty"
   leaves = "leaf ka:1\na.1 rgya gar skad du/\nb.1 le'u dang po rdzogs so// gnyis pa rdzogs\n"
     + "b.2 so// par byang/\nleaf ka:2\na.1 smon tshig/\na.2 bod skad du/\nb blank\n"
   rows: List<Text> = ["A,,,ka:1a,,rgya gar,,ka:1b,,rdzogs so,ka:1b.2/1", "B,,,ka:2,,bod skad,,,,,"]
-  remodel_with_ends("ka,2", leaves, rows, outcome => {
+  remodel_leaves("ka,2", leaves, rows, :with_ends, outcome => {
     expect outcome == Summary { works: 2, outside: 4 }.outcome()
     expect read_file("out/works/A.txt")?.ends_with("\n[ka:1b.2] so// \n") == true
 
@@ -488,7 +498,7 @@ test "an end closes the last chapter, and divides its line for a note" with scen
     "A,,,ka:1a,,rgya gar,,kha:1a.1,,mdo rdzogs so,",
     "A,1,,ka:1a,,le'u dang po,,,,,",
   ]
-  remodel_with_ends("ka,1\nkha,1", leaves, rows, outcome => {
+  remodel_leaves("ka,1\nkha,1", leaves, rows, :with_ends, outcome => {
     expect outcome == Summary { works: 1, notes: 1, outside: 5 }.outcome()
     expect read_file("out/works/A.txt")?.ends_with("\n[kha:1a.1] gs so// \n") == true
   })
@@ -503,7 +513,7 @@ test "a gap before a closing leaves it undecided, and a decision may name a gap"
     "B,,,ka:3b,,bod skad,,ka:3b,ka:5,gzungs rdzogs so,ka:4",
   ]
 
-  remodel_with_ends("ka,5", leaves, rows, outcome => {
+  remodel_leaves("ka,5", leaves, rows, :with_ends, outcome => {
     expect outcome == Summary { works: 2, to_decide: 1, gaps: 2, outside: 5 }.outcome()
   })
 }
@@ -516,7 +526,7 @@ test "an end's decision waits just if the leaf that it names is in a guessed ord
     "A,,,ka:1a,,rgya gar,,ka:1b,,,ka:1b.1/3",
     "B,,,ka:2,,bod skad,,ka:2,ka:3,,ka:2b",
   ]
-  remodel_with_ends("ka,3", leaves, rows, outcome => {
+  remodel_leaves("ka,3", leaves, rows, :with_ends, outcome => {
     expect outcome == Summary { works: 2, to_decide: 2, guessed: 1, outside: 2 }.outcome()
     expect read_file("out/works/A.txt")?.ends_with("\n[ka:1b.1] mdo rdzogs so//\n") == true
   })
@@ -526,7 +536,7 @@ test "a closing after the next work's opening leaves both undecided" with scenar
   leaves = "leaf ka:1\na.1 rgya gar skad du/\nb.1 mdo yin/ bod skad du/ gzungs rdzogs so//\n"
     + "leaf ka:2\na.1 par byang/\nb blank\n"
   rows: List<Text> = ["A,,,ka:1a,,rgya gar,,ka:1b,,rdzogs so,", "B,,,ka:1b,,bod skad,,,,,"]
-  remodel_with_ends("ka,2", leaves, rows, outcome => {
+  remodel_leaves("ka,2", leaves, rows, :with_ends, outcome => {
     expect outcome == Summary { works: 2, to_decide: 2, outside: 0 }.outcome()
   })
 }
@@ -534,7 +544,7 @@ test "a closing after the next work's opening leaves both undecided" with scenar
 test "an end in a chapter's row is a mistake" with scenarios {
   leaves = "leaf ka:1\na.1 rgya gar skad du/ le'u dang po/\nb.1 rdzogs so//\n"
   rows: List<Text> = ["A,,,ka:1a,,rgya gar,,,,,", "A,1,,ka:1a,,le'u dang po,,ka:1b,,rdzogs so,"]
-  remodel_with_ends("ka,1", leaves, rows, outcome => {
+  remodel_leaves("ka,1", leaves, rows, :with_ends, outcome => {
     expect outcome == CommandResult {
       exit_code: 2,
       stderr: "folios: contents.csv:3: 'end_from' is only for a work's own row, and not a chapter's\n",
@@ -555,8 +565,8 @@ test "a work runs on into the next volume without its title page" with scenarios
     note a.1 དཔེ་མཛོད་ཀྱི་ཐམ་ག
     b.1 བཟླའོ། །
     """
-  rows: List<Text> = ["A,,,ka:1b,,རྒྱ་གར་སྐད་དུ,,,,,", "A,1,,ka:2,,བམ་པོ་དང་པོ,,,,,"]
-  remodel_with_ends("ka,2,yes\nkha,1,yes", leaves, rows, outcome => {
+  rows: List<Text> = ["A,,,ka:1b,,རྒྱ་གར་སྐད་དུ,", "A,1,,ka:2,,བམ་པོ་དང་པོ,"]
+  remodel_leaves("ka,2,yes\nkha,1,yes", leaves, rows, :with_title_pages, outcome => {
     expect outcome == Summary { works: 1, outside: 12 }.outcome()
     expect read_file("out/works/A.txt")?.ends_with("མྱ་ངན་ལས་\n[kha:1b.1] བཟླའོ། །\n") == true
     expect read_file("out/unassigned.txt") == """
@@ -577,8 +587,8 @@ test "only a volume that says yes has a title page" with scenarios {
   leaves = "leaf ka:1\na.1 mdo sde ka pa/\nb.1 rgya gar skad du/ sems can thams cad\n"
     + "leaf kha:1\na.1 mdo sde kha pa\na.2 bzhugs so//\nb.1 bod skad du/\n"
     + "leaf ga:1\na.1 de nas yang/\nb blank\n"
-  rows: List<Text> = ["A,,,ka:1a,,mdo sde,,,,,", "B,,,kha:1b,,bod skad du,,,,,"]
-  remodel_with_ends("ka,1,No\nkha,1,YES\nga,1,", leaves, rows, outcome => {
+  rows: List<Text> = ["A,,,ka:1a,,mdo sde,", "B,,,kha:1b,,bod skad du,"]
+  remodel_leaves("ka,1,No\nkha,1,YES\nga,1,", leaves, rows, :with_title_pages, outcome => {
     expect outcome == Summary { works: 2, outside: 6 }.outcome()
   })
 }
@@ -590,7 +600,7 @@ test "a title page counts once before the first work or after an end" with scena
     "A,,,ka:1b,,rgya gar skad du,,ka:1b,,rdzogs so,",
     "B,,,kha:1b,,bod skad du,,,,,",
   ]
-  remodel_with_ends("ka,1,yes\nkha,1,yes", leaves, rows, outcome => {
+  remodel_leaves("ka,1,yes\nkha,1,yes", leaves, rows, :with_both, outcome => {
     expect outcome == Summary { works: 2, outside: 12 }.outcome()
   })
 }
@@ -598,8 +608,8 @@ test "a title page counts once before the first work or after an end" with scena
 test "a title page is searched, and counts within an undecided range" with scenarios {
   leaves = "leaf ka:1\na.1 mdo sde ka pa/\nb.1 rgya gar skad du/ sems can thams cad\n"
     + "leaf kha:1\na.1 sher phyin kha pa bzhugs/\nb.1 sgrol lo// sher phyin snying po/\n"
-  rows: List<Text> = ["A,,,ka:1a,,mdo sde ka pa,,,,,", "B,,,ka:1b,kha:1,sher phyin,,,,,"]
-  remodel_with_ends("ka,1,\nkha,1,yes", leaves, rows, outcome => {
+  rows: List<Text> = ["A,,,ka:1a,,mdo sde ka pa,", "B,,,ka:1b,kha:1,sher phyin,"]
+  remodel_leaves("ka,1,\nkha,1,yes", leaves, rows, :with_title_pages, outcome => {
     expect outcome == Summary { works: 2, to_decide: 1, outside: 5 }.outcome()
     expect read_file("out/review.txt")?.contains("    kha:1a.1  >>sher phyin kha pa") == true
   })
@@ -609,7 +619,8 @@ test "only the first of the leaves with the number 1 has the title page" with sc
   leaves = "leaf ka:1\na.1 mdo sde ka pa/\nb.1 rgya gar skad du/ sems can thams cad\n"
     + "leaf kha:1~2\na.1 yongs su mya ngan las bzla'o//\nb.1 rdzogs so//\n"
     + "leaf kha:1\na.1 mdo sde kha pa/\nb blank\n"
-  remodel_with_ends("ka,1,no\nkha,1,yes", leaves, ["A,,,ka:1a,,mdo sde,,,,,"], outcome => {
+  rows: List<Text> = ["A,,,ka:1a,,mdo sde,"]
+  remodel_leaves("ka,1,no\nkha,1,yes", leaves, rows, :with_title_pages, outcome => {
     expect outcome == Summary { works: 1, outside: 4 }.outcome()
     expect read_file("out/works/A.txt")?.contains("cad\n[kha:1b blank]\n[kha:1~2a.1] yongs") == true
   })
@@ -621,7 +632,7 @@ test "title pages that are blank or lost have no syllables, and their gaps are l
     + "leaf kha:1\na blank\nb.1 yongs su\nleaf ga:1\nb.1 mya ngan las\n"
     + "leaf nga:2\na.1 rdzogs so//\nb blank\n"
   listed = "ka,1,\nkha,1,yes\nga,1,yes\nnga,2,yes"
-  remodel_with_ends(listed, leaves, ["A,,,ka:1a,,mdo sde,,,,,"], outcome => {
+  remodel_leaves(listed, leaves, ["A,,,ka:1a,,mdo sde,"], :with_title_pages, outcome => {
     expect outcome == Summary { works: 1, gaps: 2, outside: 0 }.outcome()
   })
 }
@@ -646,8 +657,9 @@ test "a title_page that's neither yes nor no is a mistake" with scenarios {
 test "a title page in a guessed order is in doubt until the headings are mended" with scenarios {
   start = "leaf ka:1\na.1 mdo/\nb.1 sems can\n"
   rest = "a.1 thams cad/\nb blank\nleaf kha:1\na.1 mdo sde kha pa/\nb blank\n"
-  rows: List<Text> = ["A,,,ka:1a,,mdo,,,,,"]
-  remodel_with_ends("ka,1,\nkha,1,yes", "{start}leaf kha:1\n{rest}", rows, outcome => {
+  rows: List<Text> = ["A,,,ka:1a,,mdo,"]
+  leaves = "{start}leaf kha:1\n{rest}"
+  remodel_leaves("ka,1,\nkha,1,yes", leaves, rows, :with_title_pages, outcome => {
     expect outcome == Summary { works: 1, guessed: 1, outside: 0 }.outcome()
     expect read_file("out/works/A.txt")?.contains("kha pa") == false
 
@@ -664,7 +676,7 @@ test "a closing that stands twice is left to a librarian, though a title page in
   leaves = "leaf ka:1\na.1 rgya gar skad du/\nb.1 le'u rdzogs so// de nas mdo rdzogs\n"
     + "leaf kha:1\na.1 mdo sde kha pa/\nb.1 so// bkra shis/\n"
   rows: List<Text> = ["A,,,ka:1a,,rgya gar,,ka:1b,kha:1b,rdzogs so,"]
-  remodel_with_ends("ka,1,\nkha,1,yes", leaves, rows, outcome => {
+  remodel_leaves("ka,1,\nkha,1,yes", leaves, rows, :with_both, outcome => {
     expect outcome == Summary { works: 1, to_decide: 1, outside: 4 }.outcome()
     expect read_file("out/review.txt")?.contains("    kha:1b.1/1  so// <<bkra shis/\n") == true
   })
@@ -685,7 +697,7 @@ test "a closing and an opening are read past title pages, even one that has lost
     b.1 སྐད་དུ། ཆོས།
     """
   rows: List<Text> = ["A,,,ka:1a,,རྒྱ་གར་སྐད་དུ,,kha:1b,,མདོ་རྫོགས་སོ,", "B,,,kha:1b,,བོད་སྐད་དུ,,,,,"]
-  remodel_with_ends("ka,1,\nkha,1,yes\nga,1,yes", leaves, rows, outcome => {
+  remodel_leaves("ka,1,\nkha,1,yes\nga,1,yes", leaves, rows, :with_both, outcome => {
     expect outcome == Summary { works: 2, gaps: 1, outside: 10 }.outcome()
     expect read_file("out/works/A.txt")?.ends_with("\n[kha:1b.1] སོ། །\n") == true
     expect read_file("out/works/B.txt") == "# B\n\n[kha:1b.1/4] ༄༅། །བོད་\n[ga:1b.1] སྐད་དུ། ཆོས།\n"
@@ -696,7 +708,8 @@ test "a note's words are read past a title page" with scenarios {
   leaves = "leaf ka:1\na.1 rgya gar skad du/\nb.1 sems can thams cad/ de nas sems\n"
     + "note b.1 \{sems can} mchan dang po\nnote b \{sems can} mchan gnyis pa\n"
     + "note b.1 \{nas sems can} mchan gsum pa\nleaf kha:1\na.1 mdo sde kha pa/\nb.1 can rnams/\n"
-  remodel_with_ends("ka,1,\nkha,1,yes", leaves, ["A,,,ka:1a,,rgya gar,,,,,"], outcome => {
+  rows: List<Text> = ["A,,,ka:1a,,rgya gar,"]
+  remodel_leaves("ka,1,\nkha,1,yes", leaves, rows, :with_title_pages, outcome => {
     expect outcome == Summary { works: 1, notes: 2, outside: 4 }.outcome()
     expect read_file("out/works/A.txt")?.ends_with(
       "nas sems\n[ka:1b.1 note] \{nas sems can} mchan gsum pa\n[kha:1b.1] can rnams/\n"
@@ -728,17 +741,16 @@ test "a lone match isn't enough if the range ends on a line of a blank side" wit
 }
 
 test "a column headed 'end to' is a mistake, and the message gives the right name" with scenarios {
-  with_collection(() => {
-    write_file("in/volumes.csv", "volume,last_leaf\nka,1\n")
-    write_file(
-      "in/contents.csv",
-      header_with_ends.replace("end_to", "end to") + "A,,,ka:1a.1,,na mo,,ka:1a,ka:1b,rdzogs so,\n",
-    )
-    write_file(
-      "in/leaves/a.txt",
-      "leaf ka:1\na.1 na mo/ le'u rdzogs so//\nb.1 de nas mdo rdzogs so// bkra shis/\n",
-    )
-    remove_file("in/leaves/box/b.TXT")
+  listed =
+    header_with_ends.replace("end_to", "end to") + "A,,,ka:1a.1,,na mo,,ka:1a,ka:1b,rdzogs so,\n"
+  leaves = "leaf ka:1\na.1 na mo/ le'u rdzogs so//\nb.1 de nas mdo rdzogs so// bkra shis/\n"
+  files: List<(Str, [u8])> = [
+    ("in/volumes.csv", "volume,last_leaf\nka,1\n"),
+    ("in/contents.csv", listed),
+    ("in/leaves/a.txt", leaves),
+  ]
+
+  with_files(files, () => {
     expect run_command("in out") == CommandResult {
       exit_code: 2,
       stderr: "folios: contents.csv:1: the column 'end to' has to be headed 'end_to'\n",

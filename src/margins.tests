@@ -66,7 +66,7 @@ fn expect_there_or_listed(all: Collection, shelf: Shelf, at: Point, words: [Word
 }
 
 fn expect_true_words(edit rng: Rng, shelf: Shelf) {
-  all = collection_of(shelf.listed, shelf.transcribe())
+  all = collection_of(shelf.listed, shelf.transcribe(), :with_title_pages)
   for at in shelf.syllables(0, shelf.rows.size) {
     quoted = draw_reading(edit rng, shelf, at)
     expect_there_or_listed(all, shelf, at, words_at(quoted, at, 1 + rng.below(3)))

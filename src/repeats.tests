@@ -1,7 +1,7 @@
 // This knows no rule for searching, but only which syllables follow one another as a work reads.
 import random { Rng }
 import ./listings { Listed, exact_csv }
-import ./samples { edition_of, header_with_ends }
+import ./samples { edition_of }
 import ./shelves { Point, Shelf, Word, draw_shelf, spell }
 
 // Some words that stand one after another.
@@ -45,8 +45,7 @@ fn listed_between(words: [Word], one: Point, other: Point) -> Listed {
 }
 
 fn expect_last_undecided(shelf: Shelf, listing: [Listed]) {
-  edition =
-    edition_of(shelf.listed, shelf.transcribe(), exact_csv(shelf, listing), header_with_ends)
+  edition = edition_of(shelf.listed, shelf.transcribe(), exact_csv(shelf, listing), :with_both)
   expect edition.boundaries[listing.size - 1].start is :undecided(_)
 }
 
@@ -61,7 +60,7 @@ fn expect_left_to_a_librarian(shelf: Shelf, one: Run, other: Run) {
   if row.leaf() + row.side == other_row.leaf() + other_row.side {
     note = "note {row.side} \{{spell(one.words)}} gloss\n"
     leaves = shelf.transcribe_with(leaf => if leaf == row.leaf() { note } else { "" })
-    expect edition_of(shelf.listed, leaves, []).margins.attached.is_empty()
+    expect edition_of(shelf.listed, leaves, [], :with_title_pages).margins.attached.is_empty()
   }
 }
 

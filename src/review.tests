@@ -1,4 +1,4 @@
-import ./samples { edition_of, header_with_ends }
+import ./samples { edition_of }
 
 test "lists each kind of question, and the gaps" {
   leaves = """
@@ -81,7 +81,7 @@ test "any one question calls for a review, but a gap doesn't" {
 test "says that a boundary is an end, and cites each match by its last syllable" {
   leaves = "leaf ka:2\na.1 so/ a b c d e f g rdzogs so// @h i j k l rdzogs\na.2 so\nb blank"
   rows: List<Text> = ["A,,First,ka:2,,,ka:2,ka:2,,rdzogs so,"]
-  expect write(edition_of("ka,2", leaves, rows, header_with_ends)).contains("""
+  expect write(edition_of("ka,2", leaves, rows, :with_ends)).contains("""
     ## Boundaries to decide: 1
     To decide one, put a place in the column 'decided' of its row, and run again.
     For an end, put the last syllable, line, side or leaf that the work keeps in 'end_decided'.
@@ -100,7 +100,7 @@ test "says that a boundary is an end, and cites each match by its last syllable"
 
 test "gives an end's decision that waits by its last syllable" {
   rows: List<Text> = ["A,,,ka:1,,,ka:1,ka:2,,,ka:2~2a.1/1"]
-  edition = edition_of("ka,2", "leaf ka:2\nleaf ka:2\na.1 x om", rows, header_with_ends)
+  edition = edition_of("ka,2", "leaf ka:2\nleaf ka:2\na.1 x om", rows, :with_ends)
   expect write(edition).contains("  The decision ka:2~2a.1/1 waits, since")
 }
 
@@ -124,7 +124,7 @@ test "lists each stretch outside the works that has syllables, but not as a ques
     "D,,,ka:3a.3,,four,,ka:3a.3,,so,",
   ]
 
-  edition = edition_of("ka,3", leaves, rows, header_with_ends)
+  edition = edition_of("ka,3", leaves, rows, :with_ends)
   expect not is_needed(edition)
   expect summary(edition).ends_with("Gaps: 2\nSyllables outside the works: 12\n")
   expect write(edition).cut_text("ka:3a.2\n\n").1 == """
@@ -146,7 +146,7 @@ test "lists each stretch outside the works that has syllables, but not as a ques
 test "a list whose columns for ends are empty gives what one without them does" {
   leaves = "leaf ka:1\na.1 title om one om\nb.1 two"
   plain = edition_of("ka,1", leaves, ["A,,,ka:1,,one,", "B,,,ka:1,,om,"])
-  wide = edition_of("ka,1", leaves, ["A,,,ka:1,,one,,,,,", "B,,,ka:1,,om,,,,,"], header_with_ends)
+  wide = edition_of("ka,1", leaves, ["A,,,ka:1,,one,,,,,", "B,,,ka:1,,om,,,,,"], :with_ends)
   expect (summary(wide), write(wide)) == (summary(plain), write(plain))
   expect works.write(wide) == works.write(plain)
   expect summary(wide).ends_with("Gaps: 0\n")
@@ -169,7 +169,7 @@ test "lists each title page that has syllables as one stretch of its own, wherev
     b.1 five
     """
   rows: List<Text> = ["A,,,ka:1,,one,,ka:1,,so,", "B,,,kha:1,,two,,,,,", "C,,,ga:1,,three,,,,,"]
-  edition = edition_of("ka,1,yes\nkha,1,yes\nga,1,yes\nnga,1,yes", leaves, rows, header_with_ends)
+  edition = edition_of("ka,1,yes\nkha,1,yes\nga,1,yes\nnga,1,yes", leaves, rows, :with_both)
   expect not is_needed(edition)
   expect write(edition).cut_text("## Gaps: 0\n\n").1 == """
     ## Syllables outside the works: 12
@@ -200,7 +200,7 @@ test "a list in which no volume says yes gives what one without title_page does"
   leaves = "leaf ka:1\na.1 title om one om\nb.1 two\nleaf kha:1\na.1 title\nb blank"
   rows: List<Text> = ["A,,,ka:1,,one,", "B,,,ka:1,,om,"]
   plain = edition_of("ka,1\nkha,1", leaves, rows)
-  wide = edition_of("ka,1,no\nkha,1,", leaves, rows)
+  wide = edition_of("ka,1,no\nkha,1,", leaves, rows, :with_title_pages)
   expect (summary(wide), write(wide)) == (summary(plain), write(plain))
   expect works.write(wide) == works.write(plain)
 }

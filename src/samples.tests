@@ -6,32 +6,33 @@ import ./problems { BadInput }
 import ./transcription
 import ./volumes
 
-// `listed` has its rows, which may all have a third cell, for `title_page`.
-pub fn volumes_csv(listed: Str) -> Text {
-  has_third = listed.cut('\n').0.count(",") == 2
-  "volume,last_leaf{if has_third { ",title_page" } else { "" }}\n{listed}"
-}
+const volumes_header = "volume,last_leaf\n"
 
-// `listed` has the rows of volumes.csv, and `leaves` is one file of transcriptions.
-pub fn collection_of(listed: Str, leaves: Str) -> Collection {
-  shelf = volumes.parse(volumes_csv(listed))
-  Collection(shelf, transcription.parse("f", leaves, shelf))
-}
+const header_with_title_pages = "volume,last_leaf,title_page\n"
 
 pub const contents_header = "work,chapter,title,from,to,opening,decided\n"
 
 pub const header_with_ends =
   "work,chapter,title,from,to,opening,decided,end_from,end_to,closing,end_decided\n"
 
+// Which of the optional columns a sample's two lists have.
+pub table Columns  | volumes: Str            | contents: Str {
+  plain            | volumes_header          | contents_header
+  with_ends        | volumes_header          | header_with_ends
+  with_title_pages | header_with_title_pages | contents_header
+  with_both        | header_with_title_pages | header_with_ends
+}
+
+// `listed` has the rows of volumes.csv, and `leaves` is one file of transcriptions.
+pub fn collection_of(listed: Str, leaves: Str, columns: Columns = :plain) -> Collection {
+  shelf = volumes.parse(columns.volumes + listed)
+  Collection(shelf, transcription.parse("f", leaves, shelf))
+}
+
 // `rows` are those of contents.csv.
-pub fn edition_of(
-  listed: Str,
-  leaves: Str,
-  rows: [Text],
-  header: Str = contents_header,
-) -> Edition {
-  all = collection_of(listed, leaves)
-  entries = contents.parse(header + rows.join("\n"), all)
+pub fn edition_of(listed: Str, leaves: Str, rows: [Text], columns: Columns = :plain) -> Edition {
+  all = collection_of(listed, leaves, columns)
+  entries = contents.parse(columns.contents + rows.join("\n"), all)
   Edition(all, entries)
 }
 

@@ -117,7 +117,7 @@ test "finds what a plain search of the words finds" (
 test "finds every match that begins in a range of a drawn collection, and no other" (seed: u64) {
   var rng = random.new(seed)
   shelf = draw_shelf(edit rng)
-  all = collection_of(shelf.listed, shelf.transcribe())
+  all = collection_of(shelf.listed, shelf.transcribe(), :with_title_pages)
   for first in 0..shelf.rows.size {
     end = first + 1 + rng.below(shelf.rows.size - first)
     words = draw_words(edit rng, 1 + first % 4)
@@ -134,7 +134,7 @@ test "finds every match that begins in a range of a drawn collection, and no oth
 test "finds every closing that ends in a range of a drawn collection, and no other" (seed: u64) {
   var rng = random.new(seed)
   shelf = draw_shelf(edit rng)
-  all = collection_of(shelf.listed, shelf.transcribe())
+  all = collection_of(shelf.listed, shelf.transcribe(), :with_title_pages)
   for first in 0..shelf.rows.size {
     end = first + 1 + rng.below(shelf.rows.size - first)
     words = draw_words(edit rng, 1 + first % 4)
@@ -150,7 +150,8 @@ test "finds every closing that ends in a range of a drawn collection, and no oth
 
 // Searches all of ka, which is followed by kha's title page, and then by the lines in `rest`.
 fn found_before_title_page(text: Str, rest: Str) -> Text {
-  all = collection_of("ka,1,no\nkha,2,yes", "leaf ka:1\na blank\nb.1 x mdo\n{rest}")
+  leaves = "leaf ka:1\na blank\nb.1 x mdo\n{rest}"
+  all = collection_of("ka,1,no\nkha,2,yes", leaves, :with_title_pages)
   phrase = Phrase.of_text(text) else panic("the phrase has syllables")
   cited(all, find(all, RowRange { first: 0, end: 2 }, phrase))
 }

@@ -2,7 +2,7 @@
 // is, and which are the same, without asking the program to divide any text.
 import ./edition { Edition }
 import ./review
-import ./samples { edition_of, header_with_ends }
+import ./samples { edition_of }
 import ./works
 
 type Script = tibetan | wylie
@@ -199,7 +199,7 @@ test "a note is attached just if its words are in one place" (side: Side, quoted
 // Work A begins with the side, and this returns its edition if the row has these cells for its end.
 fn with_end(side: Side, closing: Str, decided: Str) -> Edition {
   rows = ["A,,,ka:1,,,ka:1,ka:1,,{closing},{decided}"]
-  edition_of("ka,1", transcribe(side), rows, header_with_ends)
+  edition_of("ka,1", transcribe(side), rows, :with_ends)
 }
 
 fn Point.numbered(self) -> Text {

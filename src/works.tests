@@ -1,4 +1,4 @@
-import ./samples { edition_of, header_with_ends }
+import ./samples { edition_of }
 
 const leaves = """
   leaf ka:1
@@ -102,7 +102,7 @@ test "they're in doubt too if the range begins at a line that only the other lea
 test "what follows an end is set aside under its work's name, with its gaps and notes" {
   noted = "leaf ka:1\na.1 mdo rdzogs so// @#/ /bkra shis\nb blank\nnote a.1 \{bkra} x\nnote a.1 y"
   rows: List<Text> = ["A,,,ka:1a,,mdo,,ka:1a,,rdzogs so,", "A,1,,ka:1a,,mdo,,,,,"]
-  texts = write(edition_of("ka,2", noted, rows, header_with_ends))
+  texts = write(edition_of("ka,2", noted, rows, :with_ends))
   expect texts.works.get("A") == "# A\n\n## 1\n[ka:1a.1] mdo rdzogs so// \n"
   expect texts.unassigned == """
     # Text that isn't in any work
@@ -117,7 +117,7 @@ test "what follows an end is set aside under its work's name, with its gaps and 
 }
 
 fn texts_with_ends(rows: [Text]) -> Texts {
-  write(edition_of("ka,2\nkha,1", leaves, rows, header_with_ends))
+  write(edition_of("ka,2\nkha,1", leaves, rows, :with_ends))
 }
 
 test "a gap in which a work ends is marked on both sides" {
@@ -149,7 +149,7 @@ const title_heading = "\n? What follows is the title page of volume kha\n"
 // Volume kha has a title page. `rest` follows the heading of its leaf 1.
 fn texts_with_title(rest: Str, rows: [Text]) -> Texts {
   both = "leaf ka:1\na.1 one\nb.1 om two\nleaf kha:1\n{rest}"
-  write(edition_of("ka,1,no\nkha,1,yes", both, rows, header_with_ends))
+  write(edition_of("ka,1,no\nkha,1,yes", both, rows, :with_both))
 }
 
 const only_a: List<Text> = ["A,,,ka:1a,,one,,,,,"]
@@ -176,7 +176,7 @@ test "a title page that's blank or lost is set aside too" {
 test "a leaf that's lost whole stays a gap in its work, with or without a heading" {
   (heading, gaps) = each(("", "[kha:1 gap]"), ("leaf kha:1", "[kha:1a gap]\n[kha:1b gap]"))
   both = "leaf ka:1\na.1 one\nb.1 om two\n{heading}\nleaf kha:1~2\na.1 x\nb blank"
-  texts = write(edition_of("ka,1,\nkha,1,yes", both, only_a, header_with_ends))
+  texts = write(edition_of("ka,1,\nkha,1,yes", both, only_a, :with_both))
   expect texts.works.get("A") == "{start_of_a}{gaps}\n[kha:1~2a.1] x\n[kha:1~2b blank]\n"
   expect texts.unassigned == unassigned_top
 }
