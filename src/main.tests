@@ -24,12 +24,30 @@ fn with_collection(scene: fn()) {
   )
 }
 
+// What a run prints once it has written the library. `outside` is none if it has no such line.
+type Summary {
+  works: Int,
+  to_decide: Int = 0,
+  guessed: Int = 0,
+  notes: Int = 0,
+  gaps: Int = 0,
+  outside: Int? = none,
+}
+
+fn Summary.outcome(self) -> CommandResult {
+  var printed = "Wrote {@works.with_noun("work", "works")}.\nBoundaries to decide: {@to_decide}\n"
+    + "Leaves in a guessed order: {@guessed}\nNotes not attached: {@notes}\nGaps: {@gaps}\n"
+  if @outside is some(count) { printed += "Syllables outside the works: {count}\n" }
+  if @to_decide + @guessed + @notes == 0 { return CommandResult { stdout: printed } }
+  CommandResult {
+    exit_code: 1,
+    stdout: "{printed}A librarian should read review.txt in the library.\n",
+  }
+}
+
 test "remodels a folder of leaves" with scenarios {
   with_collection(() => {
-    expect run_command("in out") == CommandResult {
-      stdout: "Wrote 2 works.\nBoundaries to decide: 0\nLeaves in a guessed order: 0\n"
-        + "Notes not attached: 0\nGaps: 0\n",
-    }
+    expect run_command("in out") == Summary { works: 2 }.outcome()
 
     expect read_file("out/works/A.txt") == "# A\n\n[ka:1a.1] ཀ་ཁ། \n"
     expect read_file("out/works/B.txt")
@@ -140,7 +158,7 @@ test "whatever a folder holds, it's replaced or else refused for a true reason" 
     outcome = run_command("in out --replace")
     has_other = held.has("mine.txt")
     if held.is_empty() or (parts.all(part => held.has(part)) and not has_other) {
-      expect outcome == all_settled(2)
+      expect outcome == Summary { works: 2 }.outcome()
       return
     }
 
@@ -203,21 +221,10 @@ fn remodel_leaf(lines: [Text], rows: [Text], check: fn(CommandResult)) {
   remodel_leaves("ka,1", "leaf ka:1\nb blank\n{lines.join("\n")}\n", rows, :plain, check)
 }
 
-fn all_settled(work_count: Int) -> CommandResult {
-  CommandResult {
-    stdout: "Wrote {work_count} works.\nBoundaries to decide: 0\nLeaves in a guessed order: 0\n"
-      + "Notes not attached: 0\nGaps: 0\n",
-  }
-}
-
 // Expects an opening to be left to a librarian, since each of two lines begins with it.
 fn expect_both_listed(first: Str, second: Str, opening: Str) {
   remodel_leaf(["a.1 {first}", "a.2 {second}"], ["A,,,ka:1a,,{opening},"], outcome => {
-    expect outcome == CommandResult {
-      exit_code: 1,
-      stdout: "Wrote 1 work.\nBoundaries to decide: 1\nLeaves in a guessed order: 0\n"
-        + "Notes not attached: 0\nGaps: 0\nA librarian should read review.txt in the library.\n",
-    }
+    expect outcome == Summary { works: 1, to_decide: 1 }.outcome()
 
     listed = "several places.\n    ka:1a.1  >>{first}\n    ka:1a.2  >>{second}\n\n"
     expect read_file("out/review.txt")?.contains(listed) == true
@@ -231,7 +238,7 @@ test "an opening is found with or without a tsheg after its visarga" with scenar
 test "the syllable after a visarga is counted, and a note can quote it" with scenarios {
   lines: List<Text> = ["a.1 ཨོཾ་ཨཱཿཧཱུྃ། །སངས་རྒྱས།", `note a.1 {ཧཱུྃ} ལན་གསུམ།`]
   remodel_leaf(lines, ["A,,,ka:1a,,ཨོཾ,", "B,,,ka:1a,,,ka:1a.1/4"], outcome => {
-    expect outcome == all_settled(2)
+    expect outcome == Summary { works: 2 }.outcome()
     expect read_file("out/works/A.txt")
       == "# A\n\n[ka:1a.1] ཨོཾ་ཨཱཿཧཱུྃ། །\n[ka:1a.1 note] \{ཧཱུྃ} ལན་གསུམ།\n"
     expect read_file("out/works/B.txt") == "# B\n\n[ka:1a.1/4] སངས་རྒྱས།\n[ka:1b blank]\n"
@@ -241,7 +248,7 @@ test "the syllable after a visarga is counted, and a note can quote it" with sce
 test "a syllable with a visarga doesn't match one without" with scenarios {
   lines: List<Text> = ["a.1 ཨོཾ་ཨཱཿཧཱུྃ།", "a.2 ཨོཾ་ཨཱ་ལི།"]
   remodel_leaf(lines, ["A,,,ka:1a,,ཨོཾ་ཨཱཿ,", "B,,,ka:1a,,ཨོཾ་ཨཱ,"], outcome => {
-    expect outcome == all_settled(2)
+    expect outcome == Summary { works: 2 }.outcome()
     expect read_file("out/works/A.txt") == "# A\n\n[ka:1a.1] ཨོཾ་ཨཱཿཧཱུྃ།\n"
     expect read_file("out/works/B.txt") == "# B\n\n[ka:1a.2] ཨོཾ་ཨཱ་ལི།\n[ka:1b blank]\n"
   })
@@ -255,7 +262,7 @@ test "Wylie's head marks and opening brackets go with the new work" with scenari
   lines: List<Text> = ["a.1 $na mo= rdzogs so: (bla ma) <yi dam> %g.yag ru"]
   rows: List<Text> = ["A,,,ka:1a,,na mo rdzogs,", "B,,,ka:1a,,bla ma yi dam,", "C,,,ka:1a,,g.yag,"]
   remodel_leaf(lines, rows, outcome => {
-    expect outcome == all_settled(3)
+    expect outcome == Summary { works: 3 }.outcome()
     expect read_file("out/works/A.txt") == "# A\n\n[ka:1a.1] $na mo= rdzogs so: \n"
     expect read_file("out/works/B.txt") == "# B\n\n[ka:1a.1/5] (bla ma) <yi dam> \n"
     expect read_file("out/works/C.txt") == "# C\n\n[ka:1a.1/9] %g.yag ru\n[ka:1b blank]\n"
@@ -280,7 +287,7 @@ test "an opening is found with curly apostrophes or straight ones" with scenario
 test "apostrophes are written as they were typed" with scenarios {
   lines: List<Text> = ["a.1 'o/ ‘di rje’i tshig/", `note a.1 {rje‘i} mchan`]
   remodel_leaf(lines, ["A,,,ka:1a,,’o,", "B,,,ka:1a,,'di,"], outcome => {
-    expect outcome == all_settled(2)
+    expect outcome == Summary { works: 2 }.outcome()
     expect read_file("out/works/A.txt") == "# A\n\n[ka:1a.1] 'o/ \n"
     expect read_file("out/works/B.txt")
       == "# B\n\n[ka:1a.1/2] ‘di rje’i tshig/\n[ka:1a.1 note] \{rje‘i} mchan\n[ka:1b blank]\n"
@@ -319,11 +326,7 @@ test "a decision on a leaf in a guessed order waits until the headings are mende
   ]
 
   with_files(files, () => {
-    expect run_command("in first") == CommandResult {
-      exit_code: 1,
-      stdout: "Wrote 3 works.\nBoundaries to decide: 1\nLeaves in a guessed order: 1\n"
-        + "Notes not attached: 0\nGaps: 0\nA librarian should read review.txt in the library.\n",
-    }
+    expect run_command("in first") == Summary { works: 3, to_decide: 1, guessed: 1 }.outcome()
 
     expect read_file("first/unassigned.txt") == """
       # Text that isn't in any work
@@ -337,7 +340,7 @@ test "a decision on a leaf in a guessed order waits until the headings are mende
       """
 
     write_file("in/leaves/box/b.TXT", "leaf ka:2~2\na.1 bar ma/\nb blank\n")
-    expect run_command("in second") == all_settled(3)
+    expect run_command("in second") == Summary { works: 3 }.outcome()
     expect read_file("second/works/B.txt")
       == "# B\n\n[ka:2a.1/3] rgya gar skad du/\n[ka:2b blank]\n[ka:2~2a.1] bar ma/\n"
         + "[ka:2~2b blank]\n[ka:3a.1] tha ma/ \n"
@@ -360,7 +363,7 @@ test "those ways of typing are overlooked in notes too, and are written as typed
   (on_first, on_second) = ("\{སངས་རྒྱས\u{f37}} སྟོན་པ།", "\{ཧ\u{f71}\u{f74}\u{f7e}} ས་བོན།")
   lines = ["a.1 {first}", "a.2 {second}", "note a.1 {on_first}", "note a.2 {on_second}"]
   remodel_leaf(lines, ["A,,,ka:1a,,སངས་རྒྱས་ཆོས,", "B,,,ka:1a,,ཨོཾ་སྭ་སྟི,"], outcome => {
-    expect outcome == all_settled(2)
+    expect outcome == Summary { works: 2 }.outcome()
     expect read_file("out/works/A.txt") == "# A\n\n[ka:1a.1] {first}\n[ka:1a.1 note] {on_first}\n"
     expect read_file("out/works/B.txt")
       == "# B\n\n[ka:1a.2] {second}\n[ka:1a.2 note] {on_second}\n[ka:1b blank]\n"
@@ -374,7 +377,7 @@ test "a lone CR ends a line" with scenarios {
       "{contents_header}A,,,ka:1a.1,,bla ma,\nB,,,ka:1a.2,,phyag 'tshal,",
     )
     write_file("in/leaves/box/b.TXT", "leaf ka:1\r\na.1 bla ma la\ra.2 phyag 'tshal lo/\nb blank\r")
-    expect run_command("in out") == all_settled(2)
+    expect run_command("in out") == Summary { works: 2 }.outcome()
     expect read_file("out/works/A.txt") == "# A\n\n[ka:1a.1] bla ma la\n"
     expect read_file("out/works/B.txt")
       == "# B\n\n[ka:1a.2] phyag 'tshal lo/\n[ka:1b blank]\n[ka:2a.1] ང་ག\n[ka:2b blank]\n"
@@ -384,7 +387,7 @@ test "a lone CR ends a line" with scenarios {
 test "Wylie's # goes with the new work, even without an @" with scenarios {
   lines: List<Text> = ["a.1 rdzogs so// #/ /rgya gar skad du/"]
   remodel_leaf(lines, ["A,,,ka:1a,,rdzogs so,", "B,,,ka:1a,,rgya gar,"], outcome => {
-    expect outcome == all_settled(2)
+    expect outcome == Summary { works: 2 }.outcome()
     expect read_file("out/works/A.txt") == "# A\n\n[ka:1a.1] rdzogs so// \n"
     expect read_file("out/works/B.txt")
       == "# B\n\n[ka:1a.1/3] #/ /rgya gar skad du/\n[ka:1b blank]\n"
@@ -395,7 +398,7 @@ test "a syllable that a line of punctuation divides isn't a second match" with s
   last = "bsgrubs pa rdzogs so// #/ /rgya gar skad du/"
   lines: List<Text> = ["a.1 bsgru", "a.2 /", "a.3 bs pa/", "a.4 {last}"]
   remodel_leaf(lines, ["A,,,ka:1a,,bsgrubs pa,", "B,,,ka:1a,,rgya gar,"], outcome => {
-    expect outcome == all_settled(2)
+    expect outcome == Summary { works: 2 }.outcome()
     expect read_file("out/works/A.txt") == "# A\n\n[ka:1a.4] bsgrubs pa rdzogs so// \n"
   })
 }
@@ -424,26 +427,6 @@ test "a work's name is saved, or is refused in its row, whatever its letters" wi
       expect outcome.stderr.starts_with("folios: contents.csv:2: the work's name is too long")
     }
   })
-}
-
-type Summary {
-  works: Int,
-  to_decide: Int = 0,
-  guessed: Int = 0,
-  notes: Int = 0,
-  gaps: Int = 0,
-  outside: Int,
-}
-
-fn Summary.outcome(self) -> CommandResult {
-  printed = "Wrote {@works.with_noun("work", "works")}.\nBoundaries to decide: {@to_decide}\n"
-    + "Leaves in a guessed order: {@guessed}\nNotes not attached: {@notes}\nGaps: {@gaps}\n"
-    + "Syllables outside the works: {@outside}\n"
-  if @to_decide + @guessed + @notes == 0 { return CommandResult { stdout: printed } }
-  CommandResult {
-    exit_code: 1,
-    stdout: "{printed}A librarian should read review.txt in the library.\n",
-  }
 }
 
 test "a printer's prayer and the next volume's title page are in no work" with scenarios {
@@ -640,7 +623,7 @@ test "title pages that are blank or lost have no syllables, and their gaps are l
 test "other columns are ignored, and without a yes nothing is counted" with scenarios {
   with_collection(() => {
     write_file("in/volumes.csv", "volume,last_leaf,title_page,shelf\nka,2,{each("no", "")},12\n")
-    expect run_command("in out") == all_settled(2)
+    expect run_command("in out") == Summary { works: 2 }.outcome()
   })
 }
 
@@ -730,11 +713,7 @@ test "a decision at a line of a blank side is a mistake" with scenarios {
 
 test "a lone match isn't enough if the range ends on a line of a blank side" with scenarios {
   remodel_leaf(three_lines, ["A,,,ka:1a.1,,na mo,", "B,,,ka:1a.2,ka:1b.3,rgya gar,"], outcome => {
-    expect outcome == CommandResult {
-      exit_code: 1,
-      stdout: "Wrote 2 works.\nBoundaries to decide: 1\nLeaves in a guessed order: 0\n"
-        + "Notes not attached: 0\nGaps: 0\nA librarian should read review.txt in the library.\n",
-    }
+    expect outcome == Summary { works: 2, to_decide: 1 }.outcome()
 
     expect read_file("out/review.txt")?.contains("in ka:1b.3, which isn't in the") == true
   })
@@ -766,7 +745,7 @@ test "the librarians' own columns may share a name, and a row may fill only them
       "work,chapter,title,from,to,opening,decided,by,by\nA,,,ka:1a.1,,na mo,,x,y\n"
         + ",,,,,,,checked,\nB,,,ka:1,,rgya gar,,,\n",
     )
-    expect run_command("in own") == without and without == all_settled(2)
+    expect run_command("in own") == without and without == Summary { works: 2 }.outcome()
     for file in ["works/A.txt", "works/B.txt", "unassigned.txt", "review.txt"] {
       expect read_file("own/{file}") == read_file("out/{file}")
     }
