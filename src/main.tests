@@ -1,17 +1,14 @@
 // These tests run the real main on a simulated machine.
-import server/scenarios {
-  CommandResult, check_all_or_nothing, check_concurrent, read_file, remove_file, run_command,
-  write_file,
-}
+import server/scenarios { CommandResult, read_file, remove_file, run_command, write_file }
 import ./samples { Columns, contents_header, header_with_ends }
 
 // Starts a machine whose disk has these files, each with its path.
-fn with_files(files: [(Str, [u8])], scene: fn()) {
+pub fn with_files(files: [(Str, [u8])], scene: fn()) {
   scenarios.run(main, autostart: false, files: files, scene)
 }
 
 // Two works on two leaves, in which nothing is left to decide.
-fn with_collection(scene: fn()) {
+pub fn with_collection(scene: fn()) {
   with_files(
     [
       ("in/volumes.csv", "volume,last_leaf\nka,2\n"),
@@ -24,8 +21,32 @@ fn with_collection(scene: fn()) {
   )
 }
 
+// Runs the command on one file of leaves, and then lets `check` read the library, or go on.
+// `listed` has the rows of volumes.csv, and `rows` are those of contents.csv.
+pub fn remodel_leaves(
+  listed: Str,
+  leaves: Str,
+  rows: [Text],
+  columns: Columns,
+  check: fn(CommandResult),
+) {
+  with_files(
+    [
+      ("in/volumes.csv", columns.volumes + listed),
+      ("in/contents.csv", columns.contents + rows.join("\n")),
+      ("in/leaves/a.txt", leaves),
+    ],
+    () => check(run_command("in out")),
+  )
+}
+
+// The collection is a single leaf, whose back is blank.
+pub fn remodel_leaf(lines: [Text], rows: [Text], check: fn(CommandResult)) {
+  remodel_leaves("ka,1", "leaf ka:1\nb blank\n{lines.join("\n")}\n", rows, :plain, check)
+}
+
 // What a run prints once it has written the library. `outside` is none if it has no such line.
-type Summary {
+pub data Summary {
   works: Int,
   to_decide: Int = 0,
   guessed: Int = 0,
@@ -34,7 +55,7 @@ type Summary {
   outside: Int? = none,
 }
 
-fn Summary.outcome(self) -> CommandResult {
+pub fn Summary.outcome(self) -> CommandResult {
   var printed = "Wrote {@works.with_noun("work", "works")}.\nBoundaries to decide: {@to_decide}\n"
     + "Leaves in a guessed order: {@guessed}\nNotes not attached: {@notes}\nGaps: {@gaps}\n"
   if @outside is some(count) { printed += "Syllables outside the works: {count}\n" }
@@ -92,218 +113,6 @@ test "reports a list that isn't there" with scenarios {
   })
 }
 
-test "whatever fails, the library is whole or absent" with scenarios {
-  set_time_limit(120s)
-  with_collection(() => check_all_or_nothing("in out"))
-}
-
-// Leaves a library in out/, and then drops work B from the contents list.
-fn make_earlier_library() {
-  expect run_command("in out").exit_code == 0
-  write_file("in/contents.csv", "{contents_header}A,,,ka:1a,,ཀ,\n")
-}
-
-test "an earlier library is replaced only on request, and nothing of it is left" with scenarios {
-  with_collection(() => {
-    make_earlier_library()
-    expect run_command("in out")
-      == CommandResult { exit_code: 3, stderr: "folios: {output.Refusal.not_empty.message()}\n" }
-
-    expect read_file("out/works/B.txt") is not none
-    expect run_command("in out --replace").exit_code == 0
-    expect read_file("out/works/B.txt") is none
-  })
-}
-
-test "never replaces the collection, or a folder that has anything else in it" with scenarios {
-  (library, refusal) = each(
-    ("in", output.Refusal.overlaps),
-    ("in/leaves/new", output.Refusal.overlaps),
-    (".", output.Refusal.overlaps),
-    ("out", output.Refusal.has_other_files),
-  )
-
-  with_collection(() => {
-    make_earlier_library()
-    write_file("out/.git/HEAD", "mine")
-    expect run_command("in {library} --replace")
-      == CommandResult { exit_code: 3, stderr: "folios: {refusal.message()}\n" }
-    expect read_file("out/.git/HEAD") == "mine" and read_file("in/leaves/a.txt") is not none
-  })
-}
-
-test "a library without its review isn't replaced, and the message says what it lacks"
-    with scenarios {
-  with_collection(() => {
-    make_earlier_library()
-    remove_file("out/review.txt")
-    expect run_command("in out --replace") == CommandResult {
-      exit_code: 3,
-      stderr: "folios: the library's folder lacks review.txt, so it won't be replaced\n",
-    }
-
-    expect read_file("out/works/B.txt") is not none
-  })
-}
-
-test "whatever a folder holds, it's replaced or else refused for a true reason" with scenarios {
-  parts: List<Text> = ["review.txt", "unassigned.txt", "works/old.txt"]
-  var held = List<Text>()
-  for file in parts + ["mine.txt", ".DS_Store"] {
-    if each(false, true) { held.push(file) }
-  }
-
-  with_collection(() => {
-    for file in held { write_file("out/{file}", "old") }
-    outcome = run_command("in out --replace")
-    has_other = held.has("mine.txt")
-    if held.is_empty() or (parts.all(part => held.has(part)) and not has_other) {
-      expect outcome == Summary { works: 2 }.outcome()
-      return
-    }
-
-    expect outcome.exit_code == 3 and held.all(file => read_file("out/{file}") == "old")
-    expect outcome.stderr.contains("has other files") == has_other
-    for part in parts {
-      expect outcome.stderr.contains(part.cut('/').0) == (not has_other and not held.has(part))
-    }
-  })
-}
-
-test "a library isn't replaced if works/ has a document in it" with scenarios {
-  with_collection(() => {
-    make_earlier_library()
-    write_file("out/works/thesis.docx", "my own work\n")
-    outcome = run_command("in out --replace")
-    expect outcome.exit_code == 3 and outcome.stdout.is_empty()
-    expect outcome.stderr.contains("works/thesis.docx")
-    expect read_file("out/works/thesis.docx") == "my own work\n"
-    expect read_file("out/works/B.txt") is not none
-  })
-}
-
-test "whatever fails, a replaced library is the old one or the new one" with scenarios {
-  set_time_limit(120s)
-  with_collection(() => {
-    make_earlier_library()
-    check_all_or_nothing("in out --replace")
-  })
-}
-
-test "two runs at once leave one whole library" with scenarios {
-  with_collection(() => {
-    make_earlier_library()
-    check_concurrent("in out --replace", "in out --replace", busy: ["busy"])
-  })
-}
-
-// Runs the command on one file of leaves, and then lets `check` read the library, or go on.
-// `listed` has the rows of volumes.csv, and `rows` are those of contents.csv.
-fn remodel_leaves(
-  listed: Str,
-  leaves: Str,
-  rows: [Text],
-  columns: Columns,
-  check: fn(CommandResult),
-) {
-  with_files(
-    [
-      ("in/volumes.csv", columns.volumes + listed),
-      ("in/contents.csv", columns.contents + rows.join("\n")),
-      ("in/leaves/a.txt", leaves),
-    ],
-    () => check(run_command("in out")),
-  )
-}
-
-// The collection is a single leaf, whose back is blank.
-fn remodel_leaf(lines: [Text], rows: [Text], check: fn(CommandResult)) {
-  remodel_leaves("ka,1", "leaf ka:1\nb blank\n{lines.join("\n")}\n", rows, :plain, check)
-}
-
-// Expects an opening to be left to a librarian, since each of two lines begins with it.
-fn expect_both_listed(first: Str, second: Str, opening: Str) {
-  remodel_leaf(["a.1 {first}", "a.2 {second}"], ["A,,,ka:1a,,{opening},"], outcome => {
-    expect outcome == Summary { works: 1, to_decide: 1 }.outcome()
-
-    listed = "several places.\n    ka:1a.1  >>{first}\n    ka:1a.2  >>{second}\n\n"
-    expect read_file("out/review.txt")?.contains(listed) == true
-  })
-}
-
-test "an opening is found with or without a tsheg after its visarga" with scenarios {
-  expect_both_listed("ན་མཿསརྦ་ཛྙཱ་ཡ།", "ན་མཿ་སརྦ་ཛྙཱ་ཡ།", opening: each("ན་མཿ་སརྦ", "ན་མཿསརྦ"))
-}
-
-test "the syllable after a visarga is counted, and a note can quote it" with scenarios {
-  lines: List<Text> = ["a.1 ཨོཾ་ཨཱཿཧཱུྃ། །སངས་རྒྱས།", `note a.1 {ཧཱུྃ} ལན་གསུམ།`]
-  remodel_leaf(lines, ["A,,,ka:1a,,ཨོཾ,", "B,,,ka:1a,,,ka:1a.1/4"], outcome => {
-    expect outcome == Summary { works: 2 }.outcome()
-    expect read_file("out/works/A.txt")
-      == "# A\n\n[ka:1a.1] ཨོཾ་ཨཱཿཧཱུྃ། །\n[ka:1a.1 note] \{ཧཱུྃ} ལན་གསུམ།\n"
-    expect read_file("out/works/B.txt") == "# B\n\n[ka:1a.1/4] སངས་རྒྱས།\n[ka:1b blank]\n"
-  })
-}
-
-test "a syllable with a visarga doesn't match one without" with scenarios {
-  lines: List<Text> = ["a.1 ཨོཾ་ཨཱཿཧཱུྃ།", "a.2 ཨོཾ་ཨཱ་ལི།"]
-  remodel_leaf(lines, ["A,,,ka:1a,,ཨོཾ་ཨཱཿ,", "B,,,ka:1a,,ཨོཾ་ཨཱ,"], outcome => {
-    expect outcome == Summary { works: 2 }.outcome()
-    expect read_file("out/works/A.txt") == "# A\n\n[ka:1a.1] ཨོཾ་ཨཱཿཧཱུྃ།\n"
-    expect read_file("out/works/B.txt") == "# B\n\n[ka:1a.2] ཨོཾ་ཨཱ་ལི།\n[ka:1b blank]\n"
-  })
-}
-
-test "an opening is found before a Wylie terma shad" with scenarios {
-  expect_both_listed("e ma ho: chos sku kun bzang:", "e ma ho/ longs sku/", opening: "e ma ho")
-}
-
-test "Wylie's head marks and opening brackets go with the new work" with scenarios {
-  lines: List<Text> = ["a.1 $na mo= rdzogs so: (bla ma) <yi dam> %g.yag ru"]
-  rows: List<Text> = ["A,,,ka:1a,,na mo rdzogs,", "B,,,ka:1a,,bla ma yi dam,", "C,,,ka:1a,,g.yag,"]
-  remodel_leaf(lines, rows, outcome => {
-    expect outcome == Summary { works: 3 }.outcome()
-    expect read_file("out/works/A.txt") == "# A\n\n[ka:1a.1] $na mo= rdzogs so: \n"
-    expect read_file("out/works/B.txt") == "# B\n\n[ka:1a.1/5] (bla ma) <yi dam> \n"
-    expect read_file("out/works/C.txt") == "# C\n\n[ka:1a.1/9] %g.yag ru\n[ka:1b blank]\n"
-  })
-}
-
-test "an opening of nothing but Wylie punctuation is refused" with scenarios {
-  opening = each("(:)", "$%<=>")
-  remodel_leaf(["a.1 e ma ho:"], ["A,,,ka:1a,,{opening},"], outcome => {
-    expect outcome == CommandResult {
-      exit_code: 2,
-      stderr: "folios: contents.csv:2: the opening has nothing but punctuation\n",
-    }
-  })
-}
-
-test "an opening is found with curly apostrophes or straight ones" with scenarios {
-  opening = each("'di skad rdo rje'i", "’di skad rdo rje‘i")
-  expect_both_listed("‘di skad rdo rje’i tshig/", "'di skad rdo rje'i glu/", opening)
-}
-
-test "apostrophes are written as they were typed" with scenarios {
-  lines: List<Text> = ["a.1 'o/ ‘di rje’i tshig/", `note a.1 {rje‘i} mchan`]
-  remodel_leaf(lines, ["A,,,ka:1a,,’o,", "B,,,ka:1a,,'di,"], outcome => {
-    expect outcome == Summary { works: 2 }.outcome()
-    expect read_file("out/works/A.txt") == "# A\n\n[ka:1a.1] 'o/ \n"
-    expect read_file("out/works/B.txt")
-      == "# B\n\n[ka:1a.1/2] ‘di rje’i tshig/\n[ka:1a.1 note] \{rje‘i} mchan\n[ka:1b blank]\n"
-  })
-}
-
-test "an opening is found where its stack is typed as one character" with scenarios {
-  (single, parts) = each(
-    ("\u{f00}", "ཨ\u{f7c}\u{f7e}"),
-    ("ཀ\u{f77}", "ཀ\u{fb2}\u{f71}\u{f80}"),
-    ("ཀ\u{f79}", "ཀ\u{fb3}\u{f71}\u{f80}"),
-  )
-
-  expect_both_listed("{single}་སྭ་སྟི།", "{parts}་སྭ་སྟི།", opening: "{each(single, parts)}་སྭ་སྟི")
-}
-
 test "a lone match isn't enough if the range names a leaf or line that isn't there" with scenarios {
   range = each("ka:1~2,ka:2", "ka:1a.2,ka:2", "ka:2,ka:2~2", "ka:2,ka:2a.2")
   with_collection(() => {
@@ -347,29 +156,6 @@ test "a decision on a leaf in a guessed order waits until the headings are mende
   })
 }
 
-test "an opening is found with emphasis marks, an early anusvara or ʼ" with scenarios {
-  (typed, plain, rest) = each(
-    ("སངས\u{f35}་རྒྱས\u{f37}་ལ", "སངས་རྒྱས་ལ", "་ཕྱག་འཚལ་ལོ།"),
-    ("ཨ\u{f7e}\u{f7c}་སྭ་སྟི", "ཨ\u{f7c}\u{f7e}་སྭ་སྟི", "།"),
-    ("\u{2bc}di skad", "'di skad", " bdag gis/"),
-  )
-
-  expect_both_listed(typed + rest, plain + rest, opening: each(typed, plain))
-}
-
-test "those ways of typing are overlooked in notes too, and are written as typed" with scenarios {
-  first = "སངས\u{f35}་རྒྱས་\u{f35} །ཆོས། ཨོ་སྭ་སྟི།"
-  second = "ཨ\u{f7e}\u{f7c}་སྭ་སྟི། ཧ\u{f71}\u{f7e}\u{f74}།"
-  (on_first, on_second) = ("\{སངས་རྒྱས\u{f37}} སྟོན་པ།", "\{ཧ\u{f71}\u{f74}\u{f7e}} ས་བོན།")
-  lines = ["a.1 {first}", "a.2 {second}", "note a.1 {on_first}", "note a.2 {on_second}"]
-  remodel_leaf(lines, ["A,,,ka:1a,,སངས་རྒྱས་ཆོས,", "B,,,ka:1a,,ཨོཾ་སྭ་སྟི,"], outcome => {
-    expect outcome == Summary { works: 2 }.outcome()
-    expect read_file("out/works/A.txt") == "# A\n\n[ka:1a.1] {first}\n[ka:1a.1 note] {on_first}\n"
-    expect read_file("out/works/B.txt")
-      == "# B\n\n[ka:1a.2] {second}\n[ka:1a.2 note] {on_second}\n[ka:1b blank]\n"
-  })
-}
-
 test "a lone CR ends a line" with scenarios {
   with_collection(() => {
     write_file(
@@ -381,25 +167,6 @@ test "a lone CR ends a line" with scenarios {
     expect read_file("out/works/A.txt") == "# A\n\n[ka:1a.1] bla ma la\n"
     expect read_file("out/works/B.txt")
       == "# B\n\n[ka:1a.2] phyag 'tshal lo/\n[ka:1b blank]\n[ka:2a.1] ང་ག\n[ka:2b blank]\n"
-  })
-}
-
-test "Wylie's # goes with the new work, even without an @" with scenarios {
-  lines: List<Text> = ["a.1 rdzogs so// #/ /rgya gar skad du/"]
-  remodel_leaf(lines, ["A,,,ka:1a,,rdzogs so,", "B,,,ka:1a,,rgya gar,"], outcome => {
-    expect outcome == Summary { works: 2 }.outcome()
-    expect read_file("out/works/A.txt") == "# A\n\n[ka:1a.1] rdzogs so// \n"
-    expect read_file("out/works/B.txt")
-      == "# B\n\n[ka:1a.1/3] #/ /rgya gar skad du/\n[ka:1b blank]\n"
-  })
-}
-
-test "a syllable that a line of punctuation divides isn't a second match" with scenarios {
-  last = "bsgrubs pa rdzogs so// #/ /rgya gar skad du/"
-  lines: List<Text> = ["a.1 bsgru", "a.2 /", "a.3 bs pa/", "a.4 {last}"]
-  remodel_leaf(lines, ["A,,,ka:1a,,bsgrubs pa,", "B,,,ka:1a,,rgya gar,"], outcome => {
-    expect outcome == Summary { works: 2 }.outcome()
-    expect read_file("out/works/A.txt") == "# A\n\n[ka:1a.4] bsgrubs pa rdzogs so// \n"
   })
 }
 
