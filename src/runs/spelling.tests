@@ -6,7 +6,6 @@ import /src/main { Summary, remodel_leaf }
 fn expect_both_listed(first: Str, second: Str, opening: Str) {
   remodel_leaf(["a.1 {first}", "a.2 {second}"], ["A,,,ka:1a,,{opening},"], outcome => {
     expect outcome == Summary { works: 1, to_decide: 1 }.outcome()
-
     listed = "several places.\n    ka:1a.1  >>{first}\n    ka:1a.2  >>{second}\n\n"
     expect read_file("out/review.txt")?.contains(listed) == true
   })
