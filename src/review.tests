@@ -204,3 +204,12 @@ test "a list in which no volume says yes gives what one without title_page does"
   expect (summary(wide), write(wide)) == (summary(plain), write(plain))
   expect works.write(wide) == works.write(plain)
 }
+
+test "a front that only may be a title page is listed with the text around it" {
+  leaves = "leaf ka:1\na.1 one so/ prayer\nb blank\nleaf kha:1\na.1 x\nb.1 y\nleaf kha:1\na.1 z"
+  edition = edition_of("ka,1,no\nkha,1,yes", leaves, ["A,,,ka:1a,,one,,ka:1a,,so,"], :with_both)
+  expect write(edition).ends_with(
+    "contents.csv.\n\nka:1a.1/3 to kha:1~2b: 4 syllables after the end of work A\n"
+      + "  First words: prayer x y z\n"
+  )
+}

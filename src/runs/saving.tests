@@ -30,6 +30,23 @@ test "an earlier library is replaced only on request, and nothing of it is left"
   })
 }
 
+test "without --replace, an earlier library is left just as it was" with scenarios {
+  earlier = [
+    ("out/works/old.txt", "# old\n"),
+    ("out/unassigned.txt", "# Text that isn't in any work\n"),
+    ("out/review.txt", "# Review\n"),
+  ]
+
+  with_collection(() => {
+    for (path, text) in earlier { write_file(path, text) }
+    outcome = run_command("in out")
+    expect outcome.exit_code == 3 and outcome.stdout.is_empty()
+    expect outcome.stderr.contains("--replace")
+    expect earlier.all(((path, text)) => read_file(path) == text)
+    expect read_file("out/works/A.txt") is none
+  })
+}
+
 test "never replaces the collection, or a folder that has anything else in it" with scenarios {
   (library, refusal) = each(
     ("in", output.Refusal.overlaps),

@@ -111,6 +111,19 @@ test "a title page in a guessed order is in doubt until the headings are mended"
   })
 }
 
+test "if two leaves are headed as the first, neither front is in the work" with scenarios {
+  leaves = "leaf ka:1\na.1 rgya gar skad du/\nb.1 sems can\n"
+    + "leaf kha:1\na.1 thams cad/\nb blank\nleaf kha:1\na.1 mdo sde kha pa/\nb blank\n"
+  rows: List<Text> = ["A,,,ka:1a,,rgya gar,"]
+  remodel_leaves("ka,1,\nkha,1,yes", leaves, rows, :with_title_pages, outcome => {
+    expect outcome == Summary { works: 1, guessed: 1, outside: 0 }.outcome()
+    for front in ["[kha:1a.1] thams cad/", "[kha:1~2a.1] mdo sde kha pa/"] {
+      expect read_file("out/works/A.txt")?.contains(front) == false
+      expect read_file("out/unassigned.txt")?.contains(front) == true
+    }
+  })
+}
+
 test "a title page is searched, and counts within an undecided range" with scenarios {
   leaves = "leaf ka:1\na.1 mdo sde ka pa/\nb.1 rgya gar skad du/ sems can thams cad\n"
     + "leaf kha:1\na.1 sher phyin kha pa bzhugs/\nb.1 sgrol lo// sher phyin snying po/\n"
@@ -163,6 +176,43 @@ test "a note's words are read past a title page" with scenarios {
     expect outcome == Summary { works: 1, notes: 2, outside: 4 }.outcome()
     expect read_file("out/works/A.txt")?.ends_with(
       "nas sems\n[ka:1b.1 note] \{nas sems can} mchan gsum pa\n[kha:1b.1] can rnams/\n"
+    ) == true
+  })
+}
+
+test "a place that matches past a title page, and meets a gap on it, is listed once"
+    with scenarios {
+  leaves = "leaf ka:1\na.1 rgya gar skad du/\nb.1 mdo rdzogs so// bod\n"
+    + "leaf kha:1\na.2 kha pa/\nb.1 skad du/\n"
+  rows: List<Text> = ["A,,,ka:1a,,rgya gar,", "B,,,ka:1b,,bod skad du,"]
+  remodel_leaves("ka,1,\nkha,1,yes", leaves, rows, :with_title_pages, outcome => {
+    expect outcome == Summary { works: 2, to_decide: 1, gaps: 1, outside: 2 }.outcome()
+    listed = "in text that's missing.\n    ka:1b.1/4  mdo rdzogs so// >>bod\n\n"
+    expect read_file("out/review.txt")?.contains(listed) == true
+  })
+}
+
+test "a title page that boundaries divide is headed, marked and listed once" with scenarios {
+  leaves = "leaf ka:1\na.1 rgya gar skad du/\nb.1 rdzogs so//\nleaf kha:1\na.1 mdo sde kha pa/\n"
+    + "a.3 bzhugs so//\nnote a.1 \{kha pa} tham ka\nb.1 bod skad du/\n"
+  rows: List<Text> = ["A,,,ka:1a,,rgya gar,", "B,,,kha:1a.1,,kha pa,", "C,,,kha:1a,,,kha:1a.2"]
+  remodel_leaves("ka,1,\nkha,1,yes", leaves, rows, :with_title_pages, outcome => {
+    expect outcome == Summary { works: 3, gaps: 1, outside: 6 }.outcome()
+    expect read_file("out/unassigned.txt") == """
+      # Text that isn't in any work
+
+      ? What follows is the title page of volume kha
+      [kha:1a.1] mdo sde\u{20}
+      [kha:1a.1/3] kha pa/
+      [kha:1a.1 note] \{kha pa} tham ka
+      [kha:1a.2 gap]
+      [kha:1a.3] bzhugs so//
+
+      """
+
+    expect read_file("out/review.txt")?.ends_with(
+      "contents.csv.\n\nkha:1a.1 to kha:1a.3: 6 syllables on the title page of volume kha\n"
+        + "  First words: mdo sde kha pa/\n"
     ) == true
   })
 }
