@@ -11,17 +11,17 @@ pub type Doubt =
   | no_words
   | not_found
   | several_matches
-  | text_missing                // The one match may not be the only one.
-  | end_absent(citation: Text)  // The range names text that may have been lost without a gap.
+  | text_missing                  // The one match may not be the only one.
+  | limit_absent(citation: Text)  // The range names text that may have been lost without a gap.
   | leaf_order_guessed
   | out_of_order(rival: Size)     // The one match contradicts the entry at that index.
   | decision_waits(at: Position)  // It's on a leaf whose order only the headings can settle.
 
-// As in a match or a decision, an end's position here is that of the last thing that its work
-// keeps.
-pub type Start = decided(Position) | found(Position) | undecided(Doubt)
+// A position here is that of a match or a decision. For an end, that's the last thing that its work
+// keeps, and the text is divided after it.
+pub type Status = decided(Position) | found(Position) | undecided(Doubt)
 
-pub data Boundary { entry: Entry, matches: Matches, start: Start }
+pub data Boundary { entry: Entry, matches: Matches, status: Status }
 
 // Where an entry may begin. That's one point if it's settled, and otherwise anywhere from
 // `earliest` until just before `latest`, or for an end, from just after `earliest` until `latest`.
@@ -44,7 +44,7 @@ fn Window.over(range: RowRange) -> Window {
 // Text on leaves in a guessed order may really lie on the other side of a decision that's on one of
 // them, or of a range that ends there.
 pub fn Boundary.window(self, all: Collection) -> Window {
-  claim match @start {
+  claim match @status {
     :decided(at) | :found(at) => result.earliest == result.latest == cut_for(all, @entry, at)
     // All the leaves with that number are in doubt, and nothing else is.
     :undecided(:decision_waits(at)) => at.row < all.rows.size and every index, row in all.rows {
@@ -55,7 +55,7 @@ pub fn Boundary.window(self, all: Collection) -> Window {
       and Position { row: @entry.range.end } <= result.latest
   }
 
-  match @start {
+  match @status {
     :decided(at) | :found(at) => Window.at(all, @entry, at)
     :undecided(:decision_waits(at)) =>
       Window.over(all.rows_numbered_as(all.rows[at.row].place.leaf))
@@ -65,7 +65,7 @@ pub fn Boundary.window(self, all: Collection) -> Window {
 
 // Entries are compared with each other by the ranges and decisions that the list states.
 fn Boundary.stated_window(self, all: Collection) -> Window {
-  match @start {
+  match @status {
     :decided(at) | :found(at) | :undecided(:decision_waits(at)) => Window.at(all, @entry, at)
     :undecided(_) => Window.over(@entry.range)
   }
@@ -74,7 +74,7 @@ fn Boundary.stated_window(self, all: Collection) -> Window {
 // A librarian's decision waits if its leaf's order is a guess, and otherwise always stands. The
 // program never chooses among matches.
 spec fn is_fair(all: Collection, entry: Entry, boundary: Boundary) -> Bool {
-  boundary.entry == entry and match boundary.start {
+  boundary.entry == entry and match boundary.status {
     :decided(at) =>
       entry.decided == at and at.row < all.rows.size and not is_guessed(all, all.rows[at.row])
     :undecided(:decision_waits(at)) =>
@@ -135,10 +135,10 @@ spec fn contradicts_itself(all: Collection, entries: [Entry]) -> Bool {
 
 // The program settles a boundary if its match is sure and in order with all the rest, and only
 // then.
-spec fn is_judged(all: Collection, entries: [Entry], index: Int, start: Start) -> Bool {
+spec fn is_judged(all: Collection, entries: [Entry], index: Int, status: Status) -> Bool {
   if not (0 <= index < entries.size) { return false }
   is_in_order = not has_rival(all, entries, searched_windows(all, entries), index)
-  match start {
+  match status {
     :decided(_) | :undecided(:decision_waits(_)) => true
     :found(at) => sure_match(all, entries[index]) == at and is_in_order
     :undecided(_) => sure_match(all, entries[index]) is none or not is_in_order
@@ -146,7 +146,7 @@ spec fn is_judged(all: Collection, entries: [Entry], index: Int, start: Start) -
 }
 
 spec fn Boundary.point(self, all: Collection) -> Position? {
-  match @start {
+  match @status {
     :decided(at) | :found(at) => cut_for(all, @entry, at)
     :undecided(_) => none
   }
@@ -162,7 +162,7 @@ pub fn locate(all: Collection, entries: [Entry]) -> List<Boundary> {
 
   claim if succeeds {
     every i, boundary in result {
-      is_judged(all, entries, i, boundary.start) and has_its_matches(all, boundary)
+      is_judged(all, entries, i, boundary.status) and has_its_matches(all, boundary)
     }
   }
 
@@ -180,10 +180,10 @@ pub fn locate(all: Collection, entries: [Entry]) -> List<Boundary> {
   windows = boundaries.map(boundary => boundary.stated_window(all))
   prove windows == searched_windows(all, entries)
   for index, rival in find_rivals(all, entries, windows) {
-    invariant every i in 0..index { is_judged(all, entries, i, boundaries[i].start) }
+    invariant every i in 0..index { is_judged(all, entries, i, boundaries[i].status) }
 
-    if rival is some(other) and boundaries[index].start is :found(_) {
-      boundaries[index].start = :undecided(:out_of_order(other))
+    if rival is some(other) and boundaries[index].status is :found(_) {
+      boundaries[index].status = :undecided(:out_of_order(other))
     }
   }
 
@@ -232,14 +232,14 @@ fn misordered(earlier: Entry, later: Entry) -> Text {
 
 // All that's known before searching.
 fn as_listed(all: Collection, entry: Entry) -> Boundary {
-  start: Start = match entry.decided {
+  status: Status = match entry.decided {
     none => :undecided(:no_words)
     some(at) if has_twins(all, RowRange { first: at.row, end: at.row + 1 }) =>
       :undecided(:decision_waits(at))
     some(at) => :decided(at)
   }
 
-  Boundary { entry, matches: Matches {}, start }
+  Boundary { entry, matches: Matches {}, status }
 }
 
 // The phrase's only match, if no missing text and no guessed order could be hiding another.
@@ -247,7 +247,7 @@ spec fn sure_match(all: Collection, entry: Entry) -> Position? {
   phrase = entry.phrase() else return none
   points = points_in(all, entry.range.first, entry.range.end, phrase.direction)
   [only] = matching.whole_matches(phrase, points) else return none
-  is_sure = entry.absent_end is none
+  is_sure = entry.absent_limit is none
     and matching.cut_off_matches(phrase, points).is_empty()
     and every index, row in all.rows {
       if entry.range.first <= index < entry.range.end {
@@ -275,13 +275,13 @@ spec fn has_its_matches(all: Collection, boundary: Boundary) -> Bool {
 
 fn examine(all: Collection, entry: Entry) -> Boundary {
   claim is_fair(all, entry, result) and has_its_matches(all, result)
-  claim match result.start {
+  claim match result.status {
     :decided(_) | :undecided(:decision_waits(_)) => true
     :found(at) => sure_match(all, entry) == at
     :undecided(doubt) => sure_match(all, entry) is none and doubt is not :out_of_order(_)
   }
 
-  claim if result.start is :found(at) and entry.phrase() is some(phrase) {
+  claim if result.status is :found(at) and entry.phrase() is some(phrase) {
     search.find(all, entry.range, phrase).whole == [at]
   }
 
@@ -299,22 +299,22 @@ fn examine(all: Collection, entry: Entry) -> Boundary {
     search.reaches_just_so_far(phrase, points, entry.range, matches, index)
   }
 
-  start = judge(matches, has_gap, entry.absent_end, has_twins(all, searched))
-  Boundary { entry, matches, start }
+  status = judge(matches, has_gap, entry.absent_limit, has_twins(all, searched))
+  Boundary { entry, matches, status }
 }
 
-fn judge(matches: Matches, has_gap: Bool, absent_end: Str?, is_order_guessed: Bool) -> Start {
+fn judge(matches: Matches, has_gap: Bool, absent_limit: Str?, is_order_guessed: Bool) -> Status {
   claim (result is :found(_))
     == (matches.whole.size == 1
       and matches.cut_off.is_empty()
       and not has_gap
-      and absent_end is none
+      and absent_limit is none
       and not is_order_guessed)
 
   if matches.whole.size > 1 { return :undecided(:several_matches) }
   only = matches.whole.first() else return :undecided(:not_found)
   if has_gap or not matches.cut_off.is_empty() { return :undecided(:text_missing) }
-  if absent_end is some(citation) { return :undecided(:end_absent(citation)) }
+  if absent_limit is some(citation) { return :undecided(:limit_absent(citation)) }
   if is_order_guessed { return :undecided(:leaf_order_guessed) }
   :found(only)
 }

@@ -21,10 +21,10 @@ const leaves = """
   """
 
 // Each row has a work, a chapter, a title, a range's two ends, an opening and a decision.
-fn starts(rows: [Text], header: Str = contents_header, transcribed: Str = leaves) -> List<Text> {
+fn statuses(rows: [Text], header: Str = contents_header, transcribed: Str = leaves) -> List<Text> {
   all = collection_of("ka,4", transcribed)
   entries = contents.parse(header + rows.join("\n"), all)
-  locate(all, entries).map(boundary => match boundary.start {
+  locate(all, entries).map(boundary => match boundary.status {
     :decided(at) => "decided {positions.cite(all, at)}"
     :found(at) => positions.cite(all, at)
     :undecided(:out_of_order(rival)) => "against {entries[rival].work}"
@@ -34,43 +34,43 @@ fn starts(rows: [Text], header: Str = contents_header, transcribed: Str = leaves
 }
 
 test "one match in the range settles a boundary, whatever is outside it" {
-  expect starts(["A,,,ka:1a.1,,om,", "B,,,ka:1,,four five,"]) == ["ka:1a.1", "ka:1a.2/3"]
+  expect statuses(["A,,,ka:1a.1,,om,", "B,,,ka:1,,four five,"]) == ["ka:1a.1", "ka:1a.2/3"]
 }
 
 test "several matches are left to a librarian, even if the next work leaves room for only one" {
-  expect starts(["A,,,ka:1a,,om,", "B,,,ka:1a,,two,"]) == ["several_matches", "ka:1a.1/3"]
+  expect statuses(["A,,,ka:1a,,om,", "B,,,ka:1a,,two,"]) == ["several_matches", "ka:1a.1/3"]
 }
 
 test "a decision settles a boundary, wherever the phrase is" {
-  expect starts(["A,,,ka:1a,,om,ka:1a.2/2"]) == ["decided ka:1a.2/2"]
+  expect statuses(["A,,,ka:1a,,om,ka:1a.2/2"]) == ["decided ka:1a.2/2"]
 }
 
 test "a decision waits on any leaf whose order is a guess, but not just for one in its range" {
   decision = each("ka:4a.1", "ka:4b", "ka:4~2a.1", "ka:4~2b")
-  expect starts(["A,,,ka:3,ka:4,,ka:3b", "B,,,ka:3,ka:4,,{decision}"])
+  expect statuses(["A,,,ka:3,ka:4,,ka:3b", "B,,,ka:3,ka:4,,{decision}"])
     == ["decided ka:3b", "waiting {decision}"]
 }
 
 test "each other doubt leaves a boundary undecided" {
-  expect starts(["A,,,ka:1a,,,"]) == ["no_words"]
-  expect starts(["A,,,ka:1a,,five,"]) == ["not_found"]
-  expect starts(["A,,,ka:2,ka:3,six,"]) == ["text_missing"]
-  expect starts(["A,,,ka:1,,om three,"]) == ["text_missing"]  // The last om runs into leaf 2.
-  expect starts(["A,,,ka:4,,nine,"]) == ["leaf_order_guessed"]
+  expect statuses(["A,,,ka:1a,,,"]) == ["no_words"]
+  expect statuses(["A,,,ka:1a,,five,"]) == ["not_found"]
+  expect statuses(["A,,,ka:2,ka:3,six,"]) == ["text_missing"]
+  expect statuses(["A,,,ka:1,,om three,"]) == ["text_missing"]  // The last om runs into leaf 2.
+  expect statuses(["A,,,ka:4,,nine,"]) == ["leaf_order_guessed"]
 }
 
 test "matches that are out of order or at one point are all in doubt, but a decision stands" {
-  expect starts(["A,,,ka:1,,four,", "B,,,ka:1,,one,", "C,,,ka:1,,two,", "D,,,ka:1,,five,"])
+  expect statuses(["A,,,ka:1,,four,", "B,,,ka:1,,one,", "C,,,ka:1,,two,", "D,,,ka:1,,five,"])
     == ["against B", "against A", "against A", "ka:1b.1"]
-  expect starts(["A,,,ka:1,,one,", "B,,,ka:1,,one,"]) == ["against B", "against A"]
-  expect starts(["A,,,ka:1,,,ka:1a.2", "B,,,ka:1,,one,"]) == ["decided ka:1a.2", "against A"]
-  expect starts(["A,,,ka:1,,five,", "B,,,ka:1a,,,"]) == ["against B", "no_words"]
+  expect statuses(["A,,,ka:1,,one,", "B,,,ka:1,,one,"]) == ["against B", "against A"]
+  expect statuses(["A,,,ka:1,,,ka:1a.2", "B,,,ka:1,,one,"]) == ["decided ka:1a.2", "against A"]
+  expect statuses(["A,,,ka:1,,five,", "B,,,ka:1a,,,"]) == ["against B", "no_words"]
 }
 
 test "only a work and its first chapter, or works on a lost leaf, may begin together" {
-  expect starts(["A,,,ka:1,,one,", "A,1,,ka:1,,one,"]) == ["ka:1a.1/2", "ka:1a.1/2"]
-  expect starts(["A,,,ka:2,,,ka:2a.1", "B,,,ka:2,,,ka:2b.1"]) == ["decided ka:2", "decided ka:2"]
-  expect starts(["A,,,ka:1a.1,,om,", "A,1,,ka:1,,two,", "A,2,,ka:1,,two,"])
+  expect statuses(["A,,,ka:1,,one,", "A,1,,ka:1,,one,"]) == ["ka:1a.1/2", "ka:1a.1/2"]
+  expect statuses(["A,,,ka:2,,,ka:2a.1", "B,,,ka:2,,,ka:2b.1"]) == ["decided ka:2", "decided ka:2"]
+  expect statuses(["A,,,ka:1a.1,,om,", "A,1,,ka:1,,two,", "A,2,,ka:1,,two,"])
     == ["ka:1a.1", "against A", "against A"]
 }
 
@@ -84,19 +84,19 @@ test "a list that contradicts itself is refused" {
     ("A,,,ka:4,,,ka:4~2a.1", "B,,,ka:4~1,,eight,"),
   )
 
-  expect problems_in(() => starts([rows.0, rows.1]))
+  expect problems_in(() => statuses([rows.0, rows.1]))
     == ["contents.csv:3: work B is listed after work A, but can't begin after it"]
 }
 
 test "a lone match isn't enough if the opening runs on into leaves in a guessed order" {
-  expect starts(["A,,,ka:3,,seven eight,"]) == ["leaf_order_guessed"]
-  expect starts(["A,,,ka:3,,six seven,"]) == ["ka:3a.1"]
+  expect statuses(["A,,,ka:3,,seven eight,"]) == ["leaf_order_guessed"]
+  expect statuses(["A,,,ka:3,,six seven,"]) == ["ka:3a.1"]
 
   // If the two leaves change places, the second "om" is a match too.
   twins = "leaf ka:1\na.1 om ah om\nb blank\nleaf ka:2\na.1 hum\nleaf ka:2\na.1 ah"
   all = collection_of("ka,2", twins)
   entries = contents.parse("{contents_header}A,,,ka:1,,om ah,", all)
-  expect locate(all, entries)[0].start == :undecided(:leaf_order_guessed)
+  expect locate(all, entries)[0].status == :undecided(:leaf_order_guessed)
 }
 
 // The list was made from the whole shelf, and the transcription has only the rows that are `kept`.
@@ -114,7 +114,7 @@ fn expect_not_settled(edit rng: Rng, shelf: Shelf, start: Point, kept: Shelf) {
 
   all = collection_of(kept.listed, kept.transcribe(), :with_title_pages)
   entries = contents.parse(header_with_ends + exact_csv(shelf, [listed])[0], all) catch _ { return }
-  expect locate(all, entries)[0].start is :undecided(_)
+  expect locate(all, entries)[0].status is :undecided(_)
 }
 
 // This knows no rule for gaps, but only that the true beginning wasn't transcribed.
@@ -133,7 +133,7 @@ test "a work whose range ends on its lost first line or leaf is never begun else
 }
 
 // These rows also have an end's range, closing and decision. An end is given by its last syllable.
-fn with_ends(rows: [Text]) -> List<Text> { starts(rows, header_with_ends) }
+fn with_ends(rows: [Text]) -> List<Text> { statuses(rows, header_with_ends) }
 
 test "an end is settled or left to a librarian as a beginning is, mirrored" {
   (end, expected) = each(
@@ -144,7 +144,7 @@ test "an end is settled or left to a librarian as a beginning is, mirrored" {
     ("ka:1a,,om,ka:1a.2/1", "decided ka:1a.2"),
     ("ka:1a,,,", "no_words"),
     ("ka:1,ka:2,four,", "text_missing"),
-    ("ka:1a.2,ka:1a.3,four,", "end_absent(\"ka:1a.3\")"),
+    ("ka:1a.2,ka:1a.3,four,", "limit_absent(\"ka:1a.3\")"),
     ("ka:4,,nine,", "leaf_order_guessed"),
     ("ka:3,ka:4,,ka:3", "decided ka:3b"),  // That's just where the guessed leaves begin.
     ("ka:3,ka:4,,ka:4~2", "waiting ka:4~2b"),
@@ -159,8 +159,8 @@ test "a lone match isn't enough if the closing agrees backward into a gap or a g
 
   transcribed = "{before}leaf ka:3\na.1 so/ mdo so/\nb blank"
   row = "A,,,ka:1,,,ka:1,ka:3,,"
-  expect starts(["{row}mdo so,"], header_with_ends, transcribed)[1] == doubt
-  expect starts(["{row}so mdo,"], header_with_ends, transcribed)[1] == "ka:3a.1/2"
+  expect statuses(["{row}mdo so,"], header_with_ends, transcribed)[1] == doubt
+  expect statuses(["{row}so mdo,"], header_with_ends, transcribed)[1] == "ka:3a.1/2"
 }
 
 test "a work may have one syllable, and the next work and its first chapter may begin at its end" {

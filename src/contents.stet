@@ -38,7 +38,7 @@ pub data Entry {
   stated_range: Text,
   range: RowRange,  // The rows in which it's said to begin, or for an end, to have its last text.
   first_leaf: LeafId,  // The leaf that the range is said to be from.
-  absent_end: Text?,  // An end of that range which has no row, not even a gap.
+  absent_limit: Text?,  // The range's first or last place, if it has no row, not even a gap.
   words: Text,  // Its opening or closing.
   // Where a librarian has ruled that it begins, or the last thing that it keeps.
   decided: Position?,
@@ -169,7 +169,7 @@ fn read_entry(row: sheets.Row, work: Str, kind: Kind, all: Collection) -> Entry 
   }
 
   title = one_line(row.cell("title"))
-  absent_end: Text? = [from, to].first_where(end => not has_row(end, all))
+  absent_limit: Text? = [from, to].first_where(limit => not has_row(limit, all))
   Entry {
     line: row.line,
     work,
@@ -178,7 +178,7 @@ fn read_entry(row: sheets.Row, work: Str, kind: Kind, all: Collection) -> Entry 
     stated_range,
     range,
     first_leaf: first.leaf,
-    absent_end,
+    absent_limit,
     words,
     decided,
   }

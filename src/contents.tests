@@ -38,7 +38,7 @@ test "an end of a range is absent just if no leaf that it may mean has a row for
     ("ka:1,ka:1~3", "ka:1~3"),
   )
 
-  expect (parse("{contents_header}W,,,{range},p,", all)[0].absent_end else "") == absent
+  expect (parse("{contents_header}W,,,{range},p,", all)[0].absent_limit else "") == absent
 }
 
 test "a misspelled column is refused" {
@@ -149,7 +149,7 @@ fn expect_named_just_if(is_there: Bool, all: Collection, line: Str) {
       continue
     }
 
-    expect (entries[0].absent_end is none) == is_there
+    expect (entries[0].absent_limit is none) == is_there
   }
 }
 

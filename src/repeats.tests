@@ -46,7 +46,7 @@ fn listed_between(words: [Word], one: Point, other: Point) -> Listed {
 
 fn expect_last_undecided(shelf: Shelf, listing: [Listed]) {
   edition = edition_of(shelf.listed, shelf.transcribe(), exact_csv(shelf, listing), :with_both)
-  expect edition.boundaries[listing.size - 1].start is :undecided(_)
+  expect edition.boundaries[listing.size - 1].status is :undecided(_)
 }
 
 fn expect_left_to_a_librarian(shelf: Shelf, one: Run, other: Run) {

@@ -15,7 +15,7 @@ pub const file = "review.txt"
 // Whether there's a question that a librarian can answer. A gap isn't one, and nor is text outside
 // the works.
 pub fn is_needed(edition: Edition) -> Bool {
-  edition.boundaries.any(boundary => boundary.start is :undecided(_))
+  edition.boundaries.any(boundary => boundary.status is :undecided(_))
     or not edition.margins.loose.is_empty()
     or not edition.all.twins.is_empty()
 }
@@ -71,13 +71,13 @@ pub fn write(edition: Edition) -> Text {
 
 fn boundary_advice(edition: Edition) -> Text {
   advice = "To decide one, put a place in the column 'decided' of its row, and run again."
-  has_end = edition.boundaries.any(each => each.entry.kind is :end and each.start is :undecided(_))
+  has_end = edition.boundaries.any(each => each.entry.kind is :end and each.status is :undecided(_))
   if not has_end { return advice }
   "{advice}\nFor an end, put the last syllable, line, side or leaf that the work keeps in 'end_decided'."
 }
 
 fn boundary_item(edition: Edition, boundary: Boundary) -> Text? {
-  :undecided(doubt) = boundary.start else return none
+  :undecided(doubt) = boundary.status else return none
   (entry, edge) = (boundary.entry, boundary.entry.kind.edge())
   (verb, label) = match edge {
     :beginning => ("begins", "Opening")
@@ -105,7 +105,7 @@ fn explain(edition: Edition, edge: Edge, doubt: Doubt) -> Text {
     :not_found => "The {words} isn't found in the range."
     :several_matches => "The {words} matches several places."
     :text_missing => "The {words} matches once, but may also have been in text that's missing."
-    :end_absent(citation) => "The {words} matches once, but may also have been in {citation}, which isn't in the transcriptions."
+    :limit_absent(citation) => "The {words} matches once, but may also have been in {citation}, which isn't in the transcriptions."
     :leaf_order_guessed => "The {words} matches once, but the order of the leaves here is a guess."
     :out_of_order(rival) => "The {words} matches once, but that's out of order with {edition.boundaries[rival].entry.name()}."
     :decision_waits(at) => "The decision {cite(edition.all, edge, at)} waits, since the order of the leaves with that number is a guess.\n"
