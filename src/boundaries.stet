@@ -21,7 +21,7 @@ pub type Doubt =
 // keeps, and the text is divided after it.
 pub type Status = decided(Position) | found(Position) | undecided(Doubt)
 
-pub data Boundary { entry: Entry, matches: Matches, status: Status }
+pub data Boundary { entry: Entry, matches: Matches = Matches {}, status: Status }
 
 // Where an entry may begin. That's one point if it's settled, and otherwise anywhere from
 // `earliest` until just before `latest`, or for an end, from just after `earliest` until `latest`.
@@ -63,11 +63,18 @@ pub fn Boundary.window(self, all: Collection) -> Window {
   }
 }
 
-// Entries are compared with each other by the ranges and decisions that the list states.
-fn Boundary.stated_window(self, all: Collection) -> Window {
-  match @status {
-    :decided(at) | :found(at) | :undecided(:decision_waits(at)) => Window.at(all, @entry, at)
-    :undecided(_) => Window.over(@entry.range)
+// The list alone puts an entry at its decision, even one that waits, or else in its range.
+fn Window.as_listed(all: Collection, entry: Entry) -> Window {
+  if entry.decided is some(at) { Window.at(all, entry, at) } else { Window.over(entry.range) }
+}
+
+// A sure match narrows that to a point.
+fn Window.as_searched(all: Collection, boundary: Boundary) -> Window {
+  entry = boundary.entry
+  if boundary.status is :found(at) {
+    Window.at(all, entry, at)
+  } else {
+    Window.as_listed(all, entry)
   }
 }
 
@@ -177,7 +184,7 @@ pub fn locate(all: Collection, entries: [Entry]) -> List<Boundary> {
 
   check_listed_order(all, entries)
   var boundaries = entries.map(entry => examine(all, entry))
-  windows = boundaries.map(boundary => boundary.stated_window(all))
+  windows = boundaries.map(boundary => Window.as_searched(all, boundary))
   prove windows == searched_windows(all, entries)
   for index, rival in find_rivals(all, entries, windows) {
     invariant every i in 0..index { is_judged(all, entries, i, boundaries[i].status) }
@@ -204,7 +211,7 @@ fn check_listed_order(all: Collection, entries: [Entry]) {
   claim fails == contradicts_itself(all, entries)
 
   var found = List<Problem>()
-  windows = entries.map(entry => as_listed(all, entry).stated_window(all))
+  windows = entries.map(entry => Window.as_listed(all, entry))
   for index, rival in find_rivals(all, entries, windows) {
     invariant found.is_empty() == every later in 0..index {
       every earlier in 0..later { not clash(all, entries, windows, earlier, later) }
@@ -228,18 +235,6 @@ fn misordered(earlier: Entry, later: Entry) -> Text {
     (_, :end) => "{later.name()} has to come after the beginning of {earlier.name()}, but can't"
     else => "{later.name()} is listed after {earlier.name()}, but can't begin after it"
   }
-}
-
-// All that's known before searching.
-fn as_listed(all: Collection, entry: Entry) -> Boundary {
-  status: Status = match entry.decided {
-    none => :undecided(:no_words)
-    some(at) if has_twins(all, RowRange { first: at.row, end: at.row + 1 }) =>
-      :undecided(:decision_waits(at))
-    some(at) => :decided(at)
-  }
-
-  Boundary { entry, matches: Matches {}, status }
 }
 
 // The phrase's only match, if no missing text and no guessed order could be hiding another.
@@ -281,12 +276,8 @@ fn examine(all: Collection, entry: Entry) -> Boundary {
     :undecided(doubt) => sure_match(all, entry) is none and doubt is not :out_of_order(_)
   }
 
-  claim if result.status is :found(at) and entry.phrase() is some(phrase) {
-    search.find(all, entry.range, phrase).whole == [at]
-  }
-
-  if entry.decided is not none { return as_listed(all, entry) }
-  phrase = entry.phrase() else return as_listed(all, entry)
+  if entry.decided is some(at) { return Boundary { entry, status: judge_decision(all, at) } }
+  phrase = entry.phrase() else return Boundary { entry, status: :undecided(:no_words) }
   matches = search.find(all, entry.range, phrase)
   has_gap = all.rows[entry.range.first..entry.range.end].any(row => row.content is :gap)
   searched = search.rows_searched(entry.range, phrase, matches)
@@ -301,6 +292,11 @@ fn examine(all: Collection, entry: Entry) -> Boundary {
 
   status = judge(matches, has_gap, entry.absent_limit, has_twins(all, searched))
   Boundary { entry, matches, status }
+}
+
+fn judge_decision(all: Collection, at: Position) -> Status {
+  is_on_twin = has_twins(all, RowRange { first: at.row, end: at.row + 1 })
+  if is_on_twin { :undecided(:decision_waits(at)) } else { :decided(at) }
 }
 
 fn judge(matches: Matches, has_gap: Bool, absent_limit: Str?, is_order_guessed: Bool) -> Status {
