@@ -1,6 +1,6 @@
 // Decides where each work and chapter begins, and where a work ends, or else why a librarian has
 // to.
-part boundary_rules
+part windows, list_order, boundary_rules
 
 import ./collection { Collection, Row, RowRange, has_twins, is_guessed }
 import ./contents { Entry }
@@ -24,56 +24,6 @@ pub type Doubt =
 pub type Status = decided(Position) | found(Position) | undecided(Doubt)
 
 pub data Boundary { entry: Entry, matches: Matches = Matches {}, status: Status }
-
-// Where an entry may begin. That's one point if it's settled, and otherwise anywhere from
-// `earliest` until just before `latest`, or for an end, from just after `earliest` until `latest`.
-pub data Window { earliest: Position, latest: Position }
-
-fn Window.at(all: Collection, entry: Entry, at: Position) -> Window {
-  point = if entry.kind is :end { positions.after(all, at) } else { at }
-  Window { earliest: point, latest: point }
-}
-
-fn Window.over(range: RowRange) -> Window {
-  Window { earliest: Position { row: range.first }, latest: Position { row: range.end } }
-}
-
-// Text on leaves in a guessed order may really lie on the other side of a decision that's on one of
-// them, or of a range that ends there.
-pub fn Boundary.window(self, all: Collection) -> Window {
-  claim match @status {
-    :decided(at) | :found(at) => result.earliest == result.latest == cut_for(all, @entry, at)
-    // All the leaves with that number are in doubt, and nothing else is.
-    :undecided(:decision_waits(at)) => at.row < all.rows.size and every index, row in all.rows {
-      (result.earliest <= Position { row: index } < result.latest)
-        == (row.place.leaf.numbered() == all.rows[at.row].place.leaf.numbered())
-    }
-    :undecided(_) => result.earliest <= Position { row: @entry.range.first }
-      and Position { row: @entry.range.end } <= result.latest
-  }
-
-  match @status {
-    :decided(at) | :found(at) => Window.at(all, @entry, at)
-    :undecided(:decision_waits(at)) =>
-      Window.over(all.rows_numbered_as(all.rows[at.row].place.leaf))
-    :undecided(_) => Window.over(all.in_any_order(@entry.range, @entry.first_leaf))
-  }
-}
-
-// The list alone puts an entry at its decision, even one that waits, or else in its range.
-fn Window.as_listed(all: Collection, entry: Entry) -> Window {
-  if entry.decided is some(at) { Window.at(all, entry, at) } else { Window.over(entry.range) }
-}
-
-// A sure match narrows that to a point.
-fn Window.as_searched(all: Collection, boundary: Boundary) -> Window {
-  entry = boundary.entry
-  if boundary.status is :found(at) {
-    Window.at(all, entry, at)
-  } else {
-    Window.as_listed(all, entry)
-  }
-}
 
 // Fails if the list contradicts itself, wherever its phrases may be.
 pub fn locate(all: Collection, entries: [Entry]) -> List<Boundary> {
@@ -123,36 +73,6 @@ pub fn locate(all: Collection, entries: [Entry]) -> List<Boundary> {
   boundaries
 }
 
-fn check_listed_order(all: Collection, entries: [Entry]) {
-  claim fails == contradicts_itself(all, entries)
-
-  var found = List<Problem>()
-  windows = entries.map(entry => Window.as_listed(all, entry))
-  for index, rival in find_rivals(all, entries, windows) {
-    invariant found.is_empty() == every later in 0..index {
-      every earlier in 0..later { not clash(all, entries, windows, earlier, later) }
-    }
-
-    if rival is some(earlier) and earlier < index {
-      found.push(Problem {
-        file: contents.file,
-        line: entries[index].line,
-        message: misordered(entries[earlier], entries[index]),
-      })
-    }
-  }
-
-  fail_if_any(found)
-}
-
-fn misordered(earlier: Entry, later: Entry) -> Text {
-  match (earlier.kind, later.kind) {
-    (:end, :end) => "{later.name()} has to come after {earlier.name()}, but can't"
-    (_, :end) => "{later.name()} has to come after the beginning of {earlier.name()}, but can't"
-    else => "{later.name()} is listed after {earlier.name()}, but can't begin after it"
-  }
-}
-
 fn examine(all: Collection, entry: Entry) -> Boundary {
   claim is_fair(all, entry, result) and has_its_matches(all, result)
   claim match result.status {
@@ -198,79 +118,4 @@ fn judge(matches: Matches, has_gap: Bool, absent_limit: Str?, is_order_guessed: 
   if absent_limit is some(citation) { return :undecided(:limit_absent(citation)) }
   if is_order_guessed { return :undecided(:leaf_order_guessed) }
   :found(only)
-}
-
-// Returns, for each entry, another with which it can't be in the listed order, if there is one.
-fn find_rivals(all: Collection, entries: [Entry], windows: [Window]) -> List<Size?> {
-  require entries.size == windows.size
-  claim result.size == entries.size
-  claim every index, rival in result { is_rival(all, entries, windows, index, rival, entries.size) }
-
-  floors = earliest_starts(windows)
-  var rivals: List<Size?> = List.filled(windows.size, none)
-  for later, window in windows {
-    invariant every index in later..rivals.size { rivals[index] is none }
-
-    for earlier in reverse 0..later {
-      invariant every index in 0..earlier {
-        is_rival(all, entries, windows, index, rivals[index], later)
-      }
-
-      invariant every index in earlier..later {
-        is_rival(all, entries, windows, index, rivals[index], later + 1)
-      }
-
-      invariant match rivals[later] {
-        some(other) => clash(all, entries, windows, other, later)
-        none => every other in earlier..later { not clash(all, entries, windows, other, later) }
-      }
-
-      if floors[earlier] < window.latest { break }  // Nothing from here back can be too late.
-      if windows[earlier].earliest < window.latest { continue }
-      if windows[earlier].earliest == window.earliest
-          and may_coincide(all, entries, earlier, later, windows[earlier]) {
-        continue
-      }
-
-      rivals[earlier] = rivals[earlier] else later
-      rivals[later] = rivals[later] else earlier
-    }
-  }
-
-  rivals
-}
-
-// Whether the later entry may be at the start of the earlier one's window. A work may open with its
-// first chapter, and several short works may have been on one lost leaf. The next work may begin at
-// an end, but not at the start of an end's range, since the work that ends keeps some of that.
-fn may_coincide(
-  all: Collection,
-  entries: [Entry],
-  earlier: Size,
-  later: Size,
-  window: Window,
-) -> Bool {
-  is_chapter = entries[later].kind is :chapter(_)
-  positions.is_inside_gap(all, window.earliest) or match entries[earlier].kind {
-    :work => later == earlier + 1 and is_chapter
-    :chapter(_) => false
-    :end => window.earliest == window.latest
-      and (later == earlier + 1 or (later == earlier + 2 and is_chapter))
-  }
-}
-
-// Returns how early each entry can begin, given that it can't begin before those listed above it.
-pub fn earliest_starts(windows: [Window]) -> List<Position> {
-  claim result.size == windows.size
-  claim every index, floor in result { is_floor(windows, index, floor) }
-
-  var floors = windows.map(window => window.earliest)
-  for index in 1..floors.size {
-    invariant every done in 0..min(index, floors.size) { is_floor(windows, done, floors[done]) }
-    invariant every rest in index..floors.size { floors[rest] == windows[rest].earliest }
-
-    if floors[index] < floors[index - 1] { floors[index] = floors[index - 1] }
-  }
-
-  floors
 }
