@@ -80,7 +80,7 @@ fn find_words(all: Collection, range: RowRange, phrase: Phrase) -> Position {
   if has_gap or not matches.cut_off.is_empty() { fail Obstacle.text_missing }
 
   // Order doesn't matter within one leaf. But if the last leaf is misfiled, another follows it.
-  searched = RowRange { ..range, end: range.end + matches.rows_past_range }
+  searched = RowRange { ..range, end: range.end + matches.rows_beyond_range }
   may_run_on = searched.end == all.rows.size
     or all.rows[searched.end - 1].place.leaf != all.rows[range.first].place.leaf
   if may_run_on and has_twins(all, searched) { fail Obstacle.order_guessed }

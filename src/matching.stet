@@ -144,13 +144,12 @@ pub spec fn cut_off_matches(phrase: Phrase, points: [Point]) -> [Position] {
 // From one of the points, the phrase runs on into this row.
 pub spec fn reaches(phrase: Phrase, points: [Point], row: Int) -> Bool {
   any point in points {
-    point.runs_into(phrase, rows_between(phrase, point.at.row, row))
+    point.runs_into(phrase, later_row_index(phrase, point.at.row, row))
   }
 }
 
-// How many rows the phrase passes on its way from one to another. It's negative for a row behind
-// it.
-spec fn rows_between(phrase: Phrase, from: Int, to: Int) -> Int {
+// Where one row is among the later rows of another. It's negative for a row behind the phrase.
+spec fn later_row_index(phrase: Phrase, from: Int, to: Int) -> Int {
   if phrase.direction is :forward { to - from - 1 } else { from - to - 1 }
 }
 
@@ -252,6 +251,6 @@ pub proof fn one_more_point(phrase: Phrase, done: [Point], point: Point) {
   claim every row: Int {
     reaches(phrase, done + [point], row)
       == (reaches(phrase, done, row)
-        or point.runs_into(phrase, rows_between(phrase, point.at.row, row)))
+        or point.runs_into(phrase, later_row_index(phrase, point.at.row, row)))
   }
 }

@@ -25,21 +25,21 @@ pub fn Phrase.of_text(text: Str, direction: Direction = :forward) -> Phrase? {
 pub data Matches {
   whole: List<Position> = [],
   cut_off: List<Position> = [],
-  rows_past_range: Size = 0,  // How many rows beyond the range had to be read.
+  rows_beyond_range: Size = 0,  // How far the search had to read.
 }
 
 // These are all the matches at some points of a range, once each and in order.
 pub spec fn are_found(phrase: Phrase, points: [Point], range: RowRange, matches: Matches) -> Bool {
   matches.whole == matching.whole_matches(phrase, points)
     and matches.cut_off == matching.cut_off_matches(phrase, points)
-    and every past: Size {
-      (past < matches.rows_past_range)
-        == matching.reaches(phrase, points, row_past(phrase, range, past))
+    and every distance: Size {
+      (distance < matches.rows_beyond_range)
+        == matching.reaches(phrase, points, row_beyond(phrase, range, distance))
     }
 }
 
-spec fn row_past(phrase: Phrase, range: RowRange, past: Int) -> Int {
-  if phrase.direction is :forward { range.end + past } else { range.first - 1 - past }
+spec fn row_beyond(phrase: Phrase, range: RowRange, distance: Int) -> Int {
+  if phrase.direction is :forward { range.end + distance } else { range.first - 1 - distance }
 }
 
 // Returns the matches that are read from a syllable in the range, in reading order. They may
@@ -93,7 +93,7 @@ pub fn find(all: Collection, range: RowRange, phrase: Phrase) -> Matches {
       prove every later: Int { point.runs_into(phrase, later) == (0 <= later < reach) }
       prove point.is_match(phrase) == (through is :agrees or past is :agrees)
       prove point.is_cut_off(phrase) == (through is :cut_off or past is :cut_off)
-      matches.rows_past_range = max(matches.rows_past_range, reach - ahead_in_range)
+      matches.rows_beyond_range = max(matches.rows_beyond_range, reach - ahead_in_range)
       if through is :agrees or past is :agrees { matches.whole.push(at) }
       if through is :cut_off or past is :cut_off { matches.cut_off.push(at) }
     }
@@ -120,8 +120,8 @@ fn meets_title_page(all: Collection, ahead: [Row], direction: Direction, count: 
 // Returns the range, and the rows beyond it that had to be read for its matches.
 pub fn rows_searched(range: RowRange, phrase: Phrase, matches: Matches) -> RowRange {
   match phrase.direction {
-    :forward => RowRange { ..range, end: range.end + matches.rows_past_range }
-    :backward => RowRange { ..range, first: range.first - matches.rows_past_range }
+    :forward => RowRange { ..range, end: range.end + matches.rows_beyond_range }
+    :backward => RowRange { ..range, first: range.first - matches.rows_beyond_range }
   }
 }
 
@@ -137,10 +137,10 @@ pub proof fn reaches_just_so_far(
   require every point in points { range.first <= point.at.row < range.end }
   require not (range.first <= row < range.end)
 
-  spec past = if phrase.direction is :forward { row - range.end } else { range.first - 1 - row }
-  claim matching.reaches(phrase, points, row) == (0 <= past < matches.rows_past_range)
+  spec distance = if phrase.direction is :forward { row - range.end } else { range.first - 1 - row }
+  claim matching.reaches(phrase, points, row) == (0 <= distance < matches.rows_beyond_range)
 
-  prove row_past(phrase, range, past) == row
+  prove row_beyond(phrase, range, distance) == row
 }
 
 type Comparison = agrees | differs | cut_off
