@@ -1,7 +1,9 @@
 // Finds a phrase by its whole syllables, across the ends of lines, leaves and volumes. It's read
 // both through the title pages, and past them as if they were blank.
 import ./collection { Collection, Row, RowRange }
-import ./matching { Point, as_met, fit, fit_on, points_in, points_on, runs_into }
+import ./matching {
+  Point, as_met, fit, fit_on, is_cut_off, is_match, points_in, points_on, runs_into,
+}
 import ./positions { Position }
 import ./syllables { Direction, Syllable }
 import ./title_pages { role_of }
@@ -67,54 +69,21 @@ pub fn find(all: Collection, range: RowRange, phrase: Phrase) -> Matches {
 
       index = direction.index(number, line.size)
       at = Position { row, offset: line[index].start }
+      reading = read_both_ways(all, phrase, line[index..], ahead, is_on_title_page)
+      if reading.is_match { matches.whole.push(at) }
+      if reading.is_cut_off { matches.cut_off.push(at) }
+      matches.rows_beyond_range = max(matches.rows_beyond_range, reading.rows_read - ahead_in_range)
+
+      // What was just read is the next of the points that the claim speaks of.
       spec point = points[number]
       prove point.at == at
       prove point.rest_of_line == line[index..] and point.later_rows == as_met(ahead, direction)
       prove above + points[..number + 1] == above + points[..number] + [point]
       proof matching.one_more_point(phrase, above + points[..number], point)
-
-      (through, rows_read) = compare(all, phrase, line[index..], ahead, skips_title_pages: false)
-      (past, rows_passed) = if is_on_title_page
-          or not meets_title_page(all, ahead, direction, rows_read) {
-        prove if not is_on_title_page {
-          matching.reads_alike(phrase, point.rest_of_line, point.later_rows, point.later_in_work)
-        } by {
-          matching.unread_rows_change_nothing(
-            phrase, point.rest_of_line, point.later_rows, point.later_in_work, rows_read,
-          )
-        }
-
-        (through, rows_read)
-      } else {
-        compare(all, phrase, line[index..], ahead, skips_title_pages: true)
-      }
-
-      reach = max(rows_read, rows_passed)
-      prove every later: Int { point.runs_into(phrase, later) == (0 <= later < reach) }
-      prove point.is_match(phrase) == (through is :agrees or past is :agrees)
-      prove point.is_cut_off(phrase) == (through is :cut_off or past is :cut_off)
-      matches.rows_beyond_range = max(matches.rows_beyond_range, reach - ahead_in_range)
-      if through is :agrees or past is :agrees { matches.whole.push(at) }
-      if through is :cut_off or past is :cut_off { matches.cut_off.push(at) }
     }
   }
 
   matches
-}
-
-// Whether one of the first rows that are met is on a title page. If not, both readings are the
-// same.
-fn meets_title_page(all: Collection, ahead: [Row], direction: Direction, count: Size) -> Bool {
-  require count <= ahead.size
-  spec met = as_met(ahead, direction)
-  claim result or met[..count] == matching.with_blank_title_pages(all, met)[..count]
-
-  for passed in 0..count {
-    row = ahead[direction.index(passed, ahead.size)]
-    if role_of(all, row.place) is :title_page(_) { return true }
-  }
-
-  false
 }
 
 // Returns the range, and the rows beyond it that had to be read for its matches.
@@ -143,30 +112,83 @@ pub proof fn reaches_just_so_far(
   prove row_beyond(phrase, range, distance) == row
 }
 
-type Comparison = agrees | differs | cut_off
+// What a phrase comes to from one syllable on, and how many later rows it took to tell.
+type Reading { is_match: Bool = false, is_cut_off: Bool = false, rows_read: Size }
 
-// `ahead` has the rows that the phrase may run on into, in reading order. This also returns how
-// many of them it had to read.
-fn compare(
+// Reads a phrase through the title pages and past them, and returns what either reading shows.
+// `ahead` has the rows that it may run on into, in reading order.
+fn read_both_ways(
+  all: Collection,
+  phrase: Phrase,
+  rest_of_line: [Syllable],
+  ahead: [Row],
+  is_on_title_page: Bool,
+) -> Reading {
+  spec met = as_met(ahead, phrase.direction)
+  spec in_work = if is_on_title_page { met } else { matching.with_blank_title_pages(all, met) }
+  claim result.is_match
+    == (is_match(phrase, rest_of_line, met) or is_match(phrase, rest_of_line, in_work))
+  claim result.is_cut_off
+    == (is_cut_off(phrase, rest_of_line, met) or is_cut_off(phrase, rest_of_line, in_work))
+  claim every index: Int {
+    (0 <= index < result.rows_read)
+      == (runs_into(phrase, rest_of_line, met, index)
+        or runs_into(phrase, rest_of_line, in_work, index))
+  }
+
+  through = read_one_way(all, phrase, rest_of_line, ahead, skips_title_pages: false)
+  if is_on_title_page { return through }
+  if not meets_title_page(all, ahead, phrase.direction, through.rows_read) {
+    proof matching.unread_rows_change_nothing(phrase, rest_of_line, met, in_work, through.rows_read)
+    return through
+  }
+
+  past = read_one_way(all, phrase, rest_of_line, ahead, skips_title_pages: true)
+  Reading {
+    is_match: through.is_match or past.is_match,
+    is_cut_off: through.is_cut_off or past.is_cut_off,
+    rows_read: max(through.rows_read, past.rows_read),
+  }
+}
+
+// Whether one of the first rows that are met is on a title page. If not, both readings are the
+// same.
+fn meets_title_page(all: Collection, ahead: [Row], direction: Direction, count: Size) -> Bool {
+  require count <= ahead.size
+  spec met = as_met(ahead, direction)
+  claim result or met[..count] == matching.with_blank_title_pages(all, met)[..count]
+
+  for passed in 0..count {
+    row = ahead[direction.index(passed, ahead.size)]
+    if role_of(all, row.place) is :title_page(_) { return true }
+  }
+
+  false
+}
+
+fn read_one_way(
   all: Collection,
   phrase: Phrase,
   rest_of_line: [Syllable],
   ahead: [Row],
   skips_title_pages: Bool,
-) -> (Comparison, Size) {
+) -> Reading {
   spec met = as_met(ahead, phrase.direction)
   spec later_rows = if skips_title_pages { matching.with_blank_title_pages(all, met) } else { met }
-  claim (result.0 is :agrees) == matching.is_match(phrase, rest_of_line, later_rows)
-  claim (result.0 is :cut_off) == matching.is_cut_off(phrase, rest_of_line, later_rows)
-  claim result.1 <= later_rows.size
+  claim result.is_match == is_match(phrase, rest_of_line, later_rows)
+  claim result.is_cut_off == is_cut_off(phrase, rest_of_line, later_rows)
+  claim result.rows_read <= later_rows.size
   claim every index in 0..later_rows.size {
-    (index < result.1) == runs_into(phrase, rest_of_line, later_rows, index)
+    (index < result.rows_read) == runs_into(phrase, rest_of_line, later_rows, index)
   }
 
   var progress = Progress {}
   prove fit_on(phrase, rest_of_line, later_rows[..0]) == fit(phrase.keys, 0, 0, rest_of_line)
   proof matching.verdict_stands(phrase, rest_of_line, later_rows, 0)
-  if progress.follow(phrase, rest_of_line) is some(verdict) { return (verdict, 0) }
+  if progress.follow(phrase, rest_of_line) is some(verdict) {
+    return Reading { is_match: verdict is :agrees, rows_read: 0 }
+  }
+
   for index in 0..ahead.size {
     invariant progress.is_within(phrase)
     invariant index <= matching.before_gap(later_rows).size
@@ -183,16 +205,20 @@ fn compare(
       :text(text) => {
         line = syllables.read(text, phrase.direction)
         is_only_punctuation = line.is_empty() and not text.is_empty()
-        if is_only_punctuation and progress.bytes > 0 { return (:differs, index + 1) }
-        if progress.follow(phrase, line) is some(verdict) { return (verdict, index + 1) }
+        if is_only_punctuation and progress.bytes > 0 { return Reading { rows_read: index + 1 } }
+        if progress.follow(phrase, line) is some(verdict) {
+          return Reading { is_match: verdict is :agrees, rows_read: index + 1 }
+        }
       }
       :blank => {}
-      :gap => return (:cut_off, index + 1)
+      :gap => return Reading { is_cut_off: true, rows_read: index + 1 }
     }
   }
 
-  (:differs, ahead.size)
+  Reading { rows_read: ahead.size }
 }
+
+type Comparison = agrees | differs
 
 // How much of a phrase has agreed: some whole syllables, and then some bytes of the next.
 type Progress { syllables: Size = 0, bytes: Size = 0 }
