@@ -4,6 +4,7 @@ part windows, list_order, boundary_rules
 
 import ./collection { Collection, Row, RowRange, has_twins, is_guessed }
 import ./contents { Entry }
+import ./lone_matches { Verdict }
 import ./matching { points_in }
 import ./positions { Position }
 import ./problems { Problem, fail_if_any }
@@ -84,8 +85,10 @@ fn examine(all: Collection, entry: Entry) -> Boundary {
   if entry.decided is some(at) { return Boundary { entry, status: judge_decision(all, at) } }
   phrase = entry.phrase() else return Boundary { entry, status: :undecided(:no_words) }
   matches = search.find(all, entry.range, phrase)
-  has_gap = all.rows[entry.range.first..entry.range.end].any(row => row.content is :gap)
-  searched = search.rows_searched(entry.range, phrase, matches)
+  verdict = lone_matches.weigh(all, entry.range, phrase, matches, :boundary)
+
+  // Outside the range, a guessed order was looked for in just the rows that the phrase runs into.
+  spec searched = search.rows_searched(entry.range, phrase, matches)
   spec points = points_in(all, entry.range.first, entry.range.end, phrase.direction)
   prove every index in 0..all.rows.size {
     if not (entry.range.first <= index < entry.range.end) {
@@ -95,8 +98,7 @@ fn examine(all: Collection, entry: Entry) -> Boundary {
     search.reaches_just_so_far(phrase, points, entry.range, matches, index)
   }
 
-  status = judge(matches, has_gap, entry.absent_limit, has_twins(all, searched))
-  Boundary { entry, matches, status }
+  Boundary { entry, matches, status: judge_search(entry, verdict) }
 }
 
 fn judge_decision(all: Collection, at: Position) -> Status {
@@ -104,18 +106,16 @@ fn judge_decision(all: Collection, at: Position) -> Status {
   if is_on_twin { :undecided(:decision_waits(at)) } else { :decided(at) }
 }
 
-fn judge(matches: Matches, has_gap: Bool, absent_limit: Str?, is_order_guessed: Bool) -> Status {
-  claim (result is :found(_))
-    == (matches.whole.size == 1
-      and matches.cut_off.is_empty()
-      and not has_gap
-      and absent_limit is none
-      and not is_order_guessed)
+// Unlike a note's, an entry's range may name lost text that has no gap.
+fn judge_search(entry: Entry, verdict: Verdict) -> Status {
+  claim (result is :found(_)) == (verdict is :enough(_) and entry.absent_limit is none)
 
-  if matches.whole.size > 1 { return :undecided(:several_matches) }
-  only = matches.whole.first() else return :undecided(:not_found)
-  if has_gap or not matches.cut_off.is_empty() { return :undecided(:text_missing) }
-  if absent_limit is some(citation) { return :undecided(:limit_absent(citation)) }
-  if is_order_guessed { return :undecided(:leaf_order_guessed) }
-  :found(only)
+  match (verdict, entry.absent_limit) {
+    (:not_found, _) => :undecided(:not_found)
+    (:several, _) => :undecided(:several_matches)
+    (:text_missing, _) => :undecided(:text_missing)
+    (_, some(citation)) => :undecided(:limit_absent(citation))
+    (:order_guessed, none) => :undecided(:leaf_order_guessed)
+    (:enough(at), none) => :found(at)
+  }
 }

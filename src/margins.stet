@@ -1,6 +1,7 @@
 // Attaches marginal notes to the passages that they're about. A note may begin by quoting, in
 // braces, the words that its mark stands on.
-import ./collection { Collection, Note, RowRange, has_twins }
+import ./collection { Collection, Note, RowRange }
+import ./lone_matches
 import ./matching
 import ./positions { Position }
 import ./search { Phrase }
@@ -74,17 +75,13 @@ fn find_words(all: Collection, range: RowRange, phrase: Phrase) -> Position {
   }
 
   matches = search.find(all, range, phrase)
-  if matches.whole.size > 1 { fail Obstacle.words_repeated }
-  only = matches.whole.first() else fail Obstacle.words_absent
-  has_gap = all.rows[range.first..range.end].any(row => row.content is :gap)
-  if has_gap or not matches.cut_off.is_empty() { fail Obstacle.text_missing }
-
-  // Order doesn't matter within one leaf. But if the last leaf is misfiled, another follows it.
-  searched = RowRange { ..range, end: range.end + matches.rows_beyond_range }
-  may_run_on = searched.end == all.rows.size
-    or all.rows[searched.end - 1].place.leaf != all.rows[range.first].place.leaf
-  if may_run_on and has_twins(all, searched) { fail Obstacle.order_guessed }
-  only
+  match lone_matches.weigh(all, range, phrase, matches, :note) {
+    :not_found => fail Obstacle.words_absent
+    :several => fail Obstacle.words_repeated
+    :text_missing => fail Obstacle.text_missing
+    :order_guessed => fail Obstacle.order_guessed
+    :enough(only) => only
+  }
 }
 
 fn quoted_words(note: Str) -> Phrase? {
