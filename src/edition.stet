@@ -91,13 +91,44 @@ pub fn Edition.stretches(self, section: Size) -> List<Stretch> {
   stretches
 }
 
-// Whether a stretch belongs to no work, however its boundaries are decided. One that's in doubt may
-// always be a work's, since no end follows another or comes first.
-pub fn Edition.is_outside(self, stretch: Stretch) -> Bool {
-  if stretch.role is :title_page(_) { return true }
-  section = @sections[stretch.section]
-  not section.is_undecided()
-    and (section.begun == 0 or @boundaries[section.begun - 1].entry.kind is :end)
+// Text that no work is given, and that's written under one heading. That's a single stretch, or all
+// those of a title page that boundaries divide. It begins in `section`.
+pub data Aside { section: Size, role: Role, stretches: List<Stretch> }
+
+// Returns all the text that no work is given, in reading order, with each title page whole again.
+pub fn Edition.asides(self) -> List<Aside> {
+  var found = List<Aside>()
+  for section in 0..@sections.size {
+    for stretch in @stretches(section) {
+      if stretch.work is not none { continue }
+      if stretch.role is :title_page(_) and found.last()?.role == stretch.role {
+        found[found.size - 1].stretches.push(stretch.without_repeated_gap(@all))
+      } else {
+        found.push(Aside { section, role: stretch.role, stretches: [stretch] })
+      }
+    }
+  }
+
+  found
+}
+
+// A boundary that's inside a gap has that gap again on its far side.
+fn Stretch.without_repeated_gap(self, all: Collection) -> Stretch {
+  is_repeat = positions.is_inside_gap(all, @passages[0].start)
+  Stretch { ..self, passages: if is_repeat { @passages[1..] } else { @passages } }
+}
+
+// Where some text lies that's outside the works. `end` is the index of an entry.
+pub type Outside = on_title_page(volume: Size) | before_first_work | after(end: Size)
+
+// Returns none unless the text belongs to no work, however its boundaries are decided. Text that's
+// in doubt may always be a work's, since no end follows another or comes first.
+pub fn Edition.outside(self, aside: Aside) -> Outside? {
+  if aside.role is :title_page(volume) { return :on_title_page(volume) }
+  section = @sections[aside.section]
+  if section.is_undecided() { return none }
+  last = Size.of(section.begun - 1) else return :before_first_work
+  if @boundaries[last].entry.kind is :end { :after(last) } else { none }
 }
 
 // Cites the first and last of some passages.

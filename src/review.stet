@@ -2,7 +2,7 @@
 import ./boundaries { Boundary, Doubt }
 import ./collection { Collection, Twin }
 import ./contents { Edge }
-import ./edition { Edition, Stretch }
+import ./edition { Edition, Outside }
 import ./passages { Passage }
 import ./places { Place }
 import ./positions { Position }
@@ -176,20 +176,18 @@ fn gap_items(all: Collection) -> List<Text> {
 }
 
 fn outside_topic(edition: Edition) -> Topic {
-  var outside = List<Stretch>()
-  for section in 0..edition.sections.size { outside.append(edition.stretches(section)) }
-  outside.retain(stretch => edition.is_outside(stretch))
-
-  // A title page is one item, though boundaries may divide it.
   var items = List<Text>(), total = 0
-  for run in outside.chunks_by(stretch => whereabouts(edition, stretch)) {
-    part = run.flat_map(stretch => stretch.passages)
+
+  // A front that only may be a title page has its own heading, but is listed with what's around it.
+  for run in edition.asides().chunks_by(aside => edition.outside(aside)) {
+    outside = edition.outside(run[0]) else continue
+    part = run.flat_map(aside => aside.stretches).flat_map(stretch => stretch.passages)
     count = part.sum(passage => syllable_count(passage))
     if count == 0 { continue }
     total += count
     counted = count.with_noun("syllable", "syllables")
     items.push(
-      "{edition.extent(part)}: {counted} {whereabouts(edition, run[0])}\n"
+      "{edition.extent(part)}: {counted} {whereabouts(edition, outside)}\n"
         + "  First words: {first_words(part)}\n"
     )
   }
@@ -202,11 +200,12 @@ fn outside_topic(edition: Edition) -> Topic {
   }
 }
 
-fn whereabouts(edition: Edition, stretch: Stretch) -> Text {
-  if stretch.role is :title_page(volume) { return "on {title_pages.name(edition.all, volume)}" }
-  begun = edition.sections[stretch.section].begun
-  if begun == 0 { return "before the first work" }
-  "after {edition.boundaries[begun - 1].entry.name()}"
+fn whereabouts(edition: Edition, outside: Outside) -> Text {
+  match outside {
+    :on_title_page(volume) => "on {title_pages.name(edition.all, volume)}"
+    :before_first_work => "before the first work"
+    :after(end) => "after {edition.boundaries[end].entry.name()}"
+  }
 }
 
 fn syllable_count(passage: Passage) -> Size {

@@ -1,7 +1,7 @@
 // Writes out the works. Each line of transcribed text follows a reference in brackets and a space,
 // and no other line starts with a bracket, so the text never needs escaping.
 import ./collection { Collection, Note }
-import ./edition { Edition, Stretch }
+import ./edition { Aside, Edition, Stretch }
 import ./margins { Anchor }
 import ./places { Place }
 import ./positions
@@ -22,34 +22,34 @@ pub fn write(edition: Edition) -> Texts {
     }
   }
 
-  var last_heading = ""  // Boundaries may divide a title page, which is still headed only once.
-  for index, section in edition.sections {
-    (owner, stretches) = (edition.sure_work(section), edition.stretches(index))
-    has_text = stretches.any(stretch => stretch.role is :ordinary)
-    if owner is some(work) {
-      texts.add_to_work(work, section_heading(edition, section, has_text))
-    }
-
-    for stretch in stretches {
-      if stretch.work is some(work) {
-        texts.add_to_work(work, lines(edition, stretch))
-        continue
-      }
-
-      next_heading = unassigned_heading(edition, stretch)
-      if next_heading != last_heading { texts.unassigned += next_heading }
-      last_heading = next_heading
-      texts.unassigned += lines(edition, stretch)
-      if stretch.role is not :title_page(_) { texts.add_pointers(edition, stretch) }
-
-      // The work's text goes on after this pointer, which mustn't look like its heading.
-      if stretch.role is :maybe_title_page(_) and owner is some(work) {
-        texts.add_to_work(work, "\n")
-      }
-    }
+  for index in 0..edition.sections.size { texts.add_section(edition, index) }
+  for aside in edition.asides() {
+    texts.unassigned += unassigned_heading(edition, aside)
+    for stretch in aside.stretches { texts.unassigned += lines(edition, stretch) }
   }
 
   texts
+}
+
+// Gives the works what they have of a section: its heading, its text, or pointers to that.
+fn Texts.add_section(edit self, edition: Edition, index: Size) {
+  section = edition.sections[index]
+  (owner, stretches) = (edition.sure_work(section), edition.stretches(index))
+  has_text = stretches.any(stretch => stretch.role is :ordinary)
+  if owner is some(work) {
+    @add_to_work(work, section_heading(edition, section, has_text))
+  }
+
+  for stretch in stretches {
+    if stretch.work is some(work) {
+      @add_to_work(work, lines(edition, stretch))
+    } else if stretch.role is not :title_page(_) {
+      @add_pointers(edition, stretch)
+
+      // The work's text goes on after this pointer, which mustn't look like its heading.
+      if owner is some(work) { @add_to_work(work, "\n") }
+    }
+  }
 }
 
 fn Texts.add_to_work(edit self, work: Str, more: Str) {
@@ -76,9 +76,9 @@ fn heading(level: Str, name: Str, title: Str) -> Text {
   if title.is_empty() { "{level} {name}\n" } else { "{level} {name} {title}\n" }
 }
 
-fn unassigned_heading(edition: Edition, stretch: Stretch) -> Text {
-  (all, section) = (edition.all, edition.sections[stretch.section])
-  match stretch.role {
+fn unassigned_heading(edition: Edition, aside: Aside) -> Text {
+  (all, section) = (edition.all, edition.sections[aside.section])
+  match aside.role {
     :ordinary => section_heading(edition, section, has_text: true)
     :title_page(volume) => "\n? What follows is {title_pages.name(all, volume)}\n"
     :maybe_title_page(leaf) =>
@@ -119,11 +119,6 @@ fn ownership(edition: Edition, section: Section) -> Text {
 fn lines(edition: Edition, stretch: Stretch) -> Text {
   var written = ""
   for passage in stretch.passages {
-    // A boundary repeats a gap for its other side, but both sides of this one are the title page.
-    if stretch.role is :title_page(_) and positions.is_inside_gap(edition.all, passage.start) {
-      continue
-    }
-
     reference = positions.cite(edition.all, passage.start)
     written += match passage.content {
       :text(text) => "[{reference}] {text}\n"
