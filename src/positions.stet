@@ -14,18 +14,39 @@ pub Position is Ordered
 pub const inside_gap = 1
 
 pub fn cite(all: Collection, position: Position) -> Text {
-  row = all.rows[position.row]
-  place = all.cite(row.place)
-  :text(line) = row.content else return place
-  if position.offset == 0 { return place }
-  "{place}/{syllables.split(line).count(syllable => syllable.start <= position.offset)}"
+  // Nearly every passage is a whole row, which would take too long to divide.
+  if position.offset == 0 { return all.cite(all.rows[position.row].place) }
+  row = DividedRow(all, position.row)
+  row.cite(row.number_at(position.offset))
+}
+
+pub fn cite_last(all: Collection, last: Position) -> Text {
+  row = DividedRow(all, last.row)
+  row.cite_last(row.number_at(last.offset))
+}
+
+// A row that's divided into syllables just once, however many points in it are cited. `starts` has
+// the offset of each syllable.
+pub type DividedRow { place: Text, pub readonly starts: List<Size> }
+
+pub fn DividedRow.new(all: Collection, row: Size) -> DividedRow {
+  DividedRow { place: all.cite(all.rows[row].place), starts: syllable_starts(all, row) }
+}
+
+// Returns the number of the syllable that's at an offset, counting from 1, or 0 if there are none.
+pub fn DividedRow.number_at(self, offset: Size) -> Size {
+  @starts.partition_point(start => start <= offset)
+}
+
+// Cites the point before a syllable. A line alone means its start, so the first needs no number.
+pub fn DividedRow.cite(self, number: Size) -> Text {
+  if number <= 1 { @place } else { @cite_last(number) }
 }
 
 // Cites the last thing that a work keeps. A line alone would mean all of it, so even its first
 // syllable has a number.
-pub fn cite_last(all: Collection, last: Position) -> Text {
-  is_first_syllable = last.offset == 0 and not syllable_starts(all, last.row).is_empty()
-  if is_first_syllable { "{cite(all, last)}/1" } else { cite(all, last) }
+pub fn DividedRow.cite_last(self, number: Size) -> Text {
+  if number == 0 { @place } else { "{@place}/{number}" }
 }
 
 // A citation that has no syllable stands for the start of its leaf, side or line.

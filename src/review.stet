@@ -5,7 +5,7 @@ import ./contents { Edge }
 import ./edition { Edition, Outside }
 import ./passages { Passage }
 import ./places { Place }
-import ./positions { Position }
+import ./positions { DividedRow, Position }
 import ./syllables
 import ./title_pages
 import ./works
@@ -124,37 +124,27 @@ fn cite(all: Collection, edge: Edge, at: Position) -> Text {
 const syllables_inside = 8
 const syllables_outside = 4
 
-// Cites each match, and quotes its line around it, with a mark where the boundary would fall. A
-// long line may have thousands of matches, so it's divided only once.
+// Cites and quotes each match. A long line may have thousands, so it's divided only once.
 fn in_context(all: Collection, edge: Edge, matches: [Position]) -> List<Text> {
   matches.chunks_by(at => at.row).flat_map(on_row => {
-    row = all.rows[on_row[0].row]
-    :text(line) = row.content else panic("a match is in a transcribed line")
-    starts = syllables.split(line).map(syllable => syllable.start)
-    on_row.map(at => {
-      index = starts.partition_point(start => start < at.offset)
-      match edge {
-        :beginning => quote_opening(all.cite(row.place), line, starts, index)
-        :end => quote_closing(all.cite(row.place), line, starts, index)
-      }
-    })
+    :text(line) = all.rows[on_row[0].row].content else panic("a match is in a transcribed line")
+    row = DividedRow(all, on_row[0].row)
+    on_row.map(at => quote(line, row, edge, row.number_at(at.offset)))
   })
 }
 
-// `starts` has the offset of each of the line's syllables, and `index` chooses one.
-fn quote_opening(place: Str, line: Str, starts: [Size], index: Size) -> Text {
-  reference: Text = if index == 0 { place } else { "{place}/{index + 1}" }
-  from = starts[max(index - syllables_outside, 0)]
-  to = starts.get(index + syllables_inside) else line.size
-  "{reference}  {line[from..starts[index]]}>>{line[starts[index]..to]}"
-}
+// Cites a syllable by its number, and quotes its line with a mark where the boundary would fall.
+fn quote(line: Str, row: DividedRow, edge: Edge, number: Size) -> Text {
+  // `next` is the index of the syllable that follows the mark.
+  (reference, next, shown_before, mark, shown_after) = match edge {
+    :beginning => (row.cite(number), number - 1, syllables_outside, ">>", syllables_inside)
+    :end => (row.cite_last(number), number, syllables_inside, "<<", syllables_outside)
+  }
 
-fn quote_closing(place: Str, line: Str, starts: [Size], index: Size) -> Text {
-  next = index + 1
-  from = starts[max(next - syllables_inside, 0)]
-  end = starts.get(next) else line.size
-  to = starts.get(next + syllables_outside) else line.size
-  "{place}/{index + 1}  {line[from..end]}<<{line[end..to]}"
+  from = row.starts[max(next - shown_before, 0)]
+  cut = row.starts.get(next) else line.size
+  to = row.starts.get(next + shown_after) else line.size
+  "{reference}  {line[from..cut]}{mark}{line[cut..to]}"
 }
 
 fn twin_item(all: Collection, twin: Twin) -> Text {
