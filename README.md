@@ -1,15 +1,82 @@
 # folios
 
-Remodels leaf-by-leaf transcriptions of Tibetan volumes into works and chapters. Every passage
-keeps its volume, leaf, side and line, and whatever is uncertain is listed for a librarian.
+A monastery has transcribed its Tibetan volumes one leaf at a time, but its readers want to read them
+by work. This command puts the leaves in order, finds where each work and chapter begins, and writes
+a file for each work. Every passage keeps its volume, leaf, side and line, and its spelling is never
+touched. Whatever is uncertain is listed for a librarian to decide.
 
-    stet build                      # writes tmp/main
-    tmp/main example tmp/library
+It reads a [collection](#the-collection), which is a folder with the transcriptions, a list of the
+volumes and the librarians' contents list. It writes a [library](#the-library), which is a folder with
+the works, the text that's in none of them, and a review of what's left to decide.
 
-The example has a missing leaf, two leaves that share a number, and one boundary to decide. Read
-tmp/library/review.txt, put `kha:2a.1/7` at the end of the last row of example/contents.csv, and run:
+This page also gives its [limits](#limits), and says
+[what's proved and what's only tested](#whats-proved-and-whats-only-tested).
 
-    tmp/main example tmp/library --replace
+## Running it
+Run `stet build`, which writes the program to tmp/main. Then give that a collection, and a folder for
+the library. The collection in example/ has three short works, a missing leaf, and two leaves that
+share a number. Work on a copy of it:
+
+```console
+$ cp -R example tmp/collection
+$ tmp/main tmp/collection tmp/library; echo "exit code $?"
+Wrote 3 works.
+Boundaries to decide: 1
+Leaves in a guessed order: 0
+Notes not attached: 1
+Gaps: 1
+A librarian should read review.txt in the library.
+exit code 1
+$ cat tmp/library/review.txt
+# Review
+
+## Boundaries to decide: 1
+To decide one, put a place in the column 'decided' of its row, and run again.
+
+contents.csv:6: work four, which begins in kha:2a
+  Title: ཚད་མེད་བཞི།
+  Opening: སེམས་ཅན་ཐམས་ཅད
+  The opening matches several places.
+    kha:2a.1/7  སྙིང་པོ་རྫོགས་སོ།། །།>>སེམས་ཅན་ཐམས་ཅད་བདེ་བ་དང་བདེ་
+    kha:2a.2  >>སེམས་ཅན་ཐམས་ཅད་སྡུག་བསྔལ་དང་སྡུག་
+
+## Leaves in a guessed order: 0
+
+## Notes not attached: 1
+To attach one, begin it with the words that it's about, in {braces}.
+
+[ka:3b note] ཞུས་དག
+  It names only a side, and quotes no words.
+
+## Gaps: 1
+These aren't in the transcriptions.
+
+ka:2
+```
+
+The review has two questions. The last work's opening stands twice in its range, so put the right
+place in the column `decided`, which is the last in its row. And a marginal note names only a side,
+so give it its line. You can do both in an editor, or as follows. Then run the command again:
+
+```console
+$ sed '/^four,/s|$|kha:2a.1/7|' example/contents.csv > tmp/collection/contents.csv
+$ sed 's/^note b /note b.1 /' example/leaves/ka/3.txt > tmp/collection/leaves/ka/3.txt
+$ tmp/main tmp/collection tmp/library --replace; echo "exit code $?"
+Wrote 3 works.
+Boundaries to decide: 0
+Leaves in a guessed order: 0
+Notes not attached: 0
+Gaps: 1
+exit code 0
+$ head -n 5 tmp/library/works/heart.txt
+# heart ཤེས་རབ་སྙིང་པོ།
+
+[ka:1b.2/15] ༄༅། །རྒྱ་གར་སྐད་དུ། བྷ་ག་བ་ཏཱི་
+[ka:2 gap]
+[ka:3a.1] བམ་པོ་གཅིག་གོ། །
+```
+
+Nothing is left to decide. This work begins in the middle of a line, and its missing leaf is marked.
 
 | Exit code | Meaning |
 |-|-|
