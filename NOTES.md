@@ -50,8 +50,8 @@ These are the ones that neither SPEC.md nor README.md gives.
 - A range that has no line, blank side or gap in it is refused. The lines that a blank side doesn't
   have come after it. So a range from one of them leaves the side out, and a range to one of them
   takes it in, unless it also begins at one.
-- A range whose end has no `~` runs on to the last leaf with that number, and `~1` means only the
-  first. A decision without a `~` names the first.
+- Where leaves share a number, any range whose end has no `~` runs on to the last of them, and `~1`
+  means only the first. `decided` without a `~` names the first.
 - Before a line's first syllable, the boundary is the start of the line, whatever punctuation is
   there.
 - While a boundary is undecided, its whole range is in doubt, as far as its neighbors allow. If the

@@ -91,55 +91,17 @@ file whose name doesn't end in `.txt`. A Mac's `.DS_Store` is overlooked in both
 in works/ is taken for an old work and removed, as is anything added to the library during a run.
 
 ## References
+The lists, the library and the review all name places in the same way.
+
 | Reference | Meaning |
 |-|-|
 | `ka:12`, `ka:12a`, `ka:12a.3` | Volume ka, leaf 12, side a (the front), line 3 |
 | `ka:12~2a.3` | The same line of the second leaf that bears the number 12 |
 | `ka:12a.3/5` | That line from its fifth syllable on, or for an end, up to and including it |
 
-## Syllables
-These rules apply to openings, closings, the words that a note quotes, and the `/5` of a reference,
-whether the program writes it or a librarian does. They never change the text that's written.
-
-A syllable ends at punctuation. It also ends after a visarga (ཿ) and any combining marks that follow
-it, with or without a tsheg, so ཨོཾ་ཨཱཿཧཱུྃ has three. The visarga is part of its syllable, so ཨཱཿ doesn't
-match ཨཱ. Wylie's `H` doesn't end a syllable: `na maHsarba` has two, and doesn't match `na maH sarba`.
-
-Just these characters are punctuation:
-- **Opening marks,** which go with the new work if they're just before it on its line, along with
-  any punctuation that follows them.
-  - Tibetan: ༁ ༂ ༃ ༄ ༅ ༆ ༇ ༈ ༉ ༊ (U+0F01 to U+0F0A), and ༺ ༼ ࿐ ࿑ ࿓ ࿔
-  - Wylie: `@` `#` `$` `%` `!` `<` `(`
-- **The rest,** which otherwise stay with the text before them.
-  - Tibetan: ་ ༌ ། ༎ ༏ ༐ ༑ ༒ ༓ ༔ (U+0F0B to U+0F14), and ༴ ༻ ༽ ࿒
-  - Wylie: `/` `|` `;` `:` `=` `*` `_` `>` `)`
-  - Spaces and tabs of every kind (Unicode's White_Space), and invisible characters such as the
-    zero-width space and the soft hyphen (its Default_Ignorable_Code_Point)
-  - The emphasis marks U+0F35 and U+0F37, where they stand by themselves and touch no letter
-
-Every other character counts as a letter. That includes digits, `+`, `-`, `?`, square brackets and
-the full stop, so `g.yag` is one syllable. Each line is counted from 1, even if it begins with the
-end of a syllable from the line above. A syllable that's broken so runs on over an empty line or a
-blank side, but a line of nothing but punctuation ends it, even if that's only spaces.
-
-In comparing, these differences in spelling are overlooked, and no other is:
-- `‘`, `’` and `ʼ` (U+02BC) are the same letter as `'`.
-- The emphasis marks U+0F35 and U+0F37 are ignored, so སངས༵་རྒྱས༷ matches སངས་རྒྱས.
-- An anusvara (U+0F7E) that's typed before or among the vowel signs of its stack is the same as one
-  typed after them. It's still a letter, so ཨོཾ doesn't match ཨོ.
-- Encodings that Unicode takes for the same text (by NFD) are the same. So is a stack that's typed as
-  one character or as its parts, so ༀ (U+0F00) matches ཨོཾ.
-
-If a line ends partway through a stack's signs, the order in which those were typed does count.
-
 ## The collection
-This is a folder of UTF-8 files. In both lists, columns with other names than those below are ignored,
-so you can keep your own there. Those may share a name, and a row that fills only them is skipped.
-
-A heading's case, and spaces around it, are overlooked. One that differs from a name of that list only
-in spaces, hyphens or underscores, such as `end to` or `Title Page`, is a mistake, even if the right
-one is there too. **Other misspellings can't be told from your own columns,** so an optional column
-counts as empty if it's headed `end_too`, for example.
+A collection is a folder of UTF-8 files: the transcriptions in leaves/, and two lists that a spreadsheet
+can save, volumes.csv and contents.csv.
 
 **volumes.csv** lists the volumes in order, in the columns `volume` and `last_leaf`. If the numbering
 starts again inside a volume, list each run as a volume of its own. One more column, `title_page`, may
@@ -157,13 +119,13 @@ with LF, CR LF or a lone CR.
     note b.2 a marginal note on that line
     note b {first line} a note on the words in braces, wherever they are on side b
 
-Head the second leaf with the same number `leaf ka:1~2`. If it's lost, that heading with no lines
-marks the gap. If two leaves have the same heading, both are kept, in the order of their files'
-names, and that's listed for review.
+Head the second leaf with the same number `leaf ka:1~2`, where the 2 is called its *turn*. If it's lost,
+that heading with no lines marks the gap. If two leaves have the same heading, both are kept, in the
+order of their files' names, and the later one gets the next free turn. That order is a guess, so it's
+listed for review.
 
-A line whose number is skipped is marked as a gap, but lines lost from the end of a side get no gap,
-since nothing says how many a side has. A lone match in what's left then settles a boundary, unless
-an end of its range names a lost line.
+A missing leaf is marked as a gap. So is a side that has no lines and isn't marked blank, and a line
+or a turn whose number is skipped.
 
 A blank side can be named, but it has no lines. So `ka:1a.3` above is like a line past a side's last:
 it's refused as a decision, and so is a range of nothing else. A range with an end there isn't settled
@@ -181,9 +143,15 @@ unless its work has an [end](#ends).
 | `opening` | Its first words. Whole [syllables](#syllables) are compared, and punctuation is ignored |
 | `decided` | Empty, or the place in that range where a librarian rules that it begins |
 
-A boundary is left to a librarian if its opening matches several places or none. So is a single
-match if text in the range is missing, the order of its leaves is a guess, the opening could run on
-into such text or leaves, or it's out of order with another row.
+A *boundary* is a place where a work or chapter begins, or where a work ends. It's left to a librarian
+if its opening matches several places or none. Works share their opening formulas, so a single match
+settles it if, and only if, all of these hold:
+- The range has no gap, and no leaf whose order is a guess.
+- The opening can't run on from the range into either of those.
+- Neither end of the range names a line or leaf that isn't there.
+- The match is in order with the other rows' matches, decisions and ranges.
+
+A list whose ranges or decisions can't be in the order of its rows is refused.
 
 While the order of some leaves is a guess, a decision on any leaf with their number waits. The
 boundary is listed as one to decide, and all those leaves are in doubt, but not the rest of its
@@ -224,6 +192,15 @@ are ordinary text. But while several are headed as the first, that's a guess. Th
 all in doubt: they're in unassigned.txt, their work points to them, and none is counted as a title
 page until the headings are mended.
 
+### Your own columns
+In both lists, columns with other names than those above are ignored, so you can keep your own there.
+Those may share a name, and a row that fills only them is skipped.
+
+A heading's case, and spaces around it, are overlooked. One that differs from a name of that list only
+in spaces, hyphens or underscores, such as `end to` or `Title Page`, is a mistake, even if the right
+one is there too. **Other misspellings can't be told from your own columns,** so an optional column
+counts as empty if it's headed `end_too`, for example.
+
 ## The library
 - **works/NAME.txt** has each work, with `##` before each chapter.
 - **unassigned.txt** has the text before the first work, and any between an end and the next work,
@@ -241,6 +218,60 @@ Transcribed text is on the lines that begin with a bracket, after the reference 
     [ka:1b.2/15] ༄༅། །རྒྱ་གར་སྐད་དུ། བྷ་ག་བ་ཏཱི་
     [ka:2 gap]
     [ka:3a.1] བམ་པོ་གཅིག་གོ། །
+
+## Syllables
+These rules apply to openings, closings, the words that a note quotes, and the `/5` of a reference,
+whether the program writes it or a librarian does. They never change the text that's written.
+
+A syllable ends at punctuation. It also ends after a visarga (ཿ) and any combining marks that follow
+it, with or without a tsheg, so ཨོཾ་ཨཱཿཧཱུྃ has three. The visarga is part of its syllable, so ཨཱཿ doesn't
+match ཨཱ. Wylie's `H` doesn't end a syllable: `na maHsarba` has two, and doesn't match `na maH sarba`.
+
+Just these characters are punctuation:
+- **Opening marks,** which go with the new work if they're just before it on its line, along with
+  any punctuation that follows them.
+  - Tibetan: ༁ ༂ ༃ ༄ ༅ ༆ ༇ ༈ ༉ ༊ (U+0F01 to U+0F0A), and ༺ ༼ ࿐ ࿑ ࿓ ࿔
+  - Wylie: `@` `#` `$` `%` `!` `<` `(`
+- **The rest,** which otherwise stay with the text before them.
+  - Tibetan: ་ ༌ ། ༎ ༏ ༐ ༑ ༒ ༓ ༔ (U+0F0B to U+0F14), and ༴ ༻ ༽ ࿒
+  - Wylie: `/` `|` `;` `:` `=` `*` `_` `>` `)`
+  - Spaces and tabs of every kind (Unicode's White_Space), and invisible characters such as the
+    zero-width space and the soft hyphen (its Default_Ignorable_Code_Point)
+  - The emphasis marks U+0F35 and U+0F37, where they stand by themselves and touch no letter
+
+Every other character counts as a letter. That includes digits, `+`, `-`, `?`, square brackets and
+the full stop, so `g.yag` is one syllable. Each line is counted from 1, even if it begins with the
+end of a syllable from the line above. A syllable that's broken so runs on over an empty line or a
+blank side, but a line of nothing but punctuation ends it, even if that's only spaces.
+
+Wylie is compared with its case, and doesn't match Tibetan script. These differences in spelling are
+overlooked, and no other is:
+- `‘`, `’` and `ʼ` (U+02BC) are the same letter as `'`.
+- The emphasis marks U+0F35 and U+0F37 are ignored, so སངས༵་རྒྱས༷ matches སངས་རྒྱས.
+- An anusvara (U+0F7E) that's typed before or among the vowel signs of its stack is the same as one
+  typed after them. It's still a letter, so ཨོཾ doesn't match ཨོ.
+- Encodings that Unicode takes for the same text (by NFD) are the same. So is a stack that's typed as
+  one character or as its parts, so ༀ (U+0F00) matches ཨོཾ.
+
+If a line ends partway through a stack's signs, the order in which those were typed does count.
+
+## Limits
+- A lone match settles a boundary even if it's on a title page, or begins in the middle of a syllable
+  that's broken across lines.
+- Where leaves share a number, a range of one line or side runs from the first leaf's to the last's,
+  and takes in all between the two. But `end_decided` without a `~` names only the first leaf.
+- Lines that are lost from the end of a side get no gap, since nothing says how many a side has. A
+  lone match in what's left then settles a boundary, unless the range names a lost line. The same goes
+  for a lost leaf that was the last with a shared number, unless you write its heading.
+- A true contents list may be refused as out of order if a boundary lay on a line that's lost from the
+  end of a side. If it's refused for a range that begins at that line, widen the range to a line
+  that's there.
+- A note that quotes the collection's last line may stay unattached while that leaf's heading is a
+  repeat.
+- A volume can't be named `'a`, since a name can't have an apostrophe.
+- A link that leads out of the collection is refused, and so is a library that's given as `.` or as a
+  link.
+- Files that were joined into one are refused if their byte-order marks were left in.
 
 ## What's proved, and what's tested
 Each proof covers one stage, for every run that doesn't crash. None knows of lines lost from the end
@@ -274,7 +305,7 @@ Proved:
 - **The list's order.** A contents list is refused for its order if, and only if, the ranges or
   decisions of some two boundaries contradict each other. That's judged by the lines and gaps that the
   collection has, with its leaves in their guessed order. So a true list may be refused if the guess
-  is wrong, or if a boundary lay in lost text that has no gap (see [REVIEWS.md](REVIEWS.md)).
+  is wrong, or if a boundary lay in lost text that has no gap.
 - **Owners.** Each stretch of text has a list of possible owners: works, chapters or no work. Its true
   owner is on that list, wherever in their ranges the undecided boundaries turn out to be. Title pages
   apart, a work is given a stretch just if the list has nothing but that work and its chapters, so
