@@ -27,8 +27,8 @@ These are the ones that neither SPEC.md nor README.md gives.
   and the review cite a row by its line in the file, so a remark of several lines moves those below it.
 - In a heading that's nearly one of the program's, Unicode's other spaces and hyphens count too. Only
   ASCII spaces are overlooked around a heading, so a no-break space there is a mistake.
-- Names of works can't differ only in case, since some disks couldn't hold both files. No other name
-  is limited in length.
+- Names of works can't differ only in case, since some disks couldn't hold both files. Only a work's
+  name is limited in length.
 
 ### The leaves
 - Hidden files in leaves/ are ignored. Any other file there has to be a transcription.

@@ -78,6 +78,8 @@ $ head -n 5 tmp/library/works/heart.txt
 
 Nothing is left to decide. This work begins in the middle of a line, and its missing leaf is marked.
 
+The exit code says how a run ended:
+
 | Exit code | Meaning |
 |-|-|
 | 0 | The library is written, and there's nothing to decide. It may have gaps. |
@@ -86,9 +88,10 @@ Nothing is left to decide. This work begins in the middle of a line, and its mis
 | 3 | The library couldn't be saved, or its folder was refused. |
 
 `--replace` replaces an earlier library whole, so make corrections in the collection and not there.
-It refuses a folder that has anything else at its top, or whose works/ holds a folder, a link or a
-file whose name doesn't end in `.txt`. A Mac's `.DS_Store` is overlooked in both. But any `.txt` file
-in works/ is taken for an old work and removed, as is anything added to the library during a run.
+It refuses a folder that has anything at its top but works/, unassigned.txt and review.txt, or whose
+works/ holds a folder, a link or a file whose name doesn't end in `.txt`. A Mac's `.DS_Store` is
+overlooked in both. But any `.txt` file in works/ is taken for an old work and removed, as is anything
+added to the library during a run.
 
 ## References
 The lists, the library and the review all name places in the same way.
@@ -261,8 +264,8 @@ If a line ends partway through a stack's signs, the order in which those were ty
 - Where leaves share a number, a range of one line or side runs from the first leaf's to the last's,
   and takes in all between the two. But `end_decided` without a `~` names only the first leaf.
 - Lines that are lost from the end of a side get no gap, since nothing says how many a side has. A
-  lone match in what's left then settles a boundary, unless the range names a lost line. The same goes
-  for a lost leaf that was the last with a shared number, unless you write its heading.
+  lone match in what's left then settles a boundary, unless an end of its range names a lost line. The
+  same goes for a lost leaf that was the last with a shared number, unless you write its heading.
 - A true contents list may be refused as out of order if a boundary lay on a line that's lost from the
   end of a side. If it's refused for a range that begins at that line, widen the range to a line
   that's there.
@@ -273,80 +276,85 @@ If a line ends partway through a stack's signs, the order in which those were ty
   link.
 - Files that were joined into one are refused if their byte-order marks were left in.
 
-## What's proved, and what's tested
-Each proof covers one stage, for every run that doesn't crash. None knows of lines lost from the end
-of a side, or of a lost leaf that was the last with a shared number, since those get no gap.
+## What's proved, and what's only tested
+The program works in stages. Each proof is about one stage, and holds for every input on which the
+program doesn't crash. That the stages work together is only tested. No proof knows of lost text that
+has no gap (see [Limits](#limits)). To check it all, run `stet prove --thorough`, and then
+`stet test --thorough --scripts`.
 
-Proved:
-- **Leaves.** Every line that was read is in the collection exactly once, unchanged, under its volume,
-  leaf, side and line. There's one gap for each missing leaf or side, and for each line number or turn
-  (`~2`) that's skipped, and for nothing else. Leaves with the same heading are all kept, and only a
-  repeat is given another turn, which is the next free one. The lines are sorted by their places. That
-  this gives the reading order is only tested.
-- **The search** finds every opening that begins in a range, and every closing that ends in one, once
-  each, and no other. That includes matches that run out of the range, over a blank side or into
-  another volume, and syllables that are broken across lines. It also finds every place that agrees
-  until it meets a gap. Both hold whether the title pages are read or taken to be blank. Dividing a
-  line into syllables, reversing them for a closing, and which spellings count as the same, are only
-  tested.
-- **Boundaries,** which are beginnings and ends. A librarian's decision waits if it's on a leaf whose
-  order is a guess, and otherwise always stands. One that waits is taken to be anywhere on the leaves
-  with that number, and nowhere else. Any other boundary is settled if, and only if, all of these hold:
-  - Its opening or closing has exactly one match in its range.
-  - The range has no gap, and no leaf whose order is a guess.
-  - The opening can't run on from the range into either, or the closing back.
-  - Neither end of the range names a line or leaf that isn't there. Noticing those is only tested.
-  - The match is in order with the other rows' matches, decisions and ranges.
+### What's proved
+Each item also says where its proof stops.
 
-  A line that's named in a decision is transcribed, or is in a marked gap. That every such line can be
-  named is only tested. Settled boundaries are never out of order. A settled end keeps the syllable
-  that was matched or decided, and none after it. That an end is put after its work's chapters, and is
-  searched for backward, is only tested.
-- **The list's order.** A contents list is refused for its order if, and only if, the ranges or
-  decisions of some two boundaries contradict each other. That's judged by the lines and gaps that the
-  collection has, with its leaves in their guessed order. So a true list may be refused if the guess
-  is wrong, or if a boundary lay in lost text that has no gap.
-- **Owners.** Each stretch of text has a list of possible owners: works, chapters or no work. Its true
-  owner is on that list, wherever in their ranges the undecided boundaries turn out to be. Title pages
-  apart, a work is given a stretch just if the list has nothing but that work and its chapters, so
-  never if the stretch may lie after its end. That the list has no needless owners, and that it allows
-  for a wrong guess at the order of leaves, is only tested.
-- **Title pages.** No work is given a line of a title page, or of a front that may be one because its
-  leaf has the same heading as the first. Only those sides are taken from a work, and setting them
-  apart doesn't lose, repeat or reorder any passage. Reading `title_page`, recording which heading a
-  leaf repeats, and counting and writing the pages, are only tested.
-- **Cutting** the lines at the boundaries doesn't lose, repeat, change or reorder any character, and
-  each keeps its leaf, side and line. That the cuts fall in the right places, and that gaps and blank
-  sides get through to the library, is only tested.
-- **Notes.** Each is either attached once or set aside for the review once. A place is chosen for
-  a note's quoted words only if it's their one match in the rows that are searched. The rest of which
-  notes are attached, and to which passage, is only tested.
-- **The disk.** The only change is saving the library, after its folder has been checked. What that
-  check refuses is only tested.
+- **No line is lost in ordering the leaves.** Every line that was read is kept exactly once, unchanged,
+  under its volume, leaf, side and line. There's one gap for each missing leaf or side, and for each
+  line or turn that's skipped, and for nothing else. Leaves with the same heading are all kept, and
+  only a repeat gets another turn, which is the next free one. The lines are sorted by their places,
+  but it's only tested that this is the reading order.
 
-Checked on every run: that the boundaries are in order when the lines are cut. If they weren't, the
-program would stop before it wrote anything.
+- **The search misses no match, and invents none.** It finds each opening that begins in its range,
+  and each closing that ends in it, just once. It also finds each place that agrees until it meets a
+  gap. That holds across lines, blank sides and volumes, and both through the title pages and past
+  them. Dividing a line into syllables, reversing them for a closing, and which spellings count as the
+  same are only tested.
 
-Only tested:
-- Reading the transcriptions and the lists, and writing the files. Generated collections are read
-  back from the output, to see that every character and note is there exactly once, under its own
-  reference. That includes lines of thousands of syllables.
-- The lists' columns. Drawn lists have to read the same with any columns of your own, and a respelled
+- **The program never chooses among matches.** A boundary that has no decision is settled just if it
+  has one match, which meets the four conditions under [The collection](#the-collection). Settled
+  boundaries are never out of order, and a settled end keeps the syllable that was matched or decided,
+  and none after it. It's only tested that the program notices when a range names a line or leaf that
+  isn't there, and that it puts an end after its work's chapters and searches for it backward.
+
+- **A librarian's decision stands,** unless it's on a leaf whose order is a guess. Then it waits, and
+  the boundary is taken to be anywhere on the leaves with that number, and nowhere else. A line that a
+  decision names is transcribed, or is in a marked gap. It's only tested that every such line can be
+  named.
+
+- **A list is refused for its order just if it contradicts itself,** in the ranges or decisions of some
+  two boundaries. That's judged by the lines and gaps that the collection has, with its leaves in
+  their guessed order. So a true list may be refused if the guess is wrong, or if a boundary lay in
+  lost text that has no gap.
+
+- **No work gets text that may not be its own.** Each stretch of text has a list of possible owners,
+  and the true one is on it, wherever in their ranges the undecided boundaries turn out to be. Apart
+  from title pages, a work gets a stretch just if that list has nothing but the work and its chapters.
+  It's only tested that the list has no needless owners, and that it allows for a wrong guess at the
+  order of leaves.
+
+- **No work gets a line of a title page,** or of a front that may be one because its leaf has the same
+  heading as the first. Only those sides are taken from a work, and setting them apart doesn't lose,
+  repeat or reorder any passage. Reading `title_page`, recording which heading a leaf repeats, and
+  joining, counting and writing the pages are only tested.
+
+- **Cutting the lines at the boundaries keeps every character,** once and in order, with its leaf, side
+  and line. It's only tested that the cuts fall in the right places, and that gaps and blank sides get
+  through to the library.
+
+- **Each note is either attached once, or set aside once for the review.** A place is chosen for the
+  words that a note quotes only if it's their one match in the lines that are searched. The other
+  rules for which notes are attached, and to which passage, are only tested.
+
+- **Nothing on the disk changes but the library,** and that's only saved after its folder has been
+  checked. What the check refuses is only tested.
+
+One rule is checked on every run, and not proved: the boundaries are in order when the lines are cut.
+If they weren't, the program would stop before it wrote anything.
+
+### What's only tested
+- **Reading the collection and writing the library.** Tests make up collections, some with lines of
+  thousands of syllables, and expect every character and note to come back once, under its own
+  reference.
+- **The lists' columns.** A list has to read the same with any columns of your own, and a respelled
   heading has to be read as the right one or be refused.
-- The stages working together. Drawn collections have two volumes, text on both sides, gaps, shared
-  numbers, broken syllables, notes, chapters, ends, title pages and decisions. A plain model says
-  which file and heading each passage is under, which passage each note follows, what review.txt
-  lists, and how many syllables are outside the works. Another test knows where each work truly begins
-  and ends, and which sides are truly title pages. It expects no syllable to be given to the wrong
-  owner, even if leaves are in the wrong order, and whether or not there's a decision on them. Two
-  more expect no note to be attached to other words than its own, and no work to be settled if its
-  range ends on its lost beginning. Another expects words that stand twice as a work reads never to
-  settle a boundary or attach a note.
-- Dividing and comparing syllables. Drawn syllables are spelled out in both scripts, with varied
-  punctuation, apostrophes, emphasis marks and anusvaras, to see that every place of an opening, a
-  closing or a note's words is found, and that a reference in `decided` or `end_decided` names the
-  point that it was written for.
-- That a crash, a power cut or a second run never leaves half a library.
-- Size: a made-up canon of 30,000 leaves and 150 MB, in which nearly half the works have ends and two
-  volumes in three have title pages, takes about 20 seconds and 650 MB of memory. Its ranges are 49
-  leaves wide. If each is a whole volume of 300, it takes about 90 seconds.
+- **The stages working together.** Made-up collections have gaps, shared numbers, broken syllables,
+  notes, chapters, ends, title pages and decisions. A plain model of the rules says where each passage
+  and note should go, and what the review should list and count.
+- **Wrong owners and wrong notes.** Other tests know the truth about a made-up collection, and none
+  of the rules. They expect no syllable to get the wrong owner, even if leaves are misfiled, and no
+  note to be attached to other words than its own. They also expect a librarian to be asked if words
+  stand twice, or if a range ends on its work's lost beginning.
+- **Syllables.** Tests spell them in both scripts, with varied punctuation, apostrophes, emphasis marks
+  and anusvaras. Every match has to be found, and every reference has to name the point that it was
+  written for.
+- **Failures.** A crash, a power cut or a second run at the same time never leaves half a library.
+- **Size.** A made-up canon of 30,000 leaves and 150 MB takes 10 to 20 seconds and 650 MB of memory. Its
+  ranges are 49 leaves wide. If each is a whole volume of 300, it takes about 90 seconds.
+- **The example above,** which a script runs just as it's shown.
