@@ -271,7 +271,8 @@ If a line ends partway through a stack's signs, the order in which those were ty
   that's there.
 - A note that quotes the collection's last line may stay unattached while that leaf's heading is a
   repeat.
-- A volume can't be named `'a`, since a name can't have an apostrophe.
+- A volume can't be named `'a`, since the only ASCII punctuation that a name may have is `-`, `_`
+  and `.`.
 - A link that leads out of the collection is refused, and so is a library that's given as `.` or as a
   link.
 - Files that were joined into one are refused if their byte-order marks were left in.
